@@ -1,0 +1,38 @@
+# Notes
+
+## Open questions
+- **Should the board know about faults?** The brief only has planned work, so a link counts as up unless a running job has it. A broken link can be entered as a job, but not if that would leave a service with no path.
+- **May a lead save a service whose paths are all down just now?** It's refused until one is back. Otherwise that service would have no working path, and by the brief's rule no job anywhere could start.
+- **Is a service with only one path "down to its last path"?** It's shown as "Only one path", and counted apart from those that have lost paths to jobs. No job on its path can start until it has another. Not even a lead can override that.
+
+## Rules that always hold
+### The network
+1. Every service always has a path with all of its links up, even when two people press at once.
+2. A link is down from when a job that uses it starts until every running job that uses it has finished.
+3. A waiting job is blocked only if starting it would leave a service with no path.
+4. A service has at least one path, and a path or a job has at least one link.
+5. Every link that a service or an unfinished job names is on the list of links.
+6. No two links have the same name, and no two services do.
+
+### Jobs
+7. A job waits, runs and is finished, in that order, or is canceled while it waits. It never goes back, and is never deleted.
+8. Once a job has started, nobody can change its links.
+9. Nobody starts a job that has been edited since they saw it.
+10. Every change to a job, a link or a service is in the log, and the log is never rewritten.
+
+### People
+11. Only someone whom a lead has invited can see anything, and only leads see email addresses.
+12. An **observer** sees the board, the network, the jobs and the log, and can change none of them.
+13. An **engineer** can also add jobs, start any waiting job, and take over a running one. They can edit or cancel only the jobs that they added, and finish only those that they're running.
+14. An **operations lead** can do all that to anyone's job. Only a lead changes links and services, invites people and gives roles.
+
+## Other rules
+- Whoever starts a job is running it, until someone takes it over.
+- A job's expected time is only a forecast. One that overruns is marked, and its links stay down.
+- A blocked job names the running jobs on the paths that it would leave alone. One that's only on a path that this job takes too isn't named, since finishing it wouldn't help.
+- A job that takes every path of a service by itself can be saved, and is marked as one that can't start as planned.
+- "Can start now" is about each job by itself. A job's page says which others it would block.
+- Names that differ only in case or spacing count as the same.
+- Two paths of a service can't have the same name or just the same links, since the second would look like a spare and be none.
+- A link can be removed once no service or unfinished job names it. Old jobs still show its name.
+- A lead can load the example network only while there are no links, services or jobs.
