@@ -1,0 +1,21 @@
+// The rules that every change has to follow, whichever mutation makes it. A change that breaks one
+// saves nothing, and each `proved require` has `stet prove` show that no mutation would.
+part of state
+
+pub State is saved_state.Stored {
+  keeps_members = true
+  keeps_jobs = true
+  staff_role = Role.staff.rank()  // The lowest rank for an export that takes `Staff`.
+
+  fn rules(before: State, after: State, edit tx: Tx) {
+    State { names, links } = after
+    is_lead = tx.role >= Role.staff.rank()
+
+    only_own_name = names.all_changes(before.names, (id, _, _) => id == tx.user_id)
+    tx.guard_rule("only a lead can set someone else's name", only_own_name or is_lead)
+
+    same_network = links.all_changes(before.links, (_, _, _) => false)
+    kept_network = tx.keeps_rule("only a lead changes the network", is_lead or same_network)
+    proved require kept_network
+  }
+}
