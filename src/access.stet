@@ -2,7 +2,7 @@
 part of state
 
 pub fn check_is_lead(tx: Tx) {
-  if tx.role < Role.staff.rank() {
+  if tx.role < Role.lead.rank {
     fail calls.forbidden("Only an operations lead can change links and services.")
   }
 }

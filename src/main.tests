@@ -1,11 +1,12 @@
 // Scenes run the real main on a simulated network, disk and clock.
+import test_tabs { open_tab }
 import server/scenarios
-import ./account { joined }  // so that stet eval has it
+import ./account { signed_in }  // so that stet eval has it
 
 // Starts the server and runs a scene. Put any settings that the server needs here, as in "LIMIT=5".
 pub fn play(scene: fn()) {
   settings: [Str] = [
-    "ADMIN_EMAIL=admin@example.com",
+    "ADMIN_EMAIL=lead@example.com",
     "ADMIN_PASSWORD=a-password",
     "SMTP={scenarios.mail_relay_address("smtp")}",
     "MAIL_FROM=app@example.com",
@@ -13,4 +14,8 @@ pub fn play(scene: fn()) {
   ]
 
   scenarios.run(main, settings: settings, scene)
+}
+
+test "the server starts with no settings and no data" with scenarios, test_tabs {
+  scenarios.run(main, () => { expect open_tab("/").is_visible("Sign in") })
 }

@@ -5,11 +5,11 @@ part of state
 pub State is saved_state.Stored {
   keeps_members = true
   keeps_jobs = true
-  staff_role = Role.staff.rank()  // The lowest rank for an export that takes `Staff`.
+  staff_role = Role.lead.rank  // The lowest rank for an export that takes `Staff`.
 
   fn rules(before: State, after: State, edit tx: Tx) {
     State { names, links } = after
-    is_lead = tx.role >= Role.staff.rank()
+    is_lead = tx.role >= Role.lead.rank
 
     only_own_name = names.all_changes(before.names, (id, _, _) => id == tx.user_id)
     tx.guard_rule("only a lead can set someone else's name", only_own_name or is_lead)

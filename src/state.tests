@@ -12,22 +12,22 @@ fn sample_state() -> State {
 // Returns the name of the rule that this edit breaks, or "" if it's allowed.
 fn broken_rule(user_id: Str, role: Role, make_edit: fn(edit State)) -> Text {
   before = sample_state()
-  var after = copy before, tx = saved_state.fake_tx(user_id, Moment.epoch(), role.rank())
+  var after = copy before, tx = saved_state.fake_tx(user_id, Moment.epoch(), role.rank)
   make_edit(edit after)
   saved_state.run_rules(before, after, edit tx)
   if tx.broken_rule is some(rule) { "{rule.text()}" } else { "" }
 }
 
 test "only a lead can set someone else's name" {
-  expect broken_rule("ann", :member, db => db.names.put("ann", "Ann")) == ""
-  expect broken_rule("bo", :staff, db => db.names.put("ann", "Ann")) == ""
-  expect broken_rule("bo", :member, db => db.names.put("ann", "Ann"))
+  expect broken_rule("ann", :engineer, db => db.names.put("ann", "Ann")) == ""
+  expect broken_rule("bo", :lead, db => db.names.put("ann", "Ann")) == ""
+  expect broken_rule("bo", :engineer, db => db.names.put("ann", "Ann"))
     == "only a lead can set someone else's name"
 }
 
 test "only a lead changes the network" {
   rule = "only a lead changes the network"
-  expect broken_rule("ann", :staff, db => db.links.put("d", link("d"))) == ""
-  expect broken_rule("ann", :member, db => db.links.put("d", link("d"))) == rule
-  expect broken_rule("ann", :member, db => db.links.remove("c")) == rule
+  expect broken_rule("ann", :lead, db => db.links.put("d", link("d"))) == ""
+  expect broken_rule("ann", :engineer, db => db.links.put("d", link("d"))) == rule
+  expect broken_rule("ann", :engineer, db => db.links.remove("c")) == rule
 }

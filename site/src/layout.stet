@@ -28,8 +28,7 @@ pub view Doorway(children: view()) in Layout {
 
 // Goes around the screens of someone who is signed in.
 pub view Shell(children: view()) in Layout {
-  live name = await Server.account.my_name()
-  live is_staff = await Server.account.is_staff()
+  live me = await Server.account.me()
 
   task live { await Server.follow_changes() }
 
@@ -38,14 +37,14 @@ pub view Shell(children: view()) in Layout {
       <a class="brand" href="/"><Icon name={icons.waypoints}/>"Keep One Path Up"</a>
       <nav>
         <NavLink section=""><Icon name={icons.cable}/>"Links"</NavLink>
-        if @is_staff {
+        if @me.role is :lead {
           <NavLink section="people"><Icon name={icons.users}/>"People"</NavLink>
         }
       </nav>
       <div class="row">
         <a class="row account" href="/account" aria-label="Your account">
-          <Avatar name={@name}/>
-          <span class="wide-only">{@name}</span>
+          <Avatar name={@me.name}/>
+          <span class="wide-only">{@me.name}</span>
         </a>
         <button
           class="ghost icon"

@@ -11,7 +11,7 @@ LinkRow is fields.Fields
 
 view LinksScreen() at "/" in Shell {
   live network = await Server.links.list()
-  live is_lead = await Server.account.is_staff()
+  live me = await Server.account.me()
   live rows = @network.links.map((id, link) => LinkRow { id, name: link.name, note: link.note })
   live columns = [data_table.column("name", "Link"), data_table.column("note", "Description")]
   live table = data_table.table(@rows, row => row.id, @columns, default_sort: "name")
@@ -20,7 +20,7 @@ view LinksScreen() at "/" in Shell {
   <header>
     <hgroup><h1>"Links"</h1><p>"What paths are made of, and what jobs take down."</p></hgroup>
   </header>
-  if @is_lead { <NewLinkForm/> }
+  if @me.role is :lead { <NewLinkForm/> }
   <DataTable table={@table} label="Links" empty="There are no links yet.">
     view cell(row, field) {
       match field {
