@@ -1,13 +1,74 @@
-// The carrier's network, as both the server and the page see it.
+// The carrier's network, and which parts of it are up. The server decides by these functions, and
+// the page draws by them.
 
 // A form shows the message that follows each `where`.
 pub type Name = Text
   where not it.is_blank() and it.char_count() <= 60, "Enter a name of up to 60 characters."
 
+pub type Title = Text
+  where not it.is_blank() and it.char_count() <= 100, "Enter a title of up to 100 characters."
+
 pub type Note = Text where it.char_count() <= 200, "Keep this to 200 characters."
+pub type JobNotes = Text where it.char_count() <= 4_000, "Keep the notes to 4,000 characters."
+pub type Minutes = Int where 1 <= it <= 43_200, "Enter from 1 to 43,200 minutes, which is 30 days."
+pub type LinkIds = List<Text> where not it.is_empty(), "Choose at least one link."
+pub type Paths = List<Path> where not it.is_empty(), "A service needs at least one path."
 
 pub data Link { name: Name, note: Note = "" }
+pub data Path { key id: Int, name: Name, links: LinkIds }
+pub data Service { name: Name, note: Note = "", paths: Paths }
+
+// What a job is to do. `links` are those that it takes down, and `minutes` is a forecast.
+pub data Work { title: Title, links: LinkIds, minutes: Minutes? = none, notes: JobNotes = "" }
 
 pub data Network {
-  links: Map<Text, Link> = Map(),  // by id
+  links: Map<Text, Link> = Map(),        // by id
+  services: Map<Text, Service> = Map(),  // by id
+  running: Map<Int, Work> = Map(),       // by job number
+}
+
+// Nothing saves whether a link is down, so there's no flag for the first of two jobs to clear.
+pub spec fn Network.is_down(self, link: Text) -> Bool {
+  any _, work in @running { work.links.has(link) }
+}
+
+pub fn Network.down_links(self) -> Set<Text> {
+  claim every link: Text { result.has(link) == @is_down(link) }
+
+  Set.of(@running.values().flat_map(work => work.links))
+}
+
+// The numbers of the running jobs that have any of these links down.
+pub fn Network.jobs_on(self, links: [Text]) -> List<Int> {
+  claim every number: Int {
+    result.has(number)
+      == (@running.get(number) is some(work) and any link in links { work.links.has(link) })
+  }
+
+  var numbers = List<Int>()
+  for number, work in @running {
+    if links.any(link => work.links.has(link)) { numbers.push(number) }
+  }
+
+  numbers
+}
+
+pub fn Path.is_up(self, down: Set<Text>) -> Bool { @links.all(link => not down.has(link)) }
+
+pub fn Service.paths_up(self, down: Set<Text>) -> Int { @paths.count(path => path.is_up(down)) }
+
+// The worst comes first. A service is only ever cut off in a forecast.
+pub type Health = cut_off | last_path | only_path | reduced | all_up
+
+pub fn Service.health(self, down: Set<Text>) -> Health {
+  spec whole_paths = @paths.count(path => every link in path.links { not down.has(link) })
+  claim (result is :cut_off) == (whole_paths == 0)
+  claim (result is :last_path) == (whole_paths == 1 and @paths.size > 1)
+
+  up = @paths_up(down)
+  match up {
+    0 => :cut_off
+    1 => if @paths.size == 1 { :only_path } else { :last_path }
+    else => if up < @paths.size { :reduced } else { :all_up }
+  }
 }

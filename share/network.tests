@@ -1,0 +1,36 @@
+// In these tests a link is a letter, so "ab" is a path or a job with the links a and b.
+
+pub fn letters(text: Str) -> List<Text> { text.bytes.map(letter => "{Char(letter)}") }
+
+pub fn service_with(name: Str, paths: [Str]) -> Service {
+  numbered =
+    List.filled_by(paths.size, id => Path { id, name: paths[id], links: letters(paths[id]) })
+  Service { name, paths: numbered }
+}
+
+pub fn work_on(links: Str) -> Work { Work { title: links, links: letters(links) } }
+
+test "a link stays down until every job on it has finished" {
+  var network = Network {}
+  network.running[1] = work_on("ab")
+  network.running[2] = work_on("bc")
+  expect network.jobs_on(["b"]) == [1, 2]
+
+  _ = network.running.swap_remove(1)
+  expect network.down_links() == Set.of(letters("bc"))
+  _ = network.running.swap_remove(2)
+  expect network.down_links().size == 0
+}
+
+fn health_of(paths: [Str], down: Str) -> Health {
+  service_with("Bank", paths).health(Set.of(letters(down)))
+}
+
+test "a service's health goes by its whole paths" {
+  expect health_of(["ab", "cd", "e"], "z") == :all_up
+  expect health_of(["ab", "cd", "e"], "ab") == :reduced
+  expect health_of(["ab", "cd", "e"], "ad") == :last_path
+  expect health_of(["ab", "cd", "e"], "ade") == :cut_off
+  expect health_of(["ab", "ac"], "a") == :cut_off
+  expect health_of(["ab"], "") == :only_path
+}

@@ -1,0 +1,61 @@
+// Whether a job may start, and if it may not, why.
+import ./network { Network, Path, Service }
+
+// A path that a job would leave alone, and the running jobs that have it down.
+pub data LostPath { name: Text, jobs: List<Int> }
+
+// A service that a job would cut off. If it has no other paths, the job takes them all by itself.
+pub data Risk { service: Text, other_paths: List<LostPath> }
+
+pub spec fn avoids(path: Path, taken: [Text]) -> Bool {
+  every link in path.links { not taken.has(link) }
+}
+
+// The brief's rule, for one service: with `taken` down too, it has a path whose links are all up.
+pub spec fn keeps_a_path(network: Network, service: Service, taken: [Text]) -> Bool {
+  any path in service.paths {
+    avoids(path, taken) and every link in path.links { not network.is_down(link) }
+  }
+}
+
+// The services that would have no path if `taken` went down now, by id. A job may start just when
+// its links have none.
+pub fn of_taking(network: Network, taken: [Text]) -> Map<Text, Risk> {
+  claim every id: Text {
+    result.has(id)
+      == (network.services.get(id) is some(service) and not keeps_a_path(network, service, taken))
+  }
+
+  claim every id, risk in result {
+    network.services.get(id) is some(service) and explains(risk, network, service, taken)
+  }
+
+  down = network.down_links()
+  var risks = Map<Text, Risk>()
+  for id, service in network.services {
+    if service.paths.any(path => is_spared(path, taken) and path.is_up(down)) { continue }
+    risks[id] = risk_to(network, service, taken)
+  }
+
+  risks
+}
+
+// A risk names its service, and just those running jobs that have taken the service's other paths.
+pub spec fn explains(risk: Risk, network: Network, service: Service, taken: [Text]) -> Bool {
+  risk.service == service.name and every number: Int {
+    (any lost in risk.other_paths { lost.jobs.has(number) })
+      == (network.running.get(number) is some(work) and any path in service.paths {
+        avoids(path, taken) and any link in path.links { work.links.has(link) }
+      })
+  }
+}
+
+fn risk_to(network: Network, service: Service, taken: [Text]) -> Risk {
+  claim explains(result, network, service, taken)
+
+  spared = service.paths.filter(path => is_spared(path, taken))
+  other_paths = spared.map(path => LostPath { name: path.name, jobs: network.jobs_on(path.links) })
+  Risk { service: service.name, other_paths }
+}
+
+fn is_spared(path: Path, taken: [Text]) -> Bool { not path.links.any(link => taken.has(link)) }
