@@ -55,6 +55,8 @@ pub fn Network.jobs_on(self, links: [Text]) -> List<Int> {
 
 pub fn Path.is_up(self, down: Set<Text>) -> Bool { @links.all(link => not down.has(link)) }
 
+pub fn Service.has_link(self, link: Text) -> Bool { @paths.any(path => path.links.has(link)) }
+
 pub fn Service.paths_up(self, down: Set<Text>) -> Int { @paths.count(path => path.is_up(down)) }
 
 // The worst comes first. A service is only ever cut off in a forecast.

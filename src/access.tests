@@ -39,7 +39,11 @@ fn set_up_users(name: Str) -> Customer {
   Customer {
     people: [engineer],
     staff: [copy lead],
-    staff_only: ["/_calls/people/*", "/_calls/links/add"],
+    staff_only: [
+      "/_calls/people/*",
+      "/_calls/links/* except /_calls/links/list",
+      "/_calls/services/*",
+    ],
     refused: [(signed_out, "/_calls/account/me")],
     leavers: [(leaver, lead.new_call(Server.people.set_disabled(leaver_id, true)))],
   }

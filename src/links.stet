@@ -1,6 +1,7 @@
 // The list of links, which a lead keeps.
+import calls { Edit, Seen }
 import server/backend { Tx, User }
-import ../share/network { Link, Name, Network }
+import ../share/network { Link, Network }
 import ./state { State }
 
 export query list(user: User, db: State) -> Network { db.network(user) }
@@ -10,4 +11,16 @@ export mutation add(edit db: State, edit tx: Tx, link: Link) -> Text {
   id = tx.new_id()
   db.save_link(id, link)
   id
+}
+
+export mutation update(edit db: State, edit tx: Tx, id: Text, change: Edit<Link>) -> Link {
+  link = change.over(db.link_to_change(tx, id))
+  db.save_link(id, link)
+  link
+}
+
+export mutation remove(edit db: State, edit tx: Tx, id: Text, seen: Seen<Link>) {
+  link = db.link_to_change(tx, id)
+  seen.check_unchanged(link)
+  db.remove_link(id, link)
 }

@@ -2,6 +2,7 @@
 // the reply is sent.
 part access
 part changes
+part lookups
 part rules
 
 import calls
@@ -10,7 +11,7 @@ import server/backend { User }
 import server/members
 import server/saved_state { Tx }
 import server/store
-import ../share/network { Link, Network }
+import ../share/network { Link, Network, Service }
 import ./roles { Role }
 
 // A form shows the message that follows each `where`.
@@ -20,13 +21,24 @@ pub type UserName = Text
 // Names that have the same key count as the same name.
 pub fn name_key(name: Str) -> Text { unicode.name_key(name).replace(" ", "") }
 
-pub data SavedLink { link: Link }
+// A removed link keeps its row, so that old jobs can still show its name.
+pub data SavedLink { link: Link, is_removed: Bool = false }
 
 pub data LinkIndexes { name: store.Index<Text> }
 
 pub LinkIndexes is store.Indexes<Text, SavedLink> {
   fn add_keys(edit self, _id: Text, saved: SavedLink) {
-    @name.add_unique(name_key(saved.link.name))
+    if not saved.is_removed { @name.add_unique(name_key(saved.link.name)) }
+  }
+}
+
+pub data SavedService { service: Service }
+
+pub data ServiceIndexes { name: store.Index<Text> }
+
+pub ServiceIndexes is store.Indexes<Text, SavedService> {
+  fn add_keys(edit self, _id: Text, saved: SavedService) {
+    @name.add_unique(name_key(saved.service.name))
   }
 }
 
@@ -36,6 +48,7 @@ pub type State {
   // By user id. Show these to others, and not email addresses.
   pub names: store.Table<Text, UserName> = store.Table(),
   links: store.Table<Text, SavedLink, store.InMemory, LinkIndexes> = store.Table(),
+  services: store.Table<Text, SavedService, store.InMemory, ServiceIndexes> = store.Table(),
 }
 
 pub State is store.Tables

@@ -1,11 +1,15 @@
 // These tests break each rule in rules.stet on purpose. The mutations never do, so nothing else
 // would notice if a rule were weakened or removed.
+import ../share/network { service_with }
+
+fn bank(paths: [Str]) -> SavedService { SavedService { service: service_with("Bank", paths) } }
 
 fn link(name: Str) -> SavedLink { SavedLink { link: Link { name } } }
 
 fn sample_state() -> State {
   var sample = State {}
   for id in ["a", "b", "c"] { sample.links.insert(id, link(id)) }
+  sample.services.insert("bank", bank(["a", "b"]))
   sample
 }
 
@@ -30,4 +34,13 @@ test "only a lead changes the network" {
   expect broken_rule("ann", :lead, db => db.links.put("d", link("d"))) == ""
   expect broken_rule("ann", :engineer, db => db.links.put("d", link("d"))) == rule
   expect broken_rule("ann", :engineer, db => db.links.remove("c")) == rule
+  expect broken_rule("ann", :engineer, db => db.services.remove("bank")) == rule
+}
+
+test "every link that's in use is on the list" {
+  rule = "every link that's in use is on the list"
+  removed = SavedLink { ..link("old"), is_removed: true }
+  expect broken_rule("lee", :lead, db => db.links.put("c", removed)) == ""
+  expect broken_rule("lee", :lead, db => db.links.put("b", removed)) == rule
+  expect broken_rule("lee", :lead, db => db.services.put("bank", bank(["b", "z"]))) == rule
 }

@@ -1,0 +1,40 @@
+// Services and their paths, which a lead keeps.
+import calls { Edit, Seen }
+import server/backend { Tx }
+import ../share/network { Service }
+import ./state { State }
+
+export mutation add(edit db: State, edit tx: Tx, service: Service) -> Text {
+  state.check_is_lead(tx)
+  check_paths_differ(service)
+  id = tx.new_id()
+  db.save_service(id, service)
+  id
+}
+
+export mutation update(edit db: State, edit tx: Tx, id: Text, change: Edit<Service>) -> Service {
+  service = change.over(db.service_to_change(tx, id))
+  check_paths_differ(service)
+  db.save_service(id, service)
+  service
+}
+
+export mutation remove(edit db: State, edit tx: Tx, id: Text, seen: Seen<Service>) {
+  seen.check_unchanged(db.service_to_change(tx, id))
+  db.remove_service(id)
+}
+
+// A copy of a path would look like a spare, and be none.
+fn check_paths_differ(service: Service) {
+  var ids = Set<Int>(), names = Set<Text>(), routes = Set<List<Text>>()
+  for path in service.paths {
+    if not ids.add(path.id) { fail calls.invalid("The same path is listed twice.") }
+    if not names.add(state.name_key(path.name)) {
+      fail calls.invalid("Two paths are called {path.name}. Give each its own name.")
+    }
+
+    if not routes.add(path.links.sorted()) {
+      fail calls.invalid("{path.name} has the same links as another path, so it isn't a spare.")
+    }
+  }
+}

@@ -1,0 +1,73 @@
+import server/scenarios
+import ../share/network { Link }
+import ./main { play }
+import ./team { Team }
+import ./links
+
+with scenarios
+
+test "a lead changes and removes a service, but not from a screen that's out of date" {
+  play(() => {
+    team = Team()
+    id = team.add_service("Bank", ["AB", "C"])
+    (first, second) = (team.service("Bank", ["AB", "C"]), team.service("Bank", ["AB", "D"]))
+    _ = team.lead.send(Server.services.update(id, Edit.of(first, second)))
+
+    stale = Edit.of(first, team.service("Bank", ["E"]))
+    expect team.lead.send(Server.services.update(id, stale)) fails e
+      and e.code == "changed_elsewhere"
+    expect team.lead.send(Server.services.remove(id, Seen.of(first))) fails e
+      and e.code == "changed_elsewhere"
+    expect team.network().services.values() == [second]
+
+    team.lead.send(Server.services.remove(id, Seen.of(second)))
+    expect team.network().services.size == 0
+  })
+}
+
+test "a service's mistakes are explained" {
+  play(() => {
+    team = Team()
+    _ = team.add_service("Bank", ["A"])
+    expect team.add_service("BANK ", ["B"]) fails e
+      and e.message == "There's already a service called Bank."
+    expect team.add_service("Clinic", ["AB", "BA"]) fails e
+      and e.message == "via BA has the same links as another path, so it isn't a spare."
+    expect team.add_service("Clinic", ["A", "A"]) fails e
+      and e.message.starts_with("Two paths are called via A.")
+    expect team.add_service("Clinic", ["AA"]) fails e
+      and e.message == "The same link is listed twice."
+  })
+}
+
+test "a link can't be removed while a service uses it, or used once it's removed" {
+  play(() => {
+    team = Team()
+    _ = team.add_service("Bank", ["B", "CA"])
+    expect team.lead.send(Server.links.remove(team.ids("A")[0], Seen.of(Link {
+      name: "A",
+    }))) fails e and e.message == "A can't be removed while it's used by Bank."
+
+    team.lead.send(Server.links.remove(team.ids("F")[0], Seen.of(Link { name: "F" })))
+    expect team.add_service("Clinic", ["F"]) fails e
+      and e.message.starts_with("One of those links has been removed.")
+    _ = team.lead.send(Server.links.add(Link { name: "F" }))
+  })
+}
+
+test "an engineer can't change links or services" {
+  play(() => {
+    team = Team()
+    (id, bank) = (team.add_service("Bank", ["A"]), team.service("Bank", ["A"]))
+    (link_id, link) = (copy team.ids("F")[0], Link { name: "F" })
+    expect team.ann.send(Server.services.add(team.service("Clinic", ["B"]))) fails e
+      and e.kind is :forbidden
+    expect team.ann.send(Server.services.update(id, Edit.of(bank, bank))) fails e
+      and e.kind is :forbidden
+    expect team.ann.send(Server.services.remove(id, Seen.of(bank))) fails e and e.kind is :forbidden
+    expect team.ann.send(Server.links.update(link_id, Edit.of(link, link))) fails e
+      and e.kind is :forbidden
+    expect team.ann.send(Server.links.remove(link_id, Seen.of(link))) fails e
+      and e.kind is :forbidden
+  })
+}
