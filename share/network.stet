@@ -53,6 +53,8 @@ pub fn Network.jobs_on(self, links: [Text]) -> List<Int> {
   numbers
 }
 
+pub fn Network.job_title(self, number: Int) -> Text { @running.get(number)?.title else "" }
+
 pub fn Path.is_up(self, down: Set<Text>) -> Bool { @links.all(link => not down.has(link)) }
 
 pub fn Service.has_link(self, link: Text) -> Bool { @paths.any(path => path.links.has(link)) }

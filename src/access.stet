@@ -7,6 +7,14 @@ pub fn check_is_lead(tx: Tx) {
   }
 }
 
+pub fn check_is_engineer(tx: Tx) {
+  if tx.role < Role.engineer.rank { fail calls.forbidden(only_engineers) }
+}
+
+const only_engineers = "Observers can't change jobs. Ask a lead to make you an engineer."
+
+pub fn State.open_jobs(self, _reader: User) -> Map<Int, SavedJob> { @unfinished_jobs() }
+
 pub fn State.network(self, _reader: User) -> Network { @current_network() }
 
 pub fn State.link_to_change(self, tx: Tx, id: Str) -> Link {
@@ -18,4 +26,49 @@ pub fn State.link_to_change(self, tx: Tx, id: Str) -> Link {
 pub fn State.service_to_change(self, tx: Tx, id: Str) -> Service {
   check_is_lead(tx)
   @services.get(id)?.service else fail calls.not_found("That service has been removed.")
+}
+
+// ## Who may do what to a job
+
+pub data Actor { id: Text, rank: Int }
+pub type JobAction = start | finish
+pub type Refusal = observer | wrong_stage | not_theirs
+
+// Returns why `actor` may not do this, or none if they may. The board asks this too, so the page
+// offers only what the server would allow.
+pub fn job_refusal(actor: Actor, job: SavedJob, action: JobAction) -> Refusal? {
+  if actor.rank < Role.engineer.rank { return :observer }
+  job_rules(
+    action,
+    job.stage,
+    is_theirs: job.engineer_id == actor.id,
+    is_lead: actor.rank >= Role.lead.rank,
+  )
+}
+
+// The first row that matches wins.
+table job_rules(action: JobAction, stage: Stage, is_theirs: Bool, is_lead: Bool) -> Refusal? {
+  :start  | :waiting | _     | _     => none
+  :finish | :running | false | false => :not_theirs
+  :finish | :running | _     | _     => none
+  _       | _        | _     | _     => :wrong_stage
+}
+
+// Returns the job if the caller may do `action` to it. Otherwise the page shows why they may not.
+pub fn State.job_to_change(self, tx: Tx, number: Int, action: JobAction) -> SavedJob {
+  job = @jobs.get(number) else fail calls.not_found("There's no such job.")
+  refusal = job_refusal(Actor { id: tx.user_id, rank: tx.role }, job, action) else return job
+  fail explain(refusal, job_code(number), job.stage, @names.get(job.engineer_id) else "someone")
+}
+
+fn explain(refusal: Refusal, code: Str, stage: Stage, engineer: Str) -> calls.CallError {
+  match (refusal, stage) {
+    (:observer, _) => calls.forbidden(only_engineers)
+    (:not_theirs, _) =>
+      calls.forbidden("{code} is {engineer}'s job, so only they or a lead can do that.")
+    (_, :waiting) => calls.invalid("{code} hasn't started yet.")
+    (_, :running) => calls.invalid("{engineer} is already running {code}.")
+    (_, :finished) => calls.invalid("{code} has already finished.")
+    (_, :canceled) => calls.invalid("{code} has been canceled.")
+  }
 }

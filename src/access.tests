@@ -1,18 +1,25 @@
+import calls { Seen }
 import server/access_test { Customer }
-import server/scenarios { anonymous }
+import server/scenarios { TestClient, anonymous }
 import server/two_worlds
+import ../share/network { Link, Path, Service, Work }
 import ./account { signed_in }
+import ./board
+import ./jobs
+import ./links
 import ./main { play }
 import ./people { invited }
+import ./services
 
 // This finds each export by itself, and fails if a visitor, someone who has left or a lower role
 // can use what isn't for them. Everyone works on the one network, so its routes are listed as
 // shared.
-test "each route keeps users apart" with scenarios {
+test "each route refuses those that it isn't for" with scenarios {
   set_time_limit(5m)
   access_test.run(play, set_up_users, [
     :shared("/_calls/reset/*"),
-    :shared("/_calls/links/list"),
+    :shared("/_calls/board/*"),
+    :shared("/_calls/jobs/*"),
   ])
 }
 
@@ -31,20 +38,38 @@ test "only a lead can tell what someone's email address is" with scenarios {
   })
 }
 
+// These list what's allowed, so that a route that's added later has to refuse them too.
+const for_anyone = "/_calls/account/sign_in /_calls/reset/* /_calls/session /_calls/sign_out"
+const not_for_visitors = "/_calls/* except {for_anyone}"
+const not_for_observers = "/_calls/* except {for_anyone} /_calls/account/* /_calls/board/*"
+
 // This is called for each of two engineers, on one server.
 fn set_up_users(name: Str) -> Customer {
   (engineer, signed_out, lead) = (invited(name).0, invited("old-{name}").0, signed_in("lead"))
   expect signed_out.post("/_calls/sign_out", "").status() == 204
+  (observer, _) = invited("watching-{name}", :observer)
   (leaver, leaver_id) = invited("left-{name}", :lead)
+  add_records(name, lead, engineer)
   Customer {
     people: [engineer],
     staff: [copy lead],
-    staff_only: [
-      "/_calls/people/*",
-      "/_calls/links/* except /_calls/links/list",
-      "/_calls/services/*",
-    ],
-    refused: [(signed_out, "/_calls/account/me")],
+    staff_only: ["/_calls/people/*", "/_calls/links/*", "/_calls/services/*"],
+    refused: [(signed_out, not_for_visitors), (observer, not_for_observers)],
     leavers: [(leaver, lead.new_call(Server.people.set_disabled(leaver_id, true)))],
   }
+}
+
+// Gives each route something to work on: a service, a waiting job and a running one.
+fn add_records(name: Str, lead: TestClient, engineer: TestClient) {
+  paths = List.filled_by(2, id => {
+    link_id = lead.send(Server.links.add(Link { name: "{name} link {id}" }))
+    Path { id, name: "{name} path {id}", links: [link_id] }
+  })
+
+  _ = lead.send(Server.services.add(Service { name, paths }))
+
+  adding = Server.jobs.add(Work { title: "{name} job", links: paths[0].links })
+  for _ in 0..2 { _ = engineer.send(adding) }
+  open = engineer.send(Server.board.current()).jobs
+  engineer.send(Server.jobs.start(Seen.of(open[open.size - 1].job)))
 }

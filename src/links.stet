@@ -1,10 +1,8 @@
 // The list of links, which a lead keeps.
 import calls { Edit, Seen }
-import server/backend { Tx, User }
-import ../share/network { Link, Network }
+import server/backend { Tx }
+import ../share/network { Link }
 import ./state { State }
-
-export query list(user: User, db: State) -> Network { db.network(user) }
 
 export mutation add(edit db: State, edit tx: Tx, link: Link) -> Text {
   state.check_is_lead(tx)

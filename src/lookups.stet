@@ -2,7 +2,41 @@
 part of state
 
 fn State.current_network(self) -> Network {
-  Network { links: @current_links(), services: @current_services() }
+  claim every link: Text { result.is_down(link) == @is_down(link) }
+  claim every id: Text {
+    identical(result.services.get(id), @services.row(id)?.service)
+  }
+
+  Network { links: @current_links(), services: @current_services(), running: @running_work() }
+}
+
+fn State.unfinished_jobs(self) -> Map<Int, SavedJob> {
+  claim every number: Int {
+    if @jobs.row(number) is some(job) and job.stage is :waiting | :running {
+      identical(result.get(number), some(job))
+    } else {
+      not result.has(number)
+    }
+  }
+
+  @jobs.all_with_key(it => it.is_open, true).to_map()
+}
+
+fn State.running_work(self) -> Map<Int, Work> {
+  claim every number: Int {
+    if @jobs.row(number) is some(job) and job.stage is :running {
+      identical(result.get(number), some(job.work))
+    } else {
+      not result.has(number)
+    }
+  }
+
+  var found = Map<Int, Work>()
+  for number, job in @unfinished_jobs() {
+    if job.stage is :running { found[number] = job.work }
+  }
+
+  found
 }
 
 fn State.current_links(self) -> Map<Text, Link> {
@@ -15,6 +49,8 @@ fn State.current_links(self) -> Map<Text, Link> {
 }
 
 fn State.current_services(self) -> Map<Text, Service> {
+  claim every id: Text { identical(result.get(id), @services.row(id)?.service) }
+
   var found = Map<Text, Service>()
   for id, saved in @services.all().to_map() { found[id] = saved.service }
   found
@@ -24,6 +60,11 @@ fn State.has_links(self, ids: [Text]) -> Bool { ids.all(id => @links.get(id)?.is
 
 // The names of everything that keeps a link from being removed.
 fn State.users_of(self, link: Text) -> List<Text> {
-  using = @services.all().values().filter(saved => saved.service.has_link(link))
-  using.map(saved => Text(saved.service.name))
+  services = @current_services().values().filter(service => service.has_link(link))
+  var users: List<Text> = services.map(service => Text(service.name))
+  for number, job in @unfinished_jobs() {
+    if job.work.links.has(link) { users.push(job_code(number)) }
+  }
+
+  users
 }

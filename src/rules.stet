@@ -2,13 +2,41 @@
 // saves nothing, and each `proved require` has `stet prove` show that no mutation would.
 part of state
 
+// These two are the brief's rule, said of the saved rows. They share nothing with the code that
+// decides, so a slip there can't change them too.
+spec fn State.is_down(self, link: Text) -> Bool {
+  any number: Int {
+    @jobs.row(number) is some(job) and job.stage is :running and job.work.links.has(link)
+  }
+}
+
+spec fn State.keeps_every_service_up(self, also_down: [Text]) -> Bool {
+  every id: Text {
+    if @services.row(id) is some(saved) {
+      any path in saved.service.paths {
+        every link in path.links { not @is_down(link) and not also_down.has(link) }
+      }
+    }
+  }
+}
+
+spec fn State.is_valid(self) -> Bool { @keeps_every_service_up([]) }
+
+pub proof fn new_state_is_valid() { claim State {}.is_valid() }
+
+fn State.is_every_service_up(self) -> Bool {
+  claim result == @is_valid()
+
+  risks.of_taking(@current_network(), []).size == 0
+}
+
 pub State is saved_state.Stored {
   keeps_members = true
   keeps_jobs = true
   staff_role = Role.lead.rank  // The lowest rank for an export that takes `Staff`.
 
   fn rules(before: State, after: State, edit tx: Tx) {
-    State { names, links, services } = after
+    State { names, links, services, jobs } = after
     is_lead = tx.role >= Role.lead.rank
 
     only_own_name = names.all_changes(before.names, (id, _, _) => id == tx.user_id)
@@ -18,21 +46,66 @@ pub State is saved_state.Stored {
       and services.all_changes(before.services, (_, _, _) => false)
     kept_network = tx.keeps_rule("only a lead changes the network", is_lead or same_network)
     proved require kept_network
+
+    in_order = jobs.all_changes(before.jobs, (_, was, now) => is_next_step(was, now))
+    kept_order = tx.keeps_rule("a job only goes forward, and is fixed once it starts", in_order)
+    proved require kept_order
+
+    actor = Actor { id: tx.user_id, rank: tx.role }
+    by_right_person = jobs.all_changes(before.jobs, (_, was, now) => may_take_step(actor, was, now))
+    kept_owners = tx.keeps_rule("a job is only changed by its engineer or a lead", by_right_person)
+    proved require kept_owners
+
+    // No mutation leaves it to the guard below to stop an outage.
+    if not tx.skips_proof {
+      proved require if before.is_valid() { after.is_valid() }
+    }
   }
 
   // A new release also tests these on the rows that it starts with.
   fn invariants(before: State, after: State, edit checks: saved_state.Checks) {
-    State { links, services, .. } = after
+    State { links, services, jobs, .. } = after
 
     links_exist = services.all_new_values(
       before.services,
       saved => saved.service.paths,
       paths => paths.all(path => after.has_links(path.links)),
     )
+      and jobs.all_changes(before.jobs, (_, _, now) => {
+        job = now else return true
+        job.stage is :finished | :canceled or after.has_links(job.work.links)
+      })
+
     links_stay = links.all_changes(
       before.links,
       (id, _, _) => after.has_links([id]) or after.users_of(id).is_empty(),
     )
     checks.guard_rule("every link that's in use is on the list", links_exist and links_stay)
+
+    checks.guard_rule("every service has a working path", after.is_every_service_up())
   }
+}
+
+// A job is none before it's added, and would be after it was deleted.
+fn is_next_step(was: SavedJob?, now: SavedJob?) -> Bool {
+  new_job = now else return false
+  old_job = was else return new_job.stage is :waiting
+  match (old_job.stage, new_job.stage) {
+    (:waiting, :waiting) => true
+    (:waiting, :running | :canceled) | (:running, :running | :finished) =>
+      new_job.work == old_job.work
+    else => false
+  }
+}
+
+fn may_take_step(actor: Actor, was: SavedJob?, now: SavedJob?) -> Bool {
+  new_job = now else return false
+  if actor.rank < Role.engineer.rank { return false }
+
+  // Any engineer may add a job, start one or take one over, but only in their own name.
+  old_job = was else return new_job.engineer_id == actor.id
+  if new_job.stage is :running { return new_job.engineer_id == actor.id }
+
+  new_job.engineer_id == old_job.engineer_id
+    and (old_job.engineer_id == actor.id or actor.rank >= Role.lead.rank)
 }

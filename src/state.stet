@@ -11,7 +11,9 @@ import server/backend { User }
 import server/members
 import server/saved_state { Tx }
 import server/store
-import ../share/network { Link, Network, Service }
+import ../share/network { Link, Network, Service, Work }
+import ../share/risks
+import ../share/wording { job_code }
 import ./roles { Role }
 
 // A form shows the message that follows each `where`.
@@ -42,6 +44,20 @@ pub ServiceIndexes is store.Indexes<Text, SavedService> {
   }
 }
 
+pub type Stage = waiting | running | finished | canceled
+
+// A job belongs to whoever added it, and then to whoever starts it or takes it over. `since` is
+// when it came to its stage.
+pub data SavedJob { work: Work, stage: Stage, engineer_id: Text, since: Moment }
+
+pub data JobIndexes { is_open: store.Index<Bool> }
+
+pub JobIndexes is store.Indexes<Int, SavedJob> {
+  fn add_keys(edit self, _number: Int, job: SavedJob) {
+    @is_open.add(job.stage is :waiting | :running)
+  }
+}
+
 // A map of the network shows where to cut it, so its tables are private to this module. Other
 // modules read them through access.stet, and edit them through changes.stet.
 pub type State {
@@ -49,6 +65,7 @@ pub type State {
   pub names: store.Table<Text, UserName> = store.Table(),
   links: store.Table<Text, SavedLink, store.InMemory, LinkIndexes> = store.Table(),
   services: store.Table<Text, SavedService, store.InMemory, ServiceIndexes> = store.Table(),
+  jobs: store.Table<Int, SavedJob, store.InMemory, JobIndexes> = store.Table(),
 }
 
 pub State is store.Tables

@@ -1,15 +1,24 @@
 // These tests break each rule in rules.stet on purpose. The mutations never do, so nothing else
 // would notice if a rule were weakened or removed.
-import ../share/network { service_with }
+import ../share/network { service_with, work_on }
 
 fn bank(paths: [Str]) -> SavedService { SavedService { service: service_with("Bank", paths) } }
 
 fn link(name: Str) -> SavedLink { SavedLink { link: Link { name } } }
 
+fn job(links: Str, stage: Stage, engineer_id: Str = "ann") -> SavedJob {
+  SavedJob { work: work_on(links), stage, engineer_id, since: Moment.epoch() }
+}
+
+// The bank's paths are a and b. Ann is running a job on a, has one waiting on b, and has finished
+// one.
 fn sample_state() -> State {
   var sample = State {}
   for id in ["a", "b", "c"] { sample.links.insert(id, link(id)) }
   sample.services.insert("bank", bank(["a", "b"]))
+  sample.jobs.insert(1, job("a", :running))
+  sample.jobs.insert(2, job("b", :waiting))
+  sample.jobs.insert(3, job("c", :finished))
   sample
 }
 
@@ -43,4 +52,32 @@ test "every link that's in use is on the list" {
   expect broken_rule("lee", :lead, db => db.links.put("c", removed)) == ""
   expect broken_rule("lee", :lead, db => db.links.put("b", removed)) == rule
   expect broken_rule("lee", :lead, db => db.services.put("bank", bank(["b", "z"]))) == rule
+  expect broken_rule("ann", :engineer, db => db.jobs.put(4, job("z", :waiting))) == rule
+}
+
+test "every service has a working path" {
+  rule = "every service has a working path"
+  expect broken_rule("ann", :engineer, db => db.jobs.put(2, job("b", :running))) == rule
+  expect broken_rule("lee", :lead, db => db.services.put("bank", bank(["ab"]))) == rule
+}
+
+test "a job only goes forward, and is fixed once it starts" {
+  rule = "a job only goes forward, and is fixed once it starts"
+  expect broken_rule("ann", :lead, db => db.jobs.put(1, job("a", :finished))) == ""
+  expect broken_rule("ann", :lead, db => db.jobs.put(1, job("a", each(:waiting, :canceled))))
+    == rule
+  expect broken_rule("ann", :lead, db => db.jobs.put(1, job("c", :running))) == rule
+  expect broken_rule("ann", :lead, db => db.jobs.put(2, job("b", :finished))) == rule
+  expect broken_rule("ann", :lead, db => db.jobs.put(each(3, 4), job("c", :running))) == rule
+  expect broken_rule("ann", :lead, db => db.jobs.remove(each(1, 2, 3))) == rule
+}
+
+test "a job is only changed by its engineer or a lead" {
+  rule = "a job is only changed by its engineer or a lead"
+  expect broken_rule("lee", :lead, db => db.jobs.put(1, job("a", :finished))) == ""
+  expect broken_rule("bo", :engineer, db => db.jobs.put(1, job("a", :finished, each("ann", "bo"))))
+    == rule
+  expect broken_rule("bo", :engineer, db => db.jobs.put(each(2, 4), job("c", :waiting))) == rule
+  expect broken_rule("ann", :engineer, db => db.jobs.put(1, job("a", :running, "bo"))) == rule
+  expect broken_rule("ann", :observer, db => db.jobs.put(1, job("a", :finished))) == rule
 }

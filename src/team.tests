@@ -1,7 +1,10 @@
 // What the scenes start from: a lead, two engineers, and links that are called A to F.
+import calls { Seen }
 import server/scenarios { TestClient }
-import ../share/network { letters, Link, Network, Path, Service }
+import ../share/network { letters, Link, Network, Path, Service, Work }
 import ./account { signed_in }
+import ./board { Job }
+import ./jobs
 import ./links
 import ./people { invited }
 import ./services
@@ -31,4 +34,26 @@ pub fn Team.add_service(self, name: Str, paths: [Str]) -> Text {
   @lead.send(Server.services.add(@service(name, paths)))
 }
 
-pub fn Team.network(self) -> Network { @ann.send(Server.links.list()) }
+pub fn Team.network(self) -> Network { @lead.send(Server.board.current()).network }
+
+// The names of the links that are down, as one word.
+pub fn Team.down(self) -> Text {
+  down = @network().down_links()
+  @link_ids.keys().filter(name => down.has(@ids(name)[0])).join("")
+}
+
+// A job's title is "Work on AB" and so on.
+pub fn Team.work(self, names: Str) -> Work { Work { title: "Work on {names}", links: @ids(names) } }
+
+// Ann adds a job, and this returns its number.
+pub fn Team.add_job(self, names: Str) -> Int { @ann.send(Server.jobs.add(@work(names))) }
+
+// A waiting or running job, as the board has it now.
+pub fn Team.seen(self, number: Int) -> Seen<Job> {
+  open = @lead.send(Server.board.current()).jobs
+  Seen.of((open.first_where(it => it.job.number == number) else panic("it isn't open")).job)
+}
+
+pub fn Team.start(self, number: Int) { @ann.send(Server.jobs.start(@seen(number))) }
+
+pub fn Team.finish(self, number: Int) { @ann.send(Server.jobs.finish(@seen(number))) }

@@ -2,6 +2,7 @@
 import fields
 import extra/data_table { DataTable }
 import ../../src/account
+import ../../src/board
 import ../../src/links
 import ./layout { Field, Shell }
 
@@ -10,7 +11,8 @@ data LinkRow { id: Text, name: Text, note: Text }
 LinkRow is fields.Fields
 
 view LinksScreen() at "/" in Shell {
-  live network = await Server.links.list()
+  live current = await Server.board.current()
+  live network = @current.network
   live me = await Server.account.me()
   live rows = @network.links.map((id, link) => LinkRow { id, name: link.name, note: link.note })
   live columns = [data_table.column("name", "Link"), data_table.column("note", "Description")]

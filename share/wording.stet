@@ -1,0 +1,27 @@
+// Sentences that both the server's refusals and the page use.
+import ./network { Network }
+import ./risks { LostPath, Risk }
+
+pub fn job_code(number: Int) -> Text { "J-{number}" }
+
+// Gives "a", "a and b" or "a, b and c".
+pub fn listed(items: [Text]) -> Text {
+  last = items.last() else return ""
+  if items.size == 1 { last } else { "{items[..items.size - 1].join(", ")} and {last}" }
+}
+
+pub fn describe_risk(network: Network, risk: Risk) -> Text {
+  if risk.other_paths.is_empty() {
+    return "It takes down every path of {risk.service} by itself."
+  }
+
+  reasons = risk.other_paths.map(path => describe_lost_path(network, path))
+  "It would cut off {risk.service}: {reasons.join("; ")}."
+}
+
+fn describe_lost_path(network: Network, path: LostPath) -> Text {
+  jobs = path.jobs.map(number => "{job_code(number)} ({network.job_title(number)})")
+  "“{path.name}” is down for {listed(jobs)}"
+}
+
+expect listed([]) == "" and listed(["a"]) == "a" and listed(["a", "b", "c"]) == "a, b and c"

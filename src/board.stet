@@ -1,0 +1,30 @@
+// The network and its open jobs. They're sent together, so that a screen never mixes two moments.
+import server/backend { User }
+import ../share/network { Network, Work }
+import ./account
+import ./state { Actor, JobAction, SavedJob, Stage, State }
+
+// All that a decision about a job depends on. `engineer` is a name.
+pub data Job { key number: Int, work: Work, stage: Stage, engineer: Text, since: Moment }
+
+pub fn Job.new(db: State, number: Int, saved: SavedJob) -> Job {
+  engineer = account.name_of(db, saved.engineer_id)
+  Job { number, work: saved.work, stage: saved.stage, engineer, since: saved.since }
+}
+
+// `allowed` is what this reader may do to the job. Starting it also needs the network to allow it.
+pub data ListedJob { job: Job, allowed: List<JobAction> }
+
+pub fn ListedJob.new(db: State, user: User, number: Int, saved: SavedJob) -> ListedJob {
+  actor = Actor { id: user.id, rank: user.role }
+  allowed = JobAction.all.filter(action => state.job_refusal(actor, saved, action) is none)
+  ListedJob { job: Job(db, number, saved), allowed }
+}
+
+// `jobs` are those that are waiting or running, oldest first.
+pub data Board { network: Network, jobs: List<ListedJob> }
+
+export query current(user: User, db: State) -> Board {
+  jobs = db.open_jobs(user).map((number, saved) => ListedJob(db, user, number, saved))
+  Board { network: db.network(user), jobs }
+}

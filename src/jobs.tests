@@ -1,0 +1,117 @@
+// These scenes call the server directly, as anyone could.
+import tasks
+import server/scenarios { anonymous, kill, wait }
+import ../share/network { Link }
+import ./links
+import ./main { play }
+import ./people { invited }
+import ./team { Team }
+
+with scenarios
+
+test "a job on a service's last path waits until another path is back" {
+  play(() => {
+    team = Team()
+    _ = team.add_service("Bank", ["AB", "CD"])
+    (first, second) = (team.add_job("A"), team.add_job("D"))
+    team.start(first)
+    expect team.start(second) fails e
+      and e.message
+        == "J-2 can't start. It would cut off Bank: “via AB” is down for J-1 (Work on A)."
+    team.finish(first)
+    team.start(second)
+    expect team.down() == "D"
+  })
+}
+
+test "a link stays down until the last job on it has finished, through a restart and a day" {
+  play(() => {
+    team = Team()
+    _ = team.add_service("Bank", ["A", "C"])
+    (first, second, other) = (team.add_job("AB"), team.add_job("A"), team.add_job("C"))
+    team.start(first)
+    team.start(second)
+    team.finish(first)
+    kill()
+    scenarios.start([])
+    wait(24h)
+    expect team.down() == "A"
+    expect team.start(other) fails e and e.message.ends_with("is down for J-2 (Work on A).")
+    team.finish(second)
+    team.start(other)
+  })
+}
+
+test "three people press Start together on a service's three paths, and just two jobs start" {
+  play(() => {
+    team = Team()
+    _ = team.add_service("Bank", ["A", "B", "C"])
+    starts = ["A", "B", "C"].map(link => Server.jobs.start(team.seen(team.add_job(link))))
+    people = [team.ann, team.bo, team.lead]
+    replies = simulate(only: [], () => tasks.map_index(3, i => people[i].post_call(starts[i])))
+    expect replies.count(reply => reply.status() == 200) == 2
+    expect replies.count(reply => reply.contains("It would cut off Bank")) == 1
+    expect team.down().size == 2
+  })
+}
+
+test "the second person to start the same job is told who has it" {
+  play(() => {
+    team = Team()
+    seen = team.seen(team.add_job("A"))
+    team.bo.send(Server.jobs.start(seen))
+    expect team.ann.send(Server.jobs.start(seen)) fails e
+      and e.message == "bo is already running J-1."
+  })
+}
+
+test "a start that's sent again after a crash or a disk failure still succeeds, once" {
+  play(() => {
+    team = Team()
+    starting = Server.jobs.start(team.seen(team.add_job("A")))
+    same_call = team.ann.with_header("idempotency-key", "start-1")
+    _ = simulate(() => same_call.post_call(starting))
+    same_call.send(starting)
+    expect team.down() == "A"
+  })
+}
+
+test "only the engineer who started a job, or a lead, can finish it" {
+  play(() => {
+    team = Team()
+    number = team.add_job("A")
+    expect team.finish(number) fails e and e.message == "J-1 hasn't started yet."
+    team.bo.send(Server.jobs.start(team.seen(number)))
+    expect team.finish(number) fails e
+      and e.message == "J-1 is bo's job, so only they or a lead can do that."
+
+    finishing = Server.jobs.finish(team.seen(number))
+    team.lead.send(finishing)
+    expect team.bo.send(finishing) fails e and e.message == "J-1 has already finished."
+  })
+}
+
+test "an observer only watches, and a stranger can't do even that" {
+  play(() => {
+    (team, (observer, _)) = (Team(), invited("cy", :observer))
+    starting = Server.jobs.start(team.seen(team.add_job("A")))
+    expect observer.send(Server.board.current()).jobs[0].allowed.is_empty()
+    expect observer.send(starting) fails e and e.kind is :forbidden
+    expect observer.send(Server.jobs.add(team.work("A"))) fails e and e.kind is :forbidden
+    expect anonymous().send(starting) fails e and e.kind is :signed_out
+    expect anonymous().send(Server.board.current()) fails e and e.kind is :signed_out
+  })
+}
+
+test "a lead can't leave a service with no working path, or remove a link that a job needs" {
+  play(() => {
+    team = Team()
+    team.start(team.add_job("A"))
+    _ = team.add_job("AB")
+    expect team.add_service("Bank", ["AB", "AC"]) fails e
+      and e.message.starts_with("Running jobs have every one of those paths down.")
+    expect team.lead.send(Server.links.remove(team.ids("A")[0], Seen.of(Link {
+      name: "A",
+    }))) fails e and e.message == "A can't be removed while it's used by J-1 and J-2."
+  })
+}
