@@ -31,7 +31,7 @@ pub fn State.service_to_change(self, tx: Tx, id: Str) -> Service {
 // ## Who may do what to a job
 
 pub data Actor { id: Text, rank: Int }
-pub type JobAction = start | finish
+pub type JobAction = update | cancel | start | take_over | finish
 pub type Refusal = observer | wrong_stage | not_theirs
 
 // Returns why `actor` may not do this, or none if they may. The board asks this too, so the page
@@ -48,10 +48,13 @@ pub fn job_refusal(actor: Actor, job: SavedJob, action: JobAction) -> Refusal? {
 
 // The first row that matches wins.
 table job_rules(action: JobAction, stage: Stage, is_theirs: Bool, is_lead: Bool) -> Refusal? {
-  :start  | :waiting | _     | _     => none
-  :finish | :running | false | false => :not_theirs
-  :finish | :running | _     | _     => none
-  _       | _        | _     | _     => :wrong_stage
+  :start             | :waiting | _     | _     => none
+  :update or :cancel | :waiting | false | false => :not_theirs
+  :update or :cancel | :waiting | _     | _     => none
+  :take_over         | :running | false | _     => none
+  :finish            | :running | false | false => :not_theirs
+  :finish            | :running | _     | _     => none
+  _                  | _        | _     | _     => :wrong_stage
 }
 
 // Returns the job if the caller may do `action` to it. Otherwise the page shows why they may not.

@@ -43,6 +43,11 @@ pub fn State.add_job(edit self, edit tx: Tx, work: Work) -> Int {
   number
 }
 
+pub fn State.edit_job(edit self, number: Int, job: SavedJob) {
+  @check_links(job.work.links)
+  @save_job(number, job)
+}
+
 pub fn State.start_job(edit self, edit tx: Tx, number: Int, job: SavedJob) {
   @check_can_take(number, job.work.links)
   @save_job(number, SavedJob { ..job, stage: :running, engineer_id: tx.user_id, since: tx.now })

@@ -1,6 +1,6 @@
 // What engineers do to jobs. A screen may be out of date, so each decision comes with the job as
 // the person saw it, and is refused if that has changed.
-import calls { Seen }
+import calls { Edit, Seen }
 import server/backend { Tx }
 import ../share/network { Work }
 import ./board { Job }
@@ -12,11 +12,29 @@ export mutation add(edit db: State, edit tx: Tx, work: Work) -> Int {
   db.add_job(edit tx, work)
 }
 
+export mutation update(edit db: State, edit tx: Tx, number: Int, change: Edit<Work>) -> Work {
+  saved = db.job_to_change(tx, number, :update)
+  work = change.over(saved.work)
+  if work != saved.work { db.edit_job(number, SavedJob { ..saved, work }) }
+  work
+}
+
+export mutation cancel(edit db: State, edit tx: Tx, seen: Seen<Job>) {
+  saved = job_as_seen(db, tx, seen, :cancel)
+  db.save_job(seen.value.number, SavedJob { ..saved, stage: :canceled, since: tx.now })
+}
+
 // Mutations run one at a time, so of two that are sent together, the second sees the first's links
 // as down.
 export mutation start(edit db: State, edit tx: Tx, seen: Seen<Job>) {
   saved = job_as_seen(db, tx, seen, :start)
   db.start_job(edit tx, seen.value.number, saved)
+}
+
+// For a job that outlasts its engineer's shift.
+export mutation take_over(edit db: State, edit tx: Tx, seen: Seen<Job>) {
+  saved = job_as_seen(db, tx, seen, :take_over)
+  db.save_job(seen.value.number, SavedJob { ..saved, engineer_id: tx.user_id })
 }
 
 export mutation finish(edit db: State, edit tx: Tx, seen: Seen<Job>) {

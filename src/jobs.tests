@@ -115,3 +115,45 @@ test "a lead can't leave a service with no working path, or remove a link that a
     }))) fails e and e.message == "A can't be removed while it's used by J-1 and J-2."
   })
 }
+
+test "a job that has been edited isn't started from a screen that shows its old links" {
+  play(() => {
+    team = Team()
+    as_it_was = team.seen(team.add_job("A"))
+    _ = team.ann.send(Server.jobs.update(1, Edit.of(team.work("A"), team.work("B"))))
+    expect team.bo.send(Server.jobs.start(as_it_was)) fails e and e.code == "changed_elsewhere"
+    team.bo.send(Server.jobs.start(team.seen(1)))
+    expect team.down() == "B"
+  })
+}
+
+test "a job can only be edited or canceled while it waits, by whoever added it or a lead" {
+  play(() => {
+    team = Team()
+    canceling = Server.jobs.cancel(team.seen(team.add_job("A")))
+    editing = Server.jobs.update(1, Edit.of(team.work("A"), team.work("B")))
+    expect team.bo.send(editing) fails e and e.kind is :forbidden
+    expect team.bo.send(canceling) fails e and e.kind is :forbidden
+
+    team.start(1)
+    expect team.lead.send(editing) fails e and e.message == "ann is already running J-1."
+    expect team.lead.send(canceling) fails e and e.message == "ann is already running J-1."
+
+    second = team.seen(team.add_job("B"))
+    team.lead.send(Server.jobs.cancel(second))
+    expect team.ann.send(Server.jobs.start(second)) fails e
+      and e.message == "J-2 has been canceled."
+  })
+}
+
+test "whoever takes over a running job is then the one to finish it" {
+  play(() => {
+    team = Team()
+    team.start(team.add_job("A"))
+    team.bo.send(Server.jobs.take_over(team.seen(1)))
+    expect team.finish(1) fails e and e.kind is :forbidden
+    expect team.down() == "A"
+    team.bo.send(Server.jobs.finish(team.seen(1)))
+    expect team.down() == ""
+  })
+}
