@@ -17,6 +17,15 @@ pub fn State.open_jobs(self, _reader: User) -> Map<Int, SavedJob> { @unfinished_
 
 pub fn State.network(self, _reader: User) -> Network { @current_network() }
 
+pub fn State.log_page(
+  self,
+  _reader: User,
+  cursor: Str,
+  size: Int,
+) -> store.Page<(Text, SavedEntry)> {
+  @log.all().reversed().page(cursor, size, (id, entry) => some((copy id, copy entry)))
+}
+
 pub fn State.link_to_change(self, tx: Tx, id: Str) -> Link {
   check_is_lead(tx)
   if @links.get(id) is some(saved) and not saved.is_removed { return saved.link }

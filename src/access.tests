@@ -19,6 +19,7 @@ test "each route refuses those that it isn't for" with scenarios {
   access_test.run(play, set_up_users, [
     :shared("/_calls/reset/*"),
     :shared("/_calls/board/*"),
+    :shared("/_calls/history/*"),
     :shared("/_calls/jobs/*"),
   ])
 }
@@ -40,8 +41,9 @@ test "only a lead can tell what someone's email address is" with scenarios {
 
 // These list what's allowed, so that a route that's added later has to refuse them too.
 const for_anyone = "/_calls/account/sign_in /_calls/reset/* /_calls/session /_calls/sign_out"
+const for_reading = "/_calls/board/* /_calls/history/*"
 const not_for_visitors = "/_calls/* except {for_anyone}"
-const not_for_observers = "/_calls/* except {for_anyone} /_calls/account/* /_calls/board/*"
+const not_for_observers = "/_calls/* except {for_anyone} /_calls/account/* {for_reading}"
 
 // This is called for each of two engineers, on one server.
 fn set_up_users(name: Str) -> Customer {

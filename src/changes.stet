@@ -1,24 +1,26 @@
-// The only functions that edit State's private tables.
+// The only functions that edit State's private tables. Each one logs what it does.
 part of state
 
-pub fn State.save_link(edit self, id: Str, link: Link) {
+pub fn State.save_link(edit self, edit tx: Tx, id: Str, link: Link) {
   if @links.find(it => it.name, name_key(link.name)) is some((other_id, other)) and other_id != id {
     fail calls.invalid("There's already a link called {other.link.name}.", field: "name")
   }
 
+  @add_to_log(edit tx, if @links.has(id) { :edited } else { :added }, :link(id), link.name)
   @links.put(id, SavedLink { link })
 }
 
-pub fn State.remove_link(edit self, id: Text, link: Link) {
+pub fn State.remove_link(edit self, edit tx: Tx, id: Text, link: Link) {
   users = @users_of(id)
   if not users.is_empty() {
     fail calls.invalid("{link.name} can't be removed while it's used by {wording.listed(users)}.")
   }
 
+  @add_to_log(edit tx, :removed, :link(id), link.name)
   @links.put(id, SavedLink { link, is_removed: true })
 }
 
-pub fn State.save_service(edit self, id: Str, service: Service) {
+pub fn State.save_service(edit self, edit tx: Tx, id: Str, service: Service) {
   if @services.find(it => it.name, name_key(service.name)) is some((other_id, other))
       and other_id != id {
     fail calls.invalid("There's already a service called {other.service.name}.", field: "name")
@@ -31,29 +33,44 @@ pub fn State.save_service(edit self, id: Str, service: Service) {
     )
   }
 
+  deed: Deed = if @services.has(id) { :edited } else { :added }
+  @add_to_log(edit tx, deed, :service(id), service.name)
   @services.put(id, SavedService { service })
 }
 
-pub fn State.remove_service(edit self, id: Str) { @services.remove(id) }
+pub fn State.remove_service(edit self, edit tx: Tx, id: Str, service: Service) {
+  @add_to_log(edit tx, :removed, :service(id), service.name)
+  @services.remove(id)
+}
 
 pub fn State.add_job(edit self, edit tx: Tx, work: Work) -> Int {
   @check_links(work.links)
   number = @jobs.size() + 1  // Jobs are never deleted, so this is a new number.
+  @add_to_log(edit tx, :added, :job(number), work.title)
   @jobs.insert(number, SavedJob { work, stage: :waiting, engineer_id: tx.user_id, since: tx.now })
   number
 }
 
-pub fn State.edit_job(edit self, number: Int, job: SavedJob) {
+pub fn State.edit_job(edit self, edit tx: Tx, number: Int, job: SavedJob) {
   @check_links(job.work.links)
-  @save_job(number, job)
+  @save_job(edit tx, :edited, number, job)
 }
 
 pub fn State.start_job(edit self, edit tx: Tx, number: Int, job: SavedJob) {
   @check_can_take(number, job.work.links)
-  @save_job(number, SavedJob { ..job, stage: :running, engineer_id: tx.user_id, since: tx.now })
+  running = SavedJob { ..job, stage: :running, engineer_id: tx.user_id, since: tx.now }
+  @save_job(edit tx, :started, number, running)
 }
 
-pub fn State.save_job(edit self, number: Int, job: SavedJob) { @jobs.put(number, job) }
+pub fn State.save_job(edit self, edit tx: Tx, deed: Deed, number: Int, job: SavedJob) {
+  @add_to_log(edit tx, deed, :job(number), job.work.title)
+  @jobs.put(number, job)
+}
+
+fn State.add_to_log(edit self, edit tx: Tx, deed: Deed, subject: Subject, name: Str) {
+  entry = SavedEntry { at: tx.now, user_id: tx.user_id, deed, subject, name }
+  @log.insert(tx.new_id(), entry)
+}
 
 // The rules would all hold if every start were refused, so this claims exactly when one isn't.
 fn State.check_can_take(self, number: Int, links: [Text]) {

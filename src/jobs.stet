@@ -15,13 +15,14 @@ export mutation add(edit db: State, edit tx: Tx, work: Work) -> Int {
 export mutation update(edit db: State, edit tx: Tx, number: Int, change: Edit<Work>) -> Work {
   saved = db.job_to_change(tx, number, :update)
   work = change.over(saved.work)
-  if work != saved.work { db.edit_job(number, SavedJob { ..saved, work }) }
+  if work != saved.work { db.edit_job(edit tx, number, SavedJob { ..saved, work }) }
   work
 }
 
 export mutation cancel(edit db: State, edit tx: Tx, seen: Seen<Job>) {
   saved = job_as_seen(db, tx, seen, :cancel)
-  db.save_job(seen.value.number, SavedJob { ..saved, stage: :canceled, since: tx.now })
+  canceled = SavedJob { ..saved, stage: :canceled, since: tx.now }
+  db.save_job(edit tx, :canceled, seen.value.number, canceled)
 }
 
 // Mutations run one at a time, so of two that are sent together, the second sees the first's links
@@ -34,12 +35,14 @@ export mutation start(edit db: State, edit tx: Tx, seen: Seen<Job>) {
 // For a job that outlasts its engineer's shift.
 export mutation take_over(edit db: State, edit tx: Tx, seen: Seen<Job>) {
   saved = job_as_seen(db, tx, seen, :take_over)
-  db.save_job(seen.value.number, SavedJob { ..saved, engineer_id: tx.user_id })
+  taken = SavedJob { ..saved, engineer_id: tx.user_id }
+  db.save_job(edit tx, :took_over, seen.value.number, taken)
 }
 
 export mutation finish(edit db: State, edit tx: Tx, seen: Seen<Job>) {
   saved = job_as_seen(db, tx, seen, :finish)
-  db.save_job(seen.value.number, SavedJob { ..saved, stage: :finished, since: tx.now })
+  finished = SavedJob { ..saved, stage: :finished, since: tx.now }
+  db.save_job(edit tx, :finished, seen.value.number, finished)
 }
 
 fn job_as_seen(db: State, tx: Tx, seen: Seen<Job>, action: JobAction) -> SavedJob {

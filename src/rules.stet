@@ -36,7 +36,7 @@ pub State is saved_state.Stored {
   staff_role = Role.lead.rank  // The lowest rank for an export that takes `Staff`.
 
   fn rules(before: State, after: State, edit tx: Tx) {
-    State { names, links, services, jobs } = after
+    State { names, links, services, jobs, log } = after
     is_lead = tx.role >= Role.lead.rank
 
     only_own_name = names.all_changes(before.names, (id, _, _) => id == tx.user_id)
@@ -55,6 +55,17 @@ pub State is saved_state.Stored {
     by_right_person = jobs.all_changes(before.jobs, (_, was, now) => may_take_step(actor, was, now))
     kept_owners = tx.keeps_rule("a job is only changed by its engineer or a lead", by_right_person)
     proved require kept_owners
+
+    kept_log = tx.keeps_rule("the log is never rewritten", log.all_old_rows(before.log, _ => false))
+    proved require kept_log
+
+    all_logged = jobs.all_changes(before.jobs, (id, _, _) => is_logged(before, after, :job(id)))
+      and services.all_changes(
+        before.services,
+        (id, _, _) => is_logged(before, after, :service(id)),
+      )
+      and links.all_changes(before.links, (id, _, _) => is_logged(before, after, :link(id)))
+    tx.guard_rule("every change is logged", all_logged)
 
     // No mutation leaves it to the guard below to stop an outage.
     if not tx.skips_proof {
@@ -108,4 +119,9 @@ fn may_take_step(actor: Actor, was: SavedJob?, now: SavedJob?) -> Bool {
 
   new_job.engineer_id == old_job.engineer_id
     and (old_job.engineer_id == actor.id or actor.rank >= Role.lead.rank)
+}
+
+fn is_logged(before: State, after: State, subject: Subject) -> Bool {
+  key = subject.key()
+  after.log.count_by(it => it.subject, key) > before.log.count_by(it => it.subject, key)
 }

@@ -8,20 +8,21 @@ export mutation add(edit db: State, edit tx: Tx, service: Service) -> Text {
   state.check_is_lead(tx)
   check_paths_differ(service)
   id = tx.new_id()
-  db.save_service(id, service)
+  db.save_service(edit tx, id, service)
   id
 }
 
 export mutation update(edit db: State, edit tx: Tx, id: Text, change: Edit<Service>) -> Service {
   service = change.over(db.service_to_change(tx, id))
   check_paths_differ(service)
-  db.save_service(id, service)
+  db.save_service(edit tx, id, service)
   service
 }
 
 export mutation remove(edit db: State, edit tx: Tx, id: Text, seen: Seen<Service>) {
-  seen.check_unchanged(db.service_to_change(tx, id))
-  db.remove_service(id)
+  service = db.service_to_change(tx, id)
+  seen.check_unchanged(service)
+  db.remove_service(edit tx, id, service)
 }
 
 // A copy of a path would look like a spare, and be none.

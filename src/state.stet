@@ -58,6 +58,26 @@ pub JobIndexes is store.Indexes<Int, SavedJob> {
   }
 }
 
+pub type Deed = added | edited | removed | canceled | started | took_over | finished
+pub type Subject = job(number: Int) | service(id: Text) | link(id: Text)
+
+fn Subject.key(self) -> Text {
+  match self {
+    :job(number) => "job {number}"
+    :service(id) => "service {id}"
+    :link(id) => "link {id}"
+  }
+}
+
+// One line of the log. `name` is what the subject was called at the time.
+pub data SavedEntry { at: Moment, user_id: Text, deed: Deed, subject: Subject, name: Text }
+
+pub data LogIndexes { subject: store.Index<Text> }
+
+pub LogIndexes is store.Indexes<Text, SavedEntry> {
+  fn add_keys(edit self, _id: Text, entry: SavedEntry) { @subject.add(entry.subject.key()) }
+}
+
 // A map of the network shows where to cut it, so its tables are private to this module. Other
 // modules read them through access.stet, and edit them through changes.stet.
 pub type State {
@@ -66,6 +86,7 @@ pub type State {
   links: store.Table<Text, SavedLink, store.InMemory, LinkIndexes> = store.Table(),
   services: store.Table<Text, SavedService, store.InMemory, ServiceIndexes> = store.Table(),
   jobs: store.Table<Int, SavedJob, store.InMemory, JobIndexes> = store.Table(),
+  log: store.Table<Text, SavedEntry, store.InMemory, LogIndexes> = store.Table(),
 }
 
 pub State is store.Tables

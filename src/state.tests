@@ -10,6 +10,10 @@ fn job(links: Str, stage: Stage, engineer_id: Str = "ann") -> SavedJob {
   SavedJob { work: work_on(links), stage, engineer_id, since: Moment.epoch() }
 }
 
+fn entry(subject: Subject) -> SavedEntry {
+  SavedEntry { at: Moment.epoch(), user_id: "ann", deed: :edited, subject, name: "" }
+}
+
 // The bank's paths are a and b. Ann is running a job on a, has one waiting on b, and has finished
 // one.
 fn sample_state() -> State {
@@ -19,16 +23,25 @@ fn sample_state() -> State {
   sample.jobs.insert(1, job("a", :running))
   sample.jobs.insert(2, job("b", :waiting))
   sample.jobs.insert(3, job("c", :finished))
+  sample.log.insert("first", entry(:job(1)))
   sample
 }
 
 // Returns the name of the rule that this edit breaks, or "" if it's allowed.
-fn broken_rule(user_id: Str, role: Role, make_edit: fn(edit State)) -> Text {
+fn broken_rule(user_id: Str, role: Role, logs: Bool = true, make_edit: fn(edit State)) -> Text {
   before = sample_state()
   var after = copy before, tx = saved_state.fake_tx(user_id, Moment.epoch(), role.rank)
   make_edit(edit after)
+  if logs { log_everything(edit after) }
   saved_state.run_rules(before, after, edit tx)
   if tx.broken_rule is some(rule) { "{rule.text()}" } else { "" }
+}
+
+fn log_everything(edit db: State) {
+  var subjects: List<Subject> = [:service("bank")]
+  for id in ["a", "b", "c", "d"] { subjects.push(:link(id)) }
+  for number in 1..=4 { subjects.push(:job(number)) }
+  for subject in subjects { db.log.insert(subject.key(), entry(subject)) }
 }
 
 test "only a lead can set someone else's name" {
@@ -80,4 +93,17 @@ test "a job is only changed by its engineer or a lead" {
   expect broken_rule("bo", :engineer, db => db.jobs.put(each(2, 4), job("c", :waiting))) == rule
   expect broken_rule("ann", :engineer, db => db.jobs.put(1, job("a", :running, "bo"))) == rule
   expect broken_rule("ann", :observer, db => db.jobs.put(1, job("a", :finished))) == rule
+}
+
+test "the log is never rewritten" {
+  rule = "the log is never rewritten"
+  expect broken_rule("lee", :lead, db => db.log.remove("first")) == rule
+  expect broken_rule("lee", :lead, db => db.log.put("first", entry(:job(2)))) == rule
+}
+
+test "every change is logged" {
+  rule = "every change is logged"
+  expect broken_rule("lee", :lead, logs: false, db => db.jobs.put(1, job("a", :finished))) == rule
+  expect broken_rule("lee", :lead, logs: false, db => db.services.remove("bank")) == rule
+  expect broken_rule("lee", :lead, logs: false, db => db.links.put("d", link("d"))) == rule
 }

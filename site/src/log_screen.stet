@@ -1,0 +1,44 @@
+// Who did what, and when.
+import locale
+import ../../share/wording { job_code }
+import ../../src/history { Entry }
+import ../../src/state { Deed }
+import ./layout { Shell }
+
+view LogScreen(before: Text? = none) at "/log" in Shell {
+  live page = await Server.history.log(before)
+
+  <title>"Log"</title>
+  <header>
+    <hgroup>
+      <h1>"Log"</h1><p>"Every change to a job, a service or a link, newest first."</p>
+    </hgroup>
+  </header>
+  if @page.entries.is_empty() { <p class="empty">"Nothing has happened yet."</p> }
+  <Entries entries={@page.entries}/>
+  <nav class="row" aria-label="Pages">
+    if before is not none { <a href="/log">"Newest"</a> }
+    if @page.next is some(next) { <a href="/log?before={next}" class="end">"Older"</a> }
+  </nav>
+}
+
+pub view Entries(entries: [Entry]) {
+  <ol class="entries">
+    for entry in entries {
+      <li class="deed-{entry.deed.name}">
+        <time class="muted">{locale.date_time(entry.at)}</time>
+        <p>
+          <b>{entry.person}</b>
+          " {verb(entry.deed)} "
+          match entry.subject {
+            :job(number) => <a href="/jobs/{number}">"{job_code(number)} {entry.name}"</a>
+            :service(_) => "the service {entry.name}"
+            :link(_) => "the link {entry.name}"
+          }
+        </p>
+      </li>
+    }
+  </ol>
+}
+
+fn verb(deed: Deed) -> Text { deed.name.replace("_", " ") }

@@ -1,0 +1,51 @@
+import calls { Edit, Seen }
+import test_tabs { css }
+import server/scenarios
+import ../share/network { Link }
+import ./jobs
+import ./links
+import ./main { play }
+import ./services
+import ./team { Team }
+
+with scenarios
+
+test "the log says who did what, newest first, and leaves out what was refused" with test_tabs {
+  play(() => {
+    team = Team()
+    bank_id = team.add_service("Bank", ["A", "B"])
+    team.start(team.add_job("A"))
+    expect team.start(team.add_job("B")) fails _
+    _ = team.ann.send(Server.jobs.update(2, Edit.of(team.work("B"), team.work("C"))))
+    team.lead.send(Server.jobs.cancel(team.seen(2)))
+    team.bo.send(Server.jobs.take_over(team.seen(1)))
+    team.lead.send(Server.jobs.finish(team.seen(1)))
+    team.lead.send(Server.services.remove(bank_id, Seen.of(team.service("Bank", ["A", "B"]))))
+    team.lead.send(Server.links.remove(team.ids("A")[0], Seen.of(Link { name: "A" })))
+
+    expect team.bo.open_tab("/log").texts(css(".entries p"))[..11] == [
+      "Lead removed the link A",
+      "Lead removed the service Bank",
+      "Lead finished J-1 Work on A",
+      "bo took over J-1 Work on A",
+      "Lead canceled J-2 Work on C",
+      "ann edited J-2 Work on C",
+      "ann added J-2 Work on B",
+      "ann started J-1 Work on A",
+      "ann added J-1 Work on A",
+      "Lead added the service Bank",
+      "Lead added the link F",
+    ]
+  })
+}
+
+test "the log's second page starts where the first one ends" with test_tabs {
+  play(() => {
+    team = Team()
+    for _ in 0..50 { _ = team.add_job("A") }
+    tab = team.bo.open_tab("/log")
+    expect tab.texts(css(".entries p")).last() == "ann added J-1 Work on A"
+    tab.click("Older")
+    expect tab.texts(css(".entries p")).first() == "Lead added the link F"
+  })
+}
