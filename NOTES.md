@@ -35,4 +35,4 @@
 - Names that differ only in case or spacing count as the same.
 - Two paths of a service can't have the same name or just the same links, since the second would look like a spare and be none.
 - A link can be removed once no service or unfinished job names it. Old jobs still show its name.
-- A lead can load the example network only while there are no links, services or jobs.
+- A lead can load the example network only into a board that has never had a link.

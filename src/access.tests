@@ -55,7 +55,7 @@ fn set_up_users(name: Str) -> Customer {
   Customer {
     people: [engineer],
     staff: [copy lead],
-    staff_only: ["/_calls/people/*", "/_calls/links/*", "/_calls/services/*"],
+    staff_only: ["/_calls/people/*", "/_calls/links/*", "/_calls/services/*", "/_calls/example/*"],
     refused: [(signed_out, not_for_visitors), (observer, not_for_observers)],
     leavers: [(leaver, lead.new_call(Server.people.set_disabled(leaver_id, true)))],
   }

@@ -56,6 +56,9 @@ fn State.current_services(self) -> Map<Text, Service> {
   found
 }
 
+// Services and jobs need links, so a board that has never had a link has had nothing.
+pub fn State.is_blank(self) -> Bool { @links.size() == 0 }
+
 fn State.has_links(self, ids: [Text]) -> Bool { ids.all(id => @links.get(id)?.is_removed == false) }
 
 // The names of everything that keeps a link from being removed.

@@ -1,7 +1,8 @@
 // Scenes run the real main on a simulated network, disk and clock.
 import test_tabs { open_tab }
 import server/scenarios
-import ./account { signed_in }  // so that stet eval has it
+import ./account { signed_in }   // so that stet eval has it
+import ./example { busy_night }  // likewise
 
 // Starts the server and runs a scene. Put any settings that the server needs here, as in "LIMIT=5".
 pub fn play(scene: fn()) {

@@ -4,6 +4,7 @@ import server/http
 import ./account
 import ./account_mail
 import ./board
+import ./example
 import ./history
 import ./jobs
 import ./links
@@ -23,6 +24,7 @@ pub fn config() -> http.Config {
 pub fn add(edit router: backend.Router) {
   account.add_routes(edit router)
   board.add_routes(edit router)
+  example.add_routes(edit router)
   history.add_routes(edit router)
   jobs.add_routes(edit router)
   links.add_routes(edit router)

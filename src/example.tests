@@ -1,0 +1,32 @@
+import server/scenarios
+import ./account { signed_in }
+import ./main { play }
+import ./people { invited }
+import ./team { Team }
+
+with scenarios
+
+// The example, with Ann running J-1 on LDS-YRK and J-3 on LDS-HUL.
+pub fn busy_night() -> Team {
+  team = Team {
+    lead: signed_in("lead"),
+    ann: invited("ann").0,
+    bo: invited("bo").0,
+    link_ids: Map(),
+  }
+
+  team.lead.send(Server.example.load())
+  team.start(1)
+  team.start(3)
+  team
+}
+
+test "only a lead can load the example, and only into a new board" {
+  play(() => {
+    lead = signed_in("lead")
+    expect invited("ann").0.send(Server.example.load()) fails e and e.kind is :forbidden
+    lead.send(Server.example.load())
+    expect lead.send(Server.example.load()) fails e
+      and e.message == "The example can only be loaded into a new board."
+  })
+}
