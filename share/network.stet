@@ -38,6 +38,15 @@ pub fn Network.down_links(self) -> Set<Text> {
   Set.of(@running.values().flat_map(work => work.links))
 }
 
+// The links that would be down if `planned` went down too.
+pub fn Network.down_with(self, planned: [Text]) -> Set<Text> {
+  claim every link: Text { result.has(link) == (@is_down(link) or planned.has(link)) }
+
+  var down = @down_links()
+  for link in planned { down.add(link) }
+  down
+}
+
 // The numbers of the running jobs that have any of these links down.
 pub fn Network.jobs_on(self, links: [Text]) -> List<Int> {
   claim every number: Int {
@@ -52,6 +61,9 @@ pub fn Network.jobs_on(self, links: [Text]) -> List<Int> {
 
   numbers
 }
+
+// A form that has been open for a while may still hold a link that has gone.
+pub fn Network.link_name(self, id: Str) -> Text { @links.get(id)?.name else "(removed link)" }
 
 pub fn Network.job_title(self, number: Int) -> Text { @running.get(number)?.title else "" }
 

@@ -8,6 +8,7 @@ import ./links_screen
 import ./log_screen
 import ./people_screen
 import ./reset_screens
+import ./services_screen
 import ./sign_in { SignInForm }
 
 // The page's settings, which an ordinary app leaves as they are.

@@ -1,0 +1,85 @@
+// A service, drawn as a ladder with a rung for each of its paths.
+import icons { Icon }
+import ../../share/network { Health, Network, Path, Service }
+import ../../share/wording { job_code, listed }
+
+// With `planned`, this is a forecast: the service as it would be if those links went down too.
+pub view ServiceCard(network: Network, service: Service, planned: [Text] = [], children: view()) {
+  live down = network.down_with(planned)
+  live health = service.health(@down)
+
+  <article class="card service" aria-label={service.name}>
+    <header>
+      <hgroup>
+        <h3>{service.name}</h3>
+        if not service.note.is_blank() { <p>{service.note}</p> }
+      </hgroup>
+      <span class="badge {tone(@health)}">
+        {describe(@health, not planned.is_empty(), service.paths_up(@down), service.paths.size)}
+      </span>
+      children()
+    </header>
+    <ul class="ladder">
+      for path in service.paths {
+        <Rung network={network} path={path} planned={planned}/>
+      }
+    </ul>
+  </article>
+}
+
+table tone(health: Health) -> Literal {
+  :cut_off   => "danger"
+  :last_path => "warning"
+  :only_path => "neutral"
+  :reduced   => "primary"
+  :all_up    => "success"
+}
+
+fn describe(health: Health, is_forecast: Bool, up: Int, total: Int) -> Text {
+  match (health, is_forecast) {
+    (:cut_off, _) => "Would be cut off"
+    (:only_path, _) => "Only one path"
+    (:last_path, false) => "On its last path"
+    (:last_path, true) => "Would be on its last path"
+    (_, false) => "{up} of {total} paths up"
+    (_, true) => "Would keep {up} of {total} paths"
+  }
+}
+
+type Condition = up | planned | down
+
+fn condition_of(network: Network, links: [Text], planned: [Text]) -> Condition {
+  if not network.jobs_on(links).is_empty() { return :down }
+  if links.any(link => planned.has(link)) { :planned } else { :up }
+}
+
+view Rung(network: Network, path: Path, planned: [Text]) {
+  live condition = condition_of(network, path.links, planned)
+
+  <li class="rung is-{@condition.name}">
+    <p>
+      <b>{path.name}</b>
+      match @condition {
+        :up => " is up"
+        :planned => " would go down"
+        :down => " is down for {listed(network.jobs_on(path.links).map(job_code))}"
+      }
+    </p>
+    <ol>
+      for link in path.links {
+        <Hop name={network.link_name(link)} condition={condition_of(network, [link], planned)}/>
+      }
+    </ol>
+  </li>
+}
+
+// A link that isn't up has an icon, so that nobody has to go by its color.
+view Hop(name: Str, condition: Condition) {
+  <li class="hop is-{condition.name}">
+    <span class="link-name">
+      if condition is :down { <Icon name={icons.x}/> }
+      if condition is :planned { <Icon name={icons.wrench}/> }
+      {name}
+    </span>
+  </li>
+}
