@@ -59,3 +59,16 @@ fn risk_to(network: Network, service: Service, taken: [Text]) -> Risk {
 }
 
 fn is_spared(path: Path, taken: [Text]) -> Bool { not path.links.any(link => taken.has(link)) }
+
+// The names of the services that have a spare path now, and would have none if `taken` went down.
+pub fn left_on_last_path(network: Network, taken: [Text]) -> List<Text> {
+  (down_now, down_then) = (network.down_links(), network.down_with(taken))
+  var names = List<Text>()
+  for _, service in network.services {
+    if service.paths_up(down_then) == 1 and service.paths_up(down_now) > 1 {
+      names.push(service.name)
+    }
+  }
+
+  names.sorted()
+}

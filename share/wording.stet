@@ -10,6 +10,11 @@ pub fn listed(items: [Text]) -> Text {
   if items.size == 1 { last } else { "{items[..items.size - 1].join(", ")} and {last}" }
 }
 
+// One trunk can carry hundreds of services, which are too many for a sentence.
+pub fn first_few(items: [Text]) -> Text {
+  if items.size <= 5 { listed(items) } else { "{items[..4].join(", ")} and {items.size - 4} more" }
+}
+
 pub fn describe_risk(network: Network, risk: Risk) -> Text {
   if risk.other_paths.is_empty() {
     return "It takes down every path of {risk.service} by itself."
@@ -25,3 +30,4 @@ fn describe_lost_path(network: Network, path: LostPath) -> Text {
 }
 
 expect listed([]) == "" and listed(["a"]) == "a" and listed(["a", "b", "c"]) == "a, b and c"
+expect first_few(["a", "b", "c", "d", "e", "f"]) == "a, b, c, d and 2 more"

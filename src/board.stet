@@ -21,10 +21,10 @@ pub fn ListedJob.new(db: State, user: User, number: Int, saved: SavedJob) -> Lis
   ListedJob { job: Job(db, number, saved), allowed }
 }
 
-// `jobs` are those that are waiting or running, oldest first.
-pub data Board { network: Network, jobs: List<ListedJob> }
+// `jobs` are those that are waiting or running, oldest first. A blank board has never had a link.
+pub data Board { network: Network, jobs: List<ListedJob>, is_blank: Bool }
 
 export query current(user: User, db: State) -> Board {
   jobs = db.open_jobs(user).map((number, saved) => ListedJob(db, user, number, saved))
-  Board { network: db.network(user), jobs }
+  Board { network: db.network(user), jobs, is_blank: db.is_blank() }
 }

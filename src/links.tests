@@ -8,7 +8,7 @@ with scenarios
 
 test "a lead adds links, which are listed by name, but not the same name twice" with test_tabs {
   play(() => {
-    tab = signed_in("lead").open_tab("/")
+    tab = signed_in("lead").open_tab("/links")
     expect tab.is_visible("There are no links yet.")
     for name in ["York-Hull", "Leeds-York", " leeds - YORK"] {
       tab.type("Name", name)

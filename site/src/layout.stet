@@ -36,8 +36,9 @@ pub view Shell(children: view()) in Layout {
     <header>
       <a class="brand" href="/"><Icon name={icons.waypoints}/>"Keep One Path Up"</a>
       <nav>
+        <NavLink section=""><Icon name={icons.square_kanban}/>"Board"</NavLink>
         <NavLink section="services"><Icon name={icons.route}/>"Services"</NavLink>
-        <NavLink section=""><Icon name={icons.cable}/>"Links"</NavLink>
+        <NavLink section="links"><Icon name={icons.cable}/>"Links"</NavLink>
         <NavLink section="log"><Icon name={icons.scroll_text}/>"Log"</NavLink>
         if @me.role is :lead {
           <NavLink section="people"><Icon name={icons.users}/>"People"</NavLink>

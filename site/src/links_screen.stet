@@ -10,7 +10,7 @@ data LinkRow { id: Text, name: Text, note: Text }
 
 LinkRow is fields.Fields
 
-view LinksScreen() at "/" in Shell {
+view LinksScreen() at "/links" in Shell {
   live current = await Server.board.current()
   live network = @current.network
   live me = await Server.account.me()

@@ -1,0 +1,123 @@
+// The first screen: what's running, what can start, what can't, and which services are exposed.
+import icons { Icon }
+import ../../share/network { Health, Network }
+import ../../share/risks { Risk }
+import ../../share/wording
+import ../../src/account
+import ../../src/board { ListedJob }
+import ../../src/example
+import ./job_actions { JobDialog, Question }
+import ./job_card { JobCard }
+import ./layout { Shell }
+import ./service_card { ServiceCard }
+import ./services_screen { ListedService, worst_first }
+
+table Lane | title: Str      | when_empty: Str {
+  running  | "Running"       | "No job is running, so every link is up."
+  ready    | "Can start now" | "No job is ready to start."
+  blocked  | "Blocked"       | "Nothing is blocked."
+}
+
+data PlacedJob { listed: ListedJob, lane: Lane, at_risk: Map<Text, Risk> = Map() }
+
+fn place(network: Network, listed: ListedJob) -> PlacedJob {
+  if listed.job.stage is :running { return PlacedJob { listed, lane: :running } }
+  at_risk = risks.of_taking(network, listed.job.work.links)
+  PlacedJob { listed, lane: if at_risk.size == 0 { :ready } else { :blocked }, at_risk }
+}
+
+fn services_with(network: Network, health: Health) -> List<ListedService> {
+  down = network.down_links()
+  worst_first(network).filter(it => it.service.health(down) == health)
+}
+
+view BoardScreen() at "/" in Shell {
+  live current = await Server.board.current()
+  live me = await Server.account.me()
+  live network = @current.network
+  live placed = @current.jobs.map(listed => place(@network, listed))
+  live on_last_path = services_with(@network, :last_path)
+  var question: Question? = none
+
+  <title>"Board"</title>
+  <header>
+    <hgroup><h1>"Maintenance board"</h1><p>{summary(@network)}</p></hgroup>
+  </header>
+  if @current.is_blank {
+    <Welcome is_lead={@me.role is :lead}/>
+  } else {
+    if not @on_last_path.is_empty() {
+      names = @on_last_path.map(it => Text(it.service.name))
+      <p class="alert warning" role="status">
+        <Icon name={icons.triangle_alert}/>
+        <span>
+          <b>"Down to their last path: "</b><a href="#no-spare">{wording.first_few(names)}</a>
+        </span>
+      </p>
+    }
+    <div class="lanes">
+      for lane in Lane.all {
+        <LaneOfJobs
+          network={@network}
+          lane={lane}
+          jobs={@placed.filter(it => it.lane == lane)}
+          on.ask={@question = value}
+        />
+      }
+    </div>
+    <NoSpare network={@network} services={@on_last_path + services_with(@network, :only_path)}/>
+  }
+  if @question is some(question) {
+    <JobDialog network={@network} question={question} on.close={@question = none}/>
+  }
+}
+
+fn summary(network: Network) -> Text {
+  down = network.down_links()
+  up = network.services.count((_, service) => service.paths_up(down) > 0)
+  "{up} of {network.services.size.with_noun("service", "services")} up · {down.size} of {network.links.size.with_noun("link", "links")} down"
+}
+
+view LaneOfJobs(network: Network, lane: Lane, jobs: [PlacedJob], on.ask: Question) {
+  <section class="lane" id={lane.name} aria-label={lane.title}>
+    <h2>"{lane.title} " <span class="muted">"{jobs.size}"</span></h2>
+    if jobs.is_empty() { <p class="muted nothing">{lane.when_empty}</p> }
+    for placed in jobs key placed.listed.job.number {
+      <JobCard
+        network={network}
+        listed={placed.listed}
+        at_risk={placed.at_risk}
+        on.ask={on.ask(value)}
+      />
+    }
+  </section>
+}
+
+view NoSpare(network: Network, services: [ListedService]) {
+  if services.is_empty() { return }
+
+  <section id="no-spare">
+    <h2>"Services with no spare path"</h2>
+    <div class="tiles">
+      for listed in services {
+        <ServiceCard network={network} service={listed.service}/>
+      }
+    </div>
+  </section>
+}
+
+view Welcome(is_lead: Bool) {
+  <div class="empty">
+    <Icon name={icons.waypoints}/>
+    <h2>"There's no network here yet"</h2>
+    if is_lead {
+      <p>"Name your links, list each service's paths over them, and then invite your engineers."</p>
+      <div class="row">
+        <a class="button primary" href="/links">"Add links"</a>
+        <button on.click={await Server.example.load()}>"Load an example"</button>
+      </div>
+    } else {
+      <p>"Jobs can be added once an operations lead has listed the links."</p>
+    }
+  </div>
+}

@@ -1,0 +1,80 @@
+// One job on the board.
+import locale
+import ../../share/network { Network }
+import ../../share/risks { Risk }
+import ../../share/wording { job_code }
+import ../../src/board { Job, ListedJob }
+import ./job_actions { JobButtons, Question }
+import ./verdict { Verdict }
+
+pub view JobCard(network: Network, listed: ListedJob, at_risk: Map<Text, Risk>, on.ask: Question) {
+  live job = listed.job
+
+  <article class="card job" id="job-{@job.number}">
+    <h3>
+      <a href="/jobs/{@job.number}">
+        <span class="muted">"{job_code(@job.number)} "</span>{@job.work.title}
+      </a>
+    </h3>
+    <LinkNames names={@job.work.links.map(id => network.link_name(id))}/>
+    if @job.stage is :waiting {
+      <Verdict network={network} links={@job.work.links} at_risk={at_risk}/>
+    }
+    if @job.stage is :running { <Timing job={@job}/> }
+    <div class="row">
+      <p class="muted byline">{byline(@job)}</p>
+      <JobButtons shown={listed} is_blocked={at_risk.size > 0} on.ask={on.ask(value)}/>
+    </div>
+  </article>
+}
+
+pub view LinkNames(names: [Text]) {
+  <ul class="link-names" aria-label="Links">
+    for i, name in names key i { <li class="link-name">{name}</li> }
+  </ul>
+}
+
+pub fn byline(job: Job) -> Text {
+  match (job.stage, expected_time(job)) {
+    (:waiting, some(expected)) => "Added by {job.engineer} · about {locale.duration(expected)}"
+    (:waiting, none) => "Added by {job.engineer}"
+    (:running, _) => "Run by {job.engineer}"
+    (:finished, _) => "Run by {job.engineer} · finished {locale.date_time(job.since)}"
+    (:canceled, _) => "Added by {job.engineer} · canceled {locale.date_time(job.since)}"
+  }
+}
+
+fn expected_time(job: Job) -> Duration? { job.work.minutes.map(minutes => 1m * minutes) }
+
+// How long a job has been running, against its forecast.
+pub view Timing(job: Job) {
+  var now = Clock.now()
+
+  // This device's clock may be behind the server's.
+  live minutes = max(0, (@now - job.since).ms() / 60_000)
+
+  task tick {
+    loop {
+      await sleep(10s)
+      @now = Clock.now()
+    }
+  }
+
+  <div class="timing">
+    <p>
+      <span>
+        if @minutes == 0 { "Just started" } else { "Running for {locale.duration(1m * @minutes)}" }
+      </span>
+      if job.work.minutes is some(expected) {
+        if @minutes > expected {
+          <span class="badge warning">"{locale.duration(1m * (@minutes - expected))} over"</span>
+        } else if @minutes < expected {
+          <span class="muted">"{locale.duration(1m * (expected - @minutes))} to go"</span>
+        }
+      }
+    </p>
+    if job.work.minutes is some(expected) {
+      <progress aria-label="Time used" value={min(@minutes, expected)} max={expected}></progress>
+    }
+  </div>
+}

@@ -1,0 +1,51 @@
+// What taking some links down would do, in words.
+import icons { Icon }
+import ../../share/network { Network }
+import ../../share/risks { Risk }
+import ../../share/wording
+
+// `at_risk` is what `risks.of_taking` gives for these links.
+pub view Verdict(network: Network, links: [Text], at_risk: Map<Text, Risk>) {
+  if at_risk.size == 0 {
+    <AllClear exposed={risks.left_on_last_path(network, links)}/>
+  }
+  for id, risk in at_risk key id { <RiskNote network={network} risk={risk}/> }
+}
+
+view AllClear(exposed: [Text]) {
+  if exposed.is_empty() {
+    <div class="verdict is-safe">
+      <Icon name={icons.shield_check}/>
+      <p>"No service loses its last spare path."</p>
+    </div>
+  } else {
+    <div class="verdict is-tight">
+      <Icon name={icons.triangle_alert}/>
+      <p>"Leaves " <b>{wording.first_few(exposed)}</b> " with one path."</p>
+    </div>
+  }
+}
+
+view RiskNote(network: Network, risk: Risk) {
+  <div class="verdict is-blocked">
+    <Icon name={icons.octagon_x}/>
+    <div>
+      <p>"Would cut off " <b>{risk.service}</b> "."</p>
+      if risk.other_paths.is_empty() {
+        <p>
+          "It takes every path by itself, so waiting won't help. It needs fewer links, or the service needs another path."
+        </p>
+      }
+      for path in risk.other_paths key path.name {
+        <p>
+          "“{path.name}” is down for "
+          for i, number in path.jobs key number {
+            if i > 0 { " and " }
+            <a href="/jobs/{number}">"{wording.job_code(number)} {network.job_title(number)}"</a>
+          }
+          "."
+        </p>
+      }
+    </div>
+  </div>
+}
