@@ -72,3 +72,15 @@ pub fn left_on_last_path(network: Network, taken: [Text]) -> List<Text> {
 
   names.sorted()
 }
+
+// Whether the running job `number` is one of those that `taken` is waiting for.
+pub fn is_held_up_by(network: Network, taken: [Text], number: Int) -> Bool {
+  of_taking(network, taken).any((_, risk) => risk.other_paths.any(path => path.jobs.has(number)))
+}
+
+// Whether either of two jobs could start now, but not both.
+pub fn are_rivals(network: Network, first: [Text], second: [Text]) -> Bool {
+  of_taking(network, first + second).size > 0
+    and of_taking(network, first).size == 0
+    and of_taking(network, second).size == 0
+}

@@ -19,6 +19,7 @@
 main { overflow-wrap: anywhere }
 .account { color: inherit; text-decoration: none; --gap: 0.5rem }
 .badge { flex: none }
+.notes { white-space: pre-wrap }
 .search { max-width: 22rem }
 .columns.top { align-items: start }
 .tiles { display: grid; gap: 1rem; grid-template-columns: repeat(auto-fill, minmax(min(23rem, 100%), 1fr)) }

@@ -24,7 +24,9 @@ pub fn ListedJob.new(db: State, user: User, number: Int, saved: SavedJob) -> Lis
 // `jobs` are those that are waiting or running, oldest first. A blank board has never had a link.
 pub data Board { network: Network, jobs: List<ListedJob>, is_blank: Bool }
 
-export query current(user: User, db: State) -> Board {
+pub fn Board.new(db: State, user: User) -> Board {
   jobs = db.open_jobs(user).map((number, saved) => ListedJob(db, user, number, saved))
   Board { network: db.network(user), jobs, is_blank: db.is_blank() }
 }
+
+export query current(user: User, db: State) -> Board { Board(db, user) }

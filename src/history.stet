@@ -1,7 +1,12 @@
-// The log of who did what, and when.
+// What has happened: the log, and every job that there has been.
+import fields
+import text_search
+import extra/data_table { Query, ServerPage }
 import server/backend { User }
+import ../share/wording { job_code }
 import ./account
-import ./state { Deed, SavedEntry, State, Subject }
+import ./board { Board, ListedJob }
+import ./state { Deed, SavedEntry, SavedJob, Stage, State, Subject }
 
 pub data Entry { key id: Text, at: Moment, person: Text, deed: Deed, subject: Subject, name: Text }
 
@@ -19,4 +24,55 @@ const page_size = 50
 export query log(user: User, db: State, before: Text?) -> LogPage {
   page = db.log_page(user, before else "", page_size)
   LogPage { entries: page.items.map(((id, saved)) => Entry(db, id, saved)), next: page.next }
+}
+
+// `link_names` has those of removed links too, which the board's network doesn't.
+pub data JobDetail { listed: ListedJob, link_names: List<Text>, entries: List<Entry>, board: Board }
+
+export query job(user: User, db: State, number: Int) -> JobDetail {
+  saved = db.job(user, number)
+  JobDetail {
+    listed: ListedJob(db, user, number, saved),
+    link_names: db.link_names(user, saved.work.links),
+    entries: db.log_of(user, :job(number)).map((id, entry) => Entry(db, id, entry)),
+    board: Board(db, user),
+  }
+}
+
+pub data JobRow {
+  number: Int,
+  title: Text,
+  links: List<Text>,
+  stage: Stage,
+  since: Moment,
+  engineer: Text,
+}
+
+pub JobRow is fields.Fields
+
+fn JobRow.new(db: State, user: User, number: Int, saved: SavedJob) -> JobRow {
+  JobRow {
+    number,
+    title: saved.work.title,
+    links: db.link_names(user, saved.work.links),
+    stage: saved.stage,
+    since: saved.since,
+    engineer: account.name_of(db, saved.engineer_id),
+  }
+}
+
+fn JobRow.mentions(self, word: Str) -> Bool {
+  text_search.contains("{job_code(@number)} {@title} {@links.join(" ")} {@engineer}", word)
+}
+
+export query jobs(user: User, db: State, query: Query) -> ServerPage<JobRow> {
+  (words, stages) = (query.search_words(), query.filter_values("stage"))
+  var rows = db.every_job(user).map((number, saved) => JobRow(db, user, number, saved))
+  rows.retain(row => stages.is_empty() or stages.has(row.stage.name))
+  rows.retain(row => words.all(word => row.mentions(word)))
+
+  order = query.order("-code")
+  if order.field == "since" { rows.sort_by(row => row.since) }
+  if order.is_descending { rows.reverse() }
+  query.page_of(rows)
 }

@@ -5,6 +5,8 @@ import site
 import ./layout { Doorway }
 import ./account_screen
 import ./board_screen
+import ./job_screen
+import ./jobs_screen
 import ./links_screen
 import ./log_screen
 import ./people_screen

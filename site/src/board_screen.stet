@@ -9,8 +9,7 @@ import ../../src/example
 import ./job_actions { JobDialog, Question }
 import ./job_card { JobCard }
 import ./layout { Shell }
-import ./service_card { ServiceCard }
-import ./services_screen { ListedService, worst_first }
+import ./service_card { ListedService, ServiceCard, worst_first }
 
 table Lane | title: Str      | when_empty: Str {
   running  | "Running"       | "No job is running, so every link is up."

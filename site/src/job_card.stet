@@ -4,6 +4,7 @@ import ../../share/network { Network }
 import ../../share/risks { Risk }
 import ../../share/wording { job_code }
 import ../../src/board { Job, ListedJob }
+import ../../src/state { Stage }
 import ./job_actions { JobButtons, Question }
 import ./verdict { Verdict }
 
@@ -32,6 +33,15 @@ pub view LinkNames(names: [Text]) {
   <ul class="link-names" aria-label="Links">
     for i, name in names key i { <li class="link-name">{name}</li> }
   </ul>
+}
+
+pub view StageBadge(stage: Stage) {
+  match stage {
+    :waiting => <span class="badge">"Waiting"</span>
+    :running => <span class="badge primary">"Running"</span>
+    :finished => <span class="badge success">"Finished"</span>
+    :canceled => <span class="badge muted">"Canceled"</span>
+  }
 }
 
 pub fn byline(job: Job) -> Text {

@@ -37,6 +37,7 @@ pub view Shell(children: view()) in Layout {
       <a class="brand" href="/"><Icon name={icons.waypoints}/>"Keep One Path Up"</a>
       <nav>
         <NavLink section=""><Icon name={icons.square_kanban}/>"Board"</NavLink>
+        <NavLink section="jobs"><Icon name={icons.wrench}/>"Jobs"</NavLink>
         <NavLink section="services"><Icon name={icons.route}/>"Services"</NavLink>
         <NavLink section="links"><Icon name={icons.cable}/>"Links"</NavLink>
         <NavLink section="log"><Icon name={icons.scroll_text}/>"Log"</NavLink>

@@ -1,7 +1,30 @@
 // A service, drawn as a ladder with a rung for each of its paths.
 import icons { Icon }
+import text_search
 import ../../share/network { Health, Network, Path, Service }
 import ../../share/wording { job_code, listed }
+
+pub data ListedService { key id: Text, service: Service }
+
+pub fn worst_first(network: Network, planned: [Text] = []) -> List<ListedService> {
+  down = network.down_with(planned)
+  all = network.services.map((id, service) => ListedService { id, service })
+  all.sorted_by(it => (Int(it.service.health(down)), text_search.fold(it.service.name)))
+}
+
+// The services that have any of these links on a path.
+pub view AffectedServices(network: Network, links: [Text], is_forecast: Bool) {
+  live planned: List<Text> = if is_forecast { links } else { [] }
+  live affected =
+    worst_first(network, @planned).filter(it => links.any(link => it.service.has_link(link)))
+
+  if @affected.is_empty() { <p class="muted">"No service uses these links."</p> }
+  <div class="tiles">
+    for it in @affected {
+      <ServiceCard network={network} service={it.service} planned={@planned}/>
+    }
+  </div>
+}
 
 // With `planned`, this is a forecast: the service as it would be if those links went down too.
 pub view ServiceCard(network: Network, service: Service, planned: [Text] = [], children: view()) {

@@ -3,7 +3,7 @@ import text_search
 import ../../share/network { Network, Service }
 import ../../src/board
 import ./layout { Shell }
-import ./service_card { ServiceCard }
+import ./service_card { ServiceCard, worst_first }
 
 view ServicesScreen(edit search: Text = "") at "/services" in Shell {
   live current = await Server.board.current()
@@ -31,14 +31,6 @@ view ServicesScreen(edit search: Text = "") at "/services" in Shell {
       <ServiceCard network={@network} service={listed.service}/>
     }
   </div>
-}
-
-pub data ListedService { key id: Text, service: Service }
-
-pub fn worst_first(network: Network) -> List<ListedService> {
-  down = network.down_links()
-  all = network.services.map((id, service) => ListedService { id, service })
-  all.sorted_by(it => (Int(it.service.health(down)), text_search.fold(it.service.name)))
 }
 
 fn matches(network: Network, service: Service, search: Str) -> Bool {
