@@ -1,5 +1,6 @@
 // The carrier's network, and which parts of it are up. The server decides by these functions, and
 // the page draws by them.
+import text_search
 
 // A form shows the message that follows each `where`.
 pub type Name = Text
@@ -64,6 +65,16 @@ pub fn Network.jobs_on(self, links: [Text]) -> List<Int> {
 
 // A form that has been open for a while may still hold a link that has gone.
 pub fn Network.link_name(self, id: Str) -> Text { @links.get(id)?.name else "(removed link)" }
+
+// The ids of the links whose name or description has `search` in it, in the order of their names.
+pub fn Network.find_links(self, search: Str) -> List<Text> {
+  var found = List<Text>()
+  for id, link in @links {
+    if text_search.contains("{link.name} {link.note}", search.trim()) { found.push(id) }
+  }
+
+  found.sorted_by(id => text_search.fold(@link_name(id)))
+}
 
 pub fn Network.job_title(self, number: Int) -> Text { @running.get(number)?.title else "" }
 

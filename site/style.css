@@ -24,6 +24,10 @@ main { overflow-wrap: anywhere }
 .columns.top { align-items: start }
 .tiles { display: grid; gap: 1rem; grid-template-columns: repeat(auto-fill, minmax(min(23rem, 100%), 1fr)) }
 
+/* A form, and beside it a picture of what it would do. */
+.editor { display: grid; gap: 2rem; align-items: start; grid-template-columns: repeat(auto-fit, minmax(min(24rem, 100%), 1fr)) }
+.editor > form, .inline-form { max-width: none }
+
 .inline-form { display: flex; flex-flow: row wrap; align-items: start; gap: 0.75rem }
 .inline-form > :is(div, label) { flex: 1 1 12rem }
 .inline-form > button { margin-top: 1.65rem }

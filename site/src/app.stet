@@ -5,6 +5,7 @@ import site
 import ./layout { Doorway }
 import ./account_screen
 import ./board_screen
+import ./job_forms
 import ./job_screen
 import ./jobs_screen
 import ./links_screen

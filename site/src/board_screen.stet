@@ -8,6 +8,7 @@ import ../../src/board { ListedJob }
 import ../../src/example
 import ./job_actions { JobDialog, Question }
 import ./job_card { JobCard }
+import ./job_forms { NewJobButton }
 import ./layout { Shell }
 import ./service_card { ListedService, ServiceCard, worst_first }
 
@@ -41,6 +42,7 @@ view BoardScreen() at "/" in Shell {
   <title>"Board"</title>
   <header>
     <hgroup><h1>"Maintenance board"</h1><p>{summary(@network)}</p></hgroup>
+    if @me.role is not :observer and not @current.is_blank { <NewJobButton/> }
   </header>
   if @current.is_blank {
     <Welcome is_lead={@me.role is :lead}/>
