@@ -82,6 +82,10 @@ pub fn Path.is_up(self, down: Set<Text>) -> Bool { @links.all(link => not down.h
 
 pub fn Service.has_link(self, link: Text) -> Bool { @paths.any(path => path.links.has(link)) }
 
+pub fn Service.links_on_every_path(self) -> List<Text> {
+  @paths[0].links.filter(link => @paths.all(path => path.links.has(link)))
+}
+
 pub fn Service.paths_up(self, down: Set<Text>) -> Int { @paths.count(path => path.is_up(down)) }
 
 // The worst comes first. A service is only ever cut off in a forecast.

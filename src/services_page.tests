@@ -1,7 +1,8 @@
-import test_tabs { css }
+import test_tabs { BrowserTab, css }
 import server/scenarios { wait }
 import ./example { busy_night }
 import ./main { play }
+import ./team { Team }
 
 with scenarios, test_tabs
 
@@ -24,5 +25,54 @@ test "services are drawn with the worst first, and with each path and link as it
     team.finish(3)
     wait(3s)
     expect tab.texts(css(".service .badge")) == ["2 of 3 paths up"]
+  })
+}
+
+fn pick(tab: BrowserTab, position: Int, link: Str) {
+  tab.type("Links of path {position}", link)
+  tab.click(css("[role=option]", text: link))
+}
+
+test "a lead lists a service's paths, and is warned of a link that they all share" {
+  play(() => {
+    team = Team()
+    tab = team.lead.open_tab("/services")
+    tab.click("New service")
+    tab.type("Name", "Bank")
+    pick(tab, 1, "B")
+    pick(tab, 1, "A")
+    tab.click("Add service")
+    expect tab.is_visible("Choose at least one link.")
+
+    pick(tab, 2, "A")
+    pick(tab, 2, "C")
+    expect tab.is_visible("There's no way round A, so no job there could start.")
+    tab.click("Add service")
+    expect tab.address() == "/services" and tab.texts(css(".hop")) == ["B", "A", "A", "C"]
+    expect not team.ann.open_tab("/services").is_visible(each("New service", "Edit Bank"))
+  })
+}
+
+test "a lead can't take away a service's last working path, but can replace it, or remove the service" {
+  play(() => {
+    team = Team()
+    _ = team.add_service("Bank", ["A", "B"])
+    team.start(team.add_job("A"))
+    tab = team.lead.open_tab("/services")
+    tab.click("Edit Bank")
+    tab.click("Remove path 2")
+    tab.click("Save")
+    expect tab.has_text(css("form"), "Running jobs have every one of those paths down.")
+
+    tab.click("Add a path")
+    pick(tab, 2, "D")
+    tab.click("Save")
+    expect tab.address() == "/services"
+    expect tab.texts(css(".rung p")) == ["via A is down for J-1", "Path 2 is up"]
+
+    tab.click("Edit Bank")
+    tab.click("Remove service")
+    tab.click("Remove")
+    expect tab.is_visible("There are no services yet, so nothing holds a job back.")
   })
 }

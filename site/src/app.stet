@@ -12,6 +12,7 @@ import ./links_screen
 import ./log_screen
 import ./people_screen
 import ./reset_screens
+import ./service_forms
 import ./services_screen
 import ./sign_in { SignInForm }
 

@@ -1,0 +1,177 @@
+// A lead's form for a service and its paths.
+import calls
+import editing { Draft }
+import icons { Icon }
+import router
+import widgets/combobox { MultiSelect, Option }
+import widgets/dialog
+import ../../share/network { Network, Path, Service }
+import ../../share/wording
+import ../../src/board
+import ../../src/services
+import ./layout { Field, Shell }
+import ./service_card { ServiceCard }
+
+view NewService() at "/services/new" in Shell {
+  live current = await Server.board.current()
+  var draft = Draft<Service>.blank().preset((edit new) => {
+    add_path(edit new, 1, "Primary")
+    add_path(edit new, 2, "Backup")
+  })
+
+  <title>"New service"</title>
+  <h1>"New service"</h1>
+  <div class="editor">
+    <form
+      class="card"
+      edits={edit @draft}
+      key={1}
+      on.submit={
+        _ = await Server.services.add(form)
+        router.push("/services")
+      }
+    >
+      <ServiceFields network={@current.network} service={edit @draft} accept="Add service"/>
+    </form>
+    <Preview network={@current.network} typed={@draft.value()}/>
+  </div>
+}
+
+view EditService(id: Text) at "/services/{id}/edit" in Shell {
+  live current = await Server.board.current()
+
+  <title>"Edit a service"</title>
+  if @current.network.services.get(id) is some(service) {
+    <ServiceEditor network={@current.network} id={id} service={service}/>
+  } else {
+    <h1>"That service has been removed."</h1>
+    <a href="/services">"Go to the services"</a>
+  }
+}
+
+view ServiceEditor(network: Network, id: Text, service: Service) {
+  var draft = Draft.of(service)
+  live decision = calls.deciding_on(service)
+
+  fn remove() {
+    detail = "Jobs will no longer wait for it to have a working path."
+    if await dialog.confirm(
+      "Remove {service.name}?",
+      detail: detail,
+      accept: "Remove",
+      is_destructive: true,
+    ) {
+      await Server.services.remove(id, @decision.seen)
+      router.push("/services")
+    }
+  }
+
+  <header>
+    <h1>"Edit {service.name}"</h1>
+    <button class="ghost danger" on.click={await remove()}>"Remove service"</button>
+  </header>
+  <div class="editor">
+    <form
+      class="card"
+      edits={edit @draft}
+      key={id}
+      on.submit={
+        await Server.services.update(id, form)
+        router.push("/services")
+      }
+    >
+      <ServiceFields network={network} service={edit @draft} accept="Save"/>
+    </form>
+    <Preview network={network} typed={@draft.value()}/>
+  </div>
+}
+
+fn add_path(edit service: Draft<Service>, id: Int, name: Str) {
+  edit path = service.paths.add()
+  path.id.set(id)
+  path.name.set(name)
+}
+
+view ServiceFields(network: Network, edit service: Draft<Service>, accept: Str) {
+  <Field label="Name" value={edit @service.name} required autocomplete="off"/>
+  <Field label="Description (optional)" value={edit @service.note} autocomplete="off"/>
+  for i, _path in @service.paths {
+    <PathFields network={network} path={edit @service.paths[i]} position={i + 1}>
+      <button
+        type="button"
+        class="ghost icon"
+        aria-label="Remove path {i + 1}"
+        disabled={@service.paths.size == 1}
+        on.click={_ = @service.paths.remove(i)}
+      >
+        <Icon name={icons.trash}/>
+      </button>
+    </PathFields>
+  }
+  <div>
+    <button
+      type="button"
+      on.click={add_path(edit @service, Random.below(1 << 50), "Path {@service.paths.size + 1}")}
+    >
+      <Icon name={icons.plus}/>"Add a path"
+    </button>
+  </div>
+  <footer>
+    <button type="button" on.click={router.push("/services")}>"Cancel"</button>
+    <button class="primary">{accept}</button>
+  </footer>
+}
+
+view PathFields(network: Network, edit path: Draft<Path>, position: Int, children: view()) {
+  var search = ""
+  live chosen: List<Text> = if @path.links.value() is some(ids) { ids } else { [] }
+  live found = network.find_links(@search)
+
+  <div class="path-fields">
+    <div>
+      <input
+        aria-label="Name of path {position}"
+        value={edit @path.name}
+        required
+        autocomplete="off"
+      />
+    </div>
+    children()
+    <div class="path-links">
+      <MultiSelect
+        aria-label="Links of path {position}"
+        placeholder="Add its links, from end to end"
+        form-part={edit @path.links}
+        chosen={as_options(network, @chosen)}
+        options={as_options(network, @found[..min(@found.size, 100)])}
+        no_options="No link matches. Add it under Links first."
+        on.search={@search = value}
+        on.change={
+          @path.links.clear()
+          for option in value { @path.links.push(Draft.of(option.value)) }
+        }
+      />
+    </div>
+  </div>
+}
+
+fn as_options(network: Network, ids: [Text]) -> List<Option> {
+  ids.map(id => Option { value: id, label: network.link_name(id) })
+}
+
+view Preview(network: Network, typed: Service?) {
+  <aside class="stack">
+    <h2>"How it would be now"</h2>
+    if typed is some(service) {
+      <ServiceCard network={network} service={service}/>
+      vital = service.links_on_every_path().map(id => network.link_name(id))
+      if not vital.is_empty() {
+        <p class="alert warning">
+          "There's no way round {wording.listed(vital)}, so no job there could start."
+        </p>
+      }
+    } else {
+      <p class="muted">"Name the service and give each path a link, and it's drawn here."</p>
+    }
+  </aside>
+}
