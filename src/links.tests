@@ -3,6 +3,7 @@ import server/scenarios
 import ./account { signed_in }
 import ./main { play }
 import ./people { invited }
+import ./team { Team }
 
 with scenarios
 
@@ -24,5 +25,39 @@ test "only a lead can add a link" {
   play(() => {
     expect invited("ann").0.send(Server.links.add(Link { name: "Leeds-York" })) fails e
       and e.message == "Only an operations lead can change links and services."
+  })
+}
+
+test "each link is listed with the jobs that have it down and the services that use it"
+    with test_tabs {
+  play(() => {
+    team = Team()
+    _ = (team.add_service("Clinic", ["AB", "C"]), team.add_service("Bank", ["B", "D"]))
+    for names in ["AB", "B"] { team.start(team.add_job(names)) }
+    _ = team.add_job("C")
+
+    tab = team.bo.open_tab("/links")
+    expect tab.texts(css("td .status"))
+      == ["Down for J-1", "Down for J-1 and J-2", "Up", "Up", "Up", "Up"]
+    expect tab.texts(css("tbody tr"))[1].contains("Bank and Clinic")
+    expect not tab.is_visible(each("Add link", "Edit A"))
+  })
+}
+
+test "a link that's renamed stays down, and only one that isn't in use can be removed"
+    with test_tabs {
+  play(() => {
+    team = Team()
+    team.start(team.add_job("A"))
+    tab = team.lead.open_tab("/links")
+    tab.click("Edit F")
+    tab.click("Remove link")
+    tab.click("Edit A")
+    tab.click("Remove link")
+    expect tab.has_text(css("body"), "A can't be removed while it's used by J-1.")
+    tab.type("Link's name", "Z")
+    tab.click("Save")
+    expect tab.texts(css("td .link-name")) == ["B", "C", "D", "E", "Z"]
+    expect tab.texts(css("td .status")).last() == "Down for J-1"
   })
 }

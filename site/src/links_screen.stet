@@ -1,22 +1,43 @@
-// Every link, with a form for a lead to add one.
+// Every link and whether it's up, with a lead's forms to add, edit and remove one.
+import calls
+import editing { Draft }
 import fields
+import icons { Icon }
 import extra/data_table { DataTable }
+import widgets/dialog
+import ../../share/network { Link, Network }
+import ../../share/wording { job_code }
 import ../../src/account
 import ../../src/board
 import ../../src/links
 import ./layout { Field, Shell }
 
-data LinkRow { id: Text, name: Text, note: Text }
+data LinkRow { id: Text, name: Text, note: Text, is_up: Bool, state: Text, services: Text }
 
 LinkRow is fields.Fields
 
+fn LinkRow.new(network: Network, id: Text, link: Link) -> LinkRow {
+  jobs = network.jobs_on([id]).map(job_code)
+  state = if jobs.is_empty() { "Up" } else { "Down for {wording.listed(jobs)}" }
+  using = network.services.values().filter(service => service.has_link(id))
+  services = wording.first_few(using.map(service => Text(service.name)).sorted())
+  LinkRow { id, name: link.name, note: link.note, is_up: jobs.is_empty(), state, services }
+}
+
 view LinksScreen() at "/links" in Shell {
   live current = await Server.board.current()
-  live network = @current.network
   live me = await Server.account.me()
-  live rows = @network.links.map((id, link) => LinkRow { id, name: link.name, note: link.note })
-  live columns = [data_table.column("name", "Link"), data_table.column("note", "Description")]
+  live network = @current.network
+  live rows = @network.links.map((id, link) => LinkRow(@network, id, link))
+  live columns = [
+    data_table.column("name", "Link"),
+    data_table.column("note", "Description", cell_class: "wrap"),
+    data_table.column("state", "State"),
+    data_table.column("services", "Services", cell_class: "wrap"),
+    data_table.actions_column("Edit"),
+  ]
   live table = data_table.table(@rows, row => row.id, @columns, default_sort: "name")
+  var editing_id = ""
 
   <title>"Links"</title>
   <header>
@@ -27,10 +48,25 @@ view LinksScreen() at "/links" in Shell {
     view cell(row, field) {
       match field {
         "name" => <span class="link-name">{row.name}</span>
+        "state" => <span class="status" class.success={row.is_up} class.danger={not row.is_up}>
+          {row.state}
+        </span>
+        "actions" => if @me.role is :lead {
+          <button
+            class="ghost icon small"
+            aria-label="Edit {row.name}"
+            on.click={@editing_id = row.id}
+          >
+            <Icon name={icons.pencil}/>
+          </button>
+        }
         else => "{@table.cell_text(row, field)}"
       }
     }
   </DataTable>
+  if @network.links.get(@editing_id) is some(link) {
+    <LinkEditor id={@editing_id} link={link} on.close={@editing_id = ""}/>
+  }
 }
 
 view NewLinkForm() {
@@ -58,4 +94,35 @@ view NewLinkForm() {
     />
     <button class="primary">"Add link"</button>
   </form>
+}
+
+view LinkEditor(id: Text, link: Link, on.close) {
+  var draft = Draft.of(link)
+  live decision = calls.deciding_on(link)
+
+  <dialog.Dialog aria-label="Edit {link.name}" on.close={on.close()}>
+    <form
+      edits={edit @draft}
+      key={id}
+      on.submit={
+        await Server.links.update(id, form)
+        on.close()
+      }
+    >
+      <h2>"Edit {link.name}"</h2>
+      <Field label="Link's name" value={edit @draft.name} required autocomplete="off"/>
+      <Field label="Description" value={edit @draft.note} autocomplete="off"/>
+      <footer>
+        <button
+          type="button"
+          class="ghost danger"
+          on.click={await Server.links.remove(id, @decision.seen)}
+        >
+          "Remove link"
+        </button>
+        <button type="button" class="end" on.click={on.close()}>"Cancel"</button>
+        <button class="primary">"Save"</button>
+      </footer>
+    </form>
+  </dialog.Dialog>
 }
