@@ -1,9 +1,12 @@
+import calls { Edit }
 import test_tabs { BrowserTab, css }
 import server/scenarios { wait }
 import ./account { signed_in }
 import ./example { busy_night }
 import ./main { play }
 import ./people { invited }
+import ./team { Team }
+import ./jobs
 
 with scenarios, test_tabs
 
@@ -93,6 +96,22 @@ test "an engineer whose job is blocked while they're being asked to confirm is t
     wait(5s)
     expect tab.has_text(css("dialog"), "Would cut off Rail signaling")
       and tab.is_disabled("Start job")
+  })
+}
+
+test "a job whose links are edited while someone is being asked to confirm doesn't start" {
+  play(() => {
+    team = Team()
+    _ = team.add_job("A")
+    tab = team.bo.open_tab("/")
+    tab.click("Start J-1")
+    _ = team.ann.send(Server.jobs.update(1, Edit.of(team.work("A"), team.work("B"))))
+    wait(5s)
+    tab.click("Start job")
+    expect tab.has_text(css("body"), "J-1 has changed since you saw it.") and team.down() == ""
+    tab.click("Go back")
+    press(tab, "Start", "J-1")
+    expect team.down() == "B"
   })
 }
 

@@ -3,6 +3,7 @@
 import calls { Edit, Seen }
 import server/backend { Tx }
 import ../share/network { Work }
+import ../share/wording { job_code }
 import ./board { Job }
 import ./state { JobAction, SavedJob, State }
 
@@ -48,6 +49,7 @@ export mutation finish(edit db: State, edit tx: Tx, seen: Seen<Job>) {
 fn job_as_seen(db: State, tx: Tx, seen: Seen<Job>, action: JobAction) -> SavedJob {
   number = seen.value.number
   saved = db.job_to_change(tx, number, action)
-  seen.check_unchanged(Job(db, number, saved))
+  message = "{job_code(number)} has changed since you saw it. Go back and look at it again."
+  seen.check_unchanged(Job(db, number, saved), message: message)
   saved
 }
