@@ -15,7 +15,18 @@ pub fn first_few(items: [Text]) -> Text {
   if items.size <= 5 { listed(items) } else { "{items[..4].join(", ")} and {items.size - 4} more" }
 }
 
-pub fn describe_risk(network: Network, risk: Risk) -> Text {
+pub fn describe_risks(network: Network, at_risk: [Risk]) -> Text {
+  shown = min(at_risk.size, 3)
+  sentences = at_risk[..shown].map(risk => describe_risk(network, risk)).join(" ")
+  others = at_risk[shown..].map(risk => risk.service)
+  if others.is_empty() {
+    sentences
+  } else {
+    "{sentences} It would also cut off {first_few(others)}."
+  }
+}
+
+fn describe_risk(network: Network, risk: Risk) -> Text {
   if risk.other_paths.is_empty() {
     return "It takes down every path of {risk.service} by itself."
   }

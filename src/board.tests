@@ -156,3 +156,19 @@ test "a job that overruns is marked, and still blocks the others" {
     expect lanes(tab)[2] == "J-2 J-4 J-7"
   })
 }
+
+test "a job on a trunk explains three of the services at risk, and folds the rest away" {
+  play(() => {
+    team = Team()
+    for name in ["Bank", "Clinic", "Depot", "Exchange"] { _ = team.add_service(name, ["A", "B"]) }
+    _ = team.add_service("Zoo", ["B"])
+    team.start(team.add_job("A"))
+    expect team.start(team.add_job("B")) fails e
+      and e.message.ends_with("It would also cut off Exchange and Zoo.")
+
+    tab = team.bo.open_tab("/")
+    expect tab.texts(css("#job-2 > .verdict b")) == ["Zoo", "Bank", "Clinic"]
+    tab.click("And 2 more services")
+    expect tab.texts(css("details .verdict b")) == ["Depot", "Exchange"]
+  })
+}

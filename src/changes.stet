@@ -80,8 +80,8 @@ fn State.check_can_take(self, number: Int, links: [Text]) {
   at_risk = risks.of_taking(network, links)
   if at_risk.size == 0 { return }
 
-  reasons = at_risk.map((_, risk) => wording.describe_risk(network, risk))
-  fail calls.invalid("{job_code(number)} can't start. {reasons.join(" ")}")
+  reasons = wording.describe_risks(network, at_risk.values())
+  fail calls.invalid("{job_code(number)} can't start. {reasons}")
 }
 
 fn State.check_links(self, ids: [Text]) {

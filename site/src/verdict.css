@@ -11,3 +11,4 @@
 .is-blocked { --tone: var(--down) }
 p { margin: 0 }
 p + p { margin-top: 0.2rem; font-size: 0.8125rem }
+details .verdict { margin-top: 0.5rem }

@@ -6,10 +6,21 @@ import ../../share/wording
 
 // `at_risk` is what `risks.of_taking` gives for these links.
 pub view Verdict(network: Network, links: [Text], at_risk: Map<Text, Risk>) {
+  // Those that no wait will mend come first, so that one of them always shows.
+  live sorted =
+    at_risk.values().sorted_by(risk => (not risk.other_paths.is_empty(), risk.service[..]))
+  live shown = min(@sorted.size, 3)
+
   if at_risk.size == 0 {
     <AllClear exposed={risks.left_on_last_path(network, links)}/>
   }
-  for id, risk in at_risk key id { <RiskNote network={network} risk={risk}/> }
+  for risk in @sorted[..@shown] key risk.service { <RiskNote network={network} risk={risk}/> }
+  if @sorted.size > @shown {
+    <details>
+      <summary>"And {(@sorted.size - @shown).with_noun("more service", "more services")}"</summary>
+      for risk in @sorted[@shown..] key risk.service { <RiskNote network={network} risk={risk}/> }
+    </details>
+  }
 }
 
 view AllClear(exposed: [Text]) {
