@@ -6,6 +6,7 @@
 :root {
   --up: light-dark(#15803d, #4ade80);
   --planned: light-dark(#b45309, #fbbf24);
+  --planned-fill: #fbbf24;
   --down: light-dark(#c62828, #f87171);
   --rail: light-dark(#b4bdcc, #556072);
 }
@@ -16,9 +17,19 @@
   .shell > header { padding-inline: max(2.5rem, (100% - 79rem) / 2) }
 }
 
+/* On a tablet, the bar has no room for the name or the icons. */
+@media (max-width: 64rem) {
+  .account .wide-only { display: none }
+}
+@media (min-width: 48rem) and (max-width: 64rem) {
+  .shell > header nav svg { display: none }
+}
+
 main { overflow-wrap: anywhere }
 .account { color: inherit; text-decoration: none; --gap: 0.5rem }
 .badge { flex: none }
+dialog form > * { margin-block: 0 }
+.empty .row { margin-top: 0.75rem }
 .notes { white-space: pre-wrap }
 .search { max-width: 22rem }
 .columns.top { align-items: start }
@@ -46,7 +57,8 @@ main { overflow-wrap: anywhere }
 .link-name svg { width: 0.75rem; height: 0.75rem; stroke-width: 3 }
 
 /* Signing in */
-.doorway { padding-top: 12vh }
+.doorway { padding: 12vh 1rem 2rem }
+.refusal { place-items: center; text-align: center }
 .sign-in { width: 100%; max-width: 26rem; margin-inline: auto }
 .sign-in h1 { display: flex; align-items: center; gap: 0.5rem }
 .sign-in h1 svg { color: var(--primary-text) }

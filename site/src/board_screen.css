@@ -1,4 +1,4 @@
-.lanes { display: grid; gap: 1rem; grid-template-columns: repeat(auto-fit, minmax(min(18rem, 100%), 1fr)) }
+.lanes { display: grid; gap: 1rem; grid-template-columns: repeat(auto-fit, minmax(min(14rem, 100%), 1fr)) }
 .lane {
   display: grid;
   gap: 0.625rem;

@@ -41,7 +41,10 @@ view BoardScreen() at "/" in Shell {
 
   <title>"Board"</title>
   <header>
-    <hgroup><h1>"Maintenance board"</h1><p>{summary(@network)}</p></hgroup>
+    <hgroup>
+      <h1>"Maintenance board"</h1>
+      if not @current.is_blank { <p>{summary(@network)}</p> }
+    </hgroup>
     if @me.role is not :observer and not @current.is_blank { <NewJobButton/> }
   </header>
   if @current.is_blank {
@@ -76,7 +79,9 @@ view BoardScreen() at "/" in Shell {
 fn summary(network: Network) -> Text {
   down = network.down_links()
   up = network.services.count((_, service) => service.paths_up(down) > 0)
-  "{up} of {network.services.size.with_noun("service", "services")} up · {down.size} of {network.links.size.with_noun("link", "links")} down"
+  all_services = network.services.size.with_noun("service", "services")
+  all_links = network.links.size.with_noun("link", "links")
+  "{up} of {all_services} up · {down.size} of {all_links} down"
 }
 
 view LaneOfJobs(network: Network, lane: Lane, jobs: [PlacedJob], on.ask: Question) {

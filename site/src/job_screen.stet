@@ -26,7 +26,8 @@ view JobScreen(number: Int) at "/jobs/{number}" in Shell {
     <JobButtons shown={@detail.listed} is_blocked={@at_risk.size > 0} on.ask={@question = value}/>
   </JobHeader>
   <div class="columns top">
-    <div class="stack">
+    <div class="card stack">
+      <h2>"Links it takes down"</h2>
       <LinkNames names={@detail.link_names}/>
       if not @job.work.notes.is_blank() { <p class="notes">{@job.work.notes}</p> }
       if @job.stage is :running { <Timing job={@job}/> }
@@ -35,7 +36,10 @@ view JobScreen(number: Int) at "/jobs/{number}" in Shell {
       }
       <KnockOn current={@detail.board} job={@job}/>
     </div>
-    <Entries entries={@detail.entries}/>
+    <div class="card stack">
+      <h2>"History"</h2>
+      <Entries entries={@detail.entries}/>
+    </div>
   </div>
   if @job.stage is :waiting | :running {
     is_forecast = @job.stage is :waiting
@@ -65,7 +69,7 @@ view JobHeader(listed: ListedJob, children: view()) {
   <header>
     <hgroup>
       <h1><span class="muted">"{job_code(@job.number)} "</span>{@job.work.title}</h1>
-      <p><StageBadge stage={@job.stage}/>" {byline(@job)}"</p>
+      <p class="row"><StageBadge stage={@job.stage}/>{byline(@job)}</p>
     </hgroup>
     if listed.allowed.has(:cancel) {
       <button class="ghost" on.click={await cancel()}>"Cancel job"</button>

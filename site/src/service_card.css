@@ -29,4 +29,4 @@ hgroup p { margin: 0; font-size: 0.8125rem }
 .hop::before, .hop::after { content: ""; flex: 1; min-width: 0.25rem; border-top: var(--wire) }
 .hop .link-name { border-color: var(--edge); background: var(--card) }
 .hop.is-down .link-name { border-color: var(--down); background: var(--down); color: var(--card) }
-.hop.is-planned .link-name { border-color: var(--planned); background: var(--planned); color: var(--card) }
+.hop.is-planned .link-name { border-color: var(--planned); background: var(--planned-fill); color: #3b2300 }

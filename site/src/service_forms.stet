@@ -140,7 +140,9 @@ view PathFields(network: Network, edit path: Draft<Path>, position: Int, childre
     <div class="path-links">
       <MultiSelect
         aria-label="Links of path {position}"
-        placeholder="Add its links, from end to end"
+        placeholder={
+          if @chosen.is_empty() { "Add its links, from end to end" } else { "Next link" }
+        }
         form-part={edit @path.links}
         chosen={as_options(network, @chosen)}
         options={as_options(network, @found[..min(@found.size, 100)])}
@@ -161,7 +163,7 @@ fn as_options(network: Network, ids: [Text]) -> List<Option> {
 
 view Preview(network: Network, typed: Service?) {
   <aside class="stack">
-    <h2>"How it would be now"</h2>
+    <h2>"Preview"</h2>
     if typed is some(service) {
       <ServiceCard network={network} service={service}/>
       vital = service.links_on_every_path().map(id => network.link_name(id))
