@@ -36,3 +36,4 @@
 - Two paths of a service can't have the same name or just the same links, since the second would look like a spare and be none.
 - A link can be removed once no service or unfinished job names it. Old jobs still show its name.
 - A lead can load the example network only into a board that has never had a link.
+- The log shows each person's present name, and nobody can change theirs to a colleague's. It says that something was edited, and not what it was before.

@@ -16,8 +16,17 @@ export query me(user: User, db: State) -> Me {
 
 export mutation rename(user: User, edit db: State, name: Edit<UserName>) -> UserName {
   new_name = name.over(db.names.get(user.id) else panic("every account is made with a name"))
+  if is_someone_elses(db, user, new_name) {
+    fail calls.invalid("Someone else has that name, so the log couldn't tell you apart.")
+  }
+
   db.names.put(user.id, new_name)
   new_name
+}
+
+fn is_someone_elses(db: State, user: User, name: Str) -> Bool {
+  key = state.name_key(name)
+  db.names.all().to_map().any((id, other) => id != user.id and state.name_key(other) == key)
 }
 
 export mutation sign_in(edit session: Session, email: Text, password: Password) by anyone {

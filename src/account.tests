@@ -50,3 +50,11 @@ test "the first lead gives themselves a name" with scenarios, test_tabs {
     expect lead.send(Server.account.me()) == Me { name: "Priya Nair", role: :lead }
   })
 }
+
+test "nobody can take a colleague's name" with scenarios {
+  play(() => {
+    ((ann, _), _) = (invited("ann"), invited("bo"))
+    expect ann.send(Server.account.rename(Edit.of("ann", "Bo"))) fails e and e.kind is :invalid
+    expect ann.send(Server.account.rename(Edit.of("ann", "Ann"))) == "Ann"
+  })
+}
