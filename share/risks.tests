@@ -27,3 +27,34 @@ test "a job on a link that every path shares has nobody to wait for" {
 }
 
 test "with no services, nothing is at risk" { expect of_taking(Network {}, letters("a")).size == 0 }
+
+// Six links are few enough that paths and jobs often share them. Each bit is one link.
+type LinkBits = Int where 1 <= it <= 63
+
+fn spell(bits: Int) -> Text {
+  var word = ""
+  for i, letter in letters("abcdef") {
+    if ((bits >> i) & 1) == 1 { word.add(letter) }
+  }
+
+  word
+}
+
+test "a forecast matches a plain count of the paths" (
+  first: LinkBits,
+  others: List<LinkBits>,
+  running: LinkBits?,
+  taken: LinkBits,
+) {
+  paths = [first] + others
+  words = paths.map(bits => spell(bits))
+  var built = network_with(words.map(word => word[..]), [])
+  if running is some(bits) { built.running[1] = work_on(spell(bits)) }
+
+  down = running else 0
+  up_now = paths.count(bits => (bits & down) == 0)
+  up_then = paths.count(bits => (bits & (down | taken)) == 0)
+  links = letters(spell(taken))
+  expect of_taking(built, links).has("bank") == (up_then == 0)
+  expect left_on_last_path(built, links).has("Bank") == (up_now > 1 and up_then == 1)
+}

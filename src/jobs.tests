@@ -6,6 +6,7 @@ import ./links
 import ./main { play }
 import ./people { invited }
 import ./team { Team }
+import ./services
 
 with scenarios
 
@@ -155,5 +156,23 @@ test "whoever takes over a running job is then the one to finish it" {
     expect team.down() == "A"
     team.bo.send(Server.jobs.finish(team.seen(1)))
     expect team.down() == ""
+  })
+}
+
+test "a lead drops a path just as an engineer starts on the other, and only one of them succeeds" {
+  play(() => {
+    team = Team()
+    id = team.add_service("Bank", ["A", "B"])
+    starting = Server.jobs.start(team.seen(team.add_job("A")))
+    change = Edit.of(team.service("Bank", ["A", "B"]), team.service("Bank", ["A"]))
+    replies = simulate(only: [], () => tasks.map_index(2, i => {
+      if i == 0 {
+        team.ann.post_call(starting)
+      } else {
+        team.lead.post_call(Server.services.update(id, change))
+      }
+    }))
+
+    expect replies.map(reply => reply.status()).sorted() == [200, 400]
   })
 }
