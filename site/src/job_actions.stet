@@ -75,6 +75,7 @@ pub view JobDialog(network: Network, question: Question, on.close) {
 }
 
 fn send(question: Question) {
+  // allow(unchecked-edit): The dialog shows this copy of the job, which no refresh changes.
   seen = Seen.of(question.job)
   match question.step {
     :start => await Server.jobs.start(seen)

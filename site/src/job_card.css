@@ -6,5 +6,12 @@ h3 a:hover { text-decoration: underline }
 .byline { flex: 1 1 6rem; margin: 0; font-size: 0.8125rem }
 .link-names { display: flex; flex-wrap: wrap; gap: 0.25rem; margin: 0; padding: 0; list-style: none }
 .timing { display: grid; gap: 0.3rem; margin: 0 }
-.timing p { display: flex; justify-content: space-between; margin: 0; font-size: 0.8125rem }
+.timing p {
+  display: flex;
+  flex-wrap: wrap;
+  align-items: center;
+  justify-content: space-between;
+  margin: 0;
+  font-size: 0.8125rem;
+}
 progress { width: 100%; height: 0.3rem }

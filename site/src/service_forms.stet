@@ -95,14 +95,14 @@ fn add_path(edit service: Draft<Service>, id: Int, name: Str) {
 view ServiceFields(network: Network, edit service: Draft<Service>, accept: Str) {
   <Field label="Name" value={edit @service.name} required autocomplete="off"/>
   <Field label="Description (optional)" value={edit @service.note} autocomplete="off"/>
-  for i, _path in @service.paths {
+  for i, path in @service.paths {
     <PathFields network={network} path={edit @service.paths[i]} position={i + 1}>
       <button
         type="button"
         class="ghost icon"
         aria-label="Remove path {i + 1}"
         disabled={@service.paths.size == 1}
-        on.click={_ = @service.paths.remove(i)}
+        on.click={@service.paths.retain(other => other.id.value() != path.id.value())}
       >
         <Icon name={icons.trash}/>
       </button>
