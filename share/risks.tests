@@ -26,6 +26,13 @@ test "a job on a link that every path shares has nobody to wait for" {
   expect found.values() == [Risk { service: "Bank", other_paths: [] }]
 }
 
+test "two jobs are rivals only if each could start by itself" {
+  bank = network_with(["a", "b"], [])
+  expect are_rivals(bank, letters("a"), letters("b"))
+  (first, second) = each(("a", "a"), ("ab", "a"), ("a", "ab"))
+  expect not are_rivals(bank, letters(first), letters(second))
+}
+
 test "with no services, nothing is at risk" { expect of_taking(Network {}, letters("a")).size == 0 }
 
 // Six links are few enough that paths and jobs often share them. Each bit is one link.

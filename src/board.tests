@@ -153,6 +153,9 @@ test "a job that overruns is marked, and still blocks the others" {
     wait(75s)
     expect tab.texts(css("#job-1 .timing span")) == ["Running for 2h 30m", "30m over"]
     expect tab.texts(css("#job-3 .timing span")) == ["Running for 2h 30m", "1h 30m to go"]
+    bar = css("#job-3 progress")
+    expect tab.attribute(bar, "value") == "150" and tab.attribute(bar, "max") == "240"
+    expect tab.texts(css("#job-2 .byline")) == ["Added by Lead · about 1h 30m"]
     expect lanes(tab)[2] == "J-2 J-4 J-7"
   })
 }
