@@ -96,6 +96,7 @@ view ServiceFields(network: Network, edit service: Draft<Service>, accept: Str) 
   <Field label="Name" value={edit @service.name} required autocomplete="off"/>
   <Field label="Description (optional)" value={edit @service.note} autocomplete="off"/>
   for i, path in @service.paths {
+    // allow(old-index): The position is only for labels, and no handler uses it.
     <PathFields network={network} path={edit @service.paths[i]} position={i + 1}>
       <button
         type="button"
