@@ -30,6 +30,17 @@ pub fn of_taking(network: Network, taken: [Text]) -> Map<Text, Risk> {
     network.services.get(id) is some(service) and explains(risk, network, service, taken)
   }
 
+  // The page says "waiting won't help" of a risk that has no other paths.
+  claim every id, risk in result {
+    network.services.get(id) is some(service)
+      and risk.other_paths.is_empty() == (every path in service.paths { not avoids(path, taken) })
+  }
+
+  // No path is said to be down for nobody.
+  claim every _, risk in result {
+    every lost in risk.other_paths { not lost.jobs.is_empty() }
+  }
+
   down = network.down_links()
   var risks = Map<Text, Risk>()
   for id, service in network.services {
@@ -40,18 +51,28 @@ pub fn of_taking(network: Network, taken: [Text]) -> Map<Text, Risk> {
   risks
 }
 
-// A risk names its service, and just those running jobs that have taken the service's other paths.
+// Whether the job `number` is running, and has one of the path's links down.
+pub spec fn has_down(network: Network, number: Int, path: Path) -> Bool {
+  network.running.get(number) is some(work) and any link in path.links { work.links.has(link) }
+}
+
+// A risk names its service, and then, in order, each of its paths that the job would leave alone.
 pub spec fn explains(risk: Risk, network: Network, service: Service, taken: [Text]) -> Bool {
-  risk.service == service.name and every number: Int {
-    (any lost in risk.other_paths { lost.jobs.has(number) })
-      == (network.running.get(number) is some(work) and any path in service.paths {
-        avoids(path, taken) and any link in path.links { work.links.has(link) }
-      })
-  }
+  spared = service.paths.filter(path => avoids(path, taken))
+  risk.service == service.name
+    and risk.other_paths.size == spared.size
+    and every i in 0..spared.size { accounts_for(risk.other_paths[i], network, spared[i]) }
+}
+
+spec fn accounts_for(lost: LostPath, network: Network, path: Path) -> Bool {
+  lost.name == path.name
+    and every number: Int { lost.jobs.has(number) == has_down(network, number, path) }
 }
 
 fn risk_to(network: Network, service: Service, taken: [Text]) -> Risk {
   claim explains(result, network, service, taken)
+  claim keeps_a_path(network, service, taken)
+    or every lost in result.other_paths { not lost.jobs.is_empty() }
 
   spared = service.paths.filter(path => is_spared(path, taken))
   other_paths = spared.map(path => LostPath { name: path.name, jobs: network.jobs_on(path.links) })
@@ -59,6 +80,29 @@ fn risk_to(network: Network, service: Service, taken: [Text]) -> Risk {
 }
 
 fn is_spared(path: Path, taken: [Text]) -> Bool { not path.links.any(link => taken.has(link)) }
+
+// Nobody is told to give up on a job that could start later, or to wait for the wrong jobs.
+pub proof fn advice_is_sound(
+  now: Network,
+  later: Network,
+  service: Service,
+  taken: [Text],
+  risk: Risk,
+) {
+  require explains(risk, now, service, taken)
+
+  claim if risk.other_paths.is_empty() { not keeps_a_path(later, service, taken) }
+
+  // Once the jobs under any one path have finished, the service is safe, unless others have
+  // started.
+  claim every lost in risk.other_paths {
+    if every number, work in later.running {
+      now.running.get(number) == work and not lost.jobs.has(number)
+    } {
+      keeps_a_path(later, service, taken)
+    }
+  }
+}
 
 // The names of the services that have a spare path now, and would have none if `taken` went down.
 pub fn left_on_last_path(network: Network, taken: [Text]) -> List<Text> {
