@@ -95,6 +95,9 @@ pub fn Service.health(self, down: Set<Text>) -> Health {
   spec whole_paths = @paths.count(path => every link in path.links { not down.has(link) })
   claim (result is :cut_off) == (whole_paths == 0)
   claim (result is :last_path) == (whole_paths == 1 and @paths.size > 1)
+  claim (result is :only_path) == (whole_paths == 1 and @paths.size == 1)
+  claim (result is :reduced) == (1 < whole_paths < @paths.size)
+  claim (result is :all_up) == (whole_paths > 1 and whole_paths == @paths.size)
 
   up = @paths_up(down)
   match up {

@@ -33,4 +33,5 @@ test "a service's health goes by its whole paths" {
   expect health_of(["ab", "cd", "e"], "ade") == :cut_off
   expect health_of(["ab", "ac"], "a") == :cut_off
   expect health_of(["ab"], "") == :only_path
+  expect health_of(["ab"], "b") == :cut_off
 }

@@ -11,16 +11,23 @@ pub spec fn avoids(path: Path, taken: [Text]) -> Bool {
   every link in path.links { not taken.has(link) }
 }
 
+pub spec fn stays_up(network: Network, path: Path, taken: [Text]) -> Bool {
+  avoids(path, taken) and every link in path.links { not network.is_down(link) }
+}
+
 // The brief's rule, for one service: with `taken` down too, it has a path whose links are all up.
 pub spec fn keeps_a_path(network: Network, service: Service, taken: [Text]) -> Bool {
-  any path in service.paths {
-    avoids(path, taken) and every link in path.links { not network.is_down(link) }
-  }
+  any path in service.paths { stays_up(network, path, taken) }
+}
+
+pub spec fn is_safe(network: Network, taken: [Text]) -> Bool {
+  every _, service in network.services { keeps_a_path(network, service, taken) }
 }
 
 // The services that would have no path if `taken` went down now, by id. A job may start just when
 // its links have none.
 pub fn of_taking(network: Network, taken: [Text]) -> Map<Text, Risk> {
+  claim (result.size == 0) == is_safe(network, taken)
   claim every id: Text {
     result.has(id)
       == (network.services.get(id) is some(service) and not keeps_a_path(network, service, taken))
@@ -104,11 +111,32 @@ pub proof fn advice_is_sound(
   }
 }
 
+spec fn paths_left(network: Network, service: Service, taken: [Text]) -> Int {
+  service.paths.count(path => stays_up(network, path, taken))
+}
+
+proof fn counts_agree(network: Network, service: Service, taken: [Text], down: Set<Text>) {
+  require every link: Text { down.has(link) == (network.is_down(link) or taken.has(link)) }
+  claim service.paths_up(down) == paths_left(network, service, taken)
+
+  count_same(service.paths, path => path.is_up(down), path => stays_up(network, path, taken))
+}
+
 // The names of the services that have a spare path now, and would have none if `taken` went down.
 pub fn left_on_last_path(network: Network, taken: [Text]) -> List<Text> {
+  claim every name: Text {
+    result.has(name) == (any _, service in network.services {
+      service.name == name
+        and paths_left(network, service, []) > 1
+        and paths_left(network, service, taken) == 1
+    })
+  }
+
   (down_now, down_then) = (network.down_links(), network.down_with(taken))
   var names = List<Text>()
   for _, service in network.services {
+    proof counts_agree(network, service, [], down_now)
+    proof counts_agree(network, service, taken, down_then)
     if service.paths_up(down_then) == 1 and service.paths_up(down_now) > 1 {
       names.push(service.name)
     }
@@ -119,12 +147,33 @@ pub fn left_on_last_path(network: Network, taken: [Text]) -> List<Text> {
 
 // Whether the running job `number` is one of those that `taken` is waiting for.
 pub fn is_held_up_by(network: Network, taken: [Text], number: Int) -> Bool {
+  claim result == (any _, service in network.services {
+    not keeps_a_path(network, service, taken)
+      and any path in service.paths { avoids(path, taken) and has_down(network, number, path) }
+  })
+
   of_taking(network, taken).any((_, risk) => risk.other_paths.any(path => path.jobs.has(number)))
 }
 
 // Whether either of two jobs could start now, but not both.
 pub fn are_rivals(network: Network, first: [Text], second: [Text]) -> Bool {
+  claim result
+    == (is_safe(network, first)
+      and is_safe(network, second)
+      and not is_safe(network, first + second))
+
   of_taking(network, first + second).size > 0
     and of_taking(network, first).size == 0
     and of_taking(network, second).size == 0
+}
+
+// So "starting it would block" a rival comes true: a forecast for two jobs is the answer that the
+// second gets once the first is running.
+pub proof fn forecast_comes_true(now: Network, later: Network, first: [Text], second: [Text]) {
+  require identical(later.services, now.services)
+  require every link: Text {
+    later.is_down(link) == (now.is_down(link) or first.has(link))
+  }
+
+  claim is_safe(later, second) == is_safe(now, first + second)
 }

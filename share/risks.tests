@@ -33,6 +33,13 @@ test "two jobs are rivals only if each could start by itself" {
   expect not are_rivals(bank, letters(first), letters(second))
 }
 
+test "a running job only holds up a job that's blocked, and from a path that it would leave alone" {
+  bank = network_with(["ab", "c", "d"], ["a", "c", "z"])
+  expect [1, 2, 3, 4].filter(number => is_held_up_by(bank, letters("d"), number)) == [1, 2]
+  expect [1, 2, 3, 4].filter(number => is_held_up_by(bank, letters("bd"), number)) == [2]
+  expect not is_held_up_by(bank, letters("b"), 2)
+}
+
 test "with no services, nothing is at risk" { expect of_taking(Network {}, letters("a")).size == 0 }
 
 // Six links are few enough that paths and jobs often share them. Each bit is one link.
