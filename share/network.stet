@@ -63,6 +63,27 @@ pub fn Network.jobs_on(self, links: [Text]) -> List<Int> {
   numbers
 }
 
+// Whether a running job other than `number` has this link down.
+pub spec fn Network.is_down_without(self, number: Int, link: Text) -> Bool {
+  any other, work in @running { other != number and work.links.has(link) }
+}
+
+// What finishing a job does to its links: `freed` come back up, and other jobs keep `held` down.
+pub data Handback { freed: List<Text>, held: List<Text> }
+
+pub fn Network.handback(self, number: Int, links: [Text]) -> Handback {
+  claim every link: Text {
+    result.held.has(link) == (links.has(link) and @is_down_without(number, link))
+  }
+
+  claim every link: Text {
+    result.freed.has(link) == (links.has(link) and not @is_down_without(number, link))
+  }
+
+  held = links.filter(link => @jobs_on([link]).any(other => other != number))
+  Handback { freed: links.filter(link => not held.has(link)), held }
+}
+
 // A form that has been open for a while may still hold a link that has gone.
 pub fn Network.link_name(self, id: Str) -> Text { @links.get(id)?.name else "(removed link)" }
 

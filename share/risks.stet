@@ -65,6 +65,14 @@ pub spec fn has_down(network: Network, number: Int, path: Path) -> Bool {
 
 // A risk names its service, and then, in order, each of its paths that the job would leave alone.
 pub spec fn explains(risk: Risk, network: Network, service: Service, taken: [Text]) -> Bool {
+  // So in all, it names just the running jobs that have taken the service's other paths.
+  claim if result {
+    every number: Int {
+      (any lost in risk.other_paths { lost.jobs.has(number) })
+        == (any path in service.paths { avoids(path, taken) and has_down(network, number, path) })
+    }
+  }
+
   spared = service.paths.filter(path => avoids(path, taken))
   risk.service == service.name
     and risk.other_paths.size == spared.size
@@ -145,22 +153,27 @@ pub fn left_on_last_path(network: Network, taken: [Text]) -> List<Text> {
   names.sorted()
 }
 
-// Whether the running job `number` is one of those that `taken` is waiting for.
-pub fn is_held_up_by(network: Network, taken: [Text], number: Int) -> Bool {
-  claim result == (any _, service in network.services {
+pub spec fn waits_for(network: Network, taken: [Text], number: Int) -> Bool {
+  any _, service in network.services {
     not keeps_a_path(network, service, taken)
       and any path in service.paths { avoids(path, taken) and has_down(network, number, path) }
-  })
+  }
+}
+
+// Whether the running job `number` is one of those that `taken` is waiting for.
+pub fn is_held_up_by(network: Network, taken: [Text], number: Int) -> Bool {
+  claim result == waits_for(network, taken, number)
 
   of_taking(network, taken).any((_, risk) => risk.other_paths.any(path => path.jobs.has(number)))
 }
 
+pub spec fn exclude_each_other(network: Network, first: [Text], second: [Text]) -> Bool {
+  is_safe(network, first) and is_safe(network, second) and not is_safe(network, first + second)
+}
+
 // Whether either of two jobs could start now, but not both.
 pub fn are_rivals(network: Network, first: [Text], second: [Text]) -> Bool {
-  claim result
-    == (is_safe(network, first)
-      and is_safe(network, second)
-      and not is_safe(network, first + second))
+  claim result == exclude_each_other(network, first, second)
 
   of_taking(network, first + second).size > 0
     and of_taking(network, first).size == 0

@@ -69,6 +69,26 @@ test "a job is only freed when both jobs on the other path have finished" {
   })
 }
 
+test "someone who is finishing a job is told just which of its links come back" {
+  play(() => {
+    team = Team()
+    for names in ["ABC", "B", "DE"] { team.start(team.add_job(names)) }
+    _ = team.add_job("AD")
+    tab = team.ann.open_tab("/")
+    outcomes = [
+      "A and C will count as up again. B will stay down for other work.",
+      "B will stay down for other work.",
+      "D and E will count as up again.",
+    ]
+
+    for i, outcome in outcomes {
+      tab.click("Finish J-{i + 1}")
+      expect tab.is_visible("Only finish once the work is done. {outcome}")
+      tab.click("Go back")
+    }
+  })
+}
+
 test "of two engineers who press Start together, the second is told what's in the way" {
   play(() => {
     team = busy_night()

@@ -21,12 +21,31 @@ table Lane | title: Str      | when_empty: Str {
 data PlacedJob { listed: ListedJob, lane: Lane, at_risk: Map<Text, Risk> = Map() }
 
 fn place(network: Network, listed: ListedJob) -> PlacedJob {
+  spec links = listed.job.work.links
+  claim identical(result.listed, listed)
+  claim (result.lane is :running) == (listed.job.stage is :running)
+  claim if listed.job.stage is :waiting {
+    (result.lane is :ready) == risks.is_safe(network, links)
+      and every id, service in network.services {
+        result.at_risk.has(id) != risks.keeps_a_path(network, service, links)
+      }
+  }
+
+  claim every id, risk in result.at_risk {
+    network.services.get(id) is some(service) and risks.explains(risk, network, service, links)
+  }
+
   if listed.job.stage is :running { return PlacedJob { listed, lane: :running } }
   at_risk = risks.of_taking(network, listed.job.work.links)
   PlacedJob { listed, lane: if at_risk.size == 0 { :ready } else { :blocked }, at_risk }
 }
 
 fn services_with(network: Network, health: Health) -> List<ListedService> {
+  claim every it in result { network.services.get(it.id) == it.service }
+  claim every id, service in network.services {
+    result.has(ListedService { id, service }) == (service.health(network.down_links()) == health)
+  }
+
   down = network.down_links()
   worst_first(network).filter(it => it.service.health(down) == health)
 }

@@ -3,7 +3,7 @@ import calls { Seen }
 import icons { Icon }
 import widgets/dialog
 import widgets/toasts
-import ../../share/network { Network }
+import ../../share/network { Handback, Network }
 import ../../share/risks
 import ../../share/wording { job_code, listed }
 import ../../src/board { Job, ListedJob }
@@ -92,8 +92,7 @@ fn names_of(network: Network, links: [Text]) -> Text {
 
 // Says which of a running job's links would come back up, and which other jobs would keep down.
 fn describe_return(network: Network, job: Job) -> Text {
-  held = job.work.links.filter(link => network.jobs_on([link]).any(other => other != job.number))
-  freed = job.work.links.filter(link => not held.has(link))
+  Handback { freed, held } = network.handback(job.number, job.work.links)
   coming_up = "{names_of(network, freed)} will count as up again."
   staying_down = "{names_of(network, held)} will stay down for other work."
   if held.is_empty() { return coming_up }

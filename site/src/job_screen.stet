@@ -96,6 +96,15 @@ view KnockOn(current: Board, job: Job) {
 }
 
 fn is_in_the_way(network: Network, job: Job, other: Job) -> Bool {
+  spec ours = job.work.links
+  spec theirs = other.work.links
+  spec holds_up = job.stage is :running and risks.waits_for(network, theirs, job.number)
+  spec would_block = job.stage is :waiting and risks.exclude_each_other(network, ours, theirs)
+  claim result == (other.stage is :waiting and (holds_up or would_block))
+
+  // `KnockOn` asks this of every open job, including the one that it's about.
+  claim if other == job { not result }
+
   match (job.stage, other.stage) {
     (:running, :waiting) => risks.is_held_up_by(network, other.work.links, job.number)
     (:waiting, :waiting) => risks.are_rivals(network, job.work.links, other.work.links)

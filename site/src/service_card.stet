@@ -72,6 +72,10 @@ fn describe(health: Health, is_forecast: Bool, up: Int, total: Int) -> Text {
 type Condition = up | planned | down
 
 fn condition_of(network: Network, links: [Text], planned: [Text]) -> Condition {
+  claim (result is :down) == (any link in links { network.is_down(link) })
+  claim (result is :up)
+    == (every link in links { not network.is_down(link) and not planned.has(link) })
+
   if not network.jobs_on(links).is_empty() { return :down }
   if links.any(link => planned.has(link)) { :planned } else { :up }
 }
