@@ -59,13 +59,30 @@ fn State.current_services(self) -> Map<Text, Service> {
 // Services and jobs need links, so a board that has never had a link has had nothing.
 pub fn State.is_blank(self) -> Bool { @links.size() == 0 }
 
-fn State.has_links(self, ids: [Text]) -> Bool { ids.all(id => @links.get(id)?.is_removed == false) }
+fn State.has_links(self, ids: [Text]) -> Bool {
+  claim result == @lists_links(ids)
+
+  ids.all(id => @links.get(id)?.is_removed == false)
+}
 
 // The names of everything that keeps a link from being removed.
 fn State.users_of(self, link: Text) -> List<Text> {
+  spec is_on_a_path = any id: Text {
+    @services.row(id) is some(saved) and any path in saved.service.paths { path.links.has(link) }
+  }
+
+  spec is_in_a_job = any number: Int {
+    @jobs.row(number) is some(job) and job.stage is :waiting | :running and job.work.links.has(link)
+  }
+
+  claim result.is_empty() == (not is_on_a_path and not is_in_a_job)
+
   services = @current_services().values().filter(service => service.has_link(link))
   var users: List<Text> = services.map(service => Text(service.name))
+  prove users.is_empty() != is_on_a_path
   for number, job in @unfinished_jobs() {
+    invariant users.is_empty() or is_on_a_path or is_in_a_job
+
     if job.work.links.has(link) { users.push(job_code(number)) }
   }
 

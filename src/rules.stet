@@ -20,12 +20,32 @@ spec fn State.keeps_every_service_up(self, also_down: [Text]) -> Bool {
   }
 }
 
-spec fn State.is_valid(self) -> Bool { @keeps_every_service_up([]) }
+spec fn State.lists_links(self, ids: [Text]) -> Bool {
+  every id in ids { @links.row(id) is some(saved) and not saved.is_removed }
+}
+
+spec fn State.lists_every_link_in_use(self) -> Bool {
+  of_services = every id: Text {
+    if @services.row(id) is some(saved) {
+      every path in saved.service.paths { @lists_links(path.links) }
+    }
+  }
+
+  of_jobs = every number: Int {
+    if @jobs.row(number) is some(job) and job.stage is :waiting | :running {
+      @lists_links(job.work.links)
+    }
+  }
+
+  of_services and of_jobs
+}
+
+spec fn State.is_valid(self) -> Bool { @keeps_every_service_up([]) and @lists_every_link_in_use() }
 
 pub proof fn new_state_is_valid() { claim State {}.is_valid() }
 
 fn State.is_every_service_up(self) -> Bool {
-  claim result == @is_valid()
+  claim result == @keeps_every_service_up([])
 
   risks.of_taking(@current_network(), []).size == 0
 }
@@ -67,9 +87,10 @@ pub State is saved_state.Stored {
       and links.all_changes(before.links, (id, _, _) => is_logged(before, after, :link(id)))
     tx.guard_rule("every change is logged", all_logged)
 
-    // No mutation leaves it to the guard below to stop an outage.
+    // No mutation leaves it to the guards below to stop an outage, or the loss of a link.
     if not tx.skips_proof {
-      proved require if before.is_valid() { after.is_valid() }
+      proved require if before.keeps_every_service_up([]) { after.keeps_every_service_up([]) }
+      proved require if before.lists_every_link_in_use() { after.lists_every_link_in_use() }
     }
   }
 

@@ -2,6 +2,7 @@ import server/scenarios
 import ../share/network { Link }
 import ./main { play }
 import ./team { Team }
+import ./jobs
 import ./links
 
 with scenarios
@@ -50,6 +51,9 @@ test "a link can't be removed while a service uses it, or used once it's removed
 
     team.lead.send(Server.links.remove(team.ids("F")[0], Seen.of(Link { name: "F" })))
     expect team.add_service("Clinic", ["F"]) fails e
+      and e.message.starts_with("One of those links has been removed.")
+    editing = Server.jobs.update(team.add_job("B"), Edit.of(team.work("B"), team.work("F")))
+    expect team.ann.send(editing) fails e
       and e.message.starts_with("One of those links has been removed.")
     _ = team.lead.send(Server.links.add(Link { name: "F" }))
   })

@@ -66,6 +66,13 @@ test "every link that's in use is on the list" {
   expect broken_rule("lee", :lead, db => db.links.put("b", removed)) == rule
   expect broken_rule("lee", :lead, db => db.services.put("bank", bank(["b", "z"]))) == rule
   expect broken_rule("ann", :engineer, db => db.jobs.put(4, job("z", :waiting))) == rule
+
+  // With the bank gone, only a running job has a, and only a waiting one has b.
+  id = each("a", "b")
+  expect broken_rule("lee", :lead, db => {
+    db.services.remove("bank")
+    db.links.put(id, removed)
+  }) == rule
 }
 
 test "every service has a working path" {
