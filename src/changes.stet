@@ -2,6 +2,8 @@
 part of state
 
 pub fn State.save_link(edit self, edit tx: Tx, id: Str, link: Link) {
+  claim if succeeds { @builds_on(old self, tx.user_id, tx.now) }
+
   if @links.find(it => it.name, name_key(link.name)) is some((other_id, other)) and other_id != id {
     fail calls.invalid("There's already a link called {other.link.name}.", field: "name")
   }
@@ -21,6 +23,8 @@ pub fn State.remove_link(edit self, edit tx: Tx, id: Text, link: Link) {
 }
 
 pub fn State.save_service(edit self, edit tx: Tx, id: Str, service: Service) {
+  claim if succeeds { @builds_on(old self, tx.user_id, tx.now) }
+
   if @services.find(it => it.name, name_key(service.name)) is some((other_id, other))
       and other_id != id {
     fail calls.invalid("There's already a service called {other.service.name}.", field: "name")
@@ -44,6 +48,8 @@ pub fn State.remove_service(edit self, edit tx: Tx, id: Str, service: Service) {
 }
 
 pub fn State.add_job(edit self, edit tx: Tx, work: Work) -> Int {
+  claim if succeeds { @builds_on(old self, tx.user_id, tx.now) }
+
   @check_links(work.links)
   number = @jobs.size() + 1  // Jobs are never deleted, so this is a new number.
   @add_to_log(edit tx, :added, :job(number), work.title)

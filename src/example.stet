@@ -11,9 +11,29 @@ export mutation load(edit db: State, edit tx: Tx) {
   }
 
   // The board has never had a link, so each one's name is free to be its id.
-  for link in links { db.save_link(edit tx, link.name, link) }
-  for service in services { db.save_service(edit tx, tx.new_id(), service) }
-  for work in jobs { _ = db.add_job(edit tx, work) }
+  for link in links {
+    invariant db.builds_on(old db, tx.user_id, tx.now)
+
+    spec so_far = db
+    db.save_link(edit tx, link.name, link)
+    proof state.steps_add_up(old db, so_far, db, tx.user_id, tx.now)
+  }
+
+  for service in services {
+    invariant db.builds_on(old db, tx.user_id, tx.now)
+
+    spec so_far = db
+    db.save_service(edit tx, tx.new_id(), service)
+    proof state.steps_add_up(old db, so_far, db, tx.user_id, tx.now)
+  }
+
+  for work in jobs {
+    invariant db.builds_on(old db, tx.user_id, tx.now)
+
+    spec so_far = db
+    _ = db.add_job(edit tx, work)
+    proof state.steps_add_up(old db, so_far, db, tx.user_id, tx.now)
+  }
 }
 
 const links: List<Link> = [

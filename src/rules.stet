@@ -79,13 +79,25 @@ pub State is saved_state.Stored {
     kept_log = tx.keeps_rule("the log is never rewritten", log.all_old_rows(before.log, _ => false))
     proved require kept_log
 
-    all_logged = jobs.all_changes(before.jobs, (id, _, _) => is_logged(before, after, :job(id)))
+    all_logged = jobs.all_changes(
+      before.jobs,
+      (id, was, now) => is_logged(before, after, job_deed(was, now), :job(id)),
+    )
       and services.all_changes(
         before.services,
-        (id, _, _) => is_logged(before, after, :service(id)),
+        (id, was, now) => is_logged(before, after, service_deed(was, now), :service(id)),
       )
-      and links.all_changes(before.links, (id, _, _) => is_logged(before, after, :link(id)))
-    tx.guard_rule("every change is logged", all_logged)
+      and links.all_changes(
+        before.links,
+        (id, was, now) => is_logged(before, after, link_deed(was, now), :link(id)),
+      )
+    kept_logging = tx.keeps_rule("every change is logged", all_logged)
+    proved require kept_logging
+
+    is_signed = log.all_new_values(before.log, line => line.user_id, id => id == tx.user_id)
+      and log.all_new_values(before.log, line => line.at, at => at == tx.now)
+    kept_signing = tx.keeps_rule("a new line of the log says who made it, and when", is_signed)
+    proved require kept_signing
 
     // No mutation leaves it to the guards below to stop an outage, or the loss of a link.
     if not tx.skips_proof {
@@ -142,7 +154,30 @@ fn may_take_step(actor: Actor, was: SavedJob?, now: SavedJob?) -> Bool {
     and (old_job.engineer_id == actor.id or actor.rank >= Role.lead.rank)
 }
 
-fn is_logged(before: State, after: State, subject: Subject) -> Bool {
-  key = subject.key()
-  after.log.count_by(it => it.subject, key) > before.log.count_by(it => it.subject, key)
+// Whether the log has a new line that says this.
+fn is_logged(before: State, after: State, deed: Deed, subject: Subject) -> Bool {
+  not after.log.all_changes(
+    before.log,
+    (_, _, line) => line?.deed != deed or line?.subject != subject,
+  )
+}
+
+fn job_deed(was: SavedJob?, now: SavedJob?) -> Deed {
+  match (was?.stage, now?.stage) {
+    (none, _) => :added
+    (_, none) => :removed
+    (_, some(:waiting)) => :edited
+    (_, some(:canceled)) => :canceled
+    (some(:running), some(:running)) => :took_over
+    (_, some(:running)) => :started
+    (_, some(:finished)) => :finished
+  }
+}
+
+fn service_deed(was: SavedService?, now: SavedService?) -> Deed {
+  if was is none { :added } else if now is none { :removed } else { :edited }
+}
+
+fn link_deed(was: SavedLink?, now: SavedLink?) -> Deed {
+  if was is none { :added } else if now?.is_removed == false { :edited } else { :removed }
 }

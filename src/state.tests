@@ -10,8 +10,8 @@ fn job(links: Str, stage: Stage, engineer_id: Str = "ann") -> SavedJob {
   SavedJob { work: work_on(links), stage, engineer_id, since: Moment.epoch() }
 }
 
-fn entry(subject: Subject) -> SavedEntry {
-  SavedEntry { at: Moment.epoch(), user_id: "ann", deed: :edited, subject, name: "" }
+fn entry(subject: Subject, deed: Deed = :edited, user_id: Str = "lee") -> SavedEntry {
+  SavedEntry { at: Moment.epoch(), user_id, deed, subject, name: "" }
 }
 
 // The bank's paths are a and b. Ann is running a job on a, has one waiting on b, and has finished
@@ -32,16 +32,20 @@ fn broken_rule(user_id: Str, role: Role, logs: Bool = true, make_edit: fn(edit S
   before = sample_state()
   var after = copy before, tx = saved_state.fake_tx(user_id, Moment.epoch(), role.rank)
   make_edit(edit after)
-  if logs { log_everything(edit after) }
+  if logs { log_everything(edit after, user_id) }
   saved_state.run_rules(before, after, edit tx)
   if tx.broken_rule is some(rule) { "{rule.text()}" } else { "" }
 }
 
-fn log_everything(edit db: State) {
+fn log_everything(edit db: State, user_id: Str) {
   var subjects: List<Subject> = [:service("bank")]
   for id in ["a", "b", "c", "d"] { subjects.push(:link(id)) }
   for number in 1..=4 { subjects.push(:job(number)) }
-  for subject in subjects { db.log.insert(subject.key(), entry(subject)) }
+  for subject in subjects {
+    for deed in Deed.all {
+      db.log.insert("{deed.name} {subject.key()}", entry(subject, deed, user_id))
+    }
+  }
 }
 
 test "only a lead can set someone else's name" {
@@ -113,4 +117,38 @@ test "every change is logged" {
   expect broken_rule("lee", :lead, logs: false, db => db.jobs.put(1, job("a", :finished))) == rule
   expect broken_rule("lee", :lead, logs: false, db => db.services.remove("bank")) == rule
   expect broken_rule("lee", :lead, logs: false, db => db.links.put("d", link("d"))) == rule
+}
+
+// The deeds that this edit by a lead could be logged as, in a line about `subject`.
+fn allowed_deeds(subject: Subject, make_edit: fn(edit State)) -> List<Deed> {
+  Deed.all.filter(deed => {
+    rule = broken_rule("lee", :lead, logs: false, db => {
+      make_edit(edit db)
+      db.log.insert("second", entry(subject, deed))
+    })
+
+    rule == ""
+  })
+}
+
+test "a change is logged as what it was" {
+  expect allowed_deeds(:job(4), db => db.jobs.put(4, job("c", :waiting, "lee"))) == [:added]
+  expect allowed_deeds(:job(2), db => db.jobs.put(2, job("c", :waiting))) == [:edited]
+  expect allowed_deeds(:job(2), db => db.jobs.put(2, job("b", :canceled))) == [:canceled]
+  expect allowed_deeds(:job(1), db => db.jobs.put(1, job("a", :running, "lee"))) == [:took_over]
+  expect allowed_deeds(:job(1), db => db.jobs.put(1, job("a", :finished))) == [:finished]
+  expect allowed_deeds(:job(2), db => db.jobs.put(1, job("a", :finished))) == []
+  expect allowed_deeds(:service("bank"), db => db.services.put("bank", bank(["c"]))) == [:edited]
+  expect allowed_deeds(:service("bank"), db => db.services.remove("bank")) == [:removed]
+  expect allowed_deeds(:link("d"), db => db.links.put("d", link("d"))) == [:added]
+  expect allowed_deeds(:link("c"), db => db.links.put("c", link("e"))) == [:edited]
+}
+
+test "a new line of the log says who made it, and when" {
+  honest = entry(:job(1))
+  forged =
+    each(SavedEntry { ..honest, user_id: "ann" }, SavedEntry { ..honest, at: honest.at + 1h })
+  expect broken_rule("lee", :lead, db => db.log.insert("second", honest)) == ""
+  expect broken_rule("lee", :lead, db => db.log.insert("second", forged))
+    == "a new line of the log says who made it, and when"
 }
