@@ -25,6 +25,7 @@
 12. An **observer** sees the board, the network, the jobs and the log, and can change none of them.
 13. An **engineer** can also add jobs, start any waiting job, and take over a running one. They can edit or cancel only the jobs that they added, and finish only those that they're running.
 14. An **operations lead** can do all that to anyone's job. Only a lead changes links and services, invites people and gives roles.
+15. Nobody is given a name that a colleague has, whether by an invitation or by a change of name.
 
 ## Other rules
 - Whoever starts a job is running it, until someone takes it over.
@@ -36,4 +37,6 @@
 - Two paths of a service can't have the same name or just the same links, since the second would look like a spare and be none.
 - A link can be removed once no service or unfinished job names it. Old jobs still show its name.
 - A lead can load the example network only into a board that has never had a link.
-- The log shows each person's present name, and nobody can change theirs to a colleague's. It says that something was edited, and not what it was before.
+- Someone who is disabled keeps their name, and withdrawing an invitation frees one. Two people who got the same name before rule 15 keep it until one changes theirs.
+- A lead who is added by ADMIN_EMAIL is called "Lead", or if that's taken, "Lead 2" and so on.
+- The log shows each person's present name. It says that something was edited, and not what it was before.

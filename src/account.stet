@@ -1,6 +1,6 @@
 // Signing in, and a user's own account. Nobody joins by themselves: people.stet invites them.
 import calls { Edit }
-import server/backend { Password, Session, User }
+import server/backend { Password, Session, Tx, User }
 import ./roles { Role }
 import ./state { database, State }
 
@@ -14,19 +14,18 @@ export query me(user: User, db: State) -> Me {
   Me { name: name_of(db, user.id), role: roles.with_rank(user.role) }
 }
 
-export mutation rename(user: User, edit db: State, name: Edit<UserName>) -> UserName {
-  new_name = name.over(db.names.get(user.id) else panic("every account is made with a name"))
-  if is_someone_elses(db, user, new_name) {
-    fail calls.invalid("Someone else has that name, so the log couldn't tell you apart.")
-  }
-
-  db.names.put(user.id, new_name)
+export mutation rename(edit db: State, edit tx: Tx, name: Edit<UserName>) -> UserName {
+  new_name = name.over(db.names.get(tx.user_id) else panic("every account is made with a name"))
+  save_name(edit db, tx.user_id, new_name)
   new_name
 }
 
-fn is_someone_elses(db: State, user: User, name: Str) -> Bool {
-  key = state.name_key(name)
-  db.names.all().to_map().any((id, other) => id != user.id and state.name_key(other) == key)
+pub fn save_name(edit db: State, user_id: Str, name: UserName) {
+  if db.is_someone_elses(user_id, name) {
+    fail calls.invalid("Someone else has that name, and the log couldn't tell the two apart.")
+  }
+
+  db.names.put(user_id, name)
 }
 
 export mutation sign_in(edit session: Session, email: Text, password: Password) by anyone {

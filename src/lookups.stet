@@ -88,3 +88,13 @@ fn State.users_of(self, link: Text) -> List<Text> {
 
   users
 }
+
+// Those who have left keep their names, since the log still shows them.
+pub fn State.is_someone_elses(self, user_id: Str, name: Str) -> Bool {
+  claim result == (any id: Text {
+    id != user_id and @names.row(id) is some(other) and name_key(other) == name_key(name)
+  })
+
+  key = name_key(name)
+  @names.all().to_map().any((id, other) => id != user_id and name_key(other) == key)
+}

@@ -1,3 +1,5 @@
+import calls { Edit }
+import tasks
 import test_tabs { open_tab }
 import server/scenarios { TestClient, anonymous, checkpoint }
 import ./account { mailed_code, signed_in }
@@ -57,5 +59,56 @@ test "a lead can disable another, even the first, but not themselves" with scena
     ann.send(Server.people.set_disabled(id_of(ann, "lead"), true))
     expect first.send(Server.people.list()) fails e and e.kind is :signed_out
     expect ann.send(Server.people.set_disabled(ann_id, true)) fails e and e.kind is :forbidden
+  })
+}
+
+fn names_listed(lead: TestClient) -> List<Text> {
+  lead.send(Server.people.list()).map(person => person.name).sorted()
+}
+
+test "a lead can't invite a second Ann, even if the first has left" with scenarios {
+  play(() => {
+    ((_, ann_id), lead) = (invited("ann"), signed_in("lead"))
+    lead.send(Server.people.set_disabled(ann_id, each(false, true)))
+    expect lead.send(Server.people.invite("Ann ", "amy@example.com", :engineer)) fails e
+      and e.message == "Someone else has that name, and the log couldn't tell the two apart."
+    expect names_listed(lead) == ["Lead", "ann"]
+  })
+}
+
+test "an invitation can be sent again, and withdrawing it frees its name" with scenarios {
+  play(() => {
+    lead = signed_in("lead")
+    for _ in 0..2 {
+      lead.send(Server.people.invite("Ann", "ann@example.com", :engineer))
+    }
+
+    lead.send(Server.people.withdraw(id_of(lead, "ann")))
+    lead.send(Server.people.invite("Ann", "amy@example.com", :engineer))
+    expect names_listed(lead) == ["Ann", "Lead"]
+  })
+}
+
+test "a lead who is added by a new ADMIN_EMAIL gets a name of their own" with scenarios {
+  play(() => {
+    signed_in("lead").send(Server.people.invite("lead2", "ann@example.com", :engineer))
+    scenarios.start(["ADMIN_EMAIL=relief@example.com"])
+    expect names_listed(signed_in("relief")) == ["Lead", "Lead 3", "lead2"]
+  })
+}
+
+test "an invitation and a change of name race for one name, and just one gets it" with scenarios {
+  play(() => {
+    (lead, (bo, _)) = (signed_in("lead"), invited("bo"))
+    replies = simulate(only: [], () => tasks.map_index(2, i => {
+      if i == 0 {
+        lead.post_call(Server.people.invite("Ann", "ann@example.com", :engineer))
+      } else {
+        bo.post_call(Server.account.rename(Edit.of("bo", "Ann")))
+      }
+    }))
+
+    expect replies.map(reply => reply.status()).sorted() == [200, 400]
+    expect names_listed(lead).count(name => name == "Ann") == 1
   })
 }

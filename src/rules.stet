@@ -60,7 +60,17 @@ pub State is saved_state.Stored {
     is_lead = tx.role >= Role.lead.rank
 
     only_own_name = names.all_changes(before.names, (id, _, _) => id == tx.user_id)
-    tx.guard_rule("only a lead can set someone else's name", only_own_name or is_lead)
+    kept_names = tx.keeps_rule("only a lead can set someone else's name", only_own_name or is_lead)
+    proved require kept_names
+
+    // This isn't an invariant, so that a board that already has two Anns still starts.
+    are_new = names.all_changes(before.names, (id, _, now) => {
+      name = now else return true
+      not after.is_someone_elses(id, name)
+    })
+
+    kept_apart = tx.keeps_rule("nobody is given a colleague's name", are_new)
+    proved require kept_apart
 
     same_network = links.all_changes(before.links, (_, _, _) => false)
       and services.all_changes(before.services, (_, _, _) => false)

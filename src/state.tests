@@ -18,6 +18,8 @@ fn entry(subject: Subject, deed: Deed = :edited, user_id: Str = "lee") -> SavedE
 // one.
 fn sample_state() -> State {
   var sample = State {}
+  sample.names.insert("cy", "Cy")
+  for id in ["di", "dee"] { sample.names.insert(id, "Di") }  // An earlier release allowed this.
   for id in ["a", "b", "c"] { sample.links.insert(id, link(id)) }
   sample.services.insert("bank", bank(["a", "b"]))
   sample.jobs.insert(1, job("a", :running))
@@ -53,6 +55,12 @@ test "only a lead can set someone else's name" {
   expect broken_rule("bo", :lead, db => db.names.put("ann", "Ann")) == ""
   expect broken_rule("bo", :engineer, db => db.names.put("ann", "Ann"))
     == "only a lead can set someone else's name"
+}
+
+test "nobody is given a colleague's name" {
+  expect broken_rule("lee", :lead, db => db.names.put("cy", "CY")) == ""
+  expect broken_rule("lee", :lead, db => db.names.put("bo", "CY"))
+    == "nobody is given a colleague's name"
 }
 
 test "only a lead changes the network" {
