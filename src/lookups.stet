@@ -89,11 +89,15 @@ fn State.users_of(self, link: Text) -> List<Text> {
   users
 }
 
+pub spec fn State.has_namesake(self, user_id: Str, name: Str) -> Bool {
+  any id: Text {
+    id != user_id and @names.row(id) is some(other) and name_key(other) == name_key(name)
+  }
+}
+
 // Those who have left keep their names, since the log still shows them.
 pub fn State.is_someone_elses(self, user_id: Str, name: Str) -> Bool {
-  claim result == (any id: Text {
-    id != user_id and @names.row(id) is some(other) and name_key(other) == name_key(name)
-  })
+  claim result == @has_namesake(user_id, name)
 
   key = name_key(name)
   @names.all().to_map().any((id, other) => id != user_id and name_key(other) == key)

@@ -29,15 +29,14 @@ pub fn add_first_lead() {
 
 // Gives "Lead", or else "Lead 2" and so on. To refuse a name that's taken would lock everyone out.
 fn free_lead_name(db: State, lead_id: Str) -> UserName {
-  claim not db.is_someone_elses(lead_id, result)
+  claim not db.has_namesake(lead_id, result)
 
   var name: UserName = "Lead", number = 1
-  while db.is_someone_elses(lead_id, name) {
+  loop {
+    if not db.is_someone_elses(lead_id, name) { return name }
     number += 1
     name = "Lead {number}"
   }
-
-  name
 }
 
 pub data Person {

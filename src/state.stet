@@ -21,8 +21,21 @@ import ./roles { Role }
 pub type UserName = Text
   where not it.is_blank() and it.char_count() <= 100, "Enter a name of up to 100 characters."
 
-// Names that have the same key count as the same name.
-pub fn name_key(name: Str) -> Text { unicode.name_key(name).replace(" ", "") }
+// Names that have the same key count as the same name. One that was pasted may have a no-break
+// space or an invisible character, and look just like another.
+pub fn name_key(name: Str) -> Text {
+  var visible = ""
+  for char in name.chars {
+    if not char.is_space() and not unicode.is_default_ignorable(char) { visible.push_char(char) }
+  }
+
+  unicode.name_key(visible)
+}
+
+expect name_key(each(" ANN  lee", "Ann\tLee", "Ann\u{a0}Lee", "Ann\u{200b} Lee"))
+  == name_key("Ann Lee")
+
+expect name_key(each("Ann-Lee", "Ann Lée", "Ann Le")) != name_key("Ann Lee")
 
 // A removed link keeps its row, so that old jobs can still show its name.
 pub data SavedLink { link: Link, is_removed: Bool = false }
