@@ -68,10 +68,11 @@ fn add_records(name: Str, lead: TestClient, engineer: TestClient) {
     Path { id, name: "{name} path {id}", links: [link_id] }
   })
 
-  _ = lead.send(Server.services.add(Service { name, paths }))
-
   adding = Server.jobs.add(Work { title: "{name} job", links: paths[0].links })
   for _ in 0..2 { _ = engineer.send(adding) }
   open = engineer.send(Server.board.current()).jobs
   engineer.send(Server.jobs.start(Seen.of(open[open.size - 1].job)))
+
+  // This only works once, so it has to come last for the test to try it as other people.
+  _ = lead.send(Server.services.add(Service { name, paths }))
 }

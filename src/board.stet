@@ -4,21 +4,31 @@ import ../share/network { Network, Work }
 import ./account
 import ./state { Actor, JobAction, SavedJob, Stage, State }
 
-// All that a decision about a job depends on. `engineer` is a name.
-pub data Job { key number: Int, work: Work, stage: Stage, engineer: Text, since: Moment }
-
-pub fn Job.new(db: State, number: Int, saved: SavedJob) -> Job {
-  engineer = account.name_of(db, saved.engineer_id)
-  Job { number, work: saved.work, stage: saved.stage, engineer, since: saved.since }
+// All that a decision about a job depends on. Its engineer's name isn't here, since a name can
+// change harmlessly, or pass to someone else.
+pub data Job {
+  key number: Int,
+  revision: Int,
+  work: Work,
+  stage: Stage,
+  engineer_id: Text,
+  since: Moment,
 }
 
-// `allowed` is what this reader may do to the job. Starting it also needs the network to allow it.
-pub data ListedJob { job: Job, allowed: List<JobAction> }
+pub fn Job.new(db: State, number: Int, saved: SavedJob) -> Job {
+  SavedJob { work, stage, engineer_id, since } = saved
+  Job { number, revision: db.revision_of(number), work, stage, engineer_id, since }
+}
+
+// `engineer` is a name. `allowed` is what this reader may do to the job, though starting it also
+// needs the network to allow it.
+pub data ListedJob { job: Job, engineer: Text, allowed: List<JobAction> }
 
 pub fn ListedJob.new(db: State, user: User, number: Int, saved: SavedJob) -> ListedJob {
   actor = Actor { id: user.id, rank: user.role }
   allowed = JobAction.all.filter(action => state.job_refusal(actor, saved, action) is none)
-  ListedJob { job: Job(db, number, saved), allowed }
+  engineer = account.name_of(db, saved.engineer_id)
+  ListedJob { job: Job(db, number, saved), engineer, allowed }
 }
 
 // `jobs` are those that are waiting or running, oldest first. A blank board has never had a link.

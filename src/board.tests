@@ -160,6 +160,7 @@ test "each person is offered just their own buttons" {
     expect tab.count(css("#blocked button")) == 0
     expect tab.texts(css("#job-1 button")) == ["Take over"]
     tab.click("Take over J-1")
+    expect tab.is_visible("You'll be running it in place of ann.")
     tab.click("Take it over")
     expect tab.texts(css("#job-1 button")) == ["Finish"] and tab.is_visible("Run by bo")
   })

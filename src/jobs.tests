@@ -2,6 +2,7 @@
 import tasks
 import server/scenarios { anonymous, kill, wait }
 import ../share/network { Link }
+import ./account
 import ./links
 import ./main { play }
 import ./people { invited }
@@ -125,6 +126,38 @@ test "a job that has been edited isn't started from a screen that shows its old 
     expect team.bo.send(Server.jobs.start(as_it_was)) fails e and e.code == "changed_elsewhere"
     team.bo.send(Server.jobs.start(team.seen(1)))
     expect team.down() == "B"
+  })
+}
+
+test "a job that has been edited isn't started unseen, even if it was edited back" {
+  play(() => {
+    team = Team()
+    as_it_was = team.seen(team.add_job("A"))
+    _ = team.ann.send(Server.jobs.update(1, Edit.of(team.work("A"), team.work("B"))))
+    _ = team.ann.send(Server.jobs.update(1, Edit.of(team.work("B"), team.work("A"))))
+    expect team.bo.send(Server.jobs.start(as_it_was)) fails e and e.code == "changed_elsewhere"
+  })
+}
+
+test "a job that has changed hands isn't finished unseen, even if its engineer's name is the same" {
+  play(() => {
+    team = Team()
+    team.start(team.add_job("A"))
+    as_it_was = team.seen(1)
+    _ = team.ann.send(Server.account.rename(Edit.of("ann", "annie")))
+    _ = team.bo.send(Server.account.rename(Edit.of("bo", "ann")))
+    team.bo.send(Server.jobs.take_over(team.seen(1)))
+    expect team.lead.send(Server.jobs.finish(as_it_was)) fails e and e.code == "changed_elsewhere"
+  })
+}
+
+test "a job still starts if its engineer has only changed their name" {
+  play(() => {
+    team = Team()
+    as_it_was = team.seen(team.add_job("A"))
+    _ = team.ann.send(Server.account.rename(Edit.of("ann", "annie")))
+    team.bo.send(Server.jobs.start(as_it_was))
+    expect team.down() == "A"
   })
 }
 

@@ -56,6 +56,11 @@ fn State.current_services(self) -> Map<Text, Service> {
   found
 }
 
+// This goes up with each change to a job, since every change is logged, and no line is removed.
+pub fn State.revision_of(self, number: Int) -> Int {
+  @log.count_by(it => it.subject, Subject.job(number).key())
+}
+
 // Services and jobs need links, so a board that has never had a link has had nothing.
 pub fn State.is_blank(self) -> Bool { @links.size() == 0 }
 

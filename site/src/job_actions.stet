@@ -17,12 +17,14 @@ pub table Step | verb: Str   | accept: Str    | outcome: Str {
 }
 
 // `job` is as it was when the button was pressed, which is what the person is agreeing to.
-pub data Question { step: Step, job: Job }
+pub data Question { step: Step, job: Job, engineer: Text }
 
 pub view JobButtons(shown: ListedJob, is_blocked: Bool, on.ask: Question) {
   live code = job_code(shown.job.number)
 
-  fn ask(step: Step) { on.ask(Question { step, job: shown.job }) }
+  fn ask(step: Step) {
+    on.ask(Question { step, job: shown.job, engineer: shown.engineer })
+  }
 
   if shown.allowed.has(:take_over) {
     <button class="ghost" aria-label="Take over {@code}" on.click={ask(:take_over)}>
@@ -64,7 +66,7 @@ pub view JobDialog(network: Network, question: Question, on.close) {
           <Verdict network={network} links={@links} at_risk={@at_risk}/>
         }
         :finish => <p>"Only finish once the work is done. {describe_return(network, @job)}"</p>
-        :take_over => <p>"You'll be running it in place of {@job.engineer}."</p>
+        :take_over => <p>"You'll be running it in place of {question.engineer}."</p>
       }
       <footer>
         <button type="button" on.click={on.close()}>"Go back"</button>

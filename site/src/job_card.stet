@@ -23,7 +23,7 @@ pub view JobCard(network: Network, listed: ListedJob, at_risk: Map<Text, Risk>, 
     }
     if @job.stage is :running { <Timing job={@job}/> }
     <div class="row">
-      <p class="muted byline">{byline(@job)}</p>
+      <p class="muted byline">{byline(listed)}</p>
       <JobButtons shown={listed} is_blocked={at_risk.size > 0} on.ask={on.ask(value)}/>
     </div>
   </article>
@@ -44,13 +44,14 @@ pub view StageBadge(stage: Stage) {
   }
 }
 
-pub fn byline(job: Job) -> Text {
+pub fn byline(listed: ListedJob) -> Text {
+  ListedJob { job, engineer, .. } = listed
   match (job.stage, expected_time(job)) {
-    (:waiting, some(expected)) => "Added by {job.engineer} · about {locale.duration(expected)}"
-    (:waiting, none) => "Added by {job.engineer}"
-    (:running, _) => "Run by {job.engineer}"
-    (:finished, _) => "Run by {job.engineer} · finished {locale.date_time(job.since)}"
-    (:canceled, _) => "Added by {job.engineer} · canceled {locale.date_time(job.since)}"
+    (:waiting, some(expected)) => "Added by {engineer} · about {locale.duration(expected)}"
+    (:waiting, none) => "Added by {engineer}"
+    (:running, _) => "Run by {engineer}"
+    (:finished, _) => "Run by {engineer} · finished {locale.date_time(job.since)}"
+    (:canceled, _) => "Added by {engineer} · canceled {locale.date_time(job.since)}"
   }
 }
 

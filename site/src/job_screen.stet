@@ -69,7 +69,7 @@ view JobHeader(listed: ListedJob, children: view()) {
   <header>
     <hgroup>
       <h1><span class="muted">"{job_code(@job.number)} "</span>{@job.work.title}</h1>
-      <p class="row"><StageBadge stage={@job.stage}/>{byline(@job)}</p>
+      <p class="row"><StageBadge stage={@job.stage}/>{byline(listed)}</p>
     </hgroup>
     if listed.allowed.has(:cancel) {
       <button class="ghost" on.click={await cancel()}>"Cancel job"</button>
