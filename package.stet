@@ -9,6 +9,8 @@ limits src/main.stet
   may edit ($DATA or data) including $MORE_DATA
   // This would let a mutation off the proofs in src/rules.stet.
   nobody may use saved_state.Tx.skip_proof
+  // These would let a mutation succeed and save nothing.
+  nobody may use saved_state.Tx.rollback, saved_state.Tx.dry_run
 
 // The sites that the page may load from or send to. It checks each address against this as it runs (stet doc NEEDS, Pages).
 limits site

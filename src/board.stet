@@ -15,6 +15,12 @@ pub data Job {
   since: Moment,
 }
 
+// Whether this is the job as it's saved now.
+pub spec fn Job.is_current(self, db: State) -> Bool {
+  saved = SavedJob { work: @work, stage: @stage, engineer_id: @engineer_id, since: @since }
+  db.job_row(@number) == saved and db.revision_of(@number) == @revision
+}
+
 pub fn Job.new(db: State, number: Int, saved: SavedJob) -> Job {
   SavedJob { work, stage, engineer_id, since } = saved
   Job { number, revision: db.revision_of(number), work, stage, engineer_id, since }

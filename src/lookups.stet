@@ -1,6 +1,19 @@
 // What the rules, the changes and access.stet all need to know about the saved rows.
 part of state
 
+// This lets other modules make claims about a job, though their code can't read the table.
+pub spec fn State.job_row(self, number: Int) -> SavedJob? { @jobs.row(number) }
+
+// Whether a running job other than `number` has this link down.
+pub spec fn State.is_down_without(self, number: Int, link: Text) -> Bool {
+  any other: Int {
+    other != number
+      and @jobs.row(other) is some(job)
+      and job.stage is :running
+      and job.work.links.has(link)
+  }
+}
+
 fn State.current_network(self) -> Network {
   claim every link: Text { result.is_down(link) == @is_down(link) }
   claim every id: Text {

@@ -4,13 +4,13 @@ part of state
 
 // These two are the brief's rule, said of the saved rows. They share nothing with the code that
 // decides, so a slip there can't change them too.
-spec fn State.is_down(self, link: Text) -> Bool {
+pub spec fn State.is_down(self, link: Text) -> Bool {
   any number: Int {
     @jobs.row(number) is some(job) and job.stage is :running and job.work.links.has(link)
   }
 }
 
-spec fn State.keeps_every_service_up(self, also_down: [Text]) -> Bool {
+pub spec fn State.keeps_every_service_up(self, also_down: [Text]) -> Bool {
   every id: Text {
     if @services.row(id) is some(saved) {
       any path in saved.service.paths {
@@ -109,8 +109,16 @@ pub State is saved_state.Stored {
     kept_signing = tx.keeps_rule("a new line of the log says who made it, and when", is_signed)
     proved require kept_signing
 
-    // No mutation leaves it to the guards below to stop an outage, or the loss of a link.
+    // This is what refuses a stale decision. A count stops at 2^50, which no job will reach.
+    are_revised = jobs.all_changes(before.jobs, (number, was, _) => {
+      was is none or after.revision_of(number) > min(before.revision_of(number), (1 << 50) - 1)
+    })
+
+    kept_revisions = tx.keeps_rule("a job that changes gets a higher revision", are_revised)
+    proved require kept_revisions
+
     if not tx.skips_proof {
+      // No mutation leaves it to the guards below to stop an outage, or the loss of a link.
       proved require if before.keeps_every_service_up([]) { after.keeps_every_service_up([]) }
       proved require if before.lists_every_link_in_use() { after.lists_every_link_in_use() }
     }
@@ -118,26 +126,33 @@ pub State is saved_state.Stored {
 
   // A new release also tests these on the rows that it starts with.
   fn invariants(before: State, after: State, edit checks: saved_state.Checks) {
-    State { links, services, jobs, .. } = after
-
-    links_exist = services.all_new_values(
-      before.services,
-      saved => saved.service.paths,
-      paths => paths.all(path => after.has_links(path.links)),
-    )
-      and jobs.all_changes(before.jobs, (_, _, now) => {
-        job = now else return true
-        job.stage is :finished | :canceled or after.has_links(job.work.links)
-      })
-
-    links_stay = links.all_changes(
-      before.links,
-      (id, _, _) => after.has_links([id]) or after.users_of(id).is_empty(),
-    )
-    checks.guard_rule("every link that's in use is on the list", links_exist and links_stay)
-
+    checks.guard_rule("every link that's in use is on the list", keeps_links_listed(before, after))
     checks.guard_rule("every service has a working path", after.is_every_service_up())
   }
+}
+
+fn keeps_links_listed(before: State, after: State) -> Bool {
+  // This never refuses a fair change.
+  claim if after.lists_every_link_in_use() { result }
+
+  State { links, services, jobs, .. } = after
+
+  links_exist = services.all_new_values(
+    before.services,
+    saved => saved.service.paths,
+    paths => paths.all(path => after.has_links(path.links)),
+  )
+    and jobs.all_changes(before.jobs, (_, _, now) => {
+      job = now else return true
+      job.stage is :finished | :canceled or after.has_links(job.work.links)
+    })
+
+  links_stay = links.all_changes(
+    before.links,
+    (id, _, _) => after.has_links([id]) or after.users_of(id).is_empty(),
+  )
+
+  links_exist and links_stay
 }
 
 // A job is none before it's added, and would be after it was deleted.
