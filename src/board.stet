@@ -40,9 +40,26 @@ pub fn ListedJob.new(db: State, user: User, number: Int, saved: SavedJob) -> Lis
 // `jobs` are those that are waiting or running, oldest first. A blank board has never had a link.
 pub data Board { network: Network, jobs: List<ListedJob>, is_blank: Bool }
 
+pub spec fn Board.is_current(self, db: State) -> Bool {
+  lists_open_jobs = every number: Int {
+    (any listed in @jobs { listed.job.number == number })
+      == (db.job_row(number) is some(saved) and saved.stage is :waiting | :running)
+  }
+
+  db.agrees_with(@network)
+    and lists_open_jobs
+    and every listed in @jobs { listed.job.is_current(db) }
+}
+
 pub fn Board.new(db: State, user: User) -> Board {
+  claim result.is_current(db)
+
   jobs = db.open_jobs(user).map((number, saved) => ListedJob(db, user, number, saved))
   Board { network: db.network(user), jobs, is_blank: db.is_blank() }
 }
 
-export query current(user: User, db: State) -> Board { Board(db, user) }
+export query current(user: User, db: State) -> Board {
+  claim succeeds and result.is_current(db)
+
+  Board(db, user)
+}

@@ -30,6 +30,12 @@ export query log(user: User, db: State, before: Text?) -> LogPage {
 pub data JobDetail { listed: ListedJob, link_names: List<Text>, entries: List<Entry>, board: Board }
 
 export query job(user: User, db: State, number: Int) -> JobDetail {
+  claim if succeeds {
+    result.listed.job.number == number
+      and result.listed.job.is_current(db)
+      and result.board.is_current(db)
+  }
+
   saved = db.job(user, number)
   JobDetail {
     listed: ListedJob(db, user, number, saved),

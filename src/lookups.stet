@@ -14,11 +14,36 @@ pub spec fn State.is_down_without(self, number: Int, link: Text) -> Bool {
   }
 }
 
-fn State.current_network(self) -> Network {
-  claim every link: Text { result.is_down(link) == @is_down(link) }
-  claim every id: Text {
-    identical(result.services.get(id), @services.row(id)?.service)
+// Whether `network` has just the saved services, and just the running jobs.
+pub spec fn State.agrees_with(self, network: Network) -> Bool {
+  same_services = every id: Text {
+    identical(network.services.get(id), @services.row(id)?.service)
   }
+
+  same_jobs = every number: Int {
+    if @jobs.row(number) is some(job) and job.stage is :running {
+      identical(network.running.get(number), some(job.work))
+    } else {
+      not network.running.has(number)
+    }
+  }
+
+  same_services and same_jobs
+}
+
+// What the page works out from such a network is what jobs.stet claims that a start or a finish
+// does.
+pub proof fn forecasts_match_decisions(db: State, network: Network, number: Int, links: [Text]) {
+  require db.agrees_with(network)
+  claim risks.is_safe(network, links) == db.keeps_every_service_up(links)
+  claim every link: Text {
+    network.is_down_without(number, link) == db.is_down_without(number, link)
+  }
+}
+
+fn State.current_network(self) -> Network {
+  claim @agrees_with(result)
+  claim every link: Text { result.is_down(link) == @is_down(link) }
 
   Network { links: @current_links(), services: @current_services(), running: @running_work() }
 }
