@@ -1,0 +1,177 @@
+// The real server against a plain model of NOTES.md, which shares none of its code. After each
+// generated step, they have to agree on whether it was allowed, and on what the board has.
+import calls { Edit, Seen }
+import server/scenarios { TestClient, kill }
+import ../share/network { letters, Link }
+import ./board
+import ./history
+import ./jobs
+import ./links
+import ./main { play }
+import ./services
+import ./state { Stage }
+import ./team { Team }
+
+// Three links are few enough that jobs and paths keep meeting.
+table Links | names: Str {
+  a         | "A"
+  b         | "B"
+  c         | "C"
+  ab        | "AB"
+  bc        | "BC"
+}
+
+table Routes | paths: Str {
+  two        | "A B"
+  three      | "A B C"
+  long       | "AB C"
+  shared     | "AB BC"
+  one        | "C"
+}
+
+type Person = ann | bo | lead
+type Verb = start | finish | take_over | cancel | update(Links)
+type Pick = Int where 0 <= it <= 5
+
+type Step = add(Person, Links) | act(Person, Verb, Pick) | reroute(Routes) | remove_c | crash
+type Steps = List<Step> where it.size <= 24
+
+data ModelJob { links: Text, stage: Stage, engineer: Person }
+
+data Model { paths: Text, jobs: List<ModelJob> = [], has_c: Bool = true }
+
+fn Model.down(self) -> Text {
+  letters("ABC")
+    .filter(link => @jobs.any(job => job.stage is :running and job.links.contains(link)))
+    .join("")
+}
+
+fn has_a_path(paths: Str, down: Str) -> Bool {
+  paths.words().list().any(path => letters(path).all(link => not down.contains(link)))
+}
+
+fn Model.lists(self, names: Str) -> Bool { @has_c or not names.contains("C") }
+
+// Returns whether the step is allowed, and takes it if so.
+fn Model.follow(edit self, step: Step) -> Bool {
+  match step {
+    :add(person, chosen) => {
+      if not @lists(chosen.names) { return false }
+      @jobs.push(ModelJob { links: chosen.names, stage: :waiting, engineer: person })
+    }
+    :act(person, verb, pick) => {
+      at = pick % @jobs.size
+      @jobs[at] = @job_after(person, verb, @jobs[at]) else return false
+    }
+    :reroute(routes) => {
+      if not @lists(routes.paths) or not has_a_path(routes.paths, @down()) { return false }
+      @paths = routes.paths
+    }
+    :remove_c => {
+      is_needed = @jobs.any(job => job.stage is :waiting | :running and job.links.contains("C"))
+      if is_needed or @paths.contains("C") or not @has_c { return false }
+      @has_c = false
+    }
+    :crash => {}
+  }
+
+  true
+}
+
+fn Model.job_after(self, person: Person, verb: Verb, job: ModelJob) -> ModelJob? {
+  is_in_charge = person == job.engineer or person is :lead
+  match (verb, job.stage) {
+    (:start, :waiting) if has_a_path(@paths, @down() + job.links) => ModelJob {
+      ..job,
+      stage: :running,
+      engineer: person,
+    }
+    (:finish, :running) if is_in_charge => ModelJob { ..job, stage: :finished }
+    (:take_over, :running) if person != job.engineer => ModelJob { ..job, engineer: person }
+    (:cancel, :waiting) if is_in_charge => ModelJob { ..job, stage: :canceled }
+    (:update(chosen), :waiting) if is_in_charge and @lists(chosen.names) => ModelJob {
+      ..job,
+      links: chosen.names,
+    }
+    else => none
+  }
+}
+
+fn client_of(team: Team, person: Person) -> TestClient {
+  [team.ann, team.bo, team.lead][Int(person)]
+}
+
+// Sends the step to the server, from a screen that shows what the model has.
+fn send(team: Team, bank_id: Str, model: Model, step: Step) {
+  match step {
+    :add(person, chosen) =>
+      _ = client_of(team, person).send(Server.jobs.add(team.work(chosen.names)))
+    :act(person, verb, pick) => {
+      client = client_of(team, person)
+      job = client.send(Server.history.job(pick % model.jobs.size + 1)).listed.job
+      match verb {
+        :start => client.send(Server.jobs.start(Seen.of(job)))
+        :finish => client.send(Server.jobs.finish(Seen.of(job)))
+        :take_over => client.send(Server.jobs.take_over(Seen.of(job)))
+        :cancel => client.send(Server.jobs.cancel(Seen.of(job)))
+        :update(chosen) => _ =
+          client.send(Server.jobs.update(job.number, Edit.of(job.work, team.work(chosen.names))))
+      }
+    }
+    :reroute(routes) => {
+      was = team.service("Bank", model.paths.words().list())
+      now = team.service("Bank", routes.paths.words().list())
+      _ = team.lead.send(Server.services.update(bank_id, Edit.of(was, now)))
+    }
+    :remove_c => team.lead.send(Server.links.remove(team.ids("C")[0], Seen.of(Link { name: "C" })))
+    :crash => {
+      kill()
+      scenarios.start([])
+    }
+  }
+}
+
+fn is_accepted(team: Team, bank_id: Str, model: Model, step: Step) -> Bool {
+  send(team, bank_id, model, step) catch refusal {
+    expect refusal.kind is :invalid | :forbidden | :not_found
+    return false
+  }
+
+  true
+}
+
+fn compare_boards(team: Team, model: Model) {
+  var open = List<Text>()
+  for i, job in model.jobs {
+    if job.stage is :waiting | :running {
+      open.push("{i + 1} {job.links} {job.stage.name} {job.engineer.name}")
+    }
+  }
+
+  current = team.bo.send(Server.board.current())
+  shown = current.jobs.map(it => {
+    names = it.job.work.links.map(id => current.network.link_name(id)).join("")
+    "{it.job.number} {names} {it.job.stage.name} {it.engineer.lower_ascii()}"
+  })
+
+  expect shown == open
+  expect team.down() == model.down()
+  expect current.network.links.has(team.ids("C")[0]) == model.has_c
+}
+
+// Each run begins with these, so that even a short one has jobs that get in each other's way.
+const opening: List<Step> = [:add(:ann, :a), :add(:bo, :b), :add(:ann, :ab), :act(:bo, :start, 0)]
+
+test "the server agrees with a plain model" (steps: Steps) with scenarios {
+  set_time_limit(5m)
+  play(() => {
+    team = Team()
+    bank_id = team.add_service("Bank", ["A", "B"])
+    var model = Model { paths: "A B" }
+    for step in opening + steps {
+      accepted = is_accepted(team, bank_id, model, step)
+      expect accepted == model.follow(step)
+      compare_boards(team, model)
+    }
+  })
+}
