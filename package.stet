@@ -11,6 +11,9 @@ limits src/main.stet
   nobody may use saved_state.Tx.skip_proof
   // These would let a mutation succeed and save nothing.
   nobody may use saved_state.Tx.rollback, saved_state.Tx.dry_run
+  // These give email addresses. The library calls `get` itself, for passwords and signing out.
+  only src/people may use members.Members.list, members.Members.by_name, members.Members.any_by_name
+  only src/people, src/account, src/reset, src/routes may use members.Members.get
 
 // The sites that the page may load from or send to. It checks each address against this as it runs (stet doc NEEDS, Pages).
 limits site

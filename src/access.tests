@@ -10,6 +10,7 @@ import ./links
 import ./main { play }
 import ./people { invited }
 import ./services
+import ./example
 
 // This finds each export by itself, and fails if a visitor, someone who has left or a lower role
 // can use what isn't for them. Everyone works on the one network, so its routes are listed as
@@ -36,6 +37,22 @@ test "only a lead can tell what someone's email address is" with scenarios {
       () => lead.post_call(Server.people.invite("Ann", "ann@example.com", :engineer)),
       () => lead.post_call(Server.people.invite("Ann", "amy@example.com", :engineer)),
     )
+  })
+}
+
+test "a visitor or someone who has left can't tell that a link exists" with scenarios {
+  set_time_limit(5m)
+  two_worlds.run(play, worlds => {
+    (lead, (leaver, leaver_id)) = (signed_in("lead"), invited("bo", :lead))
+    lead.send(Server.people.set_disabled(leaver_id, true))
+    _ = worlds.secretly(
+      owner: lead,
+      outsiders: [leaver, anonymous()],
+      () => lead.post_call(Server.links.add(Link { name: "Leeds-York" })),
+    )
+
+    // A lead would be told whether the board is new.
+    for outsider in [leaver, anonymous()] { _ = outsider.post_call(Server.example.load()) }
   })
 }
 
