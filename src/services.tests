@@ -41,6 +41,39 @@ test "a service's mistakes are explained" {
   })
 }
 
+// The page can't send these, so they're written by hand. Each is also sent filled in, to show that
+// nothing else is wrong with it.
+test "a service needs a path, and a path or a job needs a link" {
+  play(() => {
+    team = Team()
+    link = `"` + team.ids("A")[0] + `"`
+    path = `{"id":1,"name":"East","links":[LIST]}`
+    service = `{"service":{"name":"Bank","paths":[LIST]}}`
+    (route, body, filling): (Text, Text, Text) = each(
+      ("/_calls/services/add", service, path.replace("LIST", link)),
+      ("/_calls/services/add", service.replace("LIST", path), link),
+      ("/_calls/jobs/add", `{"work":{"title":"Splice","links":[LIST]}}`, link),
+    )
+
+    expect team.lead.post(route, body.replace("LIST", "")).status() == 400
+    expect team.lead.post(route, body.replace("LIST", filling)).status() == 200
+  })
+}
+
+test "a link or a service can't be renamed to another's name" {
+  play(() => {
+    team = Team()
+    (_, id) = (team.add_service("Bank", ["A"]), team.add_service("Clinic", ["B"]))
+    change = Edit.of(team.service("Clinic", ["B"]), team.service("bank", ["B"]))
+    expect team.lead.send(Server.services.update(id, change)) fails e
+      and e.message == "There's already a service called Bank."
+
+    renaming =
+      Server.links.update(team.ids("B")[0], Edit.of(Link { name: "B" }, Link { name: "a" }))
+    expect team.lead.send(renaming) fails e and e.message == "There's already a link called A."
+  })
+}
+
 test "a link can't be removed while a service uses it, or used once it's removed" {
   play(() => {
     team = Team()

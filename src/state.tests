@@ -87,6 +87,12 @@ test "every link that's in use is on the list" {
   }) == rule
 }
 
+test "the store itself refuses a second link or service with the same name" {
+  sample = sample_state()
+  expect sample.links.has_conflict("d", link("A")) and not sample.links.has_conflict("d", link("d"))
+  expect sample.services.has_conflict("other", bank(["c"]))
+}
+
 test "every service has a working path" {
   rule = "every service has a working path"
   expect broken_rule("ann", :engineer, db => db.jobs.put(2, job("b", :running))) == rule
