@@ -29,6 +29,7 @@
 
 ## Other rules
 - Whoever starts a job is running it, until someone takes it over.
+- Starting, finishing, canceling or taking over a job is refused if it has changed since the person saw it, even if it was changed back. Its engineer's change of name doesn't count.
 - A job's expected time is only a forecast. One that overruns is marked, and its links stay down.
 - A blocked job names the running jobs on the paths that it would leave alone. One that's only on a path that this job takes too isn't named, since finishing it wouldn't help.
 - A job that takes every path of a service by itself can be saved, and is marked as one that can't start as planned.

@@ -14,32 +14,50 @@ Open http://127.0.0.1:8081 and sign in with those. You're the operations lead: a
 
 ## What's proved
 
-Of every mutation, including any that's added later (src/rules.stet):
-- If every service had a working path before it, every service has one after. A new board starts that way, and a link counts as down while any running job has it.
-- A job only goes forward, is never deleted, and keeps its links once it starts.
-- Only a lead changes links and services, and an observer changes no job. A job is only edited, canceled or finished by its own engineer or a lead, and only added, started or taken over in the caller's own name.
-- No line of the log is changed or removed.
+The numbers are those of the rules in NOTES.md.
 
-Of the functions that decide:
-- The check before a start refuses just those jobs that would leave a service with no path.
-- The services at risk from a job are just those that it would cut off. The jobs that are named for each are just the running ones on its other paths.
-- A service is on its last path just when it has several, and exactly one is up.
+Of every mutation, including any that's added later, since none may skip its proof (src/rules.stet):
+- If every service had a working path before it, every service has one after (1). A new board starts that way, and a link counts as down while any running job has it.
+- Likewise, every link that a service or an unfinished job names stays on the list (5).
+- A job only goes forward, is never deleted, and keeps its links once it starts (7, 8). Each change gives it a higher revision, up to 2^50.
+- Each change to a job, a link or a service adds a line to the log that says what kind of change it was, who made it and when. No line is changed or removed (10).
+- Only a lead changes links and services, and an observer changes no job. A job is only edited, canceled or finished by its own engineer or a lead, and only added, started or taken over in the caller's own name (12 to 14).
+- Nobody is given a colleague's name (15), and only a lead sets someone else's. Which spellings count as the same name is only tested.
 
-The proofs take Stet's store on trust, including that it makes changes one at a time. That's what covers two people who press at once.
+Of the calls that the server serves (src/jobs.stet, src/board.stet and src/history.stet):
+- A start succeeds just when an engineer or a lead asks, the job is waiting, it's unchanged since they saw it, and every service would keep a path (3, 9). The links that they saw then go down, and no others.
+- A finish, a cancellation or a takeover succeeds just when the right person asks, and the job is at the right stage and unchanged since they saw it. After a finish, a link is down just when another running job has it (2). None of these four touches another job.
+- The board and a job's page are sent just the saved services and the open jobs. So at that moment, a job is safe by what the page has just when it's safe on the server, and the two agree on which links a finish would bring back.
+
+Of the functions that the page draws by (share/ and site/):
+- A job is under Running just when it's running. A waiting one is under "Can start now" just when every service would keep a path, and otherwise under Blocked.
+- The services at risk from a job are just those that it would cut off. Each has just the paths that the job would leave alone, by name, and under each path just the running jobs that have it down, of which there's at least one.
+- A risk has no such path, which is when the page says that waiting won't help, just when the job takes every path by itself. No wait can help then. Otherwise that service is safe once the jobs under any one path have finished, if no others have started.
+- The services that a job leaves with one path, the jobs that it's holding up and those that starting it would block are each just the right ones. So are the links that finishing it brings back, and those that stay down.
+- A service's state follows from how many of its paths are up, and the board's lists of those on their last path and those with only one miss none and add none. A path or a link in a drawing is down just when a running job has it.
+
+### Where the proofs stop
+- They take Stet's store and its accounts on trust, including that changes are made one at a time. That's what covers two people who press at once.
+- They're about calls that return. One that "succeeds" could still panic, or be lost to a full disk.
+- They're about this release's changes. Rows that another release saved are checked at startup for rules 1, 5 and 6, and may still have two people with one name.
+- They end at the values that the page's functions return, and don't cover its markup or its sentences.
+
+## What's checked as it runs
+
+These are tested, and not proved: a service has a path, and a path or a job has a link, which their types check (4), and links and services have unique names, which the store checks (6). The rules in src/rules.stet are also checked on every change, besides being proved.
 
 ## What's only tested
 
-- All that the page shows and says, including that it passes the right values to those functions.
-- That a job which passes the check does start, and that one which was edited since it was seen doesn't.
+- All that the page shows and says, including the buttons that it offers, the names of links and people, that it passes the right values to those functions, and that it sends the job that the person saw.
+- That adding or editing a job, a link, a service or a person is accepted when it should be. src/model.tests also compares the server with a plain model, on generated steps that add, edit and move jobs, reroute a service and remove a link.
 - People acting at once, lost replies, crashes and restarts. test/rush.py also races 16 threads on the built server, with 1,000 links, 500 services and 200 jobs.
-- That visitors see nothing, and that only leads see email addresses. Everyone who is signed in shares one network, so its tables are private to one module, and not row by row.
-
-These are tested, and also checked on every change: a link that's in use is on the list, links and services have unique names, and each change to those or to a job is logged.
+- That only a lead invites people and gives roles.
+- That visitors see nothing, and that only leads see email addresses (11). src/access.tests changes an address, or adds a link, and sees that no reply to an outsider differs. package.stet also keeps the calls that look up an address to the modules for accounts. Everyone who is signed in shares one network, so its tables are private to one module, and not row by row.
 
 ## Reading the code
 
 - share/ has the network, and what a job would do to it. Both the server and the page use it. Start with network.stet and risks.stet.
-- src/ is the server. state.stet has the saved data, rules.stet its rules, access.stet who may do what, and changes.stet the edits.
+- src/ is the server. state.stet has the saved data, rules.stet its rules, access.stet who may do what, and changes.stet the edits. batches.stet is only for proofs.
 - site/ is the page, which starts in site/src/app.stet. Its tests are scenes, in src/.
 
 The page uses Stet's look, data tables, dialogs, toasts, menus, icons and MultiSelect. A job's links are checkboxes and not a MultiSelect, since the brief has engineers tick them, and each row shows whether its link is already down. The log and the people are the look's lists and not data tables, since they have no columns to sort. A running job's time isn't a RelativeTime, since it's compared with a forecast to the minute.
