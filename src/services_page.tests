@@ -76,3 +76,23 @@ test "a lead can't take away a service's last working path, but can replace it, 
     expect tab.is_visible("There are no services yet, so nothing holds a job back.")
   })
 }
+
+test "a lead who goes to add a missing link comes back to the paths that they had listed" {
+  play(() => {
+    tab = Team().lead.open_tab("/services/new")
+    tab.type("Name", "Bank")
+    pick(tab, 1, "A")
+    pick(tab, 1, "B")
+    tab.type("Links of path 2", "G")
+    expect tab.is_visible("No link matches. Add it under Links first.")
+
+    tab.click("Links")
+    tab.type("Name", "G")
+    tab.click("Add link")
+    tab.back()
+    expect tab.value("Name") == "Bank"
+    pick(tab, 2, "G")
+    tab.click("Add service")
+    expect tab.address() == "/services" and tab.texts(css(".hop")) == ["A", "B", "G"]
+  })
+}
