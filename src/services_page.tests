@@ -28,7 +28,7 @@ test "services are drawn with the worst first, and with each path and link as it
   })
 }
 
-fn pick(tab: BrowserTab, position: Int, link: Str) {
+pub fn pick(tab: BrowserTab, position: Int, link: Str) {
   tab.type("Links of path {position}", link)
   tab.click(css("[role=option]", text: link))
 }
