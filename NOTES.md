@@ -41,3 +41,4 @@
 - Someone who is disabled keeps their name, and withdrawing an invitation frees one. Two people who got the same name before rule 15 keep it until one changes theirs.
 - A lead who is added by ADMIN_EMAIL is called "Lead", or if that's taken, "Lead 2" and so on.
 - The log shows each person's present name. It says that something was edited, and not what it was before.
+- What's entered in a job's or a service's form stays on that device until the person saves it, cancels it or signs out.

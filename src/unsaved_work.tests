@@ -1,7 +1,10 @@
 // What someone has put into a job's or a service's form lasts until they save it or cancel it.
+import calls { Edit }
 import test_tabs { BrowserTab, css }
 import server/scenarios { wait }
+import ./account { sign_in_by_form }
 import ./main { play }
+import ./services
 import ./services_page { pick }
 import ./team { Team }
 
@@ -79,5 +82,40 @@ test "a form that was canceled starts afresh" {
     tab.click("Cancel")
     tab.visit(address)
     expect tab.screen() == untouched
+  })
+}
+
+test "a form starts afresh after it's saved, or after a sign-out" {
+  play(() => {
+    (team, form) = (Team(), each(Form.new_job, Form.new_service))
+    address = set_up(team, form)
+    tab = team.lead.open_tab(address)
+    untouched = tab.screen()
+    fill_in(tab, form)
+    if each(true, false) {
+      tab.click(form.accept)
+    } else {
+      tab.click("Sign out")
+      sign_in_by_form(tab, "lead", "a-password")
+    }
+
+    tab.visit(address)
+    expect tab.screen() == untouched
+  })
+}
+
+test "a draft that comes back doesn't undo what another lead has saved since" {
+  play(() => {
+    team = Team()
+    id = team.add_service("Bank", ["A", "B"])
+    tab = team.lead.open_tab("/services/{id}/edit")
+    tab.type("Name", "Alarm")
+    tab.click("Links")
+
+    change = Edit.of(team.service("Bank", ["A", "B"]), team.service("Bank", ["A", "BD"]))
+    _ = team.lead.send(Server.services.update(id, change))
+    tab.visit("/services/{id}/edit")
+    tab.click("Save")
+    expect team.network().services.values() == [team.service("Alarm", ["A", "BD"])]
   })
 }

@@ -16,8 +16,8 @@ import ./service_forms
 import ./services_screen
 import ./sign_in { SignInForm }
 
-// The page's settings, which an ordinary app leaves as they are.
-const config = site.Config {}
+// An operations room shares its computers, and a draft has part of the network in it.
+const config = site.Config { erase_unsent_at_sign_out: true }
 
 // This takes a screen's place if there's no such address, or if a query that the screen awaits is
 // refused.

@@ -1,4 +1,5 @@
 // Adding a job and editing one, with a forecast that follows the ticks.
+import drafts
 import editing { Draft }
 import icons { Icon }
 import router
@@ -33,8 +34,9 @@ view NewJob() at "/jobs/new" in Shell {
       }
     >
       <WorkFields network={@current.network} work={edit @draft}/>
+      <drafts.Autosave name="job"/>
       <footer>
-        <button type="button" on.click={router.push("/")}>"Cancel"</button>
+        <button type="button" on.click={form.reset(); router.push("/")}>"Cancel"</button>
         <button class="primary">"Add job"</button>
       </footer>
     </form>
@@ -59,8 +61,9 @@ view EditJob(number: Int) at "/jobs/{number}/edit" in Shell {
       }
     >
       <WorkFields network={@detail.board.network} work={edit @draft}/>
+      <drafts.Autosave name="job"/>
       <footer>
-        <button type="button" on.click={router.push("/jobs/{number}")}>"Cancel"</button>
+        <button type="button" on.click={form.reset(); router.push("/jobs/{number}")}>"Cancel"</button>
         <button class="primary">"Save"</button>
       </footer>
     </form>

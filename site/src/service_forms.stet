@@ -1,5 +1,6 @@
 // A lead's form for a service and its paths.
 import calls
+import drafts
 import editing { Draft }
 import icons { Icon }
 import router
@@ -31,7 +32,12 @@ view NewService() at "/services/new" in Shell {
         router.push("/services")
       }
     >
-      <ServiceFields network={@current.network} service={edit @draft} accept="Add service"/>
+      <ServiceFields network={@current.network} service={edit @draft}/>
+      <drafts.Autosave name="service"/>
+      <footer>
+        <button type="button" on.click={form.reset(); router.push("/services")}>"Cancel"</button>
+        <button class="primary">"Add service"</button>
+      </footer>
     </form>
     <Preview network={@current.network} typed={@draft.value()}/>
   </div>
@@ -80,7 +86,12 @@ view ServiceEditor(network: Network, id: Text, service: Service) {
         router.push("/services")
       }
     >
-      <ServiceFields network={network} service={edit @draft} accept="Save"/>
+      <ServiceFields network={network} service={edit @draft}/>
+      <drafts.Autosave name="service"/>
+      <footer>
+        <button type="button" on.click={form.reset(); router.push("/services")}>"Cancel"</button>
+        <button class="primary">"Save"</button>
+      </footer>
     </form>
     <Preview network={network} typed={@draft.value()}/>
   </div>
@@ -92,7 +103,7 @@ fn add_path(edit service: Draft<Service>, id: Int, name: Str) {
   path.name.set(name)
 }
 
-view ServiceFields(network: Network, edit service: Draft<Service>, accept: Str) {
+view ServiceFields(network: Network, edit service: Draft<Service>) {
   <Field label="Name" value={edit @service.name} required autocomplete="off"/>
   <Field label="Description (optional)" value={edit @service.note} autocomplete="off"/>
   for i, path in @service.paths {
@@ -117,10 +128,6 @@ view ServiceFields(network: Network, edit service: Draft<Service>, accept: Str) 
       <Icon name={icons.plus}/>"Add a path"
     </button>
   </div>
-  <footer>
-    <button type="button" on.click={router.push("/services")}>"Cancel"</button>
-    <button class="primary">{accept}</button>
-  </footer>
 }
 
 view PathFields(network: Network, edit path: Draft<Path>, position: Int, children: view()) {
