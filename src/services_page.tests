@@ -1,6 +1,9 @@
 import test_tabs { BrowserTab, css }
 import server/scenarios { wait }
+import ../share/network { Link }
+import ./account { signed_in }
 import ./example { busy_night }
+import ./links
 import ./main { play }
 import ./team { Team }
 
@@ -94,5 +97,20 @@ test "a lead who goes to add a missing link comes back to the paths that they ha
     pick(tab, 2, "G")
     tab.click("Add service")
     expect tab.address() == "/services" and tab.texts(css(".hop")) == ["A", "B", "G"]
+  })
+}
+
+test "a link can be put on a path when over a hundred others mention its name" {
+  set_time_limit(2m)
+  play(() => {
+    lead = signed_in("lead")
+    for n in 0..101 {
+      _ = lead.send(Server.links.add(Link { name: "A{n}", note: "To the core" }))
+    }
+
+    _ = lead.send(Server.links.add(Link { name: "Core" }))
+    tab = lead.open_tab("/services/new")
+    tab.type("Links of path 1", "Core")
+    expect tab.texts(css("[role=option]")).has("Core")
   })
 }
