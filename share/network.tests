@@ -35,3 +35,24 @@ test "a service's health goes by its whole paths" {
   expect health_of(["ab"], "") == :only_path
   expect health_of(["ab"], "b") == :cut_off
 }
+
+// Two letters are few enough that names keep turning up in other names and descriptions.
+type Letter = a | b
+type Word = List<Letter> where 1 <= it.size <= 4
+
+fn spelled(word: Word) -> Text { word.map(letter => Text(letter.name)).join("") }
+
+// A picker shows only the first of the matches, so this is what puts every link within reach.
+test "typing a link's name finds it first, and misses no other match" (drawn: List<(Word, Word)>) {
+  var network = Network {}
+  for (name, note) in drawn {
+    network.links[spelled(name)] = Link { name: " {spelled(name)} ", note: spelled(note) }
+  }
+
+  for id, _ in network.links {
+    found = network.find_links("{id.upper_ascii()} ")
+    expect found.first() == id
+    expect found.size
+      == network.links.count((other, it) => other.contains(id) or it.note.contains(id))
+  }
+}
