@@ -88,13 +88,18 @@ pub fn Network.handback(self, number: Int, links: [Text]) -> Handback {
 pub fn Network.link_name(self, id: Str) -> Text { @links.get(id)?.name else "(removed link)" }
 
 // The ids of the links whose name or description has `search` in it, in the order of their names.
+// One with just that name comes first, since a picker may not show them all.
 pub fn Network.find_links(self, search: Str) -> List<Text> {
   var found = List<Text>()
   for id, link in @links {
     if text_search.contains("{link.name} {link.note}", search.trim()) { found.push(id) }
   }
 
-  found.sorted_by(id => text_search.fold(@link_name(id)))
+  wanted = text_search.fold(search.trim())
+  found.sorted_by(id => {
+    name = text_search.fold(@link_name(id).trim())
+    (name != wanted, name)
+  })
 }
 
 pub fn Network.job_title(self, number: Int) -> Text { @running.get(number)?.title else "" }
