@@ -1,5 +1,5 @@
 import test_tabs { css }
-import server/scenarios
+import server/scenarios { wait }
 import ./account { signed_in }
 import ./main { play }
 import ./people { invited }
@@ -59,5 +59,21 @@ test "a link that's renamed stays down, and only one that isn't in use can be re
     tab.click("Save")
     expect tab.texts(css("td .link-name")) == ["B", "C", "D", "E", "Z"]
     expect tab.texts(css("td .status")).last() == "Down for J-1"
+  })
+}
+
+test "a search for a service finds a trunk that has too many services to name" with test_tabs {
+  play(() => {
+    team = Team()
+    for name in ["Bank", "Clinic", "Depot", "Exchange", "Farm"] {
+      _ = team.add_service(name, ["A", "B"])
+    }
+
+    _ = team.add_service("Zoo", ["A", "C"])
+    tab = team.bo.open_tab("/links")
+    expect tab.is_visible("Bank, Clinic, Depot, Exchange and 2 more")
+    tab.type("Search", "Zoo")
+    wait(1s)
+    expect tab.texts(css("td .link-name")) == ["A", "C"]
   })
 }
