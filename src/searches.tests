@@ -1,0 +1,41 @@
+// A search finds all that it should, however many services and jobs share a link.
+import test_tabs { BrowserTab, css }
+import server/scenarios { wait }
+import ../share/network { letters }
+import ./main { play }
+import ./team { Team }
+
+with scenarios, test_tabs
+
+// Every route begins with A, so that's a trunk.
+table Route | links: Str {
+  short     | "A"
+  north     | "AB"
+  south     | "AC"
+  long      | "ABCD"
+}
+
+type Routes = List<Route> where 6 <= it.size <= 9
+
+fn found(tab: BrowserTab, search: Str) -> List<Text> {
+  tab.type("Search", search)
+  wait(1s)
+  tab.texts(css("td .link-name"))
+}
+
+test "a search of the links for a service or a running job gives just its links" (routes: Routes) {
+  set_time_limit(5m)
+  play(() => {
+    team = Team()
+    for i, route in routes {
+      _ = team.add_service("Site{i + 1}", [route.links, "F"])
+      team.start(team.add_job(route.links))
+    }
+
+    tab = team.bo.open_tab("/links")
+    for i, route in routes {
+      expect found(tab, "Site{i + 1}") == letters("{route.links}F")
+      expect found(tab, "J-{i + 1}") == letters(route.links)
+    }
+  })
+}
