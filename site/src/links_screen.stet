@@ -12,7 +12,8 @@ import ../../src/board
 import ../../src/links
 import ./layout { Field, Shell }
 
-data LinkRow { id: Text, name: Text, note: Text, is_up: Bool, state: Text, services: Text }
+// The table searches these fields, so `services` has them all, though its cell may name only a few.
+data LinkRow { id: Text, name: Text, note: Text, is_up: Bool, state: Text, services: List<Text> }
 
 LinkRow is fields.Fields
 
@@ -20,7 +21,7 @@ fn LinkRow.new(network: Network, id: Text, link: Link) -> LinkRow {
   jobs = network.jobs_on([id]).map(job_code)
   state = if jobs.is_empty() { "Up" } else { "Down for {wording.listed(jobs)}" }
   using = network.services.values().filter(service => service.has_link(id))
-  services = wording.first_few(using.map(service => Text(service.name)).sorted())
+  services = using.map(service => Text(service.name)).sorted()
   LinkRow { id, name: link.name, note: link.note, is_up: jobs.is_empty(), state, services }
 }
 
@@ -51,6 +52,7 @@ view LinksScreen() at "/links" in Shell {
         "state" => <span class="status" class.success={row.is_up} class.danger={not row.is_up}>
           {row.state}
         </span>
+        "services" => "{wording.first_few(row.services)}"
         "actions" => if @me.role is :lead {
           <button
             class="ghost icon small"
