@@ -49,3 +49,16 @@ test "the log's second page starts where the first one ends" with test_tabs {
     expect tab.texts(css(".entries p")).first() == "Lead added the link F"
   })
 }
+
+test "a lead who saves a link or a service as it was isn't said to have edited it" with test_tabs {
+  play(() => {
+    team = Team()
+    _ = team.add_service("Bank", ["A", "B"])
+    (address, button) = each(("/services", "Edit Bank"), ("/links", "Edit A"))
+    tab = team.lead.open_tab(address)
+    tab.click(button)
+    tab.click("Save")
+    tab.visit("/log")
+    expect tab.texts(css(".entries p")).first() == "Lead added the service Bank"
+  })
+}
