@@ -20,7 +20,17 @@ spec fn State.extends_log(self, before: State, user_id: Str, now: Moment) -> Boo
       or (before.log.row(id) is none
         and @log.row(id) is some(line)
         and line.user_id == user_id
-        and line.at == now)
+        and line.at == now
+        and @has_row_for(line.subject))
+  }
+}
+
+// If the board was blank before, whatever has a row now has changed.
+spec fn State.has_row_for(self, subject: Subject) -> Bool {
+  match subject {
+    :job(number) => @jobs.row(number) is not none
+    :service(id) => @services.row(id) is not none
+    :link(id) => @links.row(id) is not none
   }
 }
 

@@ -99,8 +99,10 @@ pub fn State.revision_of(self, number: Int) -> Int {
   @log.count_by(it => it.subject, Subject.job(number).key())
 }
 
-// Services and jobs need links, so a board that has never had a link has had nothing.
-pub fn State.is_blank(self) -> Bool { @links.size() == 0 }
+// Services and jobs need links, so this is a board that has never had a link.
+pub fn State.is_blank(self) -> Bool {
+  @links.size() == 0 and @services.size() == 0 and @jobs.size() == 0
+}
 
 fn State.has_links(self, ids: [Text]) -> Bool {
   claim result == @lists_links(ids)

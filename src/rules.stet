@@ -104,6 +104,14 @@ pub State is saved_state.Stored {
     kept_logging = tx.keeps_rule("every change is logged", all_logged)
     proved require kept_logging
 
+    are_changes = log.all_new_values(
+      before.log,
+      line => line.subject,
+      subject => has_changed(before, after, subject),
+    )
+    kept_to_changes = tx.keeps_rule("only what has changed is logged", are_changes)
+    proved require kept_to_changes
+
     is_signed = log.all_new_values(before.log, line => line.user_id, id => id == tx.user_id)
       and log.all_new_values(before.log, line => line.at, at => at == tx.now)
     kept_signing = tx.keeps_rule("a new line of the log says who made it, and when", is_signed)
@@ -185,6 +193,14 @@ fn is_logged(before: State, after: State, deed: Deed, subject: Subject) -> Bool 
     before.log,
     (_, _, line) => line?.deed != deed or line?.subject != subject,
   )
+}
+
+fn has_changed(before: State, after: State, subject: Subject) -> Bool {
+  match subject {
+    :job(number) => before.jobs.get(number) != after.jobs.get(number)
+    :service(id) => before.services.get(id) != after.services.get(id)
+    :link(id) => before.links.get(id) != after.links.get(id)
+  }
 }
 
 fn job_deed(was: SavedJob?, now: SavedJob?) -> Deed {

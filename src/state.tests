@@ -34,16 +34,17 @@ fn broken_rule(user_id: Str, role: Role, logs: Bool = true, make_edit: fn(edit S
   before = sample_state()
   var after = copy before, tx = saved_state.fake_tx(user_id, Moment.epoch(), role.rank)
   make_edit(edit after)
-  if logs { log_everything(edit after, user_id) }
+  if logs { log_changes(before, edit after, user_id) }
   saved_state.run_rules(before, after, edit tx)
   if tx.broken_rule is some(rule) { "{rule.text()}" } else { "" }
 }
 
-fn log_everything(edit db: State, user_id: Str) {
+// Logs each row that differs as every kind of deed, so that the right one is among them.
+fn log_changes(before: State, edit db: State, user_id: Str) {
   var subjects: List<Subject> = [:service("bank")]
   for id in ["a", "b", "c", "d"] { subjects.push(:link(id)) }
   for number in 1..=4 { subjects.push(:job(number)) }
-  for subject in subjects {
+  for subject in subjects.filter(it => has_changed(before, db, it)) {
     for deed in Deed.all {
       db.log.insert("{deed.name} {subject.key()}", entry(subject, deed, user_id))
     }
@@ -133,6 +134,14 @@ test "every change is logged" {
   expect broken_rule("lee", :lead, logs: false, db => db.links.put("d", link("d"))) == rule
 }
 
+test "only what has changed is logged" {
+  subject: Subject = each(:job(1), :job(9), :service("bank"), :link("a"))
+  expect broken_rule("lee", :lead, db => {
+    db.links.put("d", link("d"))
+    db.log.insert("second", entry(subject))
+  }) == "only what has changed is logged"
+}
+
 // The deeds that this edit by a lead could be logged as, in a line about `subject`.
 fn allowed_deeds(subject: Subject, make_edit: fn(edit State)) -> List<Deed> {
   Deed.all.filter(deed => {
@@ -162,7 +171,10 @@ test "a new line of the log says who made it, and when" {
   honest = entry(:job(1))
   forged =
     each(SavedEntry { ..honest, user_id: "ann" }, SavedEntry { ..honest, at: honest.at + 1h })
-  expect broken_rule("lee", :lead, db => db.log.insert("second", honest)) == ""
-  expect broken_rule("lee", :lead, db => db.log.insert("second", forged))
-    == "a new line of the log says who made it, and when"
+  outcomes = [honest, forged].map(line => broken_rule("lee", :lead, db => {
+    db.jobs.put(1, job("a", :finished))
+    db.log.insert("second", line)
+  }))
+
+  expect outcomes == ["", "a new line of the log says who made it, and when"]
 }
