@@ -18,7 +18,7 @@
 7. A job waits, runs and is finished, in that order, or is canceled while it waits. It never goes back, and is never deleted.
 8. Once a job has started, nobody can change its links.
 9. Nobody starts a job that has been edited since they saw it.
-10. Every change to a job, a link or a service is in the log, and the log is never rewritten.
+10. Every change to a job, a link or a service is in the log, a save that changes nothing isn't, and the log is never rewritten.
 
 ### People
 11. Only someone whom a lead has invited can see anything, and only leads see email addresses.

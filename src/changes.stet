@@ -1,9 +1,10 @@
-// The only functions that edit State's private tables. Each one logs what it does.
+// The only functions that edit State's private tables. Each one logs what it changes.
 part of state
 
 pub fn State.save_link(edit self, edit tx: Tx, id: Str, link: Link) {
   claim if succeeds { @builds_on(old self, tx.user_id, tx.now) }
 
+  if @links.get(id) == SavedLink { link } { return }
   if @links.find(it => it.name, name_key(link.name)) is some((other_id, other)) and other_id != id {
     fail calls.invalid("There's already a link called {other.link.name}.", field: "name")
   }
@@ -25,6 +26,7 @@ pub fn State.remove_link(edit self, edit tx: Tx, id: Text, link: Link) {
 pub fn State.save_service(edit self, edit tx: Tx, id: Str, service: Service) {
   claim if succeeds { @builds_on(old self, tx.user_id, tx.now) }
 
+  if @services.get(id)?.service == service { return }
   if @services.find(it => it.name, name_key(service.name)) is some((other_id, other))
       and other_id != id {
     fail calls.invalid("There's already a service called {other.service.name}.", field: "name")
