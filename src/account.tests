@@ -58,3 +58,12 @@ test "nobody can take a colleague's name" with scenarios {
     expect ann.send(Server.account.rename(Edit.of("ann", "Ann"))) == "Ann"
   })
 }
+
+// In a browser, the first two look just like "Lead", and the last looks like nothing at all.
+test "an engineer can't sign the log as the lead, or as nobody" with scenarios {
+  play(() => {
+    (ann, _) = invited("ann")
+    disguise: Text = each("Lead\u{2800}", "\u{202e}daeL\u{202c}", "\u{ad}")
+    expect ann.send(Server.account.rename(Edit.of("ann", disguise))) fails e and e.kind is :invalid
+  })
+}
