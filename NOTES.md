@@ -34,7 +34,7 @@
 - A blocked job names the running jobs on the paths that it would leave alone. One that's only on a path that this job takes too isn't named, since finishing it wouldn't help.
 - A job that takes every path of a service by itself can be saved, and is marked as one that can't start as planned.
 - "Can start now" is about each job by itself. A job's page says which others it would block.
-- Names that differ only in case, spacing or invisible characters count as the same.
+- Names that differ only in case, spacing or invisible characters count as the same. A new name is refused if nothing in it shows, or if it has a control character, a blank symbol or a character that reorders text.
 - Two paths of a service can't have the same name or just the same links, since the second would look like a spare and be none.
 - A link can be removed once no service or unfinished job names it. Old jobs still show its name.
 - A lead can load the example network only into a board that has never had a link.

@@ -44,7 +44,7 @@ Of the functions that the page draws by (share/ and site/):
 
 ## What's checked as it runs
 
-These are tested, and not proved: a service has a path, and a path or a job has a link, which their types check (4), and links and services have unique names, which the store checks (6). The rules in src/rules.stet are also checked on every change, besides being proved.
+These are tested, and not proved: a service has a path, and a path or a job has a link, which their types check (4), and links and services have unique names, which the store checks (6). Every change is also checked for a new name that's invisible or has a hidden character. The other rules in src/rules.stet are checked on every change, besides being proved.
 
 ## What's only tested
 

@@ -77,3 +77,12 @@ test "a search for a service finds a trunk that has too many services to name" w
     expect tab.texts(css("td .link-name")) == ["A", "C"]
   })
 }
+
+test "a lead who pastes a name with a hidden character is told what to do" with test_tabs {
+  play(() => {
+    tab = signed_in("lead").open_tab("/links")
+    tab.type("Name", "\u{202a}LDS-YRK\u{202c}")
+    tab.click("Add link")
+    expect tab.has_text(css("form"), "A name has a hidden character in it")
+  })
+}

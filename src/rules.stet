@@ -72,6 +72,12 @@ pub State is saved_state.Stored {
     kept_apart = tx.keeps_rule("nobody is given a colleague's name", are_new)
     proved require kept_apart
 
+    tx.guard_rule(
+      "a new name can be read",
+      has_legible_names(before, after),
+      message: "A name has a hidden character in it, which may have been pasted. Type it afresh.",
+    )
+
     same_network = links.all_changes(before.links, (_, _, _) => false)
       and services.all_changes(before.services, (_, _, _) => false)
     kept_network = tx.keeps_rule("only a lead changes the network", is_lead or same_network)
@@ -137,6 +143,18 @@ pub State is saved_state.Stored {
     checks.guard_rule("every link that's in use is on the list", keeps_links_listed(before, after))
     checks.guard_rule("every service has a working path", after.is_every_service_up())
   }
+}
+
+fn has_legible_names(before: State, after: State) -> Bool {
+  State { names, links, services, .. } = after
+
+  names.all_new_values(before.names, name => name, name => is_legible(name))
+    and links.all_new_values(before.links, saved => saved.link.name, name => is_legible(name))
+    and services.all_new_values(
+      before.services,
+      saved => saved.service,
+      service => is_legible(service.name) and service.paths.all(path => is_legible(path.name)),
+    )
 }
 
 fn keeps_links_listed(before: State, after: State) -> Bool {

@@ -37,6 +37,19 @@ expect name_key(each(" ANN  lee", "Ann\tLee", "Ann\u{a0}Lee", "Ann\u{200b} Lee")
 
 expect name_key(each("Ann-Lee", "Ann Lée", "Ann Le")) != name_key("Ann Lee")
 
+// Whether a reader sees this name, and sees what its key has. This isn't on a type or in name_key,
+// since names that are already saved have to pass those.
+fn is_legible(name: Str) -> Bool {
+  for char in name.chars {
+    is_control = unicode.category(char) is :control and not char.is_space()
+    reorders_text = char is '\u{202a}'..='\u{202e}' | '\u{2066}'..='\u{2069}'
+    has_no_ink = char is '\u{2800}' | '\u{fff9}'..='\u{fffc}'
+    if is_control or reorders_text or has_no_ink { return false }
+  }
+
+  not name_key(name).is_empty()
+}
+
 // A removed link keeps its row, so that old jobs can still show its name.
 pub data SavedLink { link: Link, is_removed: Bool = false }
 

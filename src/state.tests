@@ -20,6 +20,7 @@ fn sample_state() -> State {
   var sample = State {}
   sample.names.insert("cy", "Cy")
   for id in ["di", "dee"] { sample.names.insert(id, "Di") }  // An earlier release allowed this.
+  sample.names.insert("ed", "Ed\u{2800}")                    // And this.
   for id in ["a", "b", "c"] { sample.links.insert(id, link(id)) }
   sample.services.insert("bank", bank(["a", "b"]))
   sample.jobs.insert(1, job("a", :running))
@@ -62,6 +63,12 @@ test "nobody is given a colleague's name" {
   expect broken_rule("lee", :lead, db => db.names.put("cy", "CY")) == ""
   expect broken_rule("lee", :lead, db => db.names.put("bo", "CY"))
     == "nobody is given a colleague's name"
+}
+
+test "a new name has to be legible, and one that's already saved doesn't hold up other changes" {
+  expect broken_rule("cy", :engineer, db => db.names.put("cy", "Cy\u{2800}"))
+    .starts_with("A name has a hidden character")
+  expect broken_rule("cy", :engineer, db => db.names.put("cy", "Cyd")) == ""
 }
 
 test "only a lead changes the network" {
