@@ -9,7 +9,7 @@ import ../../share/wording { job_code }
 import ../../src/board
 import ../../src/history
 import ../../src/jobs
-import ./layout { Field, Shell }
+import ./layout { DraftButtons, Field, Shell }
 import ./service_card { AffectedServices }
 import ./verdict { Verdict }
 
@@ -35,10 +35,7 @@ view NewJob() at "/jobs/new" in Shell {
     >
       <WorkFields network={@current.network} work={edit @draft}/>
       <drafts.Autosave name="job"/>
-      <footer>
-        <button type="button" on.click={form.reset(); router.push("/")}>"Cancel"</button>
-        <button class="primary">"Add job"</button>
-      </footer>
+      <DraftButtons accept="Add job" on.cancel={router.push("/")}/>
     </form>
     <Forecast network={@current.network} links={ticked(@draft)}/>
   </div>
@@ -62,10 +59,7 @@ view EditJob(number: Int) at "/jobs/{number}/edit" in Shell {
     >
       <WorkFields network={@detail.board.network} work={edit @draft}/>
       <drafts.Autosave name="job"/>
-      <footer>
-        <button type="button" on.click={form.reset(); router.push("/jobs/{number}")}>"Cancel"</button>
-        <button class="primary">"Save"</button>
-      </footer>
+      <DraftButtons accept="Save" on.cancel={router.push("/jobs/{number}")}/>
     </form>
     <Forecast network={@detail.board.network} links={ticked(@draft)}/>
   </div>

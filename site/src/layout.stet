@@ -76,3 +76,19 @@ view NavLink(section: Str, children: view()) {
 // An input and its label. If what's typed is refused, Stet puts the reason after the label, inside
 // the div.
 pub view Field(label: Str, ...input) {<div><label>{label} <input .../></label></div>}
+
+// The foot of a form that keeps a draft, which would come back if Cancel didn't reset the form.
+pub view DraftButtons(accept: Str, on.cancel) {
+  <footer>
+    <button
+      type="button"
+      on.click={
+        form.reset()
+        on.cancel()
+      }
+    >
+      "Cancel"
+    </button>
+    <button class="primary">{accept}</button>
+  </footer>
+}

@@ -10,7 +10,7 @@ import ../../share/network { Network, Path, Service }
 import ../../share/wording
 import ../../src/board
 import ../../src/services
-import ./layout { Field, Shell }
+import ./layout { DraftButtons, Field, Shell }
 import ./service_card { ServiceCard }
 
 view NewService() at "/services/new" in Shell {
@@ -34,10 +34,7 @@ view NewService() at "/services/new" in Shell {
     >
       <ServiceFields network={@current.network} service={edit @draft}/>
       <drafts.Autosave name="service"/>
-      <footer>
-        <button type="button" on.click={form.reset(); router.push("/services")}>"Cancel"</button>
-        <button class="primary">"Add service"</button>
-      </footer>
+      <DraftButtons accept="Add service" on.cancel={router.push("/services")}/>
     </form>
     <Preview network={@current.network} typed={@draft.value()}/>
   </div>
@@ -88,10 +85,7 @@ view ServiceEditor(network: Network, id: Text, service: Service) {
     >
       <ServiceFields network={network} service={edit @draft}/>
       <drafts.Autosave name="service"/>
-      <footer>
-        <button type="button" on.click={form.reset(); router.push("/services")}>"Cancel"</button>
-        <button class="primary">"Save"</button>
-      </footer>
+      <DraftButtons accept="Save" on.cancel={router.push("/services")}/>
     </form>
     <Preview network={network} typed={@draft.value()}/>
   </div>
