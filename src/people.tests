@@ -112,3 +112,19 @@ test "an invitation and a change of name race for one name, and just one gets it
     expect names_listed(lead).count(name => name == "Ann") == 1
   })
 }
+
+test "two leads demote or disable each other at once, and one of them is left" with scenarios {
+  play(() => {
+    (leads, is_disabling) = ([signed_in("lead"), invited("ann", :lead).0], each(false, true))
+    others = [id_of(leads[0], "ann"), id_of(leads[0], "lead")]
+    _ = simulate(only: [], () => tasks.map_index(2, i => {
+      if is_disabling {
+        leads[i].post_call(Server.people.set_disabled(others[i], true))
+      } else {
+        leads[i].post_call(Server.people.set_role(others[i], :observer))
+      }
+    }))
+
+    expect leads.count(lead => lead.post_call(Server.people.list()).status() == 200) == 1
+  })
+}
