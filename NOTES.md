@@ -3,7 +3,12 @@
 ## Open questions
 - **Should the board know about faults?** The brief only has planned work, so a link counts as up unless a running job has it. A broken link can be entered as a job, but not if that would leave a service with no path.
 - **May a lead save a service whose paths are all down just now?** It's refused until one is back. Otherwise that service would have no working path, and by the brief's rule no job anywhere could start.
-- **Is a service with only one path "down to its last path"?** It's shown as "Only one path", and counted apart from those that have lost paths to jobs. No job on its path can start until it has another. Not even a lead can override that.
+- **Is a service with only one path "down to its last path"?** It's shown as "Only one path", and counted apart from those that have lost paths to jobs. No job on its path can start until it has another. A lead has no override, short of removing the service.
+- **Should removing a service, or changing its paths, be harder to do or possible to undo?** A lead who removes one frees every job that it was blocking. The log says who did it, but the paths aren't kept anywhere. The log could keep what was there before.
+- **Is a path a spare if it has all of another's links, and more?** It's counted as one. With paths A, A+B and C, and C down, a service shows "2 of 3 paths up" and isn't on its last path, though everything rests on A. A job on A is still blocked. Such a path could be refused, as an exact copy is.
+- **Should only a lead change people's names?** Anyone can change their own, the change isn't logged, and old lines of the log follow it. So someone can take a name that a colleague has given up, or spell "Lead" with a Cyrillic е.
+- **Is a running job "holding up" one that could never start anyway?** Its page says so if it has one of the other paths of any service at risk, even when the waiting job takes every path of another service by itself.
+- **Should there be a limit on waiting jobs?** There's none, and the board is sent them all with their notes. An engineer who adds 2,000 of the largest makes that 49 MB for everyone, until each is canceled.
 
 ## Rules that always hold
 ### The network

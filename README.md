@@ -22,7 +22,7 @@ Of every mutation, including any that's added later, since none may skip its pro
 - A job only goes forward, is never deleted, and keeps its links once it starts (7, 8). Each change gives it a higher revision, up to 2^50.
 - Each change to a job, a link or a service adds a line to the log that says what kind of change it was, who made it and when. No line is added about something that didn't change, and none is changed or removed (10).
 - Only a lead changes links and services, and an observer changes no job. A job is only edited, canceled or finished by its own engineer or a lead, and only added, started or taken over in the caller's own name (12 to 14).
-- Nobody is given a colleague's name (15), and only a lead sets someone else's. Which spellings count as the same name is only tested.
+- Nobody is given a colleague's name (15), and only a lead sets someone else's. Which spellings count as the same name is only tested, and look-alike letters from another alphabet don't.
 
 Of the calls that the server serves (src/jobs.stet, src/board.stet and src/history.stet):
 - A start succeeds just when an engineer or a lead asks, the job is waiting, it's unchanged since they saw it, and every service would keep a path (3, 9). The links that they saw then go down, and no others.
@@ -40,6 +40,7 @@ Of the functions that the page draws by (share/ and site/):
 - They take Stet's store and its accounts on trust, including that changes are made one at a time. That's what covers two people who press at once.
 - They're about calls that return. One that "succeeds" could still panic, or be lost to a full disk.
 - They're about this release's changes. Rows that another release saved are checked at startup for rules 1, 5 and 6, and may still have two people with one name.
+- They take the services and paths as a lead has listed them, so a service that has been removed protects nothing.
 - They end at the values that the page's functions return, and don't cover its markup or its sentences.
 
 ## What's checked as it runs
@@ -48,7 +49,7 @@ These are tested, and not proved: a service has a path, and a path or a job has 
 
 ## What's only tested
 
-- All that the page shows and says, including the buttons that it offers, the names of links and people, that it passes the right values to those functions, and that it sends the job that the person saw.
+- All that the page shows and says, including its searches, the drafts that its forms keep, the buttons that it offers, the names of links and people, that it passes the right values to those functions, and that it sends the job that the person saw.
 - That adding or editing a job, a link, a service or a person is accepted when it should be. src/model.tests also compares the server with a plain model, on generated steps that add, edit and move jobs, reroute a service and remove a link.
 - People acting at once, lost replies, crashes and restarts. test/rush.py also races 16 threads on the built server, with 1,000 links, 500 services and 200 jobs.
 - That only a lead invites people and gives roles.
