@@ -15,18 +15,17 @@ table Route | links: Str {
   long      | "ABCD"
 }
 
-type Routes = List<Route> where 6 <= it.size <= 9
-
 fn found(tab: BrowserTab, search: Str) -> List<Text> {
   tab.type("Search", search)
   wait(1s)
   tab.texts(css("td .link-name"))
 }
 
-test "a search of the links for a service or a running job gives just its links" (routes: Routes) {
+test "a search of the links for a service or a running job gives just its links" {
   set_time_limit(5m)
   play(() => {
     team = Team()
+    routes = List.filled_by(each(1..=9), i => Route.all[i % Route.all.size])
     for i, route in routes {
       _ = team.add_service("Site{i + 1}", [route.links, "F"])
       team.start(team.add_job(route.links))
