@@ -5,7 +5,7 @@ import ./account { signed_in }   // so that stet eval has it
 import ./example { busy_night }  // likewise
 
 // Starts the server and runs a scene. Put any settings that the server needs here, as in "LIMIT=5".
-pub fn play(scene: fn()) {
+pub fn play(files: [(Str, [u8])] = [], scene: fn()) {
   settings: [Str] = [
     "ADMIN_EMAIL=lead@example.com",
     "ADMIN_PASSWORD=a-password",
@@ -14,7 +14,7 @@ pub fn play(scene: fn()) {
     "SITE_URL=https://app.example",
   ]
 
-  scenarios.run(main, settings: settings, scene)
+  scenarios.run(main, settings: settings, files: files, scene)
 }
 
 test "the server starts with no settings and no data" with scenarios, test_tabs {

@@ -1,0 +1,46 @@
+// old_data/ has a store that an earlier release saved, so it can't be made again from this code.
+// In it, the lead loaded the example, Ann started J-1, and the lead added Clinic and edited Mersey
+// Studios.
+import test_tabs { css }
+import server/scenarios { TestClient, anonymous, checkpoint }
+import ../share/network { Work }
+import ./account { mailed_code, signed_in }
+import ./jobs
+import ./main { play }
+import ./reset
+
+with scenarios, test_tabs
+
+const state_0: [u8] = embed "old_data/state.0"
+const state_1: [u8] = embed "old_data/state.1"
+const state_end: [u8] = embed "old_data/state.end"
+
+fn play_on_old_data(scene: fn()) {
+  files: [(Str, [u8])] = [
+    ("data/state.0", state_0),
+    ("data/state.1", state_1),
+    ("data/state.end", state_end),
+  ]
+  play(files: files, scene)
+}
+
+// A scene doesn't hash passwords as the real server did, so each person chooses theirs again.
+fn returning(name: Str) -> TestClient {
+  since = checkpoint()
+  anonymous().send(Server.reset.send_link("{name}@example.com"))
+  anonymous().send(Server.reset.set_password(mailed_code(name, since), "a-password"))
+  signed_in(name)
+}
+
+test "an old service with a false spare opens, and counts as it did" {
+  play_on_old_data(() => {
+    ann = returning("ann")
+    tab = ann.open_tab("/services?search=Clinic")
+    expect tab.texts(css(".service .badge")) == ["2 of 3 paths up"]
+    expect tab.texts(css(".rung p"))
+      == ["Direct is up", "Long way is up", "Via York is down for J-1"]
+
+    tab.visit("/jobs/{ann.send(Server.jobs.add(Work { title: "Dig", links: ["LDS-MAN"] }))}")
+    expect tab.is_visible("Would cut off Clinic.") and not tab.is_visible("Start J-8")
+  })
+}

@@ -1,0 +1,2 @@
+
+2821659162 14273 16 2 4749
