@@ -6,8 +6,8 @@ import ./team { Team }
 
 with scenarios
 
-// The example, with Ann running J-1 on LDS-YRK and J-3 on LDS-HUL.
-pub fn busy_night() -> Team {
+// The example, with no job started. Each of its links has its name for an id.
+pub fn quiet_night() -> Team {
   team = Team {
     lead: signed_in("lead"),
     ann: invited("ann").0,
@@ -16,6 +16,12 @@ pub fn busy_night() -> Team {
   }
 
   team.lead.send(Server.example.load())
+  team
+}
+
+// The example, with Ann running J-1 on LDS-YRK and J-3 on LDS-HUL.
+pub fn busy_night() -> Team {
+  team = quiet_night()
   team.start(1)
   team.start(3)
   team

@@ -44,3 +44,18 @@ test "an old service with a false spare opens, and counts as it did" {
     expect tab.is_visible("Would cut off Clinic.") and not tab.is_visible("Start J-8")
   })
 }
+
+test "an old service with a false spare has to be mended at its next edit" {
+  play_on_old_data(() => {
+    tab = returning("lead").open_tab("/services")
+    tab.click("Edit Clinic")
+    tab.type("Description (optional)", "Gold")
+    tab.click("Save")
+    expect tab.has_text(css("form"), "Long way has all the links of Direct, so it isn't a spare.")
+
+    tab.click("Remove path 2")
+    tab.click("Save")
+    tab.type("Find a service", "Clinic")
+    expect tab.texts(css(".service .badge")) == ["On its last path"]
+  })
+}

@@ -1,5 +1,7 @@
 import server/scenarios
-import ../share/network { Link }
+import ../share/network { Link, Path, Paths }
+import ./example { quiet_night }
+import ./history
 import ./main { play }
 import ./team { Team }
 import ./jobs
@@ -38,6 +40,27 @@ test "a service's mistakes are explained" {
       and e.message.starts_with("Two paths are called via A.")
     expect team.add_service("Clinic", ["AA"]) fails e
       and e.message == "The same link is listed twice."
+  })
+}
+
+test "a path that has all the links of another is refused, whichever is listed first" {
+  play(() => {
+    lead = quiet_night().lead
+    direct = Path { id: 1, name: "Direct", links: ["LDS-MAN"] }
+    long_way = Path { id: 2, name: "Long way", links: ["MAN-PRE", "LDS-MAN"] }
+    via_york = Path { id: 3, name: "Via York", links: ["LDS-YRK"] }
+    paths: Paths = each([direct, long_way, via_york], [long_way, direct, via_york])
+    nested = Service { name: "Clinic", paths }
+    message = "Long way has all the links of Direct, so it isn't a spare."
+    logged = lead.send(Server.history.log(none))
+    expect lead.send(Server.services.add(nested)) fails e and e.message == message
+    expect lead.send(Server.history.log(none)) == logged
+
+    rerouted = Path { ..direct, links: ["LDS-MAN", "MAN-LIV"] }
+    sharing = Service { name: "Clinic", paths: [rerouted, long_way, via_york] }
+    id = lead.send(Server.services.add(sharing))
+    expect lead.send(Server.services.update(id, Edit.of(sharing, nested))) fails e
+      and e.message == message
   })
 }
 
