@@ -108,6 +108,15 @@ pub fn Path.is_up(self, down: Set<Text>) -> Bool { @links.all(link => not down.h
 
 pub fn Service.has_link(self, link: Text) -> Bool { @paths.any(path => path.links.has(link)) }
 
+// Each path can work while any other is down, so none is a spare in name only.
+pub spec fn Service.has_true_spares(self) -> Bool {
+  every i in 0..@paths.size {
+    every j in 0..@paths.size {
+      i == j or any link in @paths[j].links { not @paths[i].links.has(link) }
+    }
+  }
+}
+
 pub fn Service.links_on_every_path(self) -> List<Text> {
   @paths[0].links.filter(link => @paths.all(path => path.links.has(link)))
 }

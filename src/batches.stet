@@ -5,6 +5,7 @@ part of state
 pub spec fn State.builds_on(self, before: State, user_id: Str, now: Moment) -> Bool {
   @extends_log(before, user_id, now)
     and @has_logged_all_since(before)
+    and @adds_no_false_spare(before)
     and (not before.keeps_every_service_up([]) or @keeps_every_service_up([]))
     and (not before.lists_every_link_in_use() or @lists_every_link_in_use())
 }

@@ -40,6 +40,15 @@ spec fn State.lists_every_link_in_use(self) -> Bool {
   of_services and of_jobs
 }
 
+// An earlier release allowed a false spare, so a service that hasn't been edited may have one.
+spec fn State.adds_no_false_spare(self, before: State) -> Bool {
+  every id: Text {
+    if @services.row(id) is some(saved) {
+      identical(before.services.row(id), some(saved)) or saved.service.has_true_spares()
+    }
+  }
+}
+
 spec fn State.is_valid(self) -> Bool { @keeps_every_service_up([]) and @lists_every_link_in_use() }
 
 pub proof fn new_state_is_valid() { claim State {}.is_valid() }
@@ -135,6 +144,8 @@ pub State is saved_state.Stored {
       // No mutation leaves it to the guards below to stop an outage, or the loss of a link.
       proved require if before.keeps_every_service_up([]) { after.keeps_every_service_up([]) }
       proved require if before.lists_every_link_in_use() { after.lists_every_link_in_use() }
+
+      proved require after.adds_no_false_spare(before)
     }
   }
 

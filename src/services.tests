@@ -1,5 +1,5 @@
 import server/scenarios
-import ../share/network { Link, Path, Paths }
+import ../share/network { letters, Link, Path, Paths }
 import ./example { quiet_night }
 import ./history
 import ./main { play }
@@ -61,6 +61,42 @@ test "a path that has all the links of another is refused, whichever is listed f
     id = lead.send(Server.services.add(sharing))
     expect lead.send(Server.services.update(id, Edit.of(sharing, nested))) fails e
       and e.message == message
+  })
+}
+
+// Each bit is one of the links A to D, which are few enough that paths often hold one another.
+type LinkBits = Int where 1 <= it <= 15
+type Routes = List<LinkBits> where 1 <= it.size <= 5
+
+fn spell(bits: Int) -> Text {
+  letters("ABCD").filter(it => ((bits >> (it[0] - 'A')) & 1) == 1).join("")
+}
+
+test "a service is saved just when each of its paths could be the only one that's up" (
+  routes: Routes,
+) {
+  set_time_limit(5m)
+  play(() => {
+    team = Team()
+    var needed = Set<Int>()
+    for down in 0..16 {
+      if routes.count(bits => (bits & down) == 0) != 1 { continue }
+      needed.add(routes.find_where(bits => (bits & down) == 0) else panic("it was counted"))
+    }
+
+    paths = List.filled_by(routes.size, id => Path {
+      id,
+      name: "P{id}",
+      links: team.ids(spell(routes[id])),
+    })
+
+    drawn = Service { name: "Clinic", paths }
+    (id, bank) = (team.add_service("Bank", ["E"]), team.service("Bank", ["E"]))
+    added = team.lead.post_call(Server.services.add(drawn))
+    edited =
+      team.lead.post_call(Server.services.update(id, Edit.of(bank, Service { ..bank, paths })))
+    status = if needed.size == routes.size { 200 } else { 400 }
+    expect (added.status(), edited.status()) == (status, status)
   })
 }
 
