@@ -5,7 +5,6 @@
 - **May a lead save a service whose paths are all down just now?** It's refused until one is back. Otherwise that service would have no working path, and by the brief's rule no job anywhere could start.
 - **Is a service with only one path "down to its last path"?** It's shown as "Only one path", and counted apart from those that have lost paths to jobs. No job on its path can start until it has another. A lead has no override, short of removing the service.
 - **Should removing a service, or changing its paths, be harder to do or possible to undo?** A lead who removes one frees every job that it was blocking. The log says who did it, but the paths aren't kept anywhere. The log could keep what was there before.
-- **Is a path a spare if it has all of another's links, and more?** It's counted as one. With paths A, A+B and C, and C down, a service shows "2 of 3 paths up" and isn't on its last path, though everything rests on A. A job on A is still blocked. Such a path could be refused, as an exact copy is.
 - **Should only a lead change people's names?** Anyone can change their own, the change isn't logged, and old lines of the log follow it. So someone can take a name that a colleague has given up, or spell "Lead" with a Cyrillic е.
 - **Is a running job "holding up" one that could never start anyway?** Its page says so if it has one of the other paths of any service at risk, even when the waiting job takes every path of another service by itself.
 - **Should there be a limit on waiting jobs?** There's none, and the board is sent them all with their notes. An engineer who adds 2,000 of the largest makes that 49 MB for everyone, until each is canceled.
@@ -32,6 +31,9 @@
 14. An **operations lead** can do all that to anyone's job. Only a lead changes links and services, invites people and gives roles.
 15. Nobody is given a name that a colleague has, whether by an invitation or by a change of name.
 
+### Services
+16. No service is added or edited so that one path has all the links of another. One that was saved like that before this rule counts as it did, and can't be saved again, even unchanged, until it's mended.
+
 ## Other rules
 - Whoever starts a job is running it, until someone takes it over.
 - Starting, finishing, canceling or taking over a job is refused if it has changed since the person saw it, even if it was changed back. Its engineer's change of name doesn't count.
@@ -40,7 +42,7 @@
 - A job that takes every path of a service by itself can be saved, and is marked as one that can't start as planned.
 - "Can start now" is about each job by itself. A job's page says which others it would block.
 - Names that differ only in case, spacing or invisible characters count as the same. A new name is refused if nothing in it shows, or if it has a control character, a blank symbol or a character that reorders text.
-- Two paths of a service can't have the same name or just the same links, since the second would look like a spare and be none.
+- Two paths of a service can't have the same name.
 - A link can be removed once no service or unfinished job names it. Old jobs still show its name.
 - A lead can load the example network only into a board that has never had a link.
 - Someone who is disabled keeps their name, and withdrawing an invitation frees one. Two people who got the same name before rule 15 keep it until one changes theirs.

@@ -19,6 +19,7 @@ The numbers are those of the rules in NOTES.md.
 Of every mutation, including any that's added later, since none may skip its proof (src/rules.stet):
 - If every service had a working path before it, every service has one after (1). A new board starts that way, and a link counts as down while any running job has it.
 - Likewise, every link that a service or an unfinished job names stays on the list (5).
+- No service is added or edited so that one path has all the links of another (16).
 - A job only goes forward, is never deleted, and keeps its links once it starts (7, 8). Each change gives it a higher revision, up to 2^50.
 - Each change to a job, a link or a service adds a line to the log that says what kind of change it was, who made it and when. No line is added about something that didn't change, and none is changed or removed (10).
 - Only a lead changes links and services, and an observer changes no job. A job is only edited, canceled or finished by its own engineer or a lead, and only added, started or taken over in the caller's own name (12 to 14).

@@ -26,6 +26,7 @@ pub fn State.remove_link(edit self, edit tx: Tx, id: Text, link: Link) {
 pub fn State.save_service(edit self, edit tx: Tx, id: Str, service: Service) {
   claim if succeeds { @builds_on(old self, tx.user_id, tx.now) }
 
+  check_spares(service)
   if @services.get(id)?.service == service { return }
   if @services.find(it => it.name, name_key(service.name)) is some((other_id, other))
       and other_id != id {
@@ -98,4 +99,17 @@ fn State.check_links(self, ids: [Text]) {
   }
 
   if Set.of(ids).size < ids.size { fail calls.invalid("The same link is listed twice.") }
+}
+
+fn check_spares(service: Service) {
+  claim succeeds == service.has_true_spares()
+
+  for i, path in service.paths {
+    links = Set.of(path.links)
+    for j, other in service.paths {
+      if i != j and other.links.all(link => links.has(link)) {
+        fail calls.invalid("{path.name} has all the links of {other.name}, so it isn't a spare.")
+      }
+    }
+  }
 }

@@ -26,6 +26,7 @@ table Routes | paths: Str {
   three      | "A B C"
   long       | "AB C"
   shared     | "AB BC"
+  nested     | "AB B"
   one        | "C"
 }
 
@@ -50,6 +51,11 @@ fn has_a_path(paths: Str, down: Str) -> Bool {
   paths.words().list().any(path => letters(path).all(link => not down.contains(link)))
 }
 
+fn has_false_spare(paths: Str) -> Bool {
+  routes = paths.words().list()
+  routes.any(path => routes.count(other => letters(other).all(link => path.contains(link))) > 1)
+}
+
 fn Model.lists(self, names: Str) -> Bool { @has_c or not names.contains("C") }
 
 // Returns whether the step is allowed, and takes it if so.
@@ -65,6 +71,7 @@ fn Model.follow(edit self, step: Step) -> Bool {
     }
     :reroute(routes) => {
       if not @lists(routes.paths) or not has_a_path(routes.paths, @down()) { return false }
+      if has_false_spare(routes.paths) { return false }
       @paths = routes.paths
     }
     :remove_c => {

@@ -25,17 +25,12 @@ export mutation remove(edit db: State, edit tx: Tx, id: Text, seen: Seen<Service
   db.remove_service(edit tx, id, service)
 }
 
-// A copy of a path would look like a spare, and be none.
 fn check_paths_differ(service: Service) {
-  var ids = Set<Int>(), names = Set<Text>(), routes = Set<List<Text>>()
+  var ids = Set<Int>(), names = Set<Text>()
   for path in service.paths {
     if not ids.add(path.id) { fail calls.invalid("The same path is listed twice.") }
     if not names.add(state.name_key(path.name)) {
       fail calls.invalid("Two paths are called {path.name}. Give each its own name.")
-    }
-
-    if not routes.add(path.links.sorted()) {
-      fail calls.invalid("{path.name} has the same links as another path, so it isn't a spare.")
     }
   }
 }

@@ -35,7 +35,7 @@ test "a service's mistakes are explained" {
     expect team.add_service("BANK ", ["B"]) fails e
       and e.message == "There's already a service called Bank."
     expect team.add_service("Clinic", ["AB", "BA"]) fails e
-      and e.message == "via BA has the same links as another path, so it isn't a spare."
+      and e.message == "via AB has all the links of via BA, so it isn't a spare."
     expect team.add_service("Clinic", ["A", "A"]) fails e
       and e.message.starts_with("Two paths are called via A.")
     expect team.add_service("Clinic", ["AA"]) fails e
