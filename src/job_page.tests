@@ -1,10 +1,12 @@
-import calls { Seen }
+import calls { Edit, Seen }
 import test_tabs { css }
 import server/scenarios { wait }
-import ../share/network { Link }
-import ./example { busy_night }
+import ../share/network { Link, Path, Service, Work }
+import ./example { busy_night, quiet_night }
+import ./jobs
 import ./links
 import ./main { play }
+import ./services
 import ./team { Team }
 
 with scenarios, test_tabs
@@ -32,6 +34,27 @@ test "a job's page names the jobs that it's holding up, or would block" {
     tab.click("Finish job")
     tab.visit("/jobs/2")
     expect tab.texts(css(".knock-on")) == ["Starting it would block J-6 Clean connectors in York."]
+  })
+}
+
+test "a running job isn't holding up one that could never start" {
+  play(() => {
+    team = quiet_night()
+    team.start(1)
+    _ = team.ann.send(Server.jobs.add(Work { title: "Two at once", links: ["PRE-CAR", "YRK-SCA"] }))
+    tab = team.ann.open_tab("/jobs/1")
+    expect tab.texts(css(".knock-on")) == ["It's holding up J-2 Replace amplifier at Shap."]
+
+    tab.visit("/jobs/8")
+    expect tab.texts(css(".verdict b")) == ["Harbor radio", "Rail signaling"]
+    expect tab.is_visible("“East” is down for J-1 Repair splice at Tadcaster.")
+
+    (id, radio) = team.find_service("Harbor radio")
+    paths = radio.paths + [Path { id: 2, name: "Coast", links: ["YRK-HUL"] }]
+    _ = team.lead.send(Server.services.update(id, Edit.of(radio, Service { ..radio, paths })))
+    tab.visit("/jobs/1")
+    expect tab.texts(css(".knock-on"))
+      == ["It's holding up J-2 Replace amplifier at Shap and J-8 Two at once."]
   })
 }
 

@@ -36,6 +36,15 @@ pub fn Team.add_service(self, name: Str, paths: [Str]) -> Text {
 
 pub fn Team.network(self) -> Network { @lead.send(Server.board.current()).network }
 
+// A saved service, with its id.
+pub fn Team.find_service(self, name: Str) -> (Text, Service) {
+  for id, service in @network().services {
+    if service.name == name { return (id, service) }
+  }
+
+  panic("there's no such service")
+}
+
 // The names of the links that are down, as one word.
 pub fn Team.down(self) -> Text {
   down = @network().down_links()
