@@ -164,6 +164,9 @@ pub spec fn waits_for(network: Network, taken: [Text], number: Int) -> Bool {
 pub fn is_held_up_by(network: Network, taken: [Text], number: Int) -> Bool {
   claim result == waits_for(network, taken, number)
 
+  // Nobody is hurried for a job that couldn't start even with nothing running.
+  claim if result { is_safe(Network { ..network, running: Map() }, taken) }
+
   of_taking(network, taken).any((_, risk) => risk.other_paths.any(path => path.jobs.has(number)))
 }
 
