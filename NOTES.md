@@ -6,7 +6,6 @@
 - **Is a service with only one path "down to its last path"?** It's shown as "Only one path", and counted apart from those that have lost paths to jobs. No job on its path can start until it has another. A lead has no override, short of removing the service.
 - **Should removing a service, or changing its paths, be harder to do or possible to undo?** A lead who removes one frees every job that it was blocking. The log says who did it, but the paths aren't kept anywhere. The log could keep what was there before.
 - **Should only a lead change people's names?** Anyone can change their own, the change isn't logged, and old lines of the log follow it. So someone can take a name that a colleague has given up, or spell "Lead" with a Cyrillic е.
-- **Is a running job "holding up" one that could never start anyway?** Its page says so if it has one of the other paths of any service at risk, even when the waiting job takes every path of another service by itself.
 - **Should there be a limit on waiting jobs?** There's none, and the board is sent them all with their notes. An engineer who adds 2,000 of the largest makes that 49 MB for everyone, until each is canceled.
 
 ## Rules that always hold
@@ -39,7 +38,7 @@
 - Starting, finishing, canceling or taking over a job is refused if it has changed since the person saw it, even if it was changed back. Its engineer's change of name doesn't count.
 - A job's expected time is only a forecast. One that overruns is marked, and its links stay down.
 - A blocked job names the running jobs on the paths that it would leave alone. One that's only on a path that this job takes too isn't named, since finishing it wouldn't help.
-- A job that takes every path of a service by itself can be saved, and is marked as one that can't start as planned.
+- A job that takes every path of a service by itself can be saved, and is marked as one that can't start as planned. No running job is said to be holding it up.
 - "Can start now" is about each job by itself. A job's page says which others it would block.
 - Names that differ only in case, spacing or invisible characters count as the same. A new name is refused if nothing in it shows, or if it has a control character, a blank symbol or a character that reorders text.
 - Two paths of a service can't have the same name.

@@ -34,7 +34,7 @@ Of the functions that the page draws by (share/ and site/):
 - A job is under Running just when it's running. A waiting one is under "Can start now" just when every service would keep a path, and otherwise under Blocked.
 - The services at risk from a job are just those that it would cut off. Each has just the paths that the job would leave alone, by name, and under each path just the running jobs that have it down, of which there's at least one.
 - A risk has no such path, which is when the page says that waiting won't help, just when the job takes every path by itself. No wait can help then. Otherwise that service is safe once the jobs under any one path have finished, if no others have started.
-- The services that a job leaves with one path, the jobs that it's holding up and those that starting it would block are each just the right ones. So are the links that finishing it brings back, and those that stay down.
+- The services that a job leaves with one path, the jobs that it's holding up and those that starting it would block are each just the right ones. A job that it's holding up could start if nothing were running. The links that finishing it brings back, and those that stay down, are just the right ones too.
 - A service's state follows from how many of its paths are up, and the board's lists of those on their last path and those with only one miss none and add none. A path or a link in a drawing is down just when a running job has it.
 
 ### Where the proofs stop

@@ -153,11 +153,22 @@ pub fn left_on_last_path(network: Network, taken: [Text]) -> List<Text> {
   names.sorted()
 }
 
-pub spec fn waits_for(network: Network, taken: [Text], number: Int) -> Bool {
+// The job doesn't take every path of any service by itself.
+spec fn could_ever_start(network: Network, taken: [Text]) -> Bool {
+  every _, service in network.services {
+    any path in service.paths { avoids(path, taken) }
+  }
+}
+
+spec fn is_blocked_by(network: Network, taken: [Text], number: Int) -> Bool {
   any _, service in network.services {
     not keeps_a_path(network, service, taken)
       and any path in service.paths { avoids(path, taken) and has_down(network, number, path) }
   }
+}
+
+pub spec fn waits_for(network: Network, taken: [Text], number: Int) -> Bool {
+  could_ever_start(network, taken) and is_blocked_by(network, taken, number)
 }
 
 // Whether the running job `number` is one of those that `taken` is waiting for.
@@ -167,7 +178,11 @@ pub fn is_held_up_by(network: Network, taken: [Text], number: Int) -> Bool {
   // Nobody is hurried for a job that couldn't start even with nothing running.
   claim if result { is_safe(Network { ..network, running: Map() }, taken) }
 
-  of_taking(network, taken).any((_, risk) => risk.other_paths.any(path => path.jobs.has(number)))
+  at_risk = of_taking(network, taken)
+  is_hopeless = at_risk.any((_, risk) => risk.other_paths.is_empty())
+  is_named = at_risk.any((_, risk) => risk.other_paths.any(path => path.jobs.has(number)))
+  prove is_named == is_blocked_by(network, taken, number)
+  is_named and not is_hopeless
 }
 
 pub spec fn exclude_each_other(network: Network, first: [Text], second: [Text]) -> Bool {
