@@ -67,3 +67,13 @@ test "an engineer can't sign the log as the lead, or as nobody" with scenarios {
     expect ann.send(Server.account.rename(Edit.of("ann", disguise))) fails e and e.kind is :invalid
   })
 }
+
+test "an engineer or an observer can't change their own name" with scenarios, test_tabs {
+  play(() => {
+    (ann, _) = invited("ann", each(:engineer, :observer))
+    expect ann.send(Server.account.rename(Edit.of("ann", "L\u{435}ad"))) fails e
+      and e.kind is :forbidden
+    expect ann.send(Server.account.me()).name == "ann"
+    expect not ann.open_tab("/account").is_visible("Change name")
+  })
+}
