@@ -68,8 +68,8 @@ pub State is saved_state.Stored {
     State { names, links, services, jobs, log } = after
     is_lead = tx.role >= Role.lead.rank
 
-    only_own_name = names.all_changes(before.names, (id, _, _) => id == tx.user_id)
-    kept_names = tx.keeps_rule("only a lead can set someone else's name", only_own_name or is_lead)
+    same_names = names.all_changes(before.names, (_, _, _) => false)
+    kept_names = tx.keeps_rule("only a lead changes a name", is_lead or same_names)
     proved require kept_names
 
     // This isn't an invariant, so that a board that already has two Anns still starts.

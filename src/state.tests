@@ -52,11 +52,13 @@ fn log_changes(before: State, edit db: State, user_id: Str) {
   }
 }
 
-test "only a lead can set someone else's name" {
-  expect broken_rule("ann", :engineer, db => db.names.put("ann", "Ann")) == ""
-  expect broken_rule("bo", :lead, db => db.names.put("ann", "Ann")) == ""
-  expect broken_rule("bo", :engineer, db => db.names.put("ann", "Ann"))
-    == "only a lead can set someone else's name"
+test "only a lead changes a name" {
+  (rule, id, role) =
+    ("only a lead changes a name", each("ann", "cy"), each(Role.engineer, Role.observer))
+  expect broken_rule(id, :lead, db => db.names.put("cy", "Cyd")) == ""
+  expect broken_rule(id, role, db => db.names.put("cy", "Cyd")) == rule
+  expect broken_rule(id, role, db => db.names.put("ann", "Ann")) == rule
+  expect broken_rule(id, role, db => db.names.remove("cy")) == rule
 }
 
 test "nobody is given a colleague's name" {
@@ -66,9 +68,9 @@ test "nobody is given a colleague's name" {
 }
 
 test "a new name has to be legible, and one that's already saved doesn't hold up other changes" {
-  expect broken_rule("cy", :engineer, db => db.names.put("cy", "Cy\u{2800}"))
+  expect broken_rule("lee", :lead, db => db.names.put("cy", "Cy\u{2800}"))
     .starts_with("A name has a hidden character")
-  expect broken_rule("cy", :engineer, db => db.names.put("cy", "Cyd")) == ""
+  expect broken_rule("lee", :lead, db => db.names.put("cy", "Cyd")) == ""
 }
 
 test "only a lead changes the network" {
