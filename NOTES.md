@@ -5,7 +5,6 @@
 - **May a lead save a service whose paths are all down just now?** It's refused until one is back. Otherwise that service would have no working path, and by the brief's rule no job anywhere could start.
 - **Is a service with only one path "down to its last path"?** It's shown as "Only one path", and counted apart from those that have lost paths to jobs. No job on its path can start until it has another. A lead has no override, short of removing the service.
 - **Should removing a service, or changing its paths, be harder to do or possible to undo?** A lead who removes one frees every job that it was blocking. The log says who did it, but the paths aren't kept anywhere. The log could keep what was there before.
-- **Should only a lead change people's names?** Anyone can change their own, the change isn't logged, and old lines of the log follow it. So someone can take a name that a colleague has given up, or spell "Lead" with a Cyrillic е.
 - **Should there be a limit on waiting jobs?** There's none, and the board is sent them all with their notes. An engineer who adds 2,000 of the largest makes that 49 MB for everyone, until each is canceled.
 
 ## Rules that always hold
@@ -27,7 +26,7 @@
 11. Only someone whom a lead has invited can see anything, and only leads see email addresses.
 12. An **observer** sees the board, the network, the jobs and the log, and can change none of them.
 13. An **engineer** can also add jobs, start any waiting job, and take over a running one. They can edit or cancel only the jobs that they added, and finish only those that they're running.
-14. An **operations lead** can do all that to anyone's job. Only a lead changes links and services, invites people and gives roles.
+14. An **operations lead** can do all that to anyone's job. Only a lead changes links and services, invites people, gives roles and changes anyone's name, even their own.
 15. Nobody is given a name that a colleague has, whether by an invitation or by a change of name.
 
 ### Services
@@ -44,7 +43,7 @@
 - Two paths of a service can't have the same name.
 - A link can be removed once no service or unfinished job names it. Old jobs still show its name.
 - A lead can load the example network only into a board that has never had a link.
-- Someone who is disabled keeps their name, and withdrawing an invitation frees one. Two people who got the same name before rule 15 keep it until one changes theirs.
+- Someone who is disabled keeps their name, and withdrawing an invitation frees one. Two people who got the same name before rule 15 keep it until a lead renames one.
 - A lead who is added by ADMIN_EMAIL is called "Lead", or if that's taken, "Lead 2" and so on.
 - The log shows each person's present name. It says that something was edited, and not what it was before.
 - What's entered in a job's or a service's form stays on that device until the person saves it, cancels it or signs out.

@@ -10,6 +10,8 @@ The board is live. It shows what's running, what can start now and which service
 
 Open http://127.0.0.1:8081 and sign in with those. You're the operations lead: add your links, or load the example, and invite people under People. Until mail is set up, each invitation's link is printed in the terminal. The server also starts with no settings, but then nobody can sign in. Any lead can demote or disable another.
 
+Only a lead changes a name, their own or anyone's, and does so under People. Look-alike letters are for the lead to judge: the board takes "Lead" with a Cyrillic е for a different name.
+
 `stet prove` checks the proofs, and `stet test --scripts` runs the tests. Those need Node 22.15 or later, Python 3.9 or later, and Chromium.
 
 ## What's proved
@@ -23,7 +25,7 @@ Of every mutation, including any that's added later, since none may skip its pro
 - A job only goes forward, is never deleted, and keeps its links once it starts (7, 8). Each change gives it a higher revision, up to 2^50.
 - Each change to a job, a link or a service adds a line to the log that says what kind of change it was, who made it and when. No line is added about something that didn't change, and none is changed or removed (10).
 - Only a lead changes links and services, and an observer changes no job. A job is only edited, canceled or finished by its own engineer or a lead, and only added, started or taken over in the caller's own name (12 to 14).
-- Nobody is given a colleague's name (15), and only a lead sets someone else's. Which spellings count as the same name is only tested, and look-alike letters from another alphabet don't.
+- Nobody is given a colleague's name (15), and nobody but a lead changes a name (14). Which spellings count as the same name is only tested.
 
 Of the calls that the server serves (src/jobs.stet, src/board.stet and src/history.stet):
 - A start succeeds just when an engineer or a lead asks, the job is waiting, it's unchanged since they saw it, and every service would keep a path (3, 9). The links that they saw then go down, and no others.

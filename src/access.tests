@@ -68,6 +68,7 @@ fn set_up_users(name: Str) -> Customer {
   expect signed_out.post("/_calls/sign_out", "").status() == 204
   (observer, _) = invited("watching-{name}", :observer)
   (leaver, leaver_id) = invited("left-{name}", :lead)
+  _ = leaver.send(Server.links.add(Link { name: "{name} spur" }))  // for them to lose access to
   add_records(name, lead, engineer)
   Customer {
     people: [engineer],

@@ -40,40 +40,3 @@ test "signing in takes the right password, which its owner can change" with scen
     expect tab.is_visible("Your password has been changed.")
   })
 }
-
-test "the first lead gives themselves a name" with scenarios, test_tabs {
-  play(() => {
-    lead = signed_in("lead")
-    tab = lead.open_tab("/account")
-    tab.type("Your name", "Priya Nair")
-    tab.click("Change name")
-    expect lead.send(Server.account.me()) == Me { name: "Priya Nair", role: :lead }
-  })
-}
-
-test "nobody can take a colleague's name" with scenarios {
-  play(() => {
-    ((ann, _), _) = (invited("ann"), invited("bo"))
-    expect ann.send(Server.account.rename(Edit.of("ann", "Bo"))) fails e and e.kind is :invalid
-    expect ann.send(Server.account.rename(Edit.of("ann", "Ann"))) == "Ann"
-  })
-}
-
-// In a browser, the first two look just like "Lead", and the last looks like nothing at all.
-test "an engineer can't sign the log as the lead, or as nobody" with scenarios {
-  play(() => {
-    (ann, _) = invited("ann")
-    disguise: Text = each("Lead\u{2800}", "\u{202e}daeL\u{202c}", "\u{ad}")
-    expect ann.send(Server.account.rename(Edit.of("ann", disguise))) fails e and e.kind is :invalid
-  })
-}
-
-test "an engineer or an observer can't change their own name" with scenarios, test_tabs {
-  play(() => {
-    (ann, _) = invited("ann", each(:engineer, :observer))
-    expect ann.send(Server.account.rename(Edit.of("ann", "L\u{435}ad"))) fails e
-      and e.kind is :forbidden
-    expect ann.send(Server.account.me()).name == "ann"
-    expect not ann.open_tab("/account").is_visible("Change name")
-  })
-}

@@ -2,10 +2,9 @@
 import tasks
 import server/scenarios { anonymous, kill, wait }
 import ../share/network { Link }
-import ./account
 import ./links
 import ./main { play }
-import ./people { invited }
+import ./people { invited, renaming }
 import ./team { Team }
 import ./services
 
@@ -144,18 +143,18 @@ test "a job that has changed hands isn't finished unseen, even if its engineer's
     team = Team()
     team.start(team.add_job("A"))
     as_it_was = team.seen(1)
-    _ = team.ann.send(Server.account.rename(Edit.of("ann", "annie")))
-    _ = team.bo.send(Server.account.rename(Edit.of("bo", "ann")))
+    _ = team.lead.send(renaming("ann", "annie"))
+    _ = team.lead.send(renaming("bo", "ann"))
     team.bo.send(Server.jobs.take_over(team.seen(1)))
     expect team.lead.send(Server.jobs.finish(as_it_was)) fails e and e.code == "changed_elsewhere"
   })
 }
 
-test "a job still starts if its engineer has only changed their name" {
+test "a job still starts if its engineer has only been renamed" {
   play(() => {
     team = Team()
     as_it_was = team.seen(team.add_job("A"))
-    _ = team.ann.send(Server.account.rename(Edit.of("ann", "annie")))
+    _ = team.lead.send(renaming("ann", "annie"))
     team.bo.send(Server.jobs.start(as_it_was))
     expect team.down() == "A"
   })

@@ -3,10 +3,9 @@ import calls { Edit }
 import unicode
 import server/scenarios
 import ../share/network { Link, Path, Service }
-import ./account
 import ./links
 import ./main { play }
-import ./people
+import ./people { id_of }
 import ./services
 import ./team { Team }
 
@@ -24,7 +23,8 @@ table Naming | taken: Str {
 fn give_name(team: Team, naming: Naming, name: Str) {
   paths = team.service("Clinic", ["A"]).paths
   match naming {
-    :rename => _ = team.bo.send(Server.account.rename(Edit.of("bo", Text(name))))
+    :rename =>
+      _ = team.lead.send(Server.people.rename(id_of(team.lead, "bo"), Edit.of("bo", Text(name))))
     :invitation => team.lead.send(Server.people.invite(name, "cy@example.com", :engineer))
     :link => _ = team.lead.send(Server.links.add(Link { name }))
     :service => _ = team.lead.send(Server.services.add(Service { name, paths }))

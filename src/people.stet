@@ -1,17 +1,17 @@
-// What a lead does to other people's accounts, including other leads'. Nobody can change their own,
-// so a lead is always left.
+// What a lead does to other people's accounts, including other leads'. They can change nothing of
+// their own here but its name, so a lead is always left.
 //
 // Nothing here sets a password or an address, since whoever can do that can sign in as anyone, and
 // read what's private to them. People choose their own passwords, by a link that's mailed to them.
+import calls { Edit }
 import server/backend { After, Staff, Tx }
 import server/members
 import server/password_reset
 import ./account
-import ./account { UserName }
 import ./account_mail
 import ./roles
 import ./roles { Role }
-import ./state { database, State }
+import ./state { database, State, UserName }
 
 // If the role went to whoever came first, a stranger could take over a new server. If no lead can
 // sign in, a new ADMIN_EMAIL adds another, who can then disable the old ones.
@@ -22,6 +22,7 @@ pub fn add_first_lead() {
     database,
     Role.lead.rank,
     (draft, lead) => {
+      if draft.tx.role < Role.lead.rank { panic("this change is the new lead's own") }
       draft.state.names.insert(lead.id, free_lead_name(draft.state, lead.id))
     },
   )
@@ -75,8 +76,22 @@ Invitation is backend.Change {
   fn save(self, staff: Staff, edit db: State, edit tx: Tx) {
     member = password_reset.invite(edit tx, @email, members.as_staff(staff), database)
     members.set_role(edit tx, member.id, @role.rank, members.as_staff(staff), database)
-    account.save_name(edit db, member.id, @name)
+    save_name(edit db, member.id, @name)
   }
+}
+
+export mutation rename(_: Staff, edit db: State, id: Text, change: Edit<UserName>) -> UserName {
+  name = change.over(db.names.get(id) else fail calls.not_found("There's no such person."))
+  save_name(edit db, id, name)
+  name
+}
+
+fn save_name(edit db: State, user_id: Str, name: UserName) {
+  if db.is_someone_elses(user_id, name) {
+    fail calls.invalid("Someone else has that name, and the log couldn't tell the two apart.")
+  }
+
+  db.names.put(user_id, name)
 }
 
 // Removes someone who hasn't accepted, which ends their link and frees their address.

@@ -1,8 +1,8 @@
-import calls { Edit }
+import calls { Edit, ExportCall }
 import tasks
-import test_tabs { open_tab }
+import test_tabs { css, open_tab }
 import server/scenarios { TestClient, anonymous, checkpoint }
-import ./account { mailed_code, signed_in }
+import ./account { mailed_code, Me, signed_in }
 import ./main { play }
 import ./people
 import ./reset
@@ -16,9 +16,17 @@ pub fn invited(name: Str, role: Role = :engineer) -> (TestClient, Text) {
   (signed_in(name), id_of(lead, name))
 }
 
-fn id_of(staff: TestClient, name: Str) -> Text {
+pub fn id_of(staff: TestClient, name: Str) -> Text {
   everyone = staff.send(Server.people.list())
   copy (everyone.first_where(it => it.email == "{name}@example.com") else panic("not listed")).id
+}
+
+// Asks to change the name of the person whom `invited` was given as `account`.
+pub fn renaming(account: Str, name: Str) -> ExportCall<UserName> {
+  lead = signed_in("lead")
+  id = id_of(lead, account)
+  person = lead.send(Server.people.list()).first_where(it => it.id == id) else panic("not listed")
+  Server.people.rename(id, Edit.of(person.name, Text(name)))
 }
 
 test "a lead invites another, makes them an engineer, and disables them" with scenarios, test_tabs {
@@ -66,6 +74,63 @@ fn names_listed(lead: TestClient) -> List<Text> {
   lead.send(Server.people.list()).map(person => person.name).sorted()
 }
 
+test "a lead changes their own name or anyone's, under People" with scenarios, test_tabs {
+  play(() => {
+    ((ann, _), lead) = (invited("ann"), signed_in("lead"))
+    tab = lead.open_tab("/people")
+    for (account, name) in [("ann", "Ann Lee"), ("lead", "Priya Nair")] {
+      tab.click("Change {account}@example.com")
+      expect tab.is_visible("Disable") == (account == "ann")
+      tab.click("Change name")
+      tab.type("New name", name)
+      tab.click("Save")
+      expect not tab.is_visible("New name")
+    }
+
+    expect lead.send(Server.account.me()) == Me { name: "Priya Nair", role: :lead }
+    expect ann.send(Server.account.me()).name == "Ann Lee"
+  })
+}
+
+test "an engineer or an observer can't change a name, even their own" with scenarios, test_tabs {
+  play(() => {
+    (ann, _) = invited("ann", each(:engineer, :observer))
+    expect ann.send(renaming(each("ann", "lead"), "L\u{435}ad")) fails e and e.kind is :forbidden
+    expect names_listed(signed_in("lead")) == ["Lead", "ann"]
+    tab = ann.open_tab("/account")
+    expect tab.count(css("input")) == tab.count(css("input[type=password]"))
+  })
+}
+
+test "nobody can be given a colleague's name" with scenarios {
+  play(() => {
+    (_, _, lead) = (invited("ann"), invited("bo"), signed_in("lead"))
+    expect lead.send(renaming("ann", "Bo")) fails e and e.kind is :invalid
+    expect lead.send(renaming("ann", "Ann")) == "Ann"
+  })
+}
+
+// In a browser, the first two look just like "Lead", and the last looks like nothing at all.
+test "an engineer can't be made to sign the log as the lead, or as nobody" with scenarios {
+  play(() => {
+    _ = invited("ann")
+    disguise: Text = each("Lead\u{2800}", "\u{202e}daeL\u{202c}", "\u{ad}")
+    expect signed_in("lead").send(renaming("ann", disguise)) fails e and e.kind is :invalid
+  })
+}
+
+test "a change of name is refused from a screen that's out of date" with scenarios {
+  play(() => {
+    lead = signed_in("lead")
+    lead.send(Server.people.invite("ann", "ann@example.com", :engineer))
+    stale = renaming("ann", "Annie")
+    _ = lead.send(renaming("ann", "Ann Lee"))
+    expect lead.send(stale) fails e and e.code == "changed_elsewhere"
+    lead.send(Server.people.withdraw(id_of(lead, "ann")))
+    expect lead.send(stale) fails e and e.kind is :not_found
+  })
+}
+
 test "a lead can't invite a second Ann, even if the first has left" with scenarios {
   play(() => {
     ((_, ann_id), lead) = (invited("ann"), signed_in("lead"))
@@ -99,12 +164,13 @@ test "a lead who is added by a new ADMIN_EMAIL gets a name of their own" with sc
 
 test "an invitation and a change of name race for one name, and just one gets it" with scenarios {
   play(() => {
-    (lead, (bo, _)) = (signed_in("lead"), invited("bo"))
+    (lead, (bo, _)) = (signed_in("lead"), invited("bo", :lead))
+    bo_to_ann = renaming("bo", "Ann")
     replies = simulate(only: [], () => tasks.map_index(2, i => {
       if i == 0 {
         lead.post_call(Server.people.invite("Ann", "ann@example.com", :engineer))
       } else {
-        bo.post_call(Server.account.rename(Edit.of("bo", "Ann")))
+        bo.post_call(bo_to_ann)
       }
     }))
 

@@ -1,35 +1,18 @@
 // A user's own account.
-import editing { Draft }
-import widgets/toasts
-import ../../src/account { UserName }
+import ../../src/account
 import ./layout { Field, Shell }
 
 view AccountScreen() at "/account" in Shell {
   live me = await Server.account.me()
 
   <title>"Your account"</title>
-  <header><hgroup><h1>"Your account"</h1><p>{@me.role.title}</p></hgroup></header>
-  <div class="columns top">
-    <NameForm name={@me.name}/>
-    <PasswordForm/>
-  </div>
-}
-
-view NameForm(name: UserName) {
-  var draft = Draft.of(name)
-
-  <form
-    class="card"
-    edits={edit @draft}
-    key={1}
-    on.submit={
-      await Server.account.rename(form)
-      toasts.show("Your name has been changed.", kind: :success)
-    }
-  >
-    <Field label="Your name" value={edit @draft} required autocomplete="name"/>
-    <button>"Change name"</button>
-  </form>
+  <header>
+    <hgroup>
+      <h1>"Your account"</h1>
+      <p>"{@me.name} · {@me.role.title}. A lead can change your name, under People."</p>
+    </hgroup>
+  </header>
+  <PasswordForm/>
 }
 
 view PasswordForm() {

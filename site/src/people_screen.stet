@@ -1,13 +1,17 @@
 // A lead's list of accounts. For anyone else the query is refused, and they get the error page.
 import avatar { Avatar }
+import editing { Draft }
 import icons { Icon }
+import widgets/dialog
 import widgets/menus { Menu, MenuItem }
 import ../../src/people { Person }
 import ../../src/roles { Role }
+import ../../src/state { UserName }
 import ./layout { Field, Shell }
 
 view PeopleScreen() at "/people" in Shell {
   live everyone = await Server.people.list()
+  var renaming_id = ""
 
   <title>"People"</title>
   <header>
@@ -20,8 +24,13 @@ view PeopleScreen() at "/people" in Shell {
   </header>
   <InviteForm/>
   <ul class="list">
-    for person in @everyone { <PersonRow person={person}/> }
+    for person in @everyone {
+      <PersonRow person={person} on.rename={@renaming_id = person.id}/>
+    }
   </ul>
+  if @everyone.first_where(person => person.id == @renaming_id) is some(person) {
+    <NameEditor id={person.id} name={person.name} on.close={@renaming_id = ""}/>
+  }
 }
 
 view InviteForm() {
@@ -44,30 +53,55 @@ view InviteForm() {
   </form>
 }
 
-view PersonRow(person: Person) {
+view PersonRow(person: Person, on.rename) {
   <li tabindex="-1">
     <Avatar name={person.name}/>
     <div>{person.name}<small>{person.email}</small></div>
     if person.is_invited { <span class="badge warning">"Invited"</span> }
     if person.is_disabled { <span class="badge danger">"Disabled"</span> }
     <span class="badge">{person.role.title}</span>
-    <PersonMenu person={person}/>
+    <PersonMenu person={person} on.rename={on.rename()}/>
   </li>
 }
 
-view PersonMenu(person: Person) {
-  <Menu class="ghost icon" aria-label="Change {person.email}" disabled={not person.may_change}>
+view PersonMenu(person: Person, on.rename) {
+  <Menu class="ghost icon" aria-label="Change {person.email}">
     view label() { <Icon name={icons.ellipsis}/> }
-    for role in Role.all if role != person.role {
-      <MenuItem on.click={await Server.people.set_role(person.id, role)}>
-        "Make {role.title.lower_ascii()}"
+    <MenuItem on.click={on.rename()}>"Change name"</MenuItem>
+    if person.may_change {
+      for role in Role.all if role != person.role {
+        <MenuItem on.click={await Server.people.set_role(person.id, role)}>
+          "Make {role.title.lower_ascii()}"
+        </MenuItem>
+      }
+      <MenuItem on.click={await Server.people.set_disabled(person.id, not person.is_disabled)}>
+        if person.is_disabled { "Enable" } else { "Disable" }
       </MenuItem>
     }
-    <MenuItem on.click={await Server.people.set_disabled(person.id, not person.is_disabled)}>
-      if person.is_disabled { "Enable" } else { "Disable" }
-    </MenuItem>
     if person.is_invited {
       <MenuItem on.click={await Server.people.withdraw(person.id)}>"Withdraw invitation"</MenuItem>
     }
   </Menu>
+}
+
+view NameEditor(id: Text, name: UserName, on.close) {
+  var draft = Draft.of(name)
+
+  <dialog.Dialog aria-label="Rename {name}" on.close={on.close()}>
+    <form
+      edits={edit @draft}
+      key={id}
+      on.submit={
+        await Server.people.rename(id, form)
+        on.close()
+      }
+    >
+      <h2>"Rename {name}"</h2>
+      <Field label="New name" value={edit @draft} required autocomplete="off"/>
+      <footer>
+        <button type="button" on.click={on.close()}>"Cancel"</button>
+        <button class="primary">"Save"</button>
+      </footer>
+    </form>
+  </dialog.Dialog>
 }
