@@ -1,10 +1,12 @@
 import calls { Edit, Seen }
 import test_tabs { css }
-import server/scenarios
+import server/scenarios { kill }
 import ../share/network { Link }
+import ./example { quiet_night }
 import ./jobs
 import ./links
 import ./main { play }
+import ./people { renaming }
 import ./services
 import ./team { Team }
 
@@ -60,5 +62,33 @@ test "a lead who saves a link or a service as it was isn't said to have edited i
     tab.click("Save")
     tab.visit("/log")
     expect tab.texts(css(".entries p")).first() == "Lead added the service Bank"
+  })
+}
+
+test "a line keeps the name that its person had, and the board shows the present one"
+    with test_tabs {
+  play(() => {
+    team = quiet_night()
+    team.start(1)
+    _ = team.lead.send(renaming("ann", "Ann Lee"))
+    expect team.bo.open_tab("/").is_visible("Run by Ann Lee")
+    team.finish(1)
+    expect team.lead.send(renaming("bo", "ann lee")) fails e and e.kind is :invalid
+    _ = team.lead.send(renaming("bo", "ann"))
+    _ = team.lead.send(renaming("lead", "Pat"))
+    if each(false, true) {
+      kill()
+      scenarios.start([])
+    }
+
+    job = "J-1 Repair splice at Tadcaster"
+    tab = team.bo.open_tab("/jobs/1")
+    expect tab.texts(css(".entries p"))
+      == ["Lead added {job}", "ann started {job}", "Ann Lee finished {job}"]
+
+    tab.visit("/log")
+    lines = tab.texts(css(".entries p"))
+    expect lines[..2] == ["Ann Lee finished {job}", "ann started {job}"]
+    expect lines[2..].count(line => line.starts_with("Lead added ")) == 26
   })
 }

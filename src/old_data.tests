@@ -7,6 +7,7 @@ import ../share/network { Work }
 import ./account { mailed_code, signed_in }
 import ./jobs
 import ./main { play }
+import ./people { renaming }
 import ./reset
 
 with scenarios, test_tabs
@@ -57,5 +58,16 @@ test "an old service with a false spare has to be mended at its next edit" {
     tab.click("Save")
     tab.type("Find a service", "Clinic")
     expect tab.texts(css(".service .badge")) == ["On its last path"]
+  })
+}
+
+test "an old line of the log shows its person's present name" {
+  play_on_old_data(() => {
+    lead = returning("lead")
+    tab = lead.open_tab("/log")
+    expect tab.texts(css(".entries p"))[2] == "Ann started J-1 Repair splice at Tadcaster"
+    _ = lead.send(renaming("ann", "Ann Lee"))
+    tab.reload()
+    expect tab.texts(css(".entries p"))[2] == "Ann Lee started J-1 Repair splice at Tadcaster"
   })
 }
