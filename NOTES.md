@@ -20,7 +20,7 @@
 7. A job waits, runs and is finished, in that order, or is canceled while it waits. It never goes back, and is never deleted.
 8. Once a job has started, nobody can change its links.
 9. Nobody starts a job that has been edited since they saw it.
-10. Every change to a job, a link or a service is in the log, a save that changes nothing isn't, and the log is never rewritten.
+10. Every change to a job, a link or a service is in the log, a save that changes nothing isn't, and the log is never rewritten. A new line keeps the names that its person and its subject had then, so what it says never changes, whoever or whatever is renamed or removed.
 
 ### People
 11. Only someone whom a lead has invited can see anything, and only leads see email addresses.
@@ -45,5 +45,5 @@
 - A lead can load the example network only into a board that has never had a link.
 - Someone who is disabled keeps their name, and withdrawing an invitation frees one. Two people who got the same name before rule 15 keep it until a lead renames one.
 - A lead who is added by ADMIN_EMAIL is called "Lead", or if that's taken, "Lead 2" and so on.
-- The log shows each person's present name. It says that something was edited, and not what it was before.
+- A line of the log from before it kept people's names shows the present name, as everything else does. The log says that something was edited, and not what it was before.
 - What's entered in a job's or a service's form stays on that device until the person saves it, cancels it or signs out.

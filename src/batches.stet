@@ -3,7 +3,8 @@
 part of state
 
 pub spec fn State.builds_on(self, before: State, user_id: Str, now: Moment) -> Bool {
-  @extends_log(before, user_id, now)
+  identical(@names, before.names)
+    and @extends_log(before, user_id, now)
     and @has_logged_all_since(before)
     and @adds_no_false_spare(before)
     and (not before.keeps_every_service_up([]) or @keeps_every_service_up([]))
@@ -21,6 +22,8 @@ spec fn State.extends_log(self, before: State, user_id: Str, now: Moment) -> Boo
       or (before.log.row(id) is none
         and @log.row(id) is some(line)
         and line.user_id == user_id
+        and line.person is not none
+        and line.person == before.names.row(user_id)
         and line.at == now
         and @has_row_for(line.subject))
   }

@@ -77,7 +77,8 @@ pub fn State.save_job(edit self, edit tx: Tx, deed: Deed, number: Int, job: Save
 }
 
 fn State.add_to_log(edit self, edit tx: Tx, deed: Deed, subject: Subject, name: Str) {
-  entry = SavedEntry { at: tx.now, user_id: tx.user_id, deed, subject, name }
+  person = @names.get(tx.user_id) else panic("every account is made with a name")
+  entry = SavedEntry { at: tx.now, user_id: tx.user_id, deed, subject, name, person }
   @log.insert(tx.new_id(), entry)
 }
 

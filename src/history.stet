@@ -11,8 +11,15 @@ import ./state { Deed, SavedEntry, SavedJob, Stage, State, Subject }
 pub data Entry { key id: Text, at: Moment, person: Text, deed: Deed, subject: Subject, name: Text }
 
 pub fn Entry.new(db: State, id: Str, saved: SavedEntry) -> Entry {
-  person = account.name_of(db, saved.user_id)
+  person: Text = saved.person else account.name_of(db, saved.user_id)
   Entry { id, at: saved.at, person, deed: saved.deed, subject: saved.subject, name: saved.name }
+}
+
+// Every new line has a person, and no line is rewritten. So whatever has been renamed or removed
+// since, it reads as it did.
+pub proof fn new_line_never_changes(at_first: State, later: State, id: Str, saved: SavedEntry) {
+  require saved.person is not none
+  claim Entry(later, id, saved) == Entry(at_first, id, saved)
 }
 
 // `next` is what to pass as `before` for the following page, if there is one.

@@ -129,6 +129,11 @@ pub State is saved_state.Stored {
 
     is_signed = log.all_new_values(before.log, line => line.user_id, id => id == tx.user_id)
       and log.all_new_values(before.log, line => line.at, at => at == tx.now)
+      and log.all_new_values(
+        before.log,
+        line => line.person,
+        person => person is not none and person == before.names.get(tx.user_id),
+      )
     kept_signing = tx.keeps_rule("a new line of the log says who made it, and when", is_signed)
     proved require kept_signing
 

@@ -96,8 +96,16 @@ fn Subject.key(self) -> Text {
   }
 }
 
-// One line of the log. `name` is what the subject was called at the time.
-pub data SavedEntry { at: Moment, user_id: Text, deed: Deed, subject: Subject, name: Text }
+// One line of the log. `name` is what the subject was called at the time, and `person` what the
+// user was. An earlier release's lines have no `person`.
+pub data SavedEntry {
+  at: Moment,
+  user_id: Text,
+  deed: Deed,
+  subject: Subject,
+  name: Text,
+  person: UserName? = none,
+}
 
 pub data LogIndexes { subject: store.Index<Text> }
 

@@ -11,7 +11,7 @@ fn job(links: Str, stage: Stage, engineer_id: Str = "ann") -> SavedJob {
 }
 
 fn entry(subject: Subject, deed: Deed = :edited, user_id: Str = "lee") -> SavedEntry {
-  SavedEntry { at: Moment.epoch(), user_id, deed, subject, name: "" }
+  SavedEntry { at: Moment.epoch(), user_id, deed, subject, name: "", person: "Old {user_id}" }
 }
 
 // The bank's paths are a and b. Ann is running a job on a, has one waiting on b, and has finished
@@ -19,6 +19,7 @@ fn entry(subject: Subject, deed: Deed = :edited, user_id: Str = "lee") -> SavedE
 fn sample_state() -> State {
   var sample = State {}
   sample.names.insert("cy", "Cy")
+  for id in ["ann", "bo", "lee"] { sample.names.insert(id, "Old {id}") }
   for id in ["di", "dee"] { sample.names.insert(id, "Di") }  // An earlier release allowed this.
   sample.names.insert("ed", "Ed\u{2800}")                    // And this.
   for id in ["a", "b", "c"] { sample.links.insert(id, link(id)) }
@@ -57,7 +58,7 @@ test "only a lead changes a name" {
     ("only a lead changes a name", each("ann", "cy"), each(Role.engineer, Role.observer))
   expect broken_rule(id, :lead, db => db.names.put("cy", "Cyd")) == ""
   expect broken_rule(id, role, db => db.names.put("cy", "Cyd")) == rule
-  expect broken_rule(id, role, db => db.names.put("ann", "Ann")) == rule
+  expect broken_rule(id, role, db => db.names.put(each("ann", "al"), "Ann")) == rule
   expect broken_rule(id, role, db => db.names.remove("cy")) == rule
 }
 
@@ -178,8 +179,12 @@ test "a change is logged as what it was" {
 
 test "a new line of the log says who made it, and when" {
   honest = entry(:job(1))
-  forged =
-    each(SavedEntry { ..honest, user_id: "ann" }, SavedEntry { ..honest, at: honest.at + 1h })
+  forged = each(
+    SavedEntry { ..honest, user_id: "ann" },
+    SavedEntry { ..honest, person: "Cy" },
+    SavedEntry { ..honest, person: none },
+    SavedEntry { ..honest, at: honest.at + 1h },
+  )
   outcomes = [honest, forged].map(line => broken_rule("lee", :lead, db => {
     db.jobs.put(1, job("a", :finished))
     db.log.insert("second", line)
