@@ -1,12 +1,12 @@
 import calls { Edit, Seen }
-import test_tabs { css }
+import test_tabs { BrowserTab, css }
 import server/scenarios { kill }
-import ../share/network { Link }
+import ../share/network { Link, Service }
 import ./example { quiet_night }
 import ./jobs
 import ./links
 import ./main { play }
-import ./people { renaming }
+import ./people { invited, renaming }
 import ./services
 import ./team { Team }
 
@@ -90,5 +90,49 @@ test "a line keeps the name that its person had, and the board shows the present
     lines = tab.texts(css(".entries p"))
     expect lines[..2] == ["Ann Lee finished {job}", "ann started {job}"]
     expect lines[2..].count(line => line.starts_with("Lead added ")) == 26
+  })
+}
+
+// Opens a line's picture of its service, and returns its name, its note, and then its paths.
+fn read_past_service(tab: BrowserTab, position: Int) -> List<Text> {
+  line = ".entries > li:nth-child({position})"
+  tab.click(css("{line} summary"))
+  tab.texts(css("{line} :is(summary b, .note, dt, .link-name)"))
+}
+
+test "a line shows the service as it was just before, by the names that its links had"
+    with test_tabs {
+  play(() => {
+    team = quiet_night()
+    (lead, (id, bank)) = (team.lead, team.find_service("Pennine Bank"))
+    direct_only = Service { ..bank, paths: [bank.paths[0]] }
+    _ = lead.send(Server.services.update(id, Edit.of(bank, direct_only)))
+    link = team.network().links.get("LDS-MAN") else panic("the example has it")
+    _ = lead.send(Server.links.update("LDS-MAN", Edit.of(link, Link { ..link, name: "LDS-MAN 1" })))
+    lead.send(Server.services.remove(id, Seen.of(direct_only)))
+    unused = team.network().links.get("SHF-MAN") else panic("the example has it")
+    lead.send(Server.links.remove("SHF-MAN", Seen.of(unused)))
+
+    tab = invited("cy", :observer).0.open_tab("/log")
+    expect tab.texts(css(".entries p"))[..4] == [
+      "Lead removed the link SHF-MAN",
+      "Lead removed the service Pennine Bank",
+      "Lead edited the link LDS-MAN 1",
+      "Lead edited the service Pennine Bank",
+    ]
+
+    // Only those two lines have more to show, and it's folded away until it's asked for.
+    expect tab.count(css(".entries summary")) == 2 and not tab.is_visible("Leeds to Manchester")
+    expect read_past_service(tab, 2)
+      == ["Pennine Bank", "Leeds to Manchester", "Direct", "LDS-MAN 1"]
+    expect read_past_service(tab, 4) == [
+      "Pennine Bank",
+      "Leeds to Manchester",
+      "Direct",
+      "LDS-MAN",
+      "Via Sheffield",
+      "LDS-SHF",
+      "SHF-MAN",
+    ]
   })
 }

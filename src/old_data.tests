@@ -61,11 +61,13 @@ test "an old service with a false spare has to be mended at its next edit" {
   })
 }
 
-test "an old line of the log shows its person's present name" {
+test "an old line of the log shows its person's present name, and no service as it was" {
   play_on_old_data(() => {
     lead = returning("lead")
     tab = lead.open_tab("/log")
     expect tab.texts(css(".entries p"))[2] == "Ann started J-1 Repair splice at Tadcaster"
+    expect tab.is_visible("Lead edited the service Mersey Studios")
+    expect tab.count(css(".entries summary")) == 0
     _ = lead.send(renaming("ann", "Ann Lee"))
     tab.reload()
     expect tab.texts(css(".entries p"))[2] == "Ann Lee started J-1 Repair splice at Tadcaster"
