@@ -1,11 +1,11 @@
-// Proofs only. A mutation that saves rows in a loop, as example.stet does, keeps `builds_on` true
+// Proofs only. A mutation that adds rows in a loop, as example.stet does, keeps `builds_on` true
 // as it goes, and that's enough to show that it follows rules.stet.
 part of state
 
 pub spec fn State.builds_on(self, before: State, user_id: Str, now: Moment) -> Bool {
   identical(@names, before.names)
     and @extends_log(before, user_id, now)
-    and @has_logged_all_since(before)
+    and @only_adds_to(before)
     and @adds_no_false_spare(before)
     and (not before.keeps_every_service_up([]) or @keeps_every_service_up([]))
     and (not before.lists_every_link_in_use() or @lists_every_link_in_use())
@@ -25,11 +25,11 @@ spec fn State.extends_log(self, before: State, user_id: Str, now: Moment) -> Boo
         and line.person is not none
         and line.person == before.names.row(user_id)
         and line.at == now
+        and not before.has_row_for(line.subject)
         and @has_row_for(line.subject))
   }
 }
 
-// If the board was blank before, whatever has a row now has changed.
 spec fn State.has_row_for(self, subject: Subject) -> Bool {
   match subject {
     :job(number) => @jobs.row(number) is not none
@@ -38,32 +38,27 @@ spec fn State.has_row_for(self, subject: Subject) -> Bool {
   }
 }
 
-spec fn State.has_logged_all_since(self, before: State) -> Bool {
+spec fn State.only_adds_to(self, before: State) -> Bool {
   of_jobs = every number: Int {
-    (was, now) = (before.jobs.row(number), @jobs.row(number))
-    identical(was, now) or (was is none and @has_new_line(before, :added, :job(number)))
+    identical(before.jobs.row(number), @jobs.row(number)) or @logs_as_added(before, :job(number))
   }
 
   of_services = every id: Text {
-    (was, now) = (before.services.row(id), @services.row(id))
-    identical(was, now)
-      or (now is not none and @has_new_line(before, service_deed(was, now), :service(id)))
+    identical(before.services.row(id), @services.row(id)) or @logs_as_added(before, :service(id))
   }
 
   of_links = every id: Text {
-    (was, now) = (before.links.row(id), @links.row(id))
-    identical(was, now)
-      or (now is not none and @has_new_line(before, link_deed(was, now), :link(id)))
+    identical(before.links.row(id), @links.row(id)) or @logs_as_added(before, :link(id))
   }
 
   of_jobs and of_services and of_links
 }
 
-spec fn State.has_new_line(self, before: State, deed: Deed, subject: Subject) -> Bool {
-  any id: Text {
+spec fn State.logs_as_added(self, before: State, subject: Subject) -> Bool {
+  not before.has_row_for(subject) and any id: Text {
     before.log.row(id) is none
       and @log.row(id) is some(line)
-      and line.deed == deed
+      and line.deed is :added
       and line.subject == subject
   }
 }

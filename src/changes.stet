@@ -1,9 +1,14 @@
 // The only functions that edit State's private tables. Each one logs what it changes.
 part of state
 
-pub fn State.save_link(edit self, edit tx: Tx, id: Str, link: Link) {
+pub fn State.add_link(edit self, edit tx: Tx, id: Str, link: Link) {
   claim if succeeds { @builds_on(old self, tx.user_id, tx.now) }
 
+  if @links.has(id) { panic("a new link has a new id") }
+  @save_link(edit tx, id, link)
+}
+
+pub fn State.save_link(edit self, edit tx: Tx, id: Str, link: Link) {
   if @links.get(id) == SavedLink { link } { return }
   if @links.find(it => it.name, name_key(link.name)) is some((other_id, other)) and other_id != id {
     fail calls.invalid("There's already a link called {other.link.name}.", field: "name")
@@ -23,8 +28,15 @@ pub fn State.remove_link(edit self, edit tx: Tx, id: Text, link: Link) {
   @links.put(id, SavedLink { link, is_removed: true })
 }
 
-pub fn State.save_service(edit self, edit tx: Tx, id: Str, service: Service) {
+pub fn State.add_service(edit self, edit tx: Tx, id: Str, service: Service) {
   claim if succeeds { @builds_on(old self, tx.user_id, tx.now) }
+
+  if @services.has(id) { panic("a new service has a new id") }
+  @save_service(edit tx, id, service)
+}
+
+pub fn State.save_service(edit self, edit tx: Tx, id: Str, service: Service) {
+  claim if succeeds and (old @services).row(id) is none { @builds_on(old self, tx.user_id, tx.now) }
 
   check_spares(service)
   if @services.get(id)?.service == service { return }

@@ -15,7 +15,7 @@ export mutation load(edit db: State, edit tx: Tx) {
     invariant db.builds_on(old db, tx.user_id, tx.now)
 
     spec so_far = db
-    db.save_link(edit tx, link.name, link)
+    db.add_link(edit tx, link.name, link)
     proof state.steps_add_up(old db, so_far, db, tx.user_id, tx.now)
   }
 
@@ -23,7 +23,7 @@ export mutation load(edit db: State, edit tx: Tx) {
     invariant db.builds_on(old db, tx.user_id, tx.now)
 
     spec so_far = db
-    db.save_service(edit tx, tx.new_id(), service)
+    db.add_service(edit tx, tx.new_id(), service)
     proof state.steps_add_up(old db, so_far, db, tx.user_id, tx.now)
   }
 

@@ -7,7 +7,7 @@ import ./state { State }
 export mutation add(edit db: State, edit tx: Tx, link: Link) -> Text {
   state.check_is_lead(tx)
   id = tx.new_id()
-  db.save_link(edit tx, id, link)
+  db.add_link(edit tx, id, link)
   id
 }
 

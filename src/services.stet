@@ -8,7 +8,7 @@ export mutation add(edit db: State, edit tx: Tx, service: Service) -> Text {
   state.check_is_lead(tx)
   check_paths_differ(service)
   id = tx.new_id()
-  db.save_service(edit tx, id, service)
+  db.add_service(edit tx, id, service)
   id
 }
 
