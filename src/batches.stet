@@ -25,6 +25,7 @@ spec fn State.extends_log(self, before: State, user_id: Str, now: Moment) -> Boo
         and line.person is not none
         and line.person == before.names.row(user_id)
         and line.at == now
+        and line.was is none
         and not before.has_row_for(line.subject)
         and @has_row_for(line.subject))
   }

@@ -49,6 +49,36 @@ spec fn State.adds_no_false_spare(self, before: State) -> Bool {
   }
 }
 
+// Each new line about a service that was already there shows it as it was, and no other line shows
+// one.
+spec fn State.logs_past_services(self, before: State) -> Bool {
+  every key: Text {
+    if before.log.row(key) is none and @log.row(key) is some(line) {
+      if line.subject is :service(id) and before.services.row(id) is some(saved) {
+        line.was is some(past) and before.is_copy_of(past, saved.service)
+      } else {
+        line.was is none
+      }
+    }
+  }
+}
+
+spec fn State.is_copy_of(self, past: PastService, service: Service) -> Bool {
+  past.name == service.name
+    and past.note == service.note
+    and past.paths.size == service.paths.size
+    and every i in 0..service.paths.size {
+      past.paths[i].name == service.paths[i].name
+        and @are_names_of(past.paths[i].links, service.paths[i].links)
+    }
+}
+
+spec fn State.are_names_of(self, names: [Text], ids: [Text]) -> Bool {
+  names.size == ids.size and every i in 0..ids.size {
+    @links.row(ids[i]) is some(saved) and saved.link.name == names[i]
+  }
+}
+
 spec fn State.is_valid(self) -> Bool { @keeps_every_service_up([]) and @lists_every_link_in_use() }
 
 pub proof fn new_state_is_valid() { claim State {}.is_valid() }
@@ -151,6 +181,7 @@ pub State is saved_state.Stored {
       proved require if before.lists_every_link_in_use() { after.lists_every_link_in_use() }
 
       proved require after.adds_no_false_spare(before)
+      proved require after.logs_past_services(before)
     }
   }
 

@@ -96,8 +96,13 @@ fn Subject.key(self) -> Text {
   }
 }
 
+// A service as it once was. Its paths have the names of their links, and not their ids.
+pub data PastService { name: Text, note: Text, paths: List<PastPath> }
+pub data PastPath { name: Text, links: List<Text> }
+
 // One line of the log. `name` is what the subject was called at the time, and `person` what the
-// user was. An earlier release's lines have no `person`.
+// user was. `was` is a service just before it was edited or removed. An earlier release's lines
+// have no `person` or `was`.
 pub data SavedEntry {
   at: Moment,
   user_id: Text,
@@ -105,6 +110,7 @@ pub data SavedEntry {
   subject: Subject,
   name: Text,
   person: UserName? = none,
+  was: PastService? = none,
 }
 
 pub data LogIndexes { subject: store.Index<Text> }
