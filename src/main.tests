@@ -4,8 +4,11 @@ import server/scenarios
 import ./account { signed_in }   // so that stet eval has it
 import ./example { busy_night }  // likewise
 
-// Starts the server and runs a scene. Put any settings that the server needs here, as in "LIMIT=5".
-pub fn play(files: [(Str, [u8])] = [], scene: fn()) {
+// Starts the server and runs a scene. `stet eval` uses this too, so it can take nothing else.
+pub fn play(scene: fn()) { play_with_files([], scene) }
+
+// Put any settings that the server needs here, as in "LIMIT=5".
+pub fn play_with_files(files: [(Str, [u8])], scene: fn()) {
   settings: [Str] = [
     "ADMIN_EMAIL=lead@example.com",
     "ADMIN_PASSWORD=a-password",

@@ -6,7 +6,7 @@ import server/scenarios { TestClient, anonymous, checkpoint }
 import ../share/network { Work }
 import ./account { mailed_code, signed_in }
 import ./jobs
-import ./main { play }
+import ./main { play_with_files }
 import ./people { renaming }
 import ./reset
 
@@ -22,7 +22,7 @@ fn play_on_old_data(scene: fn()) {
     ("data/state.1", state_1),
     ("data/state.end", state_end),
   ]
-  play(files: files, scene)
+  play_with_files(files, scene)
 }
 
 // A scene doesn't hash passwords as the real server did, so each person chooses theirs again.
