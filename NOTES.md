@@ -4,7 +4,6 @@
 - **Should the board know about faults?** The brief only has planned work, so a link counts as up unless a running job has it. A broken link can be entered as a job, but not if that would leave a service with no path.
 - **May a lead save a service whose paths are all down just now?** It's refused until one is back. Otherwise that service would have no working path, and by the brief's rule no job anywhere could start.
 - **Is a service with only one path "down to its last path"?** It's shown as "Only one path", and counted apart from those that have lost paths to jobs. No job on its path can start until it has another. A lead has no override, short of removing the service.
-- **Should removing a service, or changing its paths, be harder to do or possible to undo?** A lead who removes one frees every job that it was blocking. The log says who did it, but the paths aren't kept anywhere. The log could keep what was there before.
 - **Should there be a limit on waiting jobs?** There's none, and the board is sent them all with their notes. An engineer who adds 2,000 of the largest makes that 49 MB for everyone, until each is canceled.
 
 ## Rules that always hold
@@ -31,6 +30,7 @@
 
 ### Services
 16. No service is added or edited so that one path has all the links of another. One that was saved like that before this rule counts as it did, and can't be saved again, even unchanged, until it's mended.
+17. A new line of the log for a service that's edited or removed shows every reader the service as it was just before: its name, its note, and each path with its links in order, by the names that they had then. There's no undo.
 
 ## Other rules
 - Whoever starts a job is running it, until someone takes it over.
@@ -45,5 +45,6 @@
 - A lead can load the example network only into a board that has never had a link.
 - Someone who is disabled keeps their name, and withdrawing an invitation frees one. Two people who got the same name before rule 15 keep it until a lead renames one.
 - A lead who is added by ADMIN_EMAIL is called "Lead", or if that's taken, "Lead 2" and so on.
-- A line of the log from before it kept people's names shows the present name, as everything else does. The log says that something was edited, and not what it was before.
+- A line of the log from before it kept people's names shows the present name, as everything else does.
+- Of a link or a job, the log says that it was edited, and not what it was before.
 - What's entered in a job's or a service's form stays on that device until the person saves it, cancels it or signs out.

@@ -23,9 +23,7 @@ pub fn State.job(self, _reader: User, number: Int) -> SavedJob {
   @jobs.get(number) else fail calls.not_found("There's no such job.")
 }
 
-pub fn State.link_names(self, _reader: User, ids: [Text]) -> List<Text> {
-  ids.map(id => Text(@links.get(id)?.link.name else panic("a link's row is never deleted")))
-}
+pub fn State.link_names(self, _reader: User, ids: [Text]) -> List<Text> { @names_of(ids) }
 
 pub fn State.log_of(self, _reader: User, subject: Subject) -> Map<Text, SavedEntry> {
   @log.all_with_key(it => it.subject, subject.key()).to_map()

@@ -88,9 +88,11 @@ pub fn State.save_job(edit self, edit tx: Tx, deed: Deed, number: Int, job: Save
   @jobs.put(number, job)
 }
 
+// This comes before the edit that it logs, so that it can keep what was there.
 fn State.add_to_log(edit self, edit tx: Tx, deed: Deed, subject: Subject, name: Str) {
   person = @names.get(tx.user_id) else panic("every account is made with a name")
-  entry = SavedEntry { at: tx.now, user_id: tx.user_id, deed, subject, name, person }
+  was = if subject is :service(id) { @past_service(id) } else { none }
+  entry = SavedEntry { at: tx.now, user_id: tx.user_id, deed, subject, name, person, was }
   @log.insert(tx.new_id(), entry)
 }
 

@@ -6,13 +6,22 @@ import server/backend { User }
 import ../share/wording { job_code }
 import ./account
 import ./board { Board, ListedJob }
-import ./state { Deed, SavedEntry, SavedJob, Stage, State, Subject }
+import ./state { Deed, PastService, SavedEntry, SavedJob, Stage, State, Subject }
 
-pub data Entry { key id: Text, at: Moment, person: Text, deed: Deed, subject: Subject, name: Text }
+pub data Entry {
+  key id: Text,
+  at: Moment,
+  person: Text,
+  deed: Deed,
+  subject: Subject,
+  name: Text,
+  was: PastService?,
+}
 
 pub fn Entry.new(db: State, id: Str, saved: SavedEntry) -> Entry {
   person: Text = saved.person else account.name_of(db, saved.user_id)
-  Entry { id, at: saved.at, person, deed: saved.deed, subject: saved.subject, name: saved.name }
+  SavedEntry { at, deed, subject, name, was, .. } = saved
+  Entry { id, at, person, deed, subject, name, was }
 }
 
 // Every new line has a person, and no line is rewritten. So whatever has been renamed or removed

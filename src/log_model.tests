@@ -2,7 +2,7 @@
 // changes are made. The server's has to equal it after every step, so no line can change later.
 import calls { Edit, Seen }
 import server/scenarios { TestClient, kill }
-import ../share/network { Link, Service, Work }
+import ../share/network { Link, Network, Service, Work }
 import ./account
 import ./board { Board }
 import ./history { Entry }
@@ -11,6 +11,7 @@ import ./links
 import ./main { play }
 import ./people { renaming }
 import ./services
+import ./state { PastPath, PastService }
 import ./team { Team }
 
 // Three words are few enough that one thing often takes a name that another has given up.
@@ -38,12 +39,23 @@ type Step =
 type Steps = List<Step> where it.size <= 24
 
 // What a line should say, apart from its deed and its time, which the proved rules cover.
-data Line { person: Text, name: Text }
+data Line { person: Text, name: Text, was: PastService? = none }
 
-fn Line.new(entry: Entry) -> Line { Line { person: entry.person, name: entry.name } }
+fn Line.new(entry: Entry) -> Line {
+  Line { person: entry.person, name: entry.name, was: entry.was }
+}
 
-fn line_by(client: TestClient, name: Str) -> Line {
-  Line { person: client.send(Server.account.me()).name, name }
+fn line_by(client: TestClient, name: Str, was: PastService? = none) -> Line {
+  Line { person: client.send(Server.account.me()).name, name, was }
+}
+
+fn as_drawn(network: Network, service: Service) -> PastService {
+  var paths = List<PastPath>()
+  for path in service.paths {
+    paths.push(PastPath { name: path.name, links: path.links.map(id => network.link_name(id)) })
+  }
+
+  PastService { name: service.name, note: service.note, paths }
 }
 
 fn link_id(team: Team, letter: Letter) -> Text { copy team.ids(letter.name.upper_ascii())[0] }
@@ -73,7 +85,7 @@ fn take_step(team: Team, shown: Board, step: Step) -> Line? {
       now = Service { ..team.service(name.name, routes.paths.words().list()), note: note.name }
       for id, was in network.services {
         _ = lead.send(Server.services.update(id, Edit.of(was, now)))
-        return if now != was { line_by(lead, now.name) } else { none }
+        return if now != was { line_by(lead, now.name, was: as_drawn(network, was)) } else { none }
       }
 
       _ = lead.send(Server.services.add(now))
@@ -82,7 +94,7 @@ fn take_step(team: Team, shown: Board, step: Step) -> Line? {
     :remove_service => {
       for id, was in network.services {
         lead.send(Server.services.remove(id, Seen.of(was)))
-        return line_by(lead, was.name)
+        return line_by(lead, was.name, was: as_drawn(network, was))
       }
 
       none

@@ -94,6 +94,25 @@ fn State.current_services(self) -> Map<Text, Service> {
   found
 }
 
+fn State.names_of(self, ids: [Text]) -> List<Text> {
+  claim @are_names_of(result, ids)
+
+  ids.map(id => Text(@links.get(id)?.link.name else panic("a link's row is never deleted")))
+}
+
+// The service as it is now, for the log to keep.
+fn State.past_service(self, id: Str) -> PastService? {
+  claim if @services.row(id) is some(saved) {
+    result is some(past) and @is_copy_of(past, saved.service)
+  } else {
+    result is none
+  }
+
+  service = try @services.get(id)?.service
+  paths = service.paths.map(path => PastPath { name: path.name, links: @names_of(path.links) })
+  PastService { name: service.name, note: service.note, paths }
+}
+
 // This goes up with each change to a job, since every change is logged, and no line is removed.
 pub fn State.revision_of(self, number: Int) -> Int {
   @log.count_by(it => it.subject, Subject.job(number).key())

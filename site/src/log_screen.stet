@@ -2,7 +2,7 @@
 import locale
 import ../../share/wording { job_code }
 import ../../src/history { Entry }
-import ../../src/state { Deed }
+import ../../src/state { Deed, PastService }
 import ./layout { Shell }
 
 view LogScreen(before: Text? = none) at "/log" in Shell {
@@ -36,9 +36,25 @@ pub view Entries(entries: [Entry]) {
             :link(_) => "the link {entry.name}"
           }
         </p>
+        if entry.was is some(service) { <FoldedService service={service}/> }
       </li>
     }
   </ol>
+}
+
+view FoldedService(service: PastService) {
+  <details>
+    <summary><span><b>{service.name}</b> " as it was before"</span></summary>
+    if not service.note.is_blank() { <div class="note muted">{service.note}</div> }
+    <dl>
+      for i, path in service.paths key i {
+        <dt>{path.name}</dt>
+        <dd>
+          for j, link in path.links key j { <span class="link-name">{link}</span> }
+        </dd>
+      }
+    </dl>
+  </details>
 }
 
 fn verb(deed: Deed) -> Text { deed.name.replace("_", " ") }
