@@ -31,6 +31,7 @@
 ### Services
 16. No service is added or edited so that one path has all the links of another. One that was saved like that before this rule counts as it did, and can't be saved again, even unchanged, until it's mended.
 17. A new line of the log for a service that's edited or removed shows every reader the service as it was just before: its name, its note, and each path with its links in order, by the names that they had then. There's no undo.
+18. A service or a link is saved just as the lead listed it, so the paths that the board protects are exactly those that the lead saved.
 
 ## Other rules
 - Whoever starts a job is running it, until someone takes it over.

@@ -23,6 +23,9 @@ export mutation add(edit db: State, edit tx: Tx, work: Work) -> Int {
 
 export mutation update(edit db: State, edit tx: Tx, number: Int, change: Edit<Work>) -> Work {
   claim if succeeds { db.job_row(number)?.work == result }
+  claim if succeeds {
+    (old db).job_row(number) is some(was) and result == change.over(was.work)
+  }
 
   saved = db.job_to_change(tx, number, :update)
   work = change.over(saved.work)

@@ -1,8 +1,10 @@
 // What the rules, the changes and access.stet all need to know about the saved rows.
 part of state
 
-// This lets other modules make claims about a job, though their code can't read the table.
+// These let other modules make claims about a row, though their code can't read the tables.
 pub spec fn State.job_row(self, number: Int) -> SavedJob? { @jobs.row(number) }
+pub spec fn State.link_row(self, id: Text) -> SavedLink? { @links.row(id) }
+pub spec fn State.service_row(self, id: Text) -> Service? { @services.row(id)?.service }
 
 // Whether a running job other than `number` has this link down.
 pub spec fn State.is_down_without(self, number: Int, link: Text) -> Bool {

@@ -1,10 +1,13 @@
-// Services and their paths, which a lead keeps.
+// Services and their paths, which a lead keeps. rules.stet can't see what was sent, so the claims
+// here say that just that is saved.
 import calls { Edit, Seen }
 import server/backend { Tx }
 import ../share/network { Service }
 import ./state { State }
 
 export mutation add(edit db: State, edit tx: Tx, service: Service) -> Text {
+  claim if succeeds { only_replaces(old db, db, result, none, service) }
+
   state.check_is_lead(tx)
   check_paths_differ(service)
   id = tx.new_id()
@@ -13,6 +16,12 @@ export mutation add(edit db: State, edit tx: Tx, service: Service) -> Text {
 }
 
 export mutation update(edit db: State, edit tx: Tx, id: Text, change: Edit<Service>) -> Service {
+  claim if succeeds {
+    (old db).service_row(id) is some(was)
+      and result == change.over(was)
+      and only_replaces(old db, db, id, was, result)
+  }
+
   service = change.over(db.service_to_change(tx, id))
   check_paths_differ(service)
   db.save_service(edit tx, id, service)
@@ -20,6 +29,8 @@ export mutation update(edit db: State, edit tx: Tx, id: Text, change: Edit<Servi
 }
 
 export mutation remove(edit db: State, edit tx: Tx, id: Text, seen: Seen<Service>) {
+  claim if succeeds { only_replaces(old db, db, id, seen.value, none) }
+
   service = db.service_to_change(tx, id)
   seen.check_unchanged(service)
   db.remove_service(edit tx, id, service)
@@ -32,5 +43,12 @@ fn check_paths_differ(service: Service) {
     if not names.add(state.name_key(path.name)) {
       fail calls.invalid("Two paths are called {path.name}. Give each its own name.")
     }
+  }
+}
+
+// The service `id` goes from `was` to `now`, and every other stays as it was.
+spec fn only_replaces(before: State, after: State, id: Text, was: Service?, now: Service?) -> Bool {
+  before.service_row(id) == was and after.service_row(id) == now and every other: Text {
+    other == id or after.service_row(other) == before.service_row(other)
   }
 }

@@ -1,8 +1,9 @@
 import test_tabs { BrowserTab, css }
 import server/scenarios { wait }
-import ../share/network { Link }
+import ../share/network { Link, Work }
 import ./account { signed_in }
-import ./example { busy_night }
+import ./example { busy_night, quiet_night }
+import ./jobs
 import ./links
 import ./main { play }
 import ./team { Team }
@@ -53,6 +54,32 @@ test "a lead lists a service's paths, and is warned of a link that they all shar
     tab.click("Add service")
     expect tab.address() == "/services" and tab.texts(css(".hop")) == ["B", "A", "A", "C"]
     expect not team.ann.open_tab("/services").is_visible(each("New service", "Edit Bank"))
+  })
+}
+
+test "every link of a long path is protected, whether it was listed at first or by an edit" {
+  set_time_limit(2m)
+  play(() => {
+    team = quiet_night()
+    names = List.filled_by(12, i => "L{i + 1}")
+    ids = (names + ["M"]).map(name => team.lead.send(Server.links.add(Link { name })))
+    at_first = each(12, 1)
+    tab = team.lead.open_tab("/services/new")
+    tab.type("Name", "Long haul")
+    for name in names[..at_first] { pick(tab, 1, name) }
+    pick(tab, 2, "M")
+    tab.click("Add service")
+    tab.click("Edit Long haul")
+    for name in names[at_first..] { pick(tab, 1, name) }
+    tab.click("Save")
+    tab.type("Find a service", "Long haul")
+    expect tab.texts(css(".hop")) == names + ["M"]
+
+    team.start(team.ann.send(Server.jobs.add(Work { title: "Dig", links: [ids[12]] })))
+    number = team.ann.send(Server.jobs.add(Work { title: "Splice", links: [ids[11]] }))
+    expect team.start(number) fails e
+      and e.message
+        == "J-9 can't start. It would cut off Long haul: “Backup” is down for J-8 (Dig)."
   })
 }
 
