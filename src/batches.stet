@@ -27,15 +27,7 @@ spec fn State.extends_log(self, before: State, user_id: Str, now: Moment) -> Boo
         and line.at == now
         and line.was is none
         and not before.has_row_for(line.subject)
-        and @has_row_for(line.subject))
-  }
-}
-
-spec fn State.has_row_for(self, subject: Subject) -> Bool {
-  match subject {
-    :job(number) => @jobs.row(number) is not none
-    :service(id) => @services.row(id) is not none
-    :link(id) => @links.row(id) is not none
+        and @is_called(line.subject, line.name))
   }
 }
 

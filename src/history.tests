@@ -136,3 +136,22 @@ test "a line shows the service as it was just before, by the names that its link
     ]
   })
 }
+
+test "an edit is logged under the service's new name, and shows its old one" with test_tabs {
+  play(() => {
+    team = quiet_night()
+    (id, bank) = team.find_service("Pennine Bank")
+    gold = Service { ..bank, note: "Gold" }
+    _ = team.lead.send(Server.services.update(id, Edit.of(bank, gold)))
+    tab = team.bo.open_tab("/log")
+    expect tab.texts(css(".entries p")).first() == "Lead edited the service Pennine Bank"
+
+    trust = Service { ..gold, name: "Pennine Trust" }
+    _ = team.lead.send(Server.services.update(id, Edit.of(gold, trust)))
+    tab.reload()
+    expect tab.texts(css(".entries p"))[..2]
+      == ["Lead edited the service Pennine Trust", "Lead edited the service Pennine Bank"]
+    expect read_past_service(tab, 1)[..2] == ["Pennine Bank", "Gold"]
+    expect read_past_service(tab, 2)[..2] == ["Pennine Bank", "Leeds to Manchester"]
+  })
+}

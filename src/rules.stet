@@ -49,6 +49,35 @@ spec fn State.adds_no_false_spare(self, before: State) -> Bool {
   }
 }
 
+// Each new line has the name that the change left its subject with, or the last that it had.
+spec fn State.logs_right_names(self, before: State) -> Bool {
+  every key: Text {
+    if before.log.row(key) is none and @log.row(key) is some(line) {
+      if @has_row_for(line.subject) {
+        @is_called(line.subject, line.name)
+      } else {
+        before.is_called(line.subject, line.name)
+      }
+    }
+  }
+}
+
+spec fn State.has_row_for(self, subject: Subject) -> Bool {
+  match subject {
+    :job(number) => @jobs.row(number) is not none
+    :service(id) => @services.row(id) is not none
+    :link(id) => @links.row(id) is not none
+  }
+}
+
+spec fn State.is_called(self, subject: Subject, name: Text) -> Bool {
+  match subject {
+    :job(number) => @jobs.row(number) is some(job) and job.work.title == name
+    :service(id) => @services.row(id) is some(saved) and saved.service.name == name
+    :link(id) => @links.row(id) is some(saved) and saved.link.name == name
+  }
+}
+
 // Each new line about a service that was already there shows it as it was, and no other line shows
 // one.
 spec fn State.logs_past_services(self, before: State) -> Bool {
@@ -180,7 +209,9 @@ pub State is saved_state.Stored {
       proved require if before.keeps_every_service_up([]) { after.keeps_every_service_up([]) }
       proved require if before.lists_every_link_in_use() { after.lists_every_link_in_use() }
 
+      // These are only proved, and aren't checked as it runs.
       proved require after.adds_no_false_spare(before)
+      proved require after.logs_right_names(before)
       proved require after.logs_past_services(before)
     }
   }
