@@ -1,10 +1,7 @@
 # Notes
 
 ## Open questions
-- **Should the board know about faults?** The brief only has planned work, so a link counts as up unless a running job has it. A broken link can be entered as a job, but not if that would leave a service with no path.
-- **May a lead save a service whose paths are all down just now?** It's refused until one is back. Otherwise that service would have no working path, and by the brief's rule no job anywhere could start.
-- **Is a service with only one path "down to its last path"?** It's shown as "Only one path", and counted apart from those that have lost paths to jobs. No job on its path can start until it has another. A lead has no override, short of removing the service.
-- **Should there be a limit on waiting jobs?** There's none, and the board is sent them all with their notes. An engineer who adds 2,000 of the largest makes that 49 MB for everyone, until each is canceled.
+- **Should a change of name be in the log?** It isn't, since the log is of jobs, links and services. A lead can give Bo a name that Ann has given up, and then "Ann" is one person in earlier lines and another in later ones, with nothing to say when that changed.
 
 ## Rules that always hold
 ### The network
@@ -34,6 +31,9 @@
 18. A service or a link is saved just as the lead listed it, so the paths that the board protects are exactly those that the lead saved.
 
 ## Other rules
+- A link counts as up unless a running job has it. The owner wants the board to know about unplanned faults too, which isn't built yet.
+- A service whose paths are all down for jobs can't be saved until one is back.
+- A service with one path is shown as "Only one path", apart from those that have lost paths to jobs. No job on that path can start, and a lead has no override.
 - Whoever starts a job is running it, until someone takes it over.
 - Starting, finishing, canceling or taking over a job is refused if it has changed since the person saw it, even if it was changed back. Its engineer's change of name doesn't count.
 - A job's expected time is only a forecast. One that overruns is marked, and its links stay down.
@@ -46,6 +46,6 @@
 - A lead can load the example network only into a board that has never had a link.
 - Someone who is disabled keeps their name, and withdrawing an invitation frees one. Two people who got the same name before rule 15 keep it until a lead renames one.
 - A lead who is added by ADMIN_EMAIL is called "Lead", or if that's taken, "Lead 2" and so on.
-- A line of the log from before it kept people's names shows the present name, as everything else does.
+- A line from before the log kept people's names shows the present name, as everything else does, and has no service to show.
 - Of a link or a job, the log says that it was edited, and not what it was before.
 - What's entered in a job's or a service's form stays on that device until the person saves it, cancels it or signs out.

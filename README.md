@@ -12,6 +12,8 @@ Open http://127.0.0.1:8081 and sign in with those. You're the operations lead: a
 
 Only a lead changes a name, their own or anyone's, and does so under People. Look-alike letters are for the lead to judge: the board takes "Lead" with a Cyrillic е for a different name.
 
+Each line of the log keeps the names of its time. One for a service that was edited or removed opens to show the service as it was just before, though there's no undo. Waiting jobs have no limit, since only invited staff add them.
+
 `stet prove` checks the proofs, and `stet test --scripts` runs the tests. Those need Node 22.15 or later, Python 3.9 or later, and Chromium.
 
 ## What's proved
@@ -24,13 +26,16 @@ Of every mutation, including any that's added later, since none may skip its pro
 - No service is added or edited so that one path has all the links of another (16).
 - A job only goes forward, is never deleted, and keeps its links once it starts (7, 8). Each change gives it a higher revision, up to 2^50.
 - Each change to a job, a link or a service adds a line to the log that says what kind of change it was, who made it and when. No line is added about something that didn't change, and none is changed or removed (10).
+- A new line has the names that its person and its subject had then (10). One for a service that's edited or removed has the service as it was just before, with its links in order and by the names that they had (17).
 - Only a lead changes links and services, and an observer changes no job. A job is only edited, canceled or finished by its own engineer or a lead, and only added, started or taken over in the caller's own name (12 to 14).
 - Nobody is given a colleague's name (15), and nobody but a lead changes a name (14). Which spellings count as the same name is only tested.
 
-Of the calls that the server serves (src/jobs.stet, src/board.stet and src/history.stet):
+Of the calls that the server serves (src/services.stet, src/links.stet, src/jobs.stet, src/board.stet and src/history.stet):
+- Adding or editing a service, a link or a job saves just what was sent. Adding, editing or removing a service touches no other service, and doing so to a link touches no other link and no service (18).
 - A start succeeds just when an engineer or a lead asks, the job is waiting, it's unchanged since they saw it, and every service would keep a path (3, 9). The links that they saw then go down, and no others.
 - A finish, a cancellation or a takeover succeeds just when the right person asks, and the job is at the right stage and unchanged since they saw it. After a finish, a link is down just when another running job has it (2). None of these four touches another job.
 - The board and a job's page are sent just the saved services and the open jobs. So at that moment, a job is safe by what the page has just when it's safe on the server, and the two agree on which links a finish would bring back.
+- What's made of a new line for the page is the same whatever has been renamed or removed since (10).
 
 Of the functions that the page draws by (share/ and site/):
 - A job is under Running just when it's running. A waiting one is under "Can start now" just when every service would keep a path, and otherwise under Blocked.
@@ -42,18 +47,20 @@ Of the functions that the page draws by (share/ and site/):
 ### Where the proofs stop
 - They take Stet's store and its accounts on trust, including that changes are made one at a time. That's what covers two people who press at once.
 - They're about calls that return. One that "succeeds" could still panic, or be lost to a full disk.
-- They're about this release's changes. Rows that another release saved are checked at startup for rules 1, 5 and 6, and may still have two people with one name.
+- They're about this release's changes. Rows that another release saved are checked at startup for rules 1, 5 and 6, and may still have two people with one name, a path that's no spare, or a line of the log that follows its person's present name.
 - They take the services and paths as a lead has listed them, so a service that has been removed protects nothing.
 - They end at the values that the page's functions return, and don't cover its markup or its sentences.
 
 ## What's checked as it runs
 
-These are tested, and not proved: a service has a path, and a path or a job has a link, which their types check (4), and links and services have unique names, which the store checks (6). Every change is also checked for a new name that's invisible or has a hidden character. The other rules in src/rules.stet are checked on every change, besides being proved.
+These are tested, and not proved: a service has a path, and a path or a job has a link, which their types check (4), and links and services have unique names, which the store checks (6). Every change is also checked for a new name that's invisible or has a hidden character. The other rules in src/rules.stet are checked on every change, besides being proved, apart from three that are only proved: 16, 17 and the name of a line's subject.
 
 ## What's only tested
 
-- All that the page shows and says, including its searches, the drafts that its forms keep, the buttons that it offers, the names of links and people, that it passes the right values to those functions, and that it sends the job that the person saw.
-- That adding or editing a job, a link, a service or a person is accepted when it should be. src/model.tests also compares the server with a plain model, on generated steps that add, edit and move jobs, reroute a service and remove a link.
+- All that the page shows and says, including its searches, the drafts that its forms keep, the buttons that it offers, the names of links and people, that it passes the right values to those functions, and that it sends the job that the person saw and the paths that the lead listed.
+- That adding or editing a job, a link, a service or a person is accepted when it should be, and that a person gets the name that the lead typed. src/model.tests also compares the server with a plain model, on generated steps that add, edit and move jobs, reroute a service and remove a link.
+- That the log and a job's history are sent the lines that were saved. src/log_model.tests compares the log with one that's written down as drawn changes are made.
+- That data from before rules 16 and 17 opens, in src/old_data.tests.
 - People acting at once, lost replies, crashes and restarts. test/rush.py also races 16 threads on the built server, with 1,000 links, 500 services and 200 jobs.
 - That only a lead invites people and gives roles.
 - That visitors see nothing, and that only leads see email addresses (11). src/access.tests changes an address, or adds a link, and sees that no reply to an outsider differs. package.stet also keeps the calls that look up an address to the modules for accounts. Everyone who is signed in shares one network, so its tables are private to one module, and not row by row.
