@@ -35,7 +35,7 @@ Of the calls that the server serves (src/services.stet, src/links.stet, src/jobs
 - A start succeeds just when an engineer or a lead asks, the job is waiting, it's unchanged since they saw it, and every service would keep a path (3, 9). The links that they saw then go down, and no others.
 - A finish, a cancellation or a takeover succeeds just when the right person asks, and the job is at the right stage and unchanged since they saw it. After a finish, a link is down just when another running job has it (2). None of these four touches another job.
 - The board and a job's page are sent just the saved services and the open jobs. So at that moment, a job is safe by what the page has just when it's safe on the server, and the two agree on which links a finish would bring back.
-- What's made of a new line for the page is the same whatever has been renamed or removed since (10).
+- A new line of the log reads the same whatever has been renamed or removed since (10). That the page is sent the right lines is only tested.
 
 Of the functions that the page draws by (share/ and site/):
 - A job is under Running just when it's running. A waiting one is under "Can start now" just when every service would keep a path, and otherwise under Blocked.
