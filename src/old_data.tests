@@ -5,6 +5,7 @@ import test_tabs { css }
 import server/scenarios { TestClient, anonymous, checkpoint }
 import ../share/network { Work }
 import ./account { mailed_code, signed_in }
+import ./board { lanes }
 import ./jobs
 import ./main { play_with_files }
 import ./people { renaming }
@@ -71,5 +72,31 @@ test "an old line of the log shows its person's present name, and no service as 
     _ = lead.send(renaming("ann", "Ann Lee"))
     tab.reload()
     expect tab.texts(css(".entries p"))[2] == "Ann Lee started J-1 Repair splice at Tadcaster"
+  })
+}
+
+// The last release that had no faults saved this one, and only the zeros at its end are cut short.
+// The lead loaded the example, and Ann started J-1.
+const before_faults_0: [u8] = embed "old_data/before_faults/state.0"
+const before_faults_1: [u8] = embed "old_data/before_faults/state.1"
+const before_faults_end: [u8] = embed "old_data/before_faults/state.end"
+
+test "data from before there were faults opens with the same board and log" {
+  files: [(Str, [u8])] = [
+    ("data/state.0", before_faults_0),
+    ("data/state.1", before_faults_1),
+    ("data/state.end", before_faults_end),
+  ]
+
+  play_with_files(files, () => {
+    tab = returning("ann").open_tab("/")
+    expect tab.is_visible("5 of 5 services up · 1 of 14 links down")
+    expect lanes(tab) == ["J-1", "J-3 J-4 J-5 J-6", "J-2 J-7"] and tab.is_visible("Run by Ann")
+
+    tab.visit("/log")
+    lines = tab.texts(css(".entries p"))
+    expect lines.size == 27 and lines[0] == "Ann started J-1 Repair splice at Tadcaster"
+    expect lines[8] == "Lead added the service Harbor radio"
+    expect lines[26] == "Lead added the link LDS-YRK"
   })
 }
