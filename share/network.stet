@@ -22,21 +22,48 @@ pub data Service { name: Name, note: Note = "", paths: Paths }
 // What a job is to do. `links` are those that it takes down, and `minutes` is a forecast.
 pub data Work { title: Title, links: LinkIds, minutes: Minutes? = none, notes: JobNotes = "" }
 
+// A break that nobody planned, and the links that it has down.
+pub data Fault { title: Title, links: LinkIds, notes: JobNotes = "" }
+
 pub data Network {
   links: Map<Text, Link> = Map(),        // by id
   services: Map<Text, Service> = Map(),  // by id
   running: Map<Int, Work> = Map(),       // by job number
+  faults: Map<Int, Fault> = Map(),       // the open ones, by number
 }
 
-// Nothing saves whether a link is down, so there's no flag for the first of two jobs to clear.
+// What can have a link down.
+pub type Cause = job(number: Int) | fault(number: Int)
+
+// Whether this job is running, or this fault is open, and has the link.
+pub spec fn Network.is_down_for(self, cause: Cause, link: Text) -> Bool {
+  match cause {
+    :job(number) => @running.get(number) is some(work) and work.links.has(link)
+    :fault(number) => @faults.get(number) is some(fault) and fault.links.has(link)
+  }
+}
+
+pub spec fn Network.has_fault(self, link: Text) -> Bool {
+  any _, fault in @faults { fault.links.has(link) }
+}
+
+// Nothing saves whether a link is down, so there's no flag for the first of two causes to clear.
 pub spec fn Network.is_down(self, link: Text) -> Bool {
-  any _, work in @running { work.links.has(link) }
+  @has_fault(link) or any _, work in @running { work.links.has(link) }
+}
+
+pub fn Network.faulty_links(self) -> Set<Text> {
+  claim every link: Text { result.has(link) == @has_fault(link) }
+
+  Set.of(@faults.values().flat_map(fault => fault.links))
 }
 
 pub fn Network.down_links(self) -> Set<Text> {
   claim every link: Text { result.has(link) == @is_down(link) }
 
-  Set.of(@running.values().flat_map(work => work.links))
+  var down = @faulty_links()
+  for link in @running.values().flat_map(work => work.links) { down.add(link) }
+  down
 }
 
 // The links that would be down if `planned` went down too.
@@ -48,39 +75,45 @@ pub fn Network.down_with(self, planned: [Text]) -> Set<Text> {
   down
 }
 
-// The numbers of the running jobs that have any of these links down.
-pub fn Network.jobs_on(self, links: [Text]) -> List<Int> {
-  claim every number: Int {
-    result.has(number)
-      == (@running.get(number) is some(work) and any link in links { work.links.has(link) })
+// The running jobs, and then the open faults, that have any of these links down.
+pub fn Network.causes_on(self, links: [Text]) -> List<Cause> {
+  claim every cause: Cause {
+    result.has(cause) == (any link in links { @is_down_for(cause, link) })
   }
 
-  var numbers = List<Int>()
+  claim result.is_empty() == (every link in links { not @is_down(link) })
+
+  var causes = List<Cause>()
   for number, work in @running {
-    if links.any(link => work.links.has(link)) { numbers.push(number) }
+    if links.any(link => work.links.has(link)) { causes.push(:job(number)) }
   }
 
-  numbers
+  for number, fault in @faults {
+    if links.any(link => fault.links.has(link)) { causes.push(:fault(number)) }
+  }
+
+  causes
 }
 
-// Whether a running job other than `number` has this link down.
-pub spec fn Network.is_down_without(self, number: Int, link: Text) -> Bool {
-  any other, work in @running { other != number and work.links.has(link) }
+// Whether anything but `ending` has this link down.
+pub spec fn Network.is_down_without(self, ending: Cause, link: Text) -> Bool {
+  any other: Cause { other != ending and @is_down_for(other, link) }
 }
 
-// What finishing a job does to its links: `freed` come back up, and other jobs keep `held` down.
+// What finishing a job or clearing a fault does to its links: `freed` come back up, and other jobs
+// or faults keep `held` down.
 pub data Handback { freed: List<Text>, held: List<Text> }
 
-pub fn Network.handback(self, number: Int, links: [Text]) -> Handback {
+pub fn Network.handback(self, ending: Cause, links: [Text]) -> Handback {
   claim every link: Text {
-    result.held.has(link) == (links.has(link) and @is_down_without(number, link))
+    result.held.has(link) == (links.has(link) and @is_down_without(ending, link))
   }
 
   claim every link: Text {
-    result.freed.has(link) == (links.has(link) and not @is_down_without(number, link))
+    result.freed.has(link) == (links.has(link) and not @is_down_without(ending, link))
   }
 
-  held = links.filter(link => @jobs_on([link]).any(other => other != number))
+  held = links.filter(link => @causes_on([link]).any(other => other != ending))
   Handback { freed: links.filter(link => not held.has(link)), held }
 }
 
@@ -102,7 +135,12 @@ pub fn Network.find_links(self, search: Str) -> List<Text> {
   })
 }
 
-pub fn Network.job_title(self, number: Int) -> Text { @running.get(number)?.title else "" }
+pub fn Network.title_of(self, cause: Cause) -> Text {
+  match cause {
+    :job(number) => @running.get(number)?.title else ""
+    :fault(number) => @faults.get(number)?.title else ""
+  }
+}
 
 pub fn Path.is_up(self, down: Set<Text>) -> Bool { @links.all(link => not down.has(link)) }
 

@@ -10,16 +10,28 @@ pub fn service_with(name: Str, paths: [Str]) -> Service {
 
 pub fn work_on(links: Str) -> Work { Work { title: links, links: letters(links) } }
 
+pub fn fault_on(links: Str) -> Fault { Fault { title: links, links: letters(links) } }
+
 test "a link stays down until every job on it has finished" {
   var network = Network {}
   network.running[1] = work_on("ab")
   network.running[2] = work_on("bc")
-  expect network.jobs_on(["b"]) == [1, 2]
+  expect network.causes_on(["b"]) == [:job(1), :job(2)]
 
   _ = network.running.swap_remove(1)
   expect network.down_links() == Set.of(letters("bc"))
   _ = network.running.swap_remove(2)
   expect network.down_links().size == 0
+}
+
+test "a job and a fault with the same number each keep a link down for the other" {
+  var network = Network {}
+  network.running[1] = work_on("ab")
+  network.faults[1] = fault_on("bc")
+  expect network.down_links() == Set.of(letters("abc"))
+  expect network.causes_on(["b"]) == [:job(1), :fault(1)]
+  expect network.handback(:job(1), letters("ab")) == Handback { freed: ["a"], held: ["b"] }
+  expect network.handback(:fault(1), letters("bc")) == Handback { freed: ["c"], held: ["b"] }
 }
 
 fn health_of(paths: [Str], down: Str) -> Health {

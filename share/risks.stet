@@ -1,8 +1,8 @@
 // Whether a job may start, and if it may not, why.
-import ./network { Network, Path, Service }
+import ./network { Cause, Network, Path, Service }
 
-// A path that a job would leave alone, and the running jobs that have it down.
-pub data LostPath { name: Text, jobs: List<Int> }
+// A path that a job would leave alone, and the running jobs and open faults that have it down.
+pub data LostPath { name: Text, causes: List<Cause> }
 
 // A service that a job would cut off. If it has no other paths, the job takes them all by itself.
 pub data Risk { service: Text, other_paths: List<LostPath> }
@@ -45,7 +45,7 @@ pub fn of_taking(network: Network, taken: [Text]) -> Map<Text, Risk> {
 
   // No path is said to be down for nobody.
   claim every _, risk in result {
-    every lost in risk.other_paths { not lost.jobs.is_empty() }
+    every lost in risk.other_paths { not lost.causes.is_empty() }
   }
 
   down = network.down_links()
@@ -58,18 +58,18 @@ pub fn of_taking(network: Network, taken: [Text]) -> Map<Text, Risk> {
   risks
 }
 
-// Whether the job `number` is running, and has one of the path's links down.
-pub spec fn has_down(network: Network, number: Int, path: Path) -> Bool {
-  network.running.get(number) is some(work) and any link in path.links { work.links.has(link) }
+pub spec fn has_down(network: Network, cause: Cause, path: Path) -> Bool {
+  any link in path.links { network.is_down_for(cause, link) }
 }
 
 // A risk names its service, and then, in order, each of its paths that the job would leave alone.
 pub spec fn explains(risk: Risk, network: Network, service: Service, taken: [Text]) -> Bool {
-  // So in all, it names just the running jobs that have taken the service's other paths.
+  // So in all, it names just the running jobs and open faults that have taken the service's other
+  // paths.
   claim if result {
-    every number: Int {
-      (any lost in risk.other_paths { lost.jobs.has(number) })
-        == (any path in service.paths { avoids(path, taken) and has_down(network, number, path) })
+    every cause: Cause {
+      (any lost in risk.other_paths { lost.causes.has(cause) })
+        == (any path in service.paths { avoids(path, taken) and has_down(network, cause, path) })
     }
   }
 
@@ -81,16 +81,17 @@ pub spec fn explains(risk: Risk, network: Network, service: Service, taken: [Tex
 
 spec fn accounts_for(lost: LostPath, network: Network, path: Path) -> Bool {
   lost.name == path.name
-    and every number: Int { lost.jobs.has(number) == has_down(network, number, path) }
+    and every cause: Cause { lost.causes.has(cause) == has_down(network, cause, path) }
 }
 
 fn risk_to(network: Network, service: Service, taken: [Text]) -> Risk {
   claim explains(result, network, service, taken)
   claim keeps_a_path(network, service, taken)
-    or every lost in result.other_paths { not lost.jobs.is_empty() }
+    or every lost in result.other_paths { not lost.causes.is_empty() }
 
   spared = service.paths.filter(path => is_spared(path, taken))
-  other_paths = spared.map(path => LostPath { name: path.name, jobs: network.jobs_on(path.links) })
+  other_paths =
+    spared.map(path => LostPath { name: path.name, causes: network.causes_on(path.links) })
   Risk { service: service.name, other_paths }
 }
 
@@ -108,11 +109,15 @@ pub proof fn advice_is_sound(
 
   claim if risk.other_paths.is_empty() { not keeps_a_path(later, service, taken) }
 
-  // Once the jobs under any one path have finished, the service is safe, unless others have
-  // started.
+  // Once the jobs and faults under any one path have ended, the service is safe, unless others have
+  // begun.
   claim every lost in risk.other_paths {
-    if every number, work in later.running {
-      now.running.get(number) == work and not lost.jobs.has(number)
+    if every cause: Cause {
+      every link: Text {
+        if later.is_down_for(cause, link) {
+          now.is_down_for(cause, link) and not lost.causes.has(cause)
+        }
+      }
     } {
       keeps_a_path(later, service, taken)
     }
@@ -162,8 +167,9 @@ spec fn could_ever_start(network: Network, taken: [Text]) -> Bool {
 
 spec fn is_blocked_by(network: Network, taken: [Text], number: Int) -> Bool {
   any _, service in network.services {
-    not keeps_a_path(network, service, taken)
-      and any path in service.paths { avoids(path, taken) and has_down(network, number, path) }
+    not keeps_a_path(network, service, taken) and any path in service.paths {
+      avoids(path, taken) and has_down(network, :job(number), path)
+    }
   }
 }
 
@@ -180,7 +186,7 @@ pub fn is_held_up_by(network: Network, taken: [Text], number: Int) -> Bool {
 
   at_risk = of_taking(network, taken)
   is_hopeless = at_risk.any((_, risk) => risk.other_paths.is_empty())
-  is_named = at_risk.any((_, risk) => risk.other_paths.any(path => path.jobs.has(number)))
+  is_named = at_risk.any((_, risk) => risk.other_paths.any(path => path.causes.has(:job(number))))
   prove is_named == is_blocked_by(network, taken, number)
   is_named and not is_hopeless
 }

@@ -1,9 +1,10 @@
-import ./network { letters, service_with, work_on }
+import ./network { fault_on, letters, service_with, work_on }
 
-fn network_with(paths: [Str], running: [Str]) -> Network {
+fn network_with(paths: [Str], running: [Str], faults: [Str] = []) -> Network {
   var built = Network {}
   built.services["bank"] = service_with("Bank", paths)
   for i, links in running { built.running[i + 1] = work_on(links) }
+  for i, links in faults { built.faults[i + 1] = fault_on(links) }
   built
 }
 
@@ -15,10 +16,16 @@ test "a blocked job names the jobs on the other paths, and not one that's only o
   found =
     of_taking(network_with(["ab", "cd", "ef", "g"], ["a", "c", "d", "ce", "z"]), letters("bg"))
   other_paths: List<LostPath> = [
-    LostPath { name: "cd", jobs: [2, 3, 4] },
-    LostPath { name: "ef", jobs: [4] },
+    LostPath { name: "cd", causes: [:job(2), :job(3), :job(4)] },
+    LostPath { name: "ef", causes: [:job(4)] },
   ]
   expect found.values() == [Risk { service: "Bank", other_paths }]
+}
+
+test "a blocked job names the faults on the other paths too, and not one that's only on its own" {
+  found = of_taking(network_with(["ab", "cd"], ["c"], faults: ["a", "d"]), letters("ab"))
+  expect found.size == 1
+  expect found.values()[0].other_paths == [LostPath { name: "cd", causes: [:job(1), :fault(2)] }]
 }
 
 test "a job on a link that every path shares has nobody to wait for" {

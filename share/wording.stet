@@ -1,8 +1,19 @@
 // Sentences that both the server's refusals and the page use.
-import ./network { Network }
+import ./network { Cause, Network }
 import ./risks { LostPath, Risk }
 
 pub fn job_code(number: Int) -> Text { "J-{number}" }
+
+pub fn fault_code(number: Int) -> Text { "F-{number}" }
+
+pub fn code_of(cause: Cause) -> Text {
+  match cause {
+    :job(number) => job_code(number)
+    :fault(number) => fault_code(number)
+  }
+}
+
+pub fn codes(causes: [Cause]) -> Text { listed(causes.map(code_of)) }
 
 // Gives "a", "a and b" or "a, b and c".
 pub fn listed(items: [Text]) -> Text {
@@ -36,8 +47,8 @@ fn describe_risk(network: Network, risk: Risk) -> Text {
 }
 
 fn describe_lost_path(network: Network, path: LostPath) -> Text {
-  jobs = path.jobs.map(number => "{job_code(number)} ({network.job_title(number)})")
-  "“{path.name}” is down for {listed(jobs)}"
+  causes = path.causes.map(cause => "{code_of(cause)} ({network.title_of(cause)})")
+  "“{path.name}” is down for {listed(causes)}"
 }
 
 expect listed([]) == "" and listed(["a"]) == "a" and listed(["a", "b", "c"]) == "a, b and c"

@@ -39,7 +39,7 @@ pub proof fn forecasts_match_decisions(db: State, network: Network, number: Int,
   require db.agrees_with(network)
   claim risks.is_safe(network, links) == db.keeps_every_service_up(links)
   claim every link: Text {
-    network.is_down_without(number, link) == db.is_down_without(number, link)
+    network.is_down_without(:job(number), link) == db.is_down_without(number, link)
   }
 }
 

@@ -94,7 +94,7 @@ fn names_of(network: Network, links: [Text]) -> Text {
 
 // Says which of a running job's links would come back up, and which other jobs would keep down.
 fn describe_return(network: Network, job: Job) -> Text {
-  Handback { freed, held } = network.handback(job.number, job.work.links)
+  Handback { freed, held } = network.handback(:job(job.number), job.work.links)
   coming_up = "{names_of(network, freed)} will count as up again."
   staying_down = "{names_of(network, held)} will stay down for other work."
   if held.is_empty() { return coming_up }

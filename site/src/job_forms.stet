@@ -105,7 +105,7 @@ view LinkPicker(network: Network, edit work: Draft<Work>) {
           />
           <span class="link-name">{network.link_name(id)}</span>
           <span class="muted note">{network.links.get(id)?.note else ""}</span>
-          if not network.jobs_on([id]).is_empty() { <span class="badge danger">"Down"</span> }
+          if not network.causes_on([id]).is_empty() { <span class="badge danger">"Down"</span> }
         </label>
       }
     </div>

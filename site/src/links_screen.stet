@@ -6,7 +6,7 @@ import icons { Icon }
 import extra/data_table { DataTable }
 import widgets/dialog
 import ../../share/network { Link, Network }
-import ../../share/wording { job_code }
+import ../../share/wording
 import ../../src/account
 import ../../src/board
 import ../../src/links
@@ -18,11 +18,11 @@ data LinkRow { id: Text, name: Text, note: Text, is_up: Bool, state: Text, servi
 LinkRow is fields.Fields
 
 fn LinkRow.new(network: Network, id: Text, link: Link) -> LinkRow {
-  jobs = network.jobs_on([id]).map(job_code)
-  state = if jobs.is_empty() { "Up" } else { "Down for {wording.listed(jobs)}" }
+  causes = network.causes_on([id])
+  state = if causes.is_empty() { "Up" } else { "Down for {wording.codes(causes)}" }
   using = network.services.values().filter(service => service.has_link(id))
   services = using.map(service => Text(service.name)).sorted()
-  LinkRow { id, name: link.name, note: link.note, is_up: jobs.is_empty(), state, services }
+  LinkRow { id, name: link.name, note: link.note, is_up: causes.is_empty(), state, services }
 }
 
 view LinksScreen() at "/links" in Shell {

@@ -2,7 +2,7 @@
 import icons { Icon }
 import text_search
 import ../../share/network { Health, Network, Path, Service }
-import ../../share/wording { job_code, listed }
+import ../../share/wording
 
 pub data ListedService { key id: Text, service: Service }
 
@@ -76,7 +76,7 @@ fn condition_of(network: Network, links: [Text], planned: [Text]) -> Condition {
   claim (result is :up)
     == (every link in links { not network.is_down(link) and not planned.has(link) })
 
-  if not network.jobs_on(links).is_empty() { return :down }
+  if not network.causes_on(links).is_empty() { return :down }
   if links.any(link => planned.has(link)) { :planned } else { :up }
 }
 
@@ -89,7 +89,7 @@ view Rung(network: Network, path: Path, planned: [Text]) {
       match @condition {
         :up => " is up"
         :planned => " would go down"
-        :down => " is down for {listed(network.jobs_on(path.links).map(job_code))}"
+        :down => " is down for {wording.codes(network.causes_on(path.links))}"
       }
     </p>
     <ol>

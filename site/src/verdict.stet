@@ -50,9 +50,13 @@ view RiskNote(network: Network, risk: Risk) {
       for path in risk.other_paths key path.name {
         <p>
           "“{path.name}” is down for "
-          for i, number in path.jobs key number {
+          for i, cause in path.causes key wording.code_of(cause) {
             if i > 0 { " and " }
-            <a href="/jobs/{number}">"{wording.job_code(number)} {network.job_title(number)}"</a>
+            label = "{wording.code_of(cause)} {network.title_of(cause)}"
+            match cause {
+              :job(number) => <a href="/jobs/{number}">{label}</a>
+              :fault(_) => "{label}"
+            }
           }
           "."
         </p>
