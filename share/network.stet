@@ -161,7 +161,15 @@ pub fn Service.links_on_every_path(self) -> List<Text> {
 
 pub fn Service.paths_up(self, down: Set<Text>) -> Int { @paths.count(path => path.is_up(down)) }
 
-// The worst comes first. A service is only ever cut off in a forecast.
+pub fn Service.is_down(self, down: Set<Text>) -> Bool {
+  claim result == (every path in @paths {
+    any link in path.links { down.has(link) }
+  })
+
+  not @paths.any(path => path.is_up(down))
+}
+
+// The worst comes first. A service that's cut off is down, or in a forecast, would be.
 pub type Health = cut_off | last_path | only_path | reduced | all_up
 
 pub fn Service.health(self, down: Set<Text>) -> Health {

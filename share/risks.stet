@@ -4,8 +4,9 @@ import ./network { Cause, Network, Path, Service }
 // A path that a job would leave alone, and the running jobs and open faults that have it down.
 pub data LostPath { name: Text, causes: List<Cause> }
 
-// A service that a job would cut off. If it has no other paths, the job takes them all by itself.
-pub data Risk { service: Text, other_paths: List<LostPath> }
+// A service that blocks a job, which would cut it off, or keep it down if it's down already. If it
+// has no other paths, the job takes them all by itself.
+pub data Risk { service: Text, is_down: Bool, other_paths: List<LostPath> }
 
 pub spec fn avoids(path: Path, taken: [Text]) -> Bool {
   every link in path.links { not taken.has(link) }
@@ -15,23 +16,41 @@ pub spec fn stays_up(network: Network, path: Path, taken: [Text]) -> Bool {
   avoids(path, taken) and every link in path.links { not network.is_down(link) }
 }
 
-// The brief's rule, for one service: with `taken` down too, it has a path whose links are all up.
+// With `taken` down too, the service has a path whose links are all up.
 pub spec fn keeps_a_path(network: Network, service: Service, taken: [Text]) -> Bool {
   any path in service.paths { stays_up(network, path, taken) }
 }
 
-pub spec fn is_safe(network: Network, taken: [Text]) -> Bool {
-  every _, service in network.services { keeps_a_path(network, service, taken) }
+// Rule 3, for one service. Work on a link that's broken anyway is allowed, so that an outage can be
+// repaired.
+pub spec fn blocks(network: Network, service: Service, taken: [Text]) -> Bool {
+  not keeps_a_path(network, service, taken) and any path in service.paths {
+    any link in path.links { taken.has(link) and not network.has_fault(link) }
+  }
 }
 
-// The services that would have no path if `taken` went down now, by id. A job may start just when
-// its links have none.
+pub spec fn is_safe(network: Network, taken: [Text]) -> Bool {
+  every _, service in network.services { not blocks(network, service, taken) }
+}
+
+// The services that block a job that takes these links, by id. It may start just when there are
+// none.
 pub fn of_taking(network: Network, taken: [Text]) -> Map<Text, Risk> {
   claim (result.size == 0) == is_safe(network, taken)
   claim every id: Text {
     result.has(id)
-      == (network.services.get(id) is some(service) and not keeps_a_path(network, service, taken))
+      == (network.services.get(id) is some(service) and blocks(network, service, taken))
   }
+
+  // A job that may start takes no service down.
+  claim if result.size == 0 {
+    every _, service in network.services {
+      if keeps_a_path(network, service, []) { keeps_a_path(network, service, taken) }
+    }
+  }
+
+  // No outage stops its own repair.
+  claim if every link in taken { network.has_fault(link) } { result.size == 0 }
 
   claim every id, risk in result {
     network.services.get(id) is some(service) and explains(risk, network, service, taken)
@@ -48,11 +67,12 @@ pub fn of_taking(network: Network, taken: [Text]) -> Map<Text, Risk> {
     every lost in risk.other_paths { not lost.causes.is_empty() }
   }
 
-  down = network.down_links()
+  (down, faulty) = (network.down_links(), network.faulty_links())
   var risks = Map<Text, Risk>()
   for id, service in network.services {
     if service.paths.any(path => is_spared(path, taken) and path.is_up(down)) { continue }
-    risks[id] = risk_to(network, service, taken)
+    if not taken.any(link => not faulty.has(link) and service.has_link(link)) { continue }
+    risks[id] = risk_to(network, service, taken, is_down: service.is_down(down))
   }
 
   risks
@@ -62,7 +82,8 @@ pub spec fn has_down(network: Network, cause: Cause, path: Path) -> Bool {
   any link in path.links { network.is_down_for(cause, link) }
 }
 
-// A risk names its service, and then, in order, each of its paths that the job would leave alone.
+// A risk names its service, says whether that's down, and then has, in order, each of its paths
+// that the job would leave alone.
 pub spec fn explains(risk: Risk, network: Network, service: Service, taken: [Text]) -> Bool {
   // So in all, it names just the running jobs and open faults that have taken the service's other
   // paths.
@@ -75,6 +96,7 @@ pub spec fn explains(risk: Risk, network: Network, service: Service, taken: [Tex
 
   spared = service.paths.filter(path => avoids(path, taken))
   risk.service == service.name
+    and risk.is_down != keeps_a_path(network, service, [])
     and risk.other_paths.size == spared.size
     and every i in 0..spared.size { accounts_for(risk.other_paths[i], network, spared[i]) }
 }
@@ -84,7 +106,8 @@ spec fn accounts_for(lost: LostPath, network: Network, path: Path) -> Bool {
     and every cause: Cause { lost.causes.has(cause) == has_down(network, cause, path) }
 }
 
-fn risk_to(network: Network, service: Service, taken: [Text]) -> Risk {
+fn risk_to(network: Network, service: Service, taken: [Text], is_down: Bool) -> Risk {
+  proved require is_down != keeps_a_path(network, service, [])
   claim explains(result, network, service, taken)
   claim keeps_a_path(network, service, taken)
     or every lost in result.other_paths { not lost.causes.is_empty() }
@@ -92,7 +115,7 @@ fn risk_to(network: Network, service: Service, taken: [Text]) -> Risk {
   spared = service.paths.filter(path => is_spared(path, taken))
   other_paths =
     spared.map(path => LostPath { name: path.name, causes: network.causes_on(path.links) })
-  Risk { service: service.name, other_paths }
+  Risk { service: service.name, is_down, other_paths }
 }
 
 fn is_spared(path: Path, taken: [Text]) -> Bool { not path.links.any(link => taken.has(link)) }
@@ -108,6 +131,12 @@ pub proof fn advice_is_sound(
   require explains(risk, now, service, taken)
 
   claim if risk.other_paths.is_empty() { not keeps_a_path(later, service, taken) }
+
+  // So only the report of another fault could let it start.
+  claim if risk.other_paths.is_empty() and blocks(now, service, taken) {
+    blocks(later, service, taken)
+      or any link in taken { later.has_fault(link) and not now.has_fault(link) }
+  }
 
   // Once the jobs and faults under any one path have ended, the service is safe, unless others have
   // begun.
@@ -158,16 +187,16 @@ pub fn left_on_last_path(network: Network, taken: [Text]) -> List<Text> {
   names.sorted()
 }
 
-// The job doesn't take every path of any service by itself.
+// The job doesn't take every path of any service that blocks it.
 spec fn could_ever_start(network: Network, taken: [Text]) -> Bool {
   every _, service in network.services {
-    any path in service.paths { avoids(path, taken) }
+    not blocks(network, service, taken) or any path in service.paths { avoids(path, taken) }
   }
 }
 
 spec fn is_blocked_by(network: Network, taken: [Text], number: Int) -> Bool {
   any _, service in network.services {
-    not keeps_a_path(network, service, taken) and any path in service.paths {
+    blocks(network, service, taken) and any path in service.paths {
       avoids(path, taken) and has_down(network, :job(number), path)
     }
   }
@@ -181,8 +210,19 @@ pub spec fn waits_for(network: Network, taken: [Text], number: Int) -> Bool {
 pub fn is_held_up_by(network: Network, taken: [Text], number: Int) -> Bool {
   claim result == waits_for(network, taken, number)
 
-  // Nobody is hurried for a job that couldn't start even with nothing running.
-  claim if result { is_safe(Network { ..network, running: Map() }, taken) }
+  // Nobody is hurried for a job that couldn't start even with nothing running, and with every fault
+  // mended but those on its own links.
+  claim if result {
+    every mended: Network {
+      if identical(mended.services, network.services)
+          and mended.running.size == 0
+          and every link: Text {
+            mended.has_fault(link) == (network.has_fault(link) and taken.has(link))
+          } {
+        is_safe(mended, taken)
+      }
+    }
+  }
 
   at_risk = of_taking(network, taken)
   is_hopeless = at_risk.any((_, risk) => risk.other_paths.is_empty())
@@ -207,10 +247,10 @@ pub fn are_rivals(network: Network, first: [Text], second: [Text]) -> Bool {
 // So "starting it would block" a rival comes true: a forecast for two jobs is the answer that the
 // second gets once the first is running.
 pub proof fn forecast_comes_true(now: Network, later: Network, first: [Text], second: [Text]) {
-  require identical(later.services, now.services)
+  require identical(later.services, now.services), identical(later.faults, now.faults)
   require every link: Text {
     later.is_down(link) == (now.is_down(link) or first.has(link))
   }
 
-  claim is_safe(later, second) == is_safe(now, first + second)
+  claim (is_safe(now, first) and is_safe(later, second)) == is_safe(now, first + second)
 }

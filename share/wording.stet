@@ -28,22 +28,22 @@ pub fn first_few(items: [Text]) -> Text {
 
 pub fn describe_risks(network: Network, at_risk: [Risk]) -> Text {
   shown = min(at_risk.size, 3)
-  sentences = at_risk[..shown].map(risk => describe_risk(network, risk)).join(" ")
-  others = at_risk[shown..].map(risk => risk.service)
-  if others.is_empty() {
-    sentences
-  } else {
-    "{sentences} It would also cut off {first_few(others)}."
-  }
+  var sentences = at_risk[..shown].map(risk => describe_risk(network, risk))
+  up = at_risk[shown..].filter(risk => not risk.is_down).map(risk => risk.service)
+  down = at_risk[shown..].filter(risk => risk.is_down).map(risk => risk.service)
+  if not up.is_empty() { sentences.push("It would also cut off {first_few(up)}.") }
+  if not down.is_empty() { sentences.push("Also already down: {first_few(down)}.") }
+  sentences.join(" ")
 }
 
 fn describe_risk(network: Network, risk: Risk) -> Text {
-  if risk.other_paths.is_empty() {
-    return "It takes down every path of {risk.service} by itself."
+  reasons = risk.other_paths.map(path => describe_lost_path(network, path)).join("; ")
+  match (risk.is_down, risk.other_paths.is_empty()) {
+    (false, false) => "It would cut off {risk.service}: {reasons}."
+    (false, true) => "It takes down every path of {risk.service} by itself."
+    (true, false) => "{risk.service} is already down: {reasons}."
+    (true, true) => "{risk.service} is already down, and the job takes every one of its paths."
   }
-
-  reasons = risk.other_paths.map(path => describe_lost_path(network, path))
-  "It would cut off {risk.service}: {reasons.join("; ")}."
 }
 
 fn describe_lost_path(network: Network, path: LostPath) -> Text {

@@ -115,7 +115,9 @@ pub proof fn new_state_is_valid() { claim State {}.is_valid() }
 fn State.is_every_service_up(self) -> Bool {
   claim result == @keeps_every_service_up([])
 
-  risks.of_taking(@current_network(), []).size == 0
+  network = @current_network()
+  down = network.down_links()
+  not network.services.any((_, service) => service.is_down(down))
 }
 
 pub State is saved_state.Stored {

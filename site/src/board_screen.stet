@@ -27,7 +27,7 @@ fn place(network: Network, listed: ListedJob) -> PlacedJob {
   claim if listed.job.stage is :waiting {
     (result.lane is :ready) == risks.is_safe(network, links)
       and every id, service in network.services {
-        result.at_risk.has(id) != risks.keeps_a_path(network, service, links)
+        result.at_risk.has(id) == risks.blocks(network, service, links)
       }
   }
 

@@ -41,7 +41,12 @@ view RiskNote(network: Network, risk: Risk) {
   <div class="verdict is-blocked">
     <Icon name={icons.octagon_x}/>
     <div>
-      <p>"Would cut off " <b>{risk.service}</b> "."</p>
+      if risk.is_down {
+        <p><b>{risk.service}</b> " is already down."</p>
+        <p>"Until it's back, only its links that have an open fault can be worked on."</p>
+      } else {
+        <p>"Would cut off " <b>{risk.service}</b> "."</p>
+      }
       if risk.other_paths.is_empty() {
         <p>
           "It takes every path by itself, so waiting won't help. It needs fewer links, or the service needs another path."
