@@ -117,6 +117,27 @@ pub fn Network.handback(self, ending: Cause, links: [Text]) -> Handback {
   Handback { freed: links.filter(link => not held.has(link)), held }
 }
 
+// The services that are down, by id.
+pub fn Network.outages(self) -> Map<Text, Service> {
+  claim every id: Text {
+    if @services.get(id) is some(service) and every path in service.paths {
+      any link in path.links { @is_down(link) }
+    } {
+      identical(result.get(id), some(service))
+    } else {
+      not result.has(id)
+    }
+  }
+
+  down = @down_links()
+  var found = Map<Text, Service>()
+  for id, service in @services {
+    if service.is_down(down) { found[id] = service }
+  }
+
+  found
+}
+
 // A form that has been open for a while may still hold a link that has gone.
 pub fn Network.link_name(self, id: Str) -> Text { @links.get(id)?.name else "(removed link)" }
 

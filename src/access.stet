@@ -13,6 +13,14 @@ pub fn check_is_engineer(tx: Tx) {
 
 const only_engineers = "Observers can't change jobs. Ask a lead to make you an engineer."
 
+pub fn check_may_change_faults(tx: Tx) {
+  if tx.role < Role.engineer.rank {
+    fail calls.forbidden(
+      "Observers can't report or clear faults. Ask a lead to make you an engineer."
+    )
+  }
+}
+
 pub fn State.open_jobs(self, _reader: User) -> Map<Int, SavedJob> { @unfinished_jobs() }
 
 pub fn State.network(self, _reader: User) -> Network { @current_network() }
@@ -47,6 +55,16 @@ pub fn State.link_to_change(self, tx: Tx, id: Str) -> Link {
 pub fn State.service_to_change(self, tx: Tx, id: Str) -> Service {
   check_is_lead(tx)
   @services.get(id)?.service else fail calls.not_found("That service has been removed.")
+}
+
+// Any engineer may clear a fault, whoever reported it.
+pub fn State.fault_to_clear(self, tx: Tx, number: Int) -> SavedFault {
+  check_may_change_faults(tx)
+  saved = @faults.get(number) else fail calls.not_found("There's no such fault.")
+  cleared = saved.cleared else return saved
+  fail calls.invalid(
+    "{@names.get(cleared.user_id) else "Someone"} has already cleared {fault_code(number)}."
+  )
 }
 
 // ## Who may do what to a job

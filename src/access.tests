@@ -2,9 +2,10 @@ import calls { Seen }
 import server/access_test { Customer }
 import server/scenarios { TestClient, anonymous }
 import server/two_worlds
-import ../share/network { Link, Path, Service, Work }
+import ../share/network { Fault, Link, Path, Service, Work }
 import ./account { signed_in }
-import ./board
+import ./board { Job }
+import ./faults
 import ./jobs
 import ./links
 import ./main { play }
@@ -20,6 +21,7 @@ test "each route refuses those that it isn't for" with scenarios {
   access_test.run(play, set_up_users, [
     :shared("/_calls/reset/*"),
     :shared("/_calls/board/*"),
+    :shared("/_calls/faults/*"),
     :shared("/_calls/history/*"),
     :shared("/_calls/jobs/*"),
   ])
@@ -79,7 +81,7 @@ fn set_up_users(name: Str) -> Customer {
   }
 }
 
-// Gives each route something to work on: a service, a waiting job and a running one.
+// Gives each route something to work on: a service, and jobs and faults that are open and done.
 fn add_records(name: Str, lead: TestClient, engineer: TestClient) {
   paths = List.filled_by(2, id => {
     link_id = lead.send(Server.links.add(Link { name: "{name} link {id}" }))
@@ -87,10 +89,22 @@ fn add_records(name: Str, lead: TestClient, engineer: TestClient) {
   })
 
   adding = Server.jobs.add(Work { title: "{name} job", links: paths[0].links })
-  for _ in 0..2 { _ = engineer.send(adding) }
-  open = engineer.send(Server.board.current()).jobs
-  engineer.send(Server.jobs.start(Seen.of(open[open.size - 1].job)))
+  finished = engineer.send(adding)
+  lead.send(Server.jobs.start(as_seen(lead, finished)))
+  engineer.send(Server.jobs.take_over(as_seen(engineer, finished)))
+  engineer.send(Server.jobs.finish(as_seen(engineer, finished)))
+  _ = engineer.send(adding)
+  engineer.send(Server.jobs.start(as_seen(engineer, engineer.send(adding))))
+
+  reporting = Server.faults.report(Fault { title: "{name} fault", links: paths[0].links })
+  engineer.send(Server.faults.clear(engineer.send(reporting)))
+  _ = engineer.send(reporting)
 
   // This only works once, so it has to come last for the test to try it as other people.
   _ = lead.send(Server.services.add(Service { name, paths }))
+}
+
+fn as_seen(client: TestClient, number: Int) -> Seen<Job> {
+  open = client.send(Server.board.current()).jobs
+  Seen.of((open.first_where(it => it.job.number == number) else panic("it isn't open")).job)
 }

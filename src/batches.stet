@@ -4,10 +4,12 @@ part of state
 
 pub spec fn State.builds_on(self, before: State, user_id: Str, now: Moment) -> Bool {
   identical(@names, before.names)
+    and identical(@faults, before.faults)
     and @extends_log(before, user_id, now)
     and @only_adds_to(before)
     and @adds_no_false_spare(before)
-    and (not before.keeps_every_service_up([]) or @keeps_every_service_up([]))
+    and @adds_no_outage(before)
+    and @lengthens_no_outage(before)
     and (not before.lists_every_link_in_use() or @lists_every_link_in_use())
 }
 

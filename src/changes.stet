@@ -88,6 +88,26 @@ pub fn State.save_job(edit self, edit tx: Tx, deed: Deed, number: Int, job: Save
   @jobs.put(number, job)
 }
 
+pub fn State.report_fault(edit self, edit tx: Tx, fault: Fault) -> Int {
+  @check_links(fault.links)
+  number = @faults.size() + 1  // Faults are never deleted, so this is a new number.
+  @add_to_log(edit tx, :reported, :fault(number), fault.title)
+  @faults.insert(number, SavedFault {
+    fault,
+    reported: Signature { user_id: tx.user_id, at: tx.now },
+  })
+
+  number
+}
+
+pub fn State.clear_fault(edit self, edit tx: Tx, number: Int, saved: SavedFault) {
+  @add_to_log(edit tx, :cleared, :fault(number), saved.fault.title)
+  @faults.put(number, SavedFault {
+    ..saved,
+    cleared: Signature { user_id: tx.user_id, at: tx.now },
+  })
+}
+
 // This comes before the edit that it logs, so that it can keep what was there.
 fn State.add_to_log(edit self, edit tx: Tx, deed: Deed, subject: Subject, name: Str) {
   person = @names.get(tx.user_id) else panic("every account is made with a name")
@@ -98,7 +118,7 @@ fn State.add_to_log(edit self, edit tx: Tx, deed: Deed, subject: Subject, name: 
 
 // The rules would all hold if every start were refused, so this claims exactly when one isn't.
 fn State.check_can_take(self, number: Int, links: [Text]) {
-  claim succeeds == @keeps_every_service_up(links)
+  claim succeeds == @allows_work_on(links)
 
   network = @current_network()
   at_risk = risks.of_taking(network, links)

@@ -50,7 +50,7 @@ export mutation cancel(edit db: State, edit tx: Tx, seen: Seen<Job>) {
 export mutation start(edit db: State, edit tx: Tx, seen: Seen<Job>) {
   spec job = seen.value
   claim succeeds
-    == (may_decide(old db, tx, job, :waiting) and (old db).keeps_every_service_up(job.work.links))
+    == (may_decide(old db, tx, job, :waiting) and (old db).allows_work_on(job.work.links))
   claim if succeeds { only_moves(old db, db, job, :running, tx.user_id, tx.now) }
 
   // The links that go down are the ones that the engineer saw.
@@ -82,10 +82,10 @@ export mutation finish(edit db: State, edit tx: Tx, seen: Seen<Job>) {
     only_moves(old db, db, job, :finished, job.engineer_id, tx.now)
   }
 
-  // No link comes back while someone else is still working on it.
+  // No link comes back while someone else is still working on it, or while it has a fault.
   claim if succeeds {
     every link: Text {
-      db.is_down(link) == (old db).is_down_without(job.number, link)
+      db.is_down(link) == (old db).is_down_without(:job(job.number), link)
     }
   }
 
@@ -111,7 +111,7 @@ spec fn is_in_charge(tx: Tx, job: Job) -> Bool {
   job.engineer_id == tx.user_id or tx.role >= Role.lead.rank
 }
 
-// The job keeps the work that was seen, and every other job stays as it was.
+// The job keeps the work that was seen, and every other job and every fault stays as it was.
 spec fn only_moves(
   before: State,
   after: State,
@@ -124,4 +124,5 @@ spec fn only_moves(
     and every other: Int {
       other == job.number or identical(after.job_row(other), before.job_row(other))
     }
+    and every number: Int { identical(after.fault_row(number), before.fault_row(number)) }
 }

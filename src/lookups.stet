@@ -5,18 +5,34 @@ part of state
 pub spec fn State.job_row(self, number: Int) -> SavedJob? { @jobs.row(number) }
 pub spec fn State.link_row(self, id: Text) -> SavedLink? { @links.row(id) }
 pub spec fn State.service_row(self, id: Text) -> Service? { @services.row(id)?.service }
+pub spec fn State.fault_row(self, number: Int) -> SavedFault? { @faults.row(number) }
+pub spec fn State.fault_count(self) -> Int { @faults.size() }
 
-// Whether a running job other than `number` has this link down.
-pub spec fn State.is_down_without(self, number: Int, link: Text) -> Bool {
-  any other: Int {
-    other != number
-      and @jobs.row(other) is some(job)
+// Each of these links is on the list, and none is named twice.
+pub spec fn State.can_name(self, ids: [Text]) -> Bool {
+  @lists_links(ids) and Set.of(ids).size == ids.size
+}
+
+// Whether a running job or an open fault other than `ending` has this link down.
+pub spec fn State.is_down_without(self, ending: Cause, link: Text) -> Bool {
+  for_a_job = any number: Int {
+    ending != :job(number)
+      and @jobs.row(number) is some(job)
       and job.stage is :running
       and job.work.links.has(link)
   }
+
+  for_a_fault = any number: Int {
+    ending != :fault(number)
+      and @faults.row(number) is some(saved)
+      and saved.cleared is none
+      and saved.fault.links.has(link)
+  }
+
+  for_a_job or for_a_fault
 }
 
-// Whether `network` has just the saved services, and just the running jobs.
+// Whether `network` has just the saved services, the running jobs and the open faults.
 pub spec fn State.agrees_with(self, network: Network) -> Bool {
   same_services = every id: Text {
     identical(network.services.get(id), @services.row(id)?.service)
@@ -30,24 +46,64 @@ pub spec fn State.agrees_with(self, network: Network) -> Bool {
     }
   }
 
-  same_services and same_jobs
+  same_faults = every number: Int {
+    if @faults.row(number) is some(saved) and saved.cleared is none {
+      identical(network.faults.get(number), some(saved.fault))
+    } else {
+      not network.faults.has(number)
+    }
+  }
+
+  same_services and same_jobs and same_faults
 }
 
-// What the page works out from such a network is what jobs.stet claims that a start or a finish
-// does.
-pub proof fn forecasts_match_decisions(db: State, network: Network, number: Int, links: [Text]) {
+// What the page works out from such a network is what jobs.stet and faults.stet claim that a start,
+// a finish or a clearing does.
+pub proof fn forecasts_match_decisions(db: State, network: Network, ending: Cause, links: [Text]) {
   require db.agrees_with(network)
-  claim risks.is_safe(network, links) == db.keeps_every_service_up(links)
+  claim risks.is_safe(network, links) == db.allows_work_on(links)
   claim every link: Text {
-    network.is_down_without(:job(number), link) == db.is_down_without(number, link)
+    network.is_down_without(ending, link) == db.is_down_without(ending, link)
   }
 }
 
 fn State.current_network(self) -> Network {
   claim @agrees_with(result)
   claim every link: Text { result.is_down(link) == @is_down(link) }
+  claim every link: Text { result.has_fault(link) == @has_fault(link) }
 
-  Network { links: @current_links(), services: @current_services(), running: @running_work() }
+  Network {
+    links: @current_links(),
+    services: @current_services(),
+    running: @running_work(),
+    faults: @current_faults(),
+  }
+}
+
+fn State.uncleared_faults(self) -> Map<Int, SavedFault> {
+  claim every number: Int {
+    if @faults.row(number) is some(saved) and saved.cleared is none {
+      identical(result.get(number), some(saved))
+    } else {
+      not result.has(number)
+    }
+  }
+
+  @faults.all_with_key(it => it.is_open, true).to_map()
+}
+
+fn State.current_faults(self) -> Map<Int, Fault> {
+  claim every number: Int {
+    if @faults.row(number) is some(saved) and saved.cleared is none {
+      identical(result.get(number), some(saved.fault))
+    } else {
+      not result.has(number)
+    }
+  }
+
+  var found = Map<Int, Fault>()
+  for number, saved in @uncleared_faults() { found[number] = saved.fault }
+  found
 }
 
 fn State.unfinished_jobs(self) -> Map<Int, SavedJob> {
@@ -120,7 +176,7 @@ pub fn State.revision_of(self, number: Int) -> Int {
   @log.count_by(it => it.subject, Subject.job(number).key())
 }
 
-// Services and jobs need links, so this is a board that has never had a link.
+// Services, jobs and faults need links, so this is a board that has never had a link.
 pub fn State.is_blank(self) -> Bool {
   @links.size() == 0 and @services.size() == 0 and @jobs.size() == 0
 }
@@ -141,7 +197,7 @@ fn State.users_of(self, link: Text) -> List<Text> {
     @jobs.row(number) is some(job) and job.stage is :waiting | :running and job.work.links.has(link)
   }
 
-  claim result.is_empty() == (not is_on_a_path and not is_in_a_job)
+  claim result.is_empty() == (not is_on_a_path and not is_in_a_job and not @has_fault(link))
 
   services = @current_services().values().filter(service => service.has_link(link))
   var users: List<Text> = services.map(service => Text(service.name))
@@ -150,6 +206,10 @@ fn State.users_of(self, link: Text) -> List<Text> {
     invariant users.is_empty() or is_on_a_path or is_in_a_job
 
     if job.work.links.has(link) { users.push(job_code(number)) }
+  }
+
+  for number, fault in @current_faults() {
+    if fault.links.has(link) { users.push(fault_code(number)) }
   }
 
   users

@@ -5,6 +5,7 @@ import ./account
 import ./account_mail
 import ./board
 import ./example
+import ./faults
 import ./history
 import ./jobs
 import ./links
@@ -25,6 +26,7 @@ pub fn add(edit router: backend.Router) {
   account.add_routes(edit router)
   board.add_routes(edit router)
   example.add_routes(edit router)
+  faults.add_routes(edit router)
   history.add_routes(edit router)
   jobs.add_routes(edit router)
   links.add_routes(edit router)

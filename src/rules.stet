@@ -2,19 +2,57 @@
 // saves nothing, and each `proved require` has `stet prove` show that no mutation would.
 part of state
 
-// These two are the brief's rule, said of the saved rows. They share nothing with the code that
-// decides, so a slip there can't change them too.
-pub spec fn State.is_down(self, link: Text) -> Bool {
+// These are rules 1 to 3, said of the saved rows. They share nothing with the code that decides, so
+// a slip there can't change them too.
+pub spec fn State.has_fault(self, link: Text) -> Bool {
   any number: Int {
+    @faults.row(number) is some(saved) and saved.cleared is none and saved.fault.links.has(link)
+  }
+}
+
+pub spec fn State.is_down(self, link: Text) -> Bool {
+  @has_fault(link) or any number: Int {
     @jobs.row(number) is some(job) and job.stage is :running and job.work.links.has(link)
   }
 }
 
-pub spec fn State.keeps_every_service_up(self, also_down: [Text]) -> Bool {
+pub spec fn State.has_outage(self, id: Text) -> Bool {
+  @services.row(id) is some(saved) and every path in saved.service.paths {
+    any link in path.links { @is_down(link) }
+  }
+}
+
+// No service blocks a job that takes these links.
+pub spec fn State.allows_work_on(self, taken: [Text]) -> Bool {
   every id: Text {
     if @services.row(id) is some(saved) {
-      any path in saved.service.paths {
-        every link in path.links { not @is_down(link) and not also_down.has(link) }
+      @only_takes_faults(saved.service, taken) or any path in saved.service.paths {
+        every link in path.links { not @is_down(link) and not taken.has(link) }
+      }
+    }
+  }
+}
+
+spec fn State.only_takes_faults(self, service: Service, taken: [Text]) -> Bool {
+  every path in service.paths {
+    every link in path.links { not taken.has(link) or @has_fault(link) }
+  }
+}
+
+spec fn State.adds_no_outage(self, before: State) -> Bool {
+  every id: Text { before.has_outage(id) or not @has_outage(id) }
+}
+
+// No job has started on a link of a service that was down, unless that link had an open fault.
+spec fn State.lengthens_no_outage(self, before: State) -> Bool {
+  every number: Int {
+    if @jobs.row(number) is some(job)
+        and job.stage is :running
+        and before.jobs.row(number)?.stage != :running {
+      every id: Text {
+        if before.has_outage(id) and before.services.row(id) is some(saved) {
+          before.only_takes_faults(saved.service, job.work.links)
+        }
       }
     }
   }
@@ -37,7 +75,13 @@ spec fn State.lists_every_link_in_use(self) -> Bool {
     }
   }
 
-  of_services and of_jobs
+  of_faults = every number: Int {
+    if @faults.row(number) is some(saved) and saved.cleared is none {
+      @lists_links(saved.fault.links)
+    }
+  }
+
+  of_services and of_jobs and of_faults
 }
 
 // An earlier release allowed a false spare, so a service that hasn't been edited may have one.
@@ -67,6 +111,7 @@ spec fn State.has_row_for(self, subject: Subject) -> Bool {
     :job(number) => @jobs.row(number) is not none
     :service(id) => @services.row(id) is not none
     :link(id) => @links.row(id) is not none
+    :fault(number) => @faults.row(number) is not none
   }
 }
 
@@ -75,6 +120,7 @@ spec fn State.is_called(self, subject: Subject, name: Text) -> Bool {
     :job(number) => @jobs.row(number) is some(job) and job.work.title == name
     :service(id) => @services.row(id) is some(saved) and saved.service.name == name
     :link(id) => @links.row(id) is some(saved) and saved.link.name == name
+    :fault(number) => @faults.row(number) is some(saved) and saved.fault.title == name
   }
 }
 
@@ -108,17 +154,11 @@ spec fn State.are_names_of(self, names: [Text], ids: [Text]) -> Bool {
   }
 }
 
-spec fn State.is_valid(self) -> Bool { @keeps_every_service_up([]) and @lists_every_link_in_use() }
+spec fn State.is_valid(self) -> Bool {
+  @lists_every_link_in_use() and every id: Text { not @has_outage(id) }
+}
 
 pub proof fn new_state_is_valid() { claim State {}.is_valid() }
-
-fn State.is_every_service_up(self) -> Bool {
-  claim result == @keeps_every_service_up([])
-
-  network = @current_network()
-  down = network.down_links()
-  not network.services.any((_, service) => service.is_down(down))
-}
 
 pub State is saved_state.Stored {
   keeps_members = true
@@ -126,7 +166,7 @@ pub State is saved_state.Stored {
   staff_role = Role.lead.rank  // The lowest rank for an export that takes `Staff`.
 
   fn rules(before: State, after: State, edit tx: Tx) {
-    State { names, links, services, jobs, log } = after
+    State { names, links, services, jobs, log, faults } = after
     is_lead = tx.role >= Role.lead.rank
 
     same_names = names.all_changes(before.names, (_, _, _) => false)
@@ -162,6 +202,32 @@ pub State is saved_state.Stored {
     kept_owners = tx.keeps_rule("a job is only changed by its engineer or a lead", by_right_person)
     proved require kept_owners
 
+    cleared_once =
+      faults.all_changes(before.faults, (_, was, now) => is_report_or_clearing(was, now))
+    kept_faults =
+      tx.keeps_rule("a fault is reported and then cleared, and never edited", cleared_once)
+    proved require kept_faults
+
+    signature = Signature { user_id: tx.user_id, at: tx.now }
+    by_staff = faults.all_changes(before.faults, (_, _, now) => {
+      saved = now else return false
+      tx.role >= Role.engineer.rank and (saved.cleared else saved.reported) == signature
+    })
+
+    kept_reporters =
+      tx.keeps_rule("a fault is signed by the engineer or lead who changes it", by_staff)
+    proved require kept_reporters
+
+    // A report touches no job and no service, so it can't carry another change past this rule.
+    only_reports = faults.all_old_rows(before.faults, _ => false)
+      and jobs.all_changes(before.jobs, (_, _, _) => false)
+      and same_network
+    kept_up = tx.keeps_rule(
+      "only the report of a fault takes a service down",
+      only_reports or has_no_new_outage(before, after),
+    )
+    proved require kept_up
+
     kept_log = tx.keeps_rule("the log is never rewritten", log.all_old_rows(before.log, _ => false))
     proved require kept_log
 
@@ -176,6 +242,10 @@ pub State is saved_state.Stored {
       and links.all_changes(
         before.links,
         (id, was, now) => is_logged(before, after, link_deed(was, now), :link(id)),
+      )
+      and faults.all_changes(
+        before.faults,
+        (id, was, _) => is_logged(before, after, fault_deed(was), :fault(id)),
       )
     kept_logging = tx.keeps_rule("every change is logged", all_logged)
     proved require kept_logging
@@ -207,11 +277,11 @@ pub State is saved_state.Stored {
     proved require kept_revisions
 
     if not tx.skips_proof {
-      // No mutation leaves it to the guards below to stop an outage, or the loss of a link.
-      proved require if before.keeps_every_service_up([]) { after.keeps_every_service_up([]) }
+      // No mutation leaves it to the guard below to stop the loss of a link.
       proved require if before.lists_every_link_in_use() { after.lists_every_link_in_use() }
 
       // These are only proved, and aren't checked as it runs.
+      proved require after.lengthens_no_outage(before)
       proved require after.adds_no_false_spare(before)
       proved require after.logs_right_names(before)
       proved require after.logs_past_services(before)
@@ -221,8 +291,16 @@ pub State is saved_state.Stored {
   // A new release also tests these on the rows that it starts with.
   fn invariants(before: State, after: State, edit checks: saved_state.Checks) {
     checks.guard_rule("every link that's in use is on the list", keeps_links_listed(before, after))
-    checks.guard_rule("every service has a working path", after.is_every_service_up())
   }
+}
+
+fn has_no_new_outage(before: State, after: State) -> Bool {
+  claim result == after.adds_no_outage(before)
+
+  down_now = after.current_network().outages()
+  if down_now.size == 0 { return true }
+  down_before = before.current_network().outages()
+  down_now.all((id, _) => down_before.has(id))
 }
 
 fn has_legible_names(before: State, after: State) -> Bool {
@@ -241,7 +319,7 @@ fn keeps_links_listed(before: State, after: State) -> Bool {
   // This never refuses a fair change.
   claim if after.lists_every_link_in_use() { result }
 
-  State { links, services, jobs, .. } = after
+  State { links, services, jobs, faults, .. } = after
 
   links_exist = services.all_new_values(
     before.services,
@@ -251,6 +329,10 @@ fn keeps_links_listed(before: State, after: State) -> Bool {
     and jobs.all_changes(before.jobs, (_, _, now) => {
       job = now else return true
       job.stage is :finished | :canceled or after.has_links(job.work.links)
+    })
+    and faults.all_changes(before.faults, (_, _, now) => {
+      saved = now else return true
+      saved.cleared is not none or after.has_links(saved.fault.links)
     })
 
   links_stay = links.all_changes(
@@ -285,6 +367,12 @@ fn may_take_step(actor: Actor, was: SavedJob?, now: SavedJob?) -> Bool {
     and (old_job.engineer_id == actor.id or actor.rank >= Role.lead.rank)
 }
 
+fn is_report_or_clearing(was: SavedFault?, now: SavedFault?) -> Bool {
+  new_fault = now else return false
+  old_fault = was else return new_fault.cleared is none
+  new_fault.cleared is not none and old_fault == SavedFault { ..new_fault, cleared: none }
+}
+
 // Whether the log has a new line that says this.
 fn is_logged(before: State, after: State, deed: Deed, subject: Subject) -> Bool {
   not after.log.all_changes(
@@ -298,6 +386,7 @@ fn has_changed(before: State, after: State, subject: Subject) -> Bool {
     :job(number) => before.jobs.get(number) != after.jobs.get(number)
     :service(id) => before.services.get(id) != after.services.get(id)
     :link(id) => before.links.get(id) != after.links.get(id)
+    :fault(number) => before.faults.get(number) != after.faults.get(number)
   }
 }
 
@@ -319,4 +408,8 @@ fn service_deed(was: SavedService?, now: SavedService?) -> Deed {
 
 fn link_deed(was: SavedLink?, now: SavedLink?) -> Deed {
   if was is none { :added } else if now?.is_removed == false { :edited } else { :removed }
+}
+
+fn fault_deed(was: SavedFault?) -> Deed {
+  if was is none { :reported } else { :cleared }
 }

@@ -12,9 +12,9 @@ import server/backend { User }
 import server/members
 import server/saved_state { Tx }
 import server/store
-import ../share/network { Link, Network, Service, Work }
+import ../share/network { Cause, Fault, Link, Network, Service, Work }
 import ../share/risks
-import ../share/wording { job_code }
+import ../share/wording { fault_code, job_code }
 import ./roles { Role }
 
 // A form shows the message that follows each `where`.
@@ -50,7 +50,7 @@ fn is_legible(name: Str) -> Bool {
   not name_key(name).is_empty()
 }
 
-// A removed link keeps its row, so that old jobs can still show its name.
+// A removed link keeps its row, so that old jobs and faults can still show its name.
 pub data SavedLink { link: Link, is_removed: Bool = false }
 
 pub data LinkIndexes { name: store.Index<Text> }
@@ -85,14 +85,36 @@ pub JobIndexes is store.Indexes<Int, SavedJob> {
   }
 }
 
-pub type Deed = added | edited | removed | canceled | started | took_over | finished
-pub type Subject = job(number: Int) | service(id: Text) | link(id: Text)
+pub data Signature { user_id: Text, at: Moment }
+
+// A fault is open until it's cleared.
+pub data SavedFault { fault: Fault, reported: Signature, cleared: Signature? = none }
+
+pub data FaultIndexes { is_open: store.Index<Bool> }
+
+pub FaultIndexes is store.Indexes<Int, SavedFault> {
+  fn add_keys(edit self, _number: Int, saved: SavedFault) { @is_open.add(saved.cleared is none) }
+}
+
+pub type Deed =
+  | added
+  | edited
+  | removed
+  | canceled
+  | started
+  | took_over
+  | finished
+  | reported
+  | cleared
+
+pub type Subject = job(number: Int) | service(id: Text) | link(id: Text) | fault(number: Int)
 
 fn Subject.key(self) -> Text {
   match self {
     :job(number) => "job {number}"
     :service(id) => "service {id}"
     :link(id) => "link {id}"
+    :fault(number) => "fault {number}"
   }
 }
 
@@ -128,6 +150,7 @@ pub type State {
   services: store.Table<Text, SavedService, store.InMemory, ServiceIndexes> = store.Table(),
   jobs: store.Table<Int, SavedJob, store.InMemory, JobIndexes> = store.Table(),
   log: store.Table<Text, SavedEntry, store.InMemory, LogIndexes> = store.Table(),
+  faults: store.Table<Int, SavedFault, store.InMemory, FaultIndexes> = store.Table(),
 }
 
 pub State is store.Tables

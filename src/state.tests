@@ -1,6 +1,6 @@
 // These tests break each rule in rules.stet on purpose. The mutations never do, so nothing else
 // would notice if a rule were weakened or removed.
-import ../share/network { service_with, work_on }
+import ../share/network { fault_on, service_with, work_on }
 
 fn bank(paths: [Str]) -> SavedService { SavedService { service: service_with("Bank", paths) } }
 
@@ -10,23 +10,31 @@ fn job(links: Str, stage: Stage, engineer_id: Str = "ann") -> SavedJob {
   SavedJob { work: work_on(links), stage, engineer_id, since: Moment.epoch() }
 }
 
+fn signed(user_id: Str) -> Signature { Signature { user_id, at: Moment.epoch() } }
+
+fn fault(links: Str, reporter: Str = "ann", cleared: Signature? = none) -> SavedFault {
+  SavedFault { fault: fault_on(links), reported: signed(reporter), cleared }
+}
+
 fn entry(subject: Subject, deed: Deed = :edited, user_id: Str = "lee") -> SavedEntry {
   SavedEntry { at: Moment.epoch(), user_id, deed, subject, name: "", person: "Old {user_id}" }
 }
 
 // The bank's paths are a and b. Ann is running a job on a, has one waiting on b, and has finished
-// one.
+// one. She has reported a fault on x, and one on y that Bo has cleared.
 fn sample_state() -> State {
   var sample = State {}
   sample.names.insert("cy", "Cy")
   for id in ["ann", "bo", "lee"] { sample.names.insert(id, "Old {id}") }
   for id in ["di", "dee"] { sample.names.insert(id, "Di") }  // An earlier release allowed this.
   sample.names.insert("ed", "Ed\u{2800}")                    // And this.
-  for id in ["a", "b", "c"] { sample.links.insert(id, link(id)) }
+  for id in ["a", "b", "c", "x", "y"] { sample.links.insert(id, link(id)) }
   sample.services.insert("bank", bank(["a", "b"]))
   sample.jobs.insert(1, job("a", :running))
   sample.jobs.insert(2, job("b", :waiting))
   sample.jobs.insert(3, job("c", :finished))
+  sample.faults.insert(1, fault("x"))
+  sample.faults.insert(2, fault("y", cleared: signed("bo")))
   sample.log.insert("first", entry(:job(1)))
   sample
 }
@@ -44,8 +52,8 @@ fn broken_rule(user_id: Str, role: Role, logs: Bool = true, make_edit: fn(edit S
 // Logs each row that differs as every kind of deed, so that the right one is among them.
 fn log_changes(before: State, edit db: State, user_id: Str) {
   var subjects: List<Subject> = [:service("bank")]
-  for id in ["a", "b", "c", "d"] { subjects.push(:link(id)) }
-  for number in 1..=4 { subjects.push(:job(number)) }
+  for id in ["a", "b", "c", "d", "x", "y"] { subjects.push(:link(id)) }
+  for number in 1..=4 { subjects += [:job(number), :fault(number)] }
   for subject in subjects.filter(it => has_changed(before, db, it)) {
     for deed in Deed.all {
       db.log.insert("{deed.name} {subject.key()}", entry(subject, deed, user_id))
@@ -89,6 +97,9 @@ test "every link that's in use is on the list" {
   expect broken_rule("lee", :lead, db => db.links.put("b", removed)) == rule
   expect broken_rule("lee", :lead, db => db.services.put("bank", bank(["b", "z"]))) == rule
   expect broken_rule("ann", :engineer, db => db.jobs.put(4, job("z", :waiting))) == rule
+  expect broken_rule("lee", :lead, db => db.links.put("y", removed)) == ""
+  expect broken_rule("lee", :lead, db => db.links.put("x", removed)) == rule
+  expect broken_rule("ann", :engineer, db => db.faults.put(3, fault("z"))) == rule
 
   // With the bank gone, only a running job has a, and only a waiting one has b.
   id = each("a", "b")
@@ -104,10 +115,39 @@ test "the store itself refuses a second link or service with the same name" {
   expect sample.services.has_conflict("other", bank(["c"]))
 }
 
-test "every service has a working path" {
-  rule = "every service has a working path"
+test "only the report of a fault takes a service down" {
+  rule = "only the report of a fault takes a service down"
+  expect broken_rule("ann", :engineer, db => db.faults.put(3, fault("b"))) == ""
   expect broken_rule("ann", :engineer, db => db.jobs.put(2, job("b", :running))) == rule
   expect broken_rule("lee", :lead, db => db.services.put("bank", bank(["ab"]))) == rule
+  expect broken_rule("lee", :lead, db => db.services.put("bank", bank(["x"]))) == rule
+  expect broken_rule("ann", :engineer, db => {
+    db.faults.put(3, fault("c"))
+    db.jobs.put(2, job("b", :running))
+  }) == rule
+}
+
+test "a fault is reported and then cleared, and never edited" {
+  (rule, ann) = ("a fault is reported and then cleared, and never edited", signed("ann"))
+  expect broken_rule("ann", :lead, db => db.faults.put(1, fault("x", cleared: ann))) == ""
+  (number, row) = each(
+    (1, fault("c")),
+    (1, fault("c", cleared: ann)),
+    (1, fault("x", "bo", cleared: ann)),
+    (2, fault("y")),
+    (2, fault("y", cleared: ann)),
+    (3, fault("c", cleared: ann)),
+  )
+  expect broken_rule("ann", :lead, db => db.faults.put(number, row)) == rule
+  expect broken_rule("ann", :lead, db => db.faults.remove(min(number, 2))) == rule
+}
+
+test "a fault is signed by the engineer or lead who changes it" {
+  rule = "a fault is signed by the engineer or lead who changes it"
+  (number, row) = each((3, fault("c", "bo")), (1, fault("x", cleared: signed("bo"))))
+  expect broken_rule("bo", :engineer, db => db.faults.put(number, row)) == ""
+  expect broken_rule("bo", :observer, db => db.faults.put(number, row)) == rule
+  expect broken_rule("ann", :lead, db => db.faults.put(number, row)) == rule
 }
 
 test "a job only goes forward, and is fixed once it starts" {
@@ -142,10 +182,11 @@ test "every change is logged" {
   expect broken_rule("lee", :lead, logs: false, db => db.jobs.put(1, job("a", :finished))) == rule
   expect broken_rule("lee", :lead, logs: false, db => db.services.remove("bank")) == rule
   expect broken_rule("lee", :lead, logs: false, db => db.links.put("d", link("d"))) == rule
+  expect broken_rule("ann", :lead, logs: false, db => db.faults.put(3, fault("c"))) == rule
 }
 
 test "only what has changed is logged" {
-  subject: Subject = each(:job(1), :job(9), :service("bank"), :link("a"))
+  subject: Subject = each(:job(1), :job(9), :service("bank"), :link("a"), :fault(1))
   expect broken_rule("lee", :lead, db => {
     db.links.put("d", link("d"))
     db.log.insert("second", entry(subject))
@@ -175,6 +216,9 @@ test "a change is logged as what it was" {
   expect allowed_deeds(:service("bank"), db => db.services.remove("bank")) == [:removed]
   expect allowed_deeds(:link("d"), db => db.links.put("d", link("d"))) == [:added]
   expect allowed_deeds(:link("c"), db => db.links.put("c", link("e"))) == [:edited]
+  expect allowed_deeds(:fault(3), db => db.faults.put(3, fault("c", "lee"))) == [:reported]
+  expect allowed_deeds(:fault(1), db => db.faults.put(1, fault("x", cleared: signed("lee"))))
+    == [:cleared]
 }
 
 test "a new line of the log says who made it, and when" {

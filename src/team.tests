@@ -1,9 +1,10 @@
 // What the scenes start from: a lead, two engineers, and links that are called A to F.
 import calls { Seen }
 import server/scenarios { TestClient }
-import ../share/network { letters, Link, Network, Path, Service, Work }
+import ../share/network { Fault, letters, Link, Network, Path, Service, Work }
 import ./account { signed_in }
 import ./board { Job }
+import ./faults
 import ./jobs
 import ./links
 import ./people { invited }
@@ -66,3 +67,13 @@ pub fn Team.seen(self, number: Int) -> Seen<Job> {
 pub fn Team.start(self, number: Int) { @ann.send(Server.jobs.start(@seen(number))) }
 
 pub fn Team.finish(self, number: Int) { @ann.send(Server.jobs.finish(@seen(number))) }
+
+// A fault's title is "Break in AB" and so on.
+pub fn Team.fault(self, names: Str) -> Fault {
+  Fault { title: "Break in {names}", links: @ids(names) }
+}
+
+// Bo reports a fault, and this returns its number.
+pub fn Team.report(self, names: Str) -> Int { @bo.send(Server.faults.report(@fault(names))) }
+
+pub fn Team.clear(self, number: Int) { @bo.send(Server.faults.clear(number)) }

@@ -7,7 +7,8 @@
   border-inline-start: 3px solid var(--border);
 }
 .entries .deed-started { border-color: var(--primary) }
-.entries .deed-finished { border-color: var(--up) }
+.entries .deed-reported { border-color: var(--down) }
+.entries :is(.deed-finished, .deed-cleared) { border-color: var(--up) }
 .entries time { flex: 0 0 11rem; font-variant-numeric: tabular-nums }
 .entries p { flex: 1 1 16rem; margin: 0 }
 

@@ -1,6 +1,6 @@
 // Who did what, and when.
 import locale
-import ../../share/wording { job_code }
+import ../../share/wording { fault_code, job_code }
 import ../../src/history { Entry }
 import ../../src/state { Deed, PastService }
 import ./layout { Shell }
@@ -11,7 +11,7 @@ view LogScreen(before: Text? = none) at "/log" in Shell {
   <title>"Log"</title>
   <header>
     <hgroup>
-      <h1>"Log"</h1><p>"Every change to a job, a service or a link, newest first."</p>
+      <h1>"Log"</h1><p>"Every change to a job, a fault, a service or a link, newest first."</p>
     </hgroup>
   </header>
   if @page.entries.is_empty() { <p class="empty">"Nothing has happened yet."</p> }
@@ -34,6 +34,7 @@ pub view Entries(entries: [Entry]) {
             :job(number) => <a href="/jobs/{number}">"{job_code(number)} {entry.name}"</a>
             :service(_) => "the service {entry.name}"
             :link(_) => "the link {entry.name}"
+            :fault(number) => "{fault_code(number)} {entry.name}"
           }
         </p>
         if entry.was is some(service) { <FoldedService service={service}/> }
