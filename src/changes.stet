@@ -46,11 +46,7 @@ pub fn State.save_service(edit self, edit tx: Tx, id: Str, service: Service) {
   }
 
   for path in service.paths { @check_links(path.links) }
-  if service.health(@current_network().down_links()) is :cut_off {
-    fail calls.invalid(
-      "Running jobs have every one of those paths down. Add another path, or wait for a job to finish."
-    )
-  }
+  @check_adds_no_outage(id, service)
 
   deed: Deed = if @services.has(id) { :edited } else { :added }
   @add_to_log(edit tx, deed, :service(id), service.name)
@@ -126,6 +122,28 @@ fn State.check_can_take(self, number: Int, links: [Text]) {
 
   reasons = wording.describe_risks(network, at_risk.values())
   fail calls.invalid("{job_code(number)} can't start. {reasons}")
+}
+
+// A lead may edit a service that's down, even if it stays down.
+fn State.check_adds_no_outage(self, id: Str, service: Service) {
+  spec has_a_path = any path in service.paths { every link in path.links { not @is_down(link) } }
+  claim succeeds == (has_a_path or @has_outage(id))
+
+  network = @current_network()
+  down = network.down_links()
+  if not service.is_down(down) { return }
+  if network.services.get(id) is some(was) and was.is_down(down) { return }
+
+  causes = network.causes_on(service.paths.flat_map(path => path.links))
+  if causes.all(cause => cause is :job(_)) {
+    fail calls.invalid(
+      "Running jobs have every one of those paths down. Add another path, or wait for a job to finish."
+    )
+  }
+
+  fail calls.invalid(
+    "Every one of those paths is down, for {wording.codes(causes)}. Add another path, or wait for one to come back."
+  )
 }
 
 fn State.check_links(self, ids: [Text]) {

@@ -2,9 +2,10 @@
 // changes are made. The server's has to equal it after every step, so no line can change later.
 import calls { Edit, Seen }
 import server/scenarios { TestClient, kill }
-import ../share/network { Link, Network, Service, Work }
+import ../share/network { Fault, Link, Network, Service, Work }
 import ./account
 import ./board { Board }
+import ./faults
 import ./history { Entry }
 import ./jobs
 import ./links
@@ -34,6 +35,8 @@ type Step =
   | add_job(Word)
   | retitle_job(Word)
   | advance_job
+  | report(Word)
+  | clear
   | crash
 
 type Steps = List<Step> where it.size <= 24
@@ -114,6 +117,15 @@ fn take_step(team: Team, shown: Board, step: Step) -> Line? {
       if job.stage is :waiting { team.start(job.number) } else { team.finish(job.number) }
       line_by(ann, job.work.title)
     }
+    :report(word) => {
+      _ = ann.send(Server.faults.report(Fault { ..team.fault("E"), title: word.name }))
+      line_by(ann, word.name)
+    }
+    :clear => {
+      number = try network.faults.keys().first()
+      lead.send(Server.faults.clear(number))
+      line_by(lead, network.title_of(:fault(number)))
+    }
     :crash => {
       kill()
       scenarios.start([])
@@ -124,18 +136,21 @@ fn take_step(team: Team, shown: Board, step: Step) -> Line? {
 
 // Oldest first. No run is long enough to fill a page.
 fn read_log(team: Team) -> List<Line> {
-  team.bo.send(Server.history.log(none)).entries.reversed().map(entry => Line(entry))
+  page = team.bo.send(Server.history.log(none))
+  expect page.next is none
+  page.entries.reversed().map(entry => Line(entry))
 }
 
 // Each run has these around its own steps, so that even a short one has lines that could go wrong.
 const opening: List<Step> = [
-  :save_service(:red, :green, :long), :add_job(:red), :advance_job, :add_job(:red),
+  :save_service(:red, :green, :long), :add_job(:red), :advance_job, :add_job(:red), :report(:blue),
 ]
 
 const closing: List<Step> = [
   :rename(:ann, :red),
   :rename(:lead, :green),
   :retitle_job(:green),
+  :clear,
   :save_service(:blue, :red, :long),
   :edit_link(:c, :blue, :green),
   :remove_service,

@@ -34,16 +34,38 @@ type Person = ann | bo | lead
 type Verb = start | finish | take_over | cancel | update(Links)
 type Pick = Int where 0 <= it <= 5
 
-type Step = add(Person, Links) | act(Person, Verb, Pick) | reroute(Routes) | remove_c | crash
+type Step =
+  | add(Person, Links)
+  | act(Person, Verb, Pick)
+  | report(Links)
+  | clear(Pick)
+  | reroute(Routes)
+  | remove_c
+  | crash
+
 type Steps = List<Step> where it.size <= 24
 
 data ModelJob { links: Text, stage: Stage, engineer: Person }
 
-data Model { paths: Text, jobs: List<ModelJob> = [], has_c: Bool = true }
+data ModelFault { links: Text, is_open: Bool = true }
+
+data Model {
+  paths: Text,
+  jobs: List<ModelJob> = [],
+  faults: List<ModelFault> = [],
+  has_c: Bool = true,
+}
+
+fn Model.is_faulty(self, link: Str) -> Bool {
+  @faults.any(fault => fault.is_open and fault.links.contains(link))
+}
 
 fn Model.down(self) -> Text {
   letters("ABC")
-    .filter(link => @jobs.any(job => job.stage is :running and job.links.contains(link)))
+    .filter(
+      link => @is_faulty(link)
+        or @jobs.any(job => job.stage is :running and job.links.contains(link))
+    )
     .join("")
 }
 
@@ -54,6 +76,13 @@ fn has_a_path(paths: Str, down: Str) -> Bool {
 fn has_false_spare(paths: Str) -> Bool {
   routes = paths.words().list()
   routes.any(path => routes.count(other => letters(other).all(link => path.contains(link))) > 1)
+}
+
+fn Model.is_up(self) -> Bool { has_a_path(@paths, @down()) }
+
+fn Model.blocks(self, links: Str) -> Bool {
+  not has_a_path(@paths, @down() + links)
+    and letters(links).any(link => @paths.contains(link) and not @is_faulty(link))
 }
 
 fn Model.lists(self, names: Str) -> Bool { @has_c or not names.contains("C") }
@@ -69,14 +98,24 @@ fn Model.follow(edit self, step: Step) -> Bool {
       at = pick % @jobs.size
       @jobs[at] = @job_after(person, verb, @jobs[at]) else return false
     }
+    :report(chosen) => {
+      if not @lists(chosen.names) { return false }
+      @faults.push(ModelFault { links: chosen.names })
+    }
+    :clear(pick) => {
+      at = pick % (@faults.size + 1)
+      if at == @faults.size or not @faults[at].is_open { return false }
+      @faults[at].is_open = false
+    }
     :reroute(routes) => {
-      if not @lists(routes.paths) or not has_a_path(routes.paths, @down()) { return false }
+      if not @lists(routes.paths) { return false }
+      if @is_up() and not has_a_path(routes.paths, @down()) { return false }
       if has_false_spare(routes.paths) { return false }
       @paths = routes.paths
     }
     :remove_c => {
       is_needed = @jobs.any(job => job.stage is :waiting | :running and job.links.contains("C"))
-      if is_needed or @paths.contains("C") or not @has_c { return false }
+      if is_needed or @is_faulty("C") or @paths.contains("C") or not @has_c { return false }
       @has_c = false
     }
     :crash => {}
@@ -88,7 +127,7 @@ fn Model.follow(edit self, step: Step) -> Bool {
 fn Model.job_after(self, person: Person, verb: Verb, job: ModelJob) -> ModelJob? {
   is_in_charge = person == job.engineer or person is :lead
   match (verb, job.stage) {
-    (:start, :waiting) if has_a_path(@paths, @down() + job.links) => ModelJob {
+    (:start, :waiting) if not @blocks(job.links) => ModelJob {
       ..job,
       stage: :running,
       engineer: person,
@@ -125,6 +164,8 @@ fn send(team: Team, bank_id: Str, model: Model, step: Step) {
           client.send(Server.jobs.update(job.number, Edit.of(job.work, team.work(chosen.names))))
       }
     }
+    :report(chosen) => expect team.report(chosen.names) == model.faults.size + 1
+    :clear(pick) => team.clear(pick % (model.faults.size + 1) + 1)
     :reroute(routes) => {
       was = team.service("Bank", model.paths.words().list())
       now = team.service("Bank", routes.paths.words().list())
@@ -163,22 +204,28 @@ fn compare_boards(team: Team, model: Model) {
 
   expect shown == open
   expect team.down() == model.down()
+  expect (current.network.outages().size == 0) == model.is_up()
+  for i, fault in model.faults { expect current.network.faults.has(i + 1) == fault.is_open }
   expect current.network.links.has(team.ids("C")[0]) == model.has_c
 }
 
 // Each run begins with these, so that even a short one has jobs that get in each other's way.
+// The outage takes the service down.
 const opening: List<Step> = [:add(:ann, :a), :add(:bo, :b), :add(:ann, :ab), :act(:bo, :start, 0)]
+const outage: List<Step> = [:report(:b)]
 
-test "the server agrees with a plain model" (steps: Steps) with scenarios {
+test "the server agrees with a plain model" (steps: Steps, has_outage: Bool) with scenarios {
   set_time_limit(5m)
   play(() => {
     team = Team()
     bank_id = team.add_service("Bank", ["A", "B"])
     var model = Model { paths: "A B" }
-    for step in opening + steps {
+    for step in opening + (if has_outage { outage } else { [] }) + steps {
+      was_up = model.is_up()
       accepted = is_accepted(team, bank_id, model, step)
       expect accepted == model.follow(step)
       compare_boards(team, model)
+      if was_up and step is not :report(_) { expect team.network().outages().size == 0 }
     }
   })
 }

@@ -1,6 +1,7 @@
 import server/scenarios
-import ../share/network { letters, Link, Path, Paths }
+import ../share/network { Fault, letters, Link, Path, Paths }
 import ./example { quiet_night }
+import ./faults
 import ./history
 import ./main { play }
 import ./team { Team }
@@ -25,6 +26,44 @@ test "a lead changes and removes a service, but not from a screen that's out of 
 
     team.lead.send(Server.services.remove(id, Seen.of(second)))
     expect team.network().services.size == 0
+  })
+}
+
+test "a service that's down can be edited, but no other is saved with no path up" {
+  play(() => {
+    team = quiet_night()
+    _ = team.ann.send(Server.faults.report(Fault { title: "Gale", links: ["YRK-SCA"] }))
+    (id, radio) = team.find_service("Harbor radio")
+    noted = Service { ..radio, note: "Crew is on its way" }
+    expect team.lead.send(Server.services.update(id, Edit.of(radio, noted))) == noted
+
+    message =
+      "Every one of those paths is down, for F-1. Add another path, or wait for one to come back."
+    expect team.lead.send(Server.services.add(Service { ..radio, name: "Lifeboat" })) fails e
+      and e.message == message
+    (mersey_id, mersey) = team.find_service("Mersey Studios")
+    rerouting = Edit.of(mersey, Service { ..mersey, paths: radio.paths })
+    expect team.lead.send(Server.services.update(mersey_id, rerouting)) fails e
+      and e.message == message
+
+    coast = Path { id: 2, name: "Coast", links: ["YRK-HUL"] }
+    spared = Service { ..noted, paths: radio.paths + [coast] }
+    _ = team.lead.send(Server.services.update(id, Edit.of(noted, spared)))
+    expect team.find_service("Harbor radio").1.health(team.network().down_links()) == :last_path
+
+    // Now that it's up, it can't be put back as it was.
+    expect team.lead.send(Server.services.update(id, Edit.of(spared, noted))) fails e
+      and e.message == message
+  })
+}
+
+test "a service that jobs and faults would have down is refused, and the message names both" {
+  play(() => {
+    team = Team()
+    team.start(team.add_job("A"))
+    _ = (team.report("B"), team.report("C"))
+    expect team.add_service("Bank", ["A", "B"]) fails e
+      and e.message.starts_with("Every one of those paths is down, for J-1 and F-1.")
   })
 }
 
