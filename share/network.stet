@@ -138,6 +138,46 @@ pub fn Network.outages(self) -> Map<Text, Service> {
   found
 }
 
+fn Network.down_without(self, ending: Cause) -> Set<Text> {
+  claim every link: Text { result.has(link) == @is_down_without(ending, link) }
+
+  var down = Set<Text>()
+  for number, work in @running {
+    if ending == :job(number) { continue }
+    for link in work.links { down.add(link) }
+  }
+
+  for number, fault in @faults {
+    if ending == :fault(number) { continue }
+    for link in fault.links { down.add(link) }
+  }
+
+  down
+}
+
+// The names of the services that are down, and would be up if just this job or fault ended.
+pub fn Network.brought_back_by(self, ending: Cause) -> List<Text> {
+  claim every name: Text {
+    result.has(name) == (any _, service in @services {
+      service.name == name
+        and (every path in service.paths {
+          any link in path.links { @is_down(link) }
+        })
+        and any path in service.paths {
+          every link in path.links { not @is_down_without(ending, link) }
+        }
+    })
+  }
+
+  (down_now, down_then) = (@down_links(), @down_without(ending))
+  var names = List<Text>()
+  for _, service in @services {
+    if service.is_down(down_now) and not service.is_down(down_then) { names.push(service.name) }
+  }
+
+  names.sorted()
+}
+
 // A form that has been open for a while may still hold a link that has gone.
 pub fn Network.link_name(self, id: Str) -> Text { @links.get(id)?.name else "(removed link)" }
 

@@ -34,6 +34,18 @@ test "a job and a fault with the same number each keep a link down for the other
   expect network.handback(:fault(1), letters("bc")) == Handback { freed: ["c"], held: ["b"] }
 }
 
+test "only a cause that has a path down by itself would bring a service back" {
+  var network = Network {}
+  network.services["bank"] = service_with("Bank", ["ab", "cd"])
+  network.services["zoo"] = service_with("Zoo", ["c", "z"])
+  network.running[1] = work_on("a")
+  network.faults[1] = fault_on("b")
+  network.faults[2] = fault_on("cd")
+  expect network.outages().keys() == ["bank"]
+  expect network.brought_back_by(:fault(2)) == ["Bank"]
+  expect network.brought_back_by(each(:job(1), :job(2), :fault(1))) == []
+}
+
 fn health_of(paths: [Str], down: Str) -> Health {
   service_with("Bank", paths).health(Set.of(letters(down)))
 }

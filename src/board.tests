@@ -15,7 +15,7 @@ pub fn lanes(tab: BrowserTab) -> List<Text> {
   ["running", "ready", "blocked"].map(lane => tab.texts(css("#{lane} h3 span")).join(" "))
 }
 
-fn press(tab: BrowserTab, verb: Str, code: Str) {
+pub fn press(tab: BrowserTab, verb: Str, code: Str) {
   tab.click("{verb} {code}")
   tab.click("{verb} job")
 }

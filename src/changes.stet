@@ -126,7 +126,10 @@ fn State.check_can_take(self, number: Int, links: [Text]) {
 
 // A lead may edit a service that's down, even if it stays down.
 fn State.check_adds_no_outage(self, id: Str, service: Service) {
-  spec has_a_path = any path in service.paths { every link in path.links { not @is_down(link) } }
+  spec has_a_path = any path in service.paths {
+    every link in path.links { not @is_down(link) }
+  }
+
   claim succeeds == (has_a_path or @has_outage(id))
 
   network = @current_network()

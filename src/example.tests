@@ -1,5 +1,7 @@
-import server/scenarios
+import server/scenarios { TestClient }
+import ../share/network { Fault }
 import ./account { signed_in }
+import ./faults
 import ./main { play }
 import ./people { invited }
 import ./team { Team }
@@ -25,6 +27,11 @@ pub fn busy_night() -> Team {
   team.start(1)
   team.start(3)
   team
+}
+
+// Reports a fault on the example's links.
+pub fn report(client: TestClient, links: List<Text>, title: Str = "Cut") {
+  _ = client.send(Server.faults.report(Fault { title, links }))
 }
 
 test "only a lead can load the example, and only into a new board" {

@@ -15,3 +15,9 @@
 .nothing { margin: 0; padding: 1.5rem 0.5rem; text-align: center }
 .alert { max-width: none }
 .alert a { color: inherit }
+
+/* An outage is solid red, where a last path is only a tint of amber. */
+#outages { display: grid; gap: 0.625rem; padding: 0.75rem 0.625rem 0.625rem; border: 0; border-radius: 0.75rem; background: #b91c1c }
+#outages > * { margin: 0 }
+#outages h2 { display: flex; align-items: center; gap: 0.5rem; margin: 0 0.375rem; color: white; font-size: 1.25rem }
+#outages .tiles { gap: 0.625rem }

@@ -1,4 +1,5 @@
-// The first screen: what's running, what can start, what can't, and which services are exposed.
+// The first screen: what's down, what's running, what can start, what can't, and which services are
+// exposed.
 import icons { Icon }
 import ../../share/network { Health, Network }
 import ../../share/risks { Risk }
@@ -13,7 +14,7 @@ import ./layout { Shell }
 import ./service_card { ListedService, ServiceCard, worst_first }
 
 table Lane | title: Str      | when_empty: Str {
-  running  | "Running"       | "No job is running, so every link is up."
+  running  | "Running"       | "No job is running."
   ready    | "Can start now" | "No job is ready to start."
   blocked  | "Blocked"       | "Nothing is blocked."
 }
@@ -69,6 +70,7 @@ view BoardScreen() at "/" in Shell {
   if @current.is_blank {
     <Welcome is_lead={@me.role is :lead}/>
   } else {
+    <Outages network={@network}/>
     if not @on_last_path.is_empty() {
       names = @on_last_path.map(it => Text(it.service.name))
       <p class="alert warning" role="status">
@@ -103,10 +105,35 @@ fn summary(network: Network) -> Text {
   "{up} of {all_services} up · {down.size} of {all_links} down"
 }
 
+view Outages(network: Network) {
+  live down = services_with(network, :cut_off)
+
+  if @down.is_empty() { return }
+
+  <section id="outages" aria-label="Services that are down">
+    <div role="alert">
+      <h2>
+        <Icon name={icons.octagon_alert}/>
+        "{@down.size.with_noun("service is", "services are")} down"
+      </h2>
+    </div>
+    <div class="tiles">
+      for listed in @down {
+        <ServiceCard network={network} service={listed.service}/>
+      }
+    </div>
+  </section>
+}
+
 view LaneOfJobs(network: Network, lane: Lane, jobs: [PlacedJob], on.ask: Question) {
   <section class="lane" id={lane.name} aria-label={lane.title}>
     <h2>"{lane.title} " <span class="muted">"{jobs.size}"</span></h2>
-    if jobs.is_empty() { <p class="muted nothing">{lane.when_empty}</p> }
+    if jobs.is_empty() {
+      is_all_up = lane is :running and network.faults.size == 0
+      <p class="muted nothing">
+        if is_all_up { "No job is running, so every link is up." } else { {lane.when_empty} }
+      </p>
+    }
     for placed in jobs key placed.listed.job.number {
       <JobCard
         network={network}

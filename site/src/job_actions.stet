@@ -3,12 +3,12 @@ import calls { Seen }
 import icons { Icon }
 import widgets/dialog
 import widgets/toasts
-import ../../share/network { Handback, Network }
+import ../../share/network { Network }
 import ../../share/risks
-import ../../share/wording { job_code, listed }
+import ../../share/wording { job_code }
 import ../../src/board { Job, ListedJob }
 import ../../src/jobs
-import ./verdict { Verdict }
+import ./verdict { describe_return, names_of, Verdict }
 
 pub table Step | verb: Str   | accept: Str    | outcome: Str {
   start        | "Start"     | "Start job"    | "has started. You can take its links down."
@@ -65,7 +65,9 @@ pub view JobDialog(network: Network, question: Question, on.close) {
           <p>"This takes down {names_of(network, @links)}."</p>
           <Verdict network={network} links={@links} at_risk={@at_risk}/>
         }
-        :finish => <p>"Only finish once the work is done. {describe_return(network, @job)}"</p>
+        :finish => <p>
+          "Only finish once the work is done. {describe_return(network, :job(@job.number), @links)}"
+        </p>
         :take_over => <p>"You'll be running it in place of {question.engineer}."</p>
       }
       <footer>
@@ -86,17 +88,4 @@ fn send(question: Question) {
   }
 
   toasts.show("{job_code(question.job.number)} {question.step.outcome}", kind: :success)
-}
-
-fn names_of(network: Network, links: [Text]) -> Text {
-  listed(links.map(id => network.link_name(id)))
-}
-
-// Says which of a running job's links would come back up, and which other jobs would keep down.
-fn describe_return(network: Network, job: Job) -> Text {
-  Handback { freed, held } = network.handback(:job(job.number), job.work.links)
-  coming_up = "{names_of(network, freed)} will count as up again."
-  staying_down = "{names_of(network, held)} will stay down for other work."
-  if held.is_empty() { return coming_up }
-  if freed.is_empty() { staying_down } else { "{coming_up} {staying_down}" }
 }

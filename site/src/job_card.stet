@@ -6,7 +6,7 @@ import ../../share/wording { job_code }
 import ../../src/board { Job, ListedJob }
 import ../../src/state { Stage }
 import ./job_actions { JobButtons, Question }
-import ./verdict { Verdict }
+import ./verdict { BringsBack, Verdict }
 
 pub view JobCard(network: Network, listed: ListedJob, at_risk: Map<Text, Risk>, on.ask: Question) {
   live job = listed.job
@@ -21,7 +21,10 @@ pub view JobCard(network: Network, listed: ListedJob, at_risk: Map<Text, Risk>, 
     if @job.stage is :waiting {
       <Verdict network={network} links={@job.work.links} at_risk={at_risk}/>
     }
-    if @job.stage is :running { <Timing job={@job}/> }
+    if @job.stage is :running {
+      <Timing job={@job}/>
+      <BringsBack network={network} ending={:job(@job.number)}/>
+    }
     <div class="row">
       <p class="muted byline">{byline(listed)}</p>
       <JobButtons shown={listed} is_blocked={at_risk.size > 0} on.ask={on.ask(value)}/>

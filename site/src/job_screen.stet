@@ -12,7 +12,7 @@ import ./job_card { byline, LinkNames, StageBadge, Timing }
 import ./layout { Shell }
 import ./log_screen { Entries }
 import ./service_card { AffectedServices }
-import ./verdict { Verdict }
+import ./verdict { BringsBack, Verdict }
 
 view JobScreen(number: Int) at "/jobs/{number}" in Shell {
   live detail = await Server.history.job(number)
@@ -30,7 +30,10 @@ view JobScreen(number: Int) at "/jobs/{number}" in Shell {
       <h2>"Links it takes down"</h2>
       <LinkNames names={@detail.link_names}/>
       if not @job.work.notes.is_blank() { <p class="notes">{@job.work.notes}</p> }
-      if @job.stage is :running { <Timing job={@job}/> }
+      if @job.stage is :running {
+        <Timing job={@job}/>
+        <BringsBack network={@network} ending={:job(number)}/>
+      }
       if @job.stage is :waiting {
         <Verdict network={@network} links={@job.work.links} at_risk={@at_risk}/>
       }

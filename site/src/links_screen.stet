@@ -42,7 +42,9 @@ view LinksScreen() at "/links" in Shell {
 
   <title>"Links"</title>
   <header>
-    <hgroup><h1>"Links"</h1><p>"What paths are made of, and what jobs take down."</p></hgroup>
+    <hgroup>
+      <h1>"Links"</h1><p>"What paths are made of, and what jobs and faults take down."</p>
+    </hgroup>
   </header>
   if @me.role is :lead { <NewLinkForm/> }
   <DataTable table={@table} label="Links" empty="There are no links yet.">

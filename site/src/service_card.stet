@@ -27,9 +27,18 @@ pub view AffectedServices(network: Network, links: [Text], is_forecast: Bool) {
 }
 
 // With `planned`, this is a forecast: the service as it would be if those links went down too.
-pub view ServiceCard(network: Network, service: Service, planned: [Text] = [], children: view()) {
+// `is_proposed` is for paths that a lead has typed, of a service that's new or is up as it's saved.
+pub view ServiceCard(
+  network: Network,
+  service: Service,
+  planned: [Text] = [],
+  is_proposed: Bool = false,
+  children: view(),
+) {
   live down = network.down_with(planned)
   live health = service.health(@down)
+  live is_down_now =
+    @health is :cut_off and not is_proposed and service.is_down(network.down_links())
 
   <article class="card service" aria-label={service.name}>
     <header>
@@ -38,7 +47,11 @@ pub view ServiceCard(network: Network, service: Service, planned: [Text] = [], c
         if not service.note.is_blank() { <p>{service.note}</p> }
       </hgroup>
       <span class="badge {tone(@health)}">
-        {describe(@health, not planned.is_empty(), service.paths_up(@down), service.paths.size)}
+        if @is_down_now {
+          if planned.is_empty() { "Down" } else { "Already down" }
+        } else {
+          {describe(@health, not planned.is_empty(), service.paths_up(@down), service.paths.size)}
+        }
       </span>
       children()
     </header>

@@ -7,11 +7,11 @@ import router
 import widgets/combobox { MultiSelect, Option }
 import widgets/dialog
 import ../../share/network { Network, Path, Service }
-import ../../share/wording
 import ../../src/board
 import ../../src/services
 import ./layout { DraftButtons, Field, Shell }
 import ./service_card { ServiceCard }
+import ./verdict { names_of }
 
 view NewService() at "/services/new" in Shell {
   live current = await Server.board.current()
@@ -87,7 +87,11 @@ view ServiceEditor(network: Network, id: Text, service: Service) {
       <drafts.Autosave name="service"/>
       <DraftButtons accept="Save" on.cancel={router.push("/services")}/>
     </form>
-    <Preview network={network} typed={@draft.value()}/>
+    <Preview
+      network={network}
+      typed={@draft.value()}
+      is_down={service.is_down(network.down_links())}
+    />
   </div>
 }
 
@@ -163,15 +167,21 @@ fn as_options(network: Network, ids: [Text]) -> List<Option> {
   ids.map(id => Option { value: id, label: network.link_name(id) })
 }
 
-view Preview(network: Network, typed: Service?) {
+view Preview(network: Network, typed: Service?, is_down: Bool = false) {
   <aside class="stack">
     <h2>"Preview"</h2>
     if typed is some(service) {
-      <ServiceCard network={network} service={service}/>
-      vital = service.links_on_every_path().map(id => network.link_name(id))
-      if not vital.is_empty() {
+      <ServiceCard network={network} service={service} is_proposed={not is_down}/>
+      (vital, faulty) = (service.links_on_every_path(), network.faulty_links())
+      (whole, broken) = (vital.filter(id => not faulty.has(id)), vital.filter(id => faulty.has(id)))
+      if not whole.is_empty() {
         <p class="alert warning">
-          "There's no way round {wording.listed(vital)}, so no job there could start."
+          "There's no way round {names_of(network, whole)}, so no job there could start."
+        </p>
+      }
+      if not broken.is_empty() {
+        <p class="alert warning">
+          "There's no way round {names_of(network, broken)}, so a job there can only start while it has an open fault."
         </p>
       }
     } else {

@@ -1,6 +1,6 @@
-// What taking some links down would do, in words.
+// What taking some links down would do, or bringing them back, in words.
 import icons { Icon }
-import ../../share/network { Network }
+import ../../share/network { Cause, Handback, Network }
 import ../../share/risks { Risk }
 import ../../share/wording
 
@@ -68,4 +68,37 @@ view RiskNote(network: Network, risk: Risk) {
       }
     </div>
   </div>
+}
+
+pub view BringsBack(network: Network, ending: Cause) {
+  live names = network.brought_back_by(ending)
+
+  if @names.is_empty() { return }
+
+  <div class="verdict is-safe brings-back">
+    <Icon name={icons.shield_check}/>
+    <p>
+      if ending is :job(_) { "Finishing it brings back " } else { "Clearing it brings back " }
+      <b>{wording.listed(@names)}</b>
+      "."
+    </p>
+  </div>
+}
+
+// Says which of a running job's or an open fault's links would come back up, and what would keep
+// the rest down.
+pub fn describe_return(network: Network, ending: Cause, links: [Text]) -> Text {
+  Handback { freed, held } = network.handback(ending, links)
+  coming_up = "{names_of(network, freed)} will count as up again."
+  if held.is_empty() { return coming_up }
+
+  causes = network.causes_on(held)
+  others = causes.filter(cause => cause != ending)
+  reason = if causes.all(cause => cause is :job(_)) { "other work" } else { wording.codes(others) }
+  staying_down = "{names_of(network, held)} will stay down for {reason}."
+  if freed.is_empty() { staying_down } else { "{coming_up} {staying_down}" }
+}
+
+pub fn names_of(network: Network, links: [Text]) -> Text {
+  wording.listed(links.map(id => network.link_name(id)))
 }

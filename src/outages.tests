@@ -1,0 +1,127 @@
+// What each screen says once faults have links and services down.
+import test_tabs { BrowserTab, css }
+import server/scenarios { wait }
+import ../share/network { Work }
+import ./board { lanes, press }
+import ./example { quiet_night, report }
+import ./jobs
+import ./main { play }
+import ./services_page { pick }
+import ./team { Team }
+
+with scenarios, test_tabs
+
+// Adds a job on one of the example's links, and returns what its page says of why it can't start.
+pub fn refusal_for(team: Team, link: Str) -> List<Text> {
+  number = team.ann.send(Server.jobs.add(Work { title: "Dig", links: [link] }))
+  expect team.start(number) fails e and e.message.contains("is already down")
+  team.ann.open_tab("/jobs/{number}").texts(css(".is-blocked p"))
+}
+
+pub const only_repairs = "Until it's back, only its links that have an open fault can be worked on."
+
+// Each service that's down, and then what has each of its paths down.
+pub fn outages(tab: BrowserTab) -> List<Text> { tab.texts(css("#outages :is(h3, .rung p)")) }
+
+test "a service that a job and a fault have down comes first, and blocks work on its other links" {
+  play(() => {
+    team = quiet_night()
+    team.start(1)
+    tab = team.ann.open_tab("/")
+    expect tab.count(css("#outages, .brings-back")) == 0
+    report(team.bo, ["PRE-CAR"])
+    wait(3s)
+    expect tab.is_visible("4 of 5 services up · 2 of 14 links down")
+    expect tab.texts(css("main h2")).first() == "1 service is down"
+    expect outages(tab) == ["Rail signaling", "East is down for J-1", "West is down for F-1"]
+    expect tab.texts(css("#outages .badge")) == ["Down"]
+    expect tab.texts(css("#job-1 .brings-back")) == ["Finishing it brings back Rail signaling."]
+    expect lanes(tab) == ["J-1", "J-2 J-3 J-4 J-5", "J-6 J-7"]
+
+    down = "Rail signaling is already down."
+    for_the_fault: List<Text> = [down, only_repairs, "“West” is down for F-1 Cut."]
+    expect tab.texts(css("#job-6 .verdict p")) == for_the_fault
+    expect refusal_for(team, "LDS-YRK") == for_the_fault
+    expect refusal_for(team, "MAN-PRE")
+      == [down, only_repairs, "“East” is down for J-1 Repair splice at Tadcaster."]
+
+    press(tab, "Finish", "J-1")
+    expect outages(tab) == [] and tab.texts(css(".alert a")) == ["Rail signaling"]
+    expect tab.texts(css("#running .nothing")) == ["No job is running."]
+  })
+}
+
+test "a repair that's finished before its fault is cleared leaves the service down" {
+  play(() => {
+    team = quiet_night()
+    report(team.bo, ["YRK-SCA"])
+    team.start(7)
+    tab = team.ann.open_tab("/")
+    expect outages(tab) == ["Harbor radio", "Spur is down for J-7 and F-1"]
+    tab.click("Finish J-7")
+    expect tab.is_visible("Only finish once the work is done. YRK-SCA will stay down for F-1.")
+    tab.click("Finish job")
+    expect outages(tab) == ["Harbor radio", "Spur is down for F-1"]
+  })
+}
+
+test "a card names every service that would come back, however many there are" {
+  play(() => {
+    team = Team()
+    for name in ["Zoo", "Bank", "Clinic", "Depot", "Farm", "Mill"] {
+      _ = team.add_service(name, ["A", "B"])
+    }
+
+    team.start(team.add_job("A"))
+    _ = team.report("B")
+    tab = team.ann.open_tab("/")
+    expect tab.is_visible("6 services are down") and tab.count(css("#outages .service")) == 6
+    expect tab.texts(css("#job-1 .brings-back b")) == ["Bank, Clinic, Depot, Farm, Mill and Zoo"]
+  })
+}
+
+test "the links, and a new job's forecast, count faults" {
+  play(() => {
+    team = Team()
+    _ = (team.add_service("Bank", ["AB"]), team.add_service("Clinic", ["A", "B"]))
+    _ = team.report("AC")
+    team.start(team.add_job("C"))
+    tab = team.ann.open_tab("/links")
+    expect tab.texts(css("td .status"))
+      == ["Down for F-1", "Up", "Down for J-1 and F-1", "Up", "Up", "Up"]
+
+    tab.visit("/jobs/new")
+    expect tab.texts(css(".choices label:has(.badge) .link-name")) == ["A", "C"]
+    tab.click("A")
+    expect tab.texts(css(".verdict")) == ["No service loses its last spare path."]
+    expect tab.texts(css(".service .badge")) == ["Already down", "Would be on its last path"]
+    tab.click("B")
+    expect tab.texts(css(".verdict p:first-child"))
+      == ["Bank is already down.", "Would cut off Clinic."]
+    expect tab.texts(css(".service .badge")) == ["Already down", "Would be cut off"]
+  })
+}
+
+test "a service's preview says whether it's down, and that a link with a fault can be worked on" {
+  play(() => {
+    team = Team()
+    _ = (team.add_service("Bank", ["AB"]), team.add_service("Clinic", ["A", "C"]))
+    _ = team.report("A")
+    tab = team.lead.open_tab("/services")
+    expect tab.texts(css(".service .badge")) == ["Down", "On its last path"]
+    tab.click("Edit Bank")
+    expect tab.texts(css(".service .badge")) == ["Down"]
+    expect tab.texts(css("aside .alert")) == [
+      "There's no way round B, so no job there could start.",
+      "There's no way round A, so a job there can only start while it has an open fault.",
+    ]
+
+    tab.click("Add a path")
+    pick(tab, 2, "D")
+    tab.click("Save")
+    expect tab.texts(css(".service .badge")) == ["On its last path", "On its last path"]
+    tab.click("Edit Clinic")
+    tab.click("Remove path 2")
+    expect tab.texts(css(".service .badge")) == ["Would be cut off"]
+  })
+}
