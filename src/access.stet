@@ -23,6 +23,8 @@ pub fn check_may_change_faults(tx: Tx) {
 
 pub fn State.open_jobs(self, _reader: User) -> Map<Int, SavedJob> { @unfinished_jobs() }
 
+pub fn State.open_faults(self, _reader: User) -> Map<Int, SavedFault> { @uncleared_faults() }
+
 pub fn State.network(self, _reader: User) -> Network { @current_network() }
 
 pub fn State.every_job(self, _reader: User) -> Map<Int, SavedJob> { @jobs.all().to_map() }

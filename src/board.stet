@@ -1,8 +1,9 @@
-// The network and its open jobs. They're sent together, so that a screen never mixes two moments.
+// The network, and its open jobs and faults. They're sent together, so that a screen never mixes
+// two moments.
 import server/backend { User }
-import ../share/network { Network, Work }
+import ../share/network { Fault, Network, Work }
 import ./account
-import ./state { Actor, JobAction, SavedJob, Stage, State }
+import ./state { Actor, JobAction, SavedFault, SavedJob, Stage, State }
 
 // All that a decision about a job depends on. Its engineer's name isn't here, since a name can
 // change harmlessly, or pass to someone else.
@@ -37,8 +38,17 @@ pub fn ListedJob.new(db: State, user: User, number: Int, saved: SavedJob) -> Lis
   ListedJob { job: Job(db, number, saved), engineer, allowed }
 }
 
-// `jobs` are those that are waiting or running, oldest first. A blank board has never had a link.
-pub data Board { network: Network, jobs: List<ListedJob>, is_blank: Bool }
+// `reporter` is a name.
+pub data OpenFault { key number: Int, fault: Fault, reporter: Text, since: Moment }
+
+fn OpenFault.new(db: State, number: Int, saved: SavedFault) -> OpenFault {
+  reporter = account.name_of(db, saved.reported.user_id)
+  OpenFault { number, fault: saved.fault, reporter, since: saved.reported.at }
+}
+
+// `jobs` are those that are waiting or running. They and the faults are oldest first. A blank board
+// has never had a link.
+pub data Board { network: Network, jobs: List<ListedJob>, faults: List<OpenFault>, is_blank: Bool }
 
 pub spec fn Board.is_current(self, db: State) -> Bool {
   lists_open_jobs = every number: Int {
@@ -46,7 +56,13 @@ pub spec fn Board.is_current(self, db: State) -> Bool {
       == (db.job_row(number) is some(saved) and saved.stage is :waiting | :running)
   }
 
+  lists_open_faults = every number: Int {
+    (any open in @faults { open.number == number }) == @network.faults.has(number)
+  }
+
   db.agrees_with(@network)
+    and lists_open_faults
+    and every open in @faults { @network.faults.get(open.number) == open.fault }
     and lists_open_jobs
     and every listed in @jobs { listed.job.is_current(db) }
 }
@@ -55,7 +71,8 @@ pub fn Board.new(db: State, user: User) -> Board {
   claim result.is_current(db)
 
   jobs = db.open_jobs(user).map((number, saved) => ListedJob(db, user, number, saved))
-  Board { network: db.network(user), jobs, is_blank: db.is_blank() }
+  faults = db.open_faults(user).map((number, saved) => OpenFault(db, number, saved))
+  Board { network: db.network(user), jobs, faults, is_blank: db.is_blank() }
 }
 
 export query current(user: User, db: State) -> Board {

@@ -6,6 +6,7 @@ import server/scenarios { TestClient, anonymous, checkpoint }
 import ../share/network { Work }
 import ./account { mailed_code, signed_in }
 import ./board { lanes }
+import ./example { report }
 import ./jobs
 import ./main { play_with_files }
 import ./people { renaming }
@@ -89,7 +90,9 @@ test "data from before there were faults opens with the same board and log" {
   ]
 
   play_with_files(files, () => {
-    tab = returning("ann").open_tab("/")
+    ann = returning("ann")
+    tab = ann.open_tab("/")
+    expect tab.count(css("#outages, #faults")) == 0
     expect tab.is_visible("5 of 5 services up · 1 of 14 links down")
     expect lanes(tab) == ["J-1", "J-3 J-4 J-5 J-6", "J-2 J-7"] and tab.is_visible("Run by Ann")
 
@@ -98,5 +101,9 @@ test "data from before there were faults opens with the same board and log" {
     expect lines.size == 27 and lines[0] == "Ann started J-1 Repair splice at Tadcaster"
     expect lines[8] == "Lead added the service Harbor radio"
     expect lines[26] == "Lead added the link LDS-YRK"
+
+    report(ann, ["PRE-CAR"])
+    tab.visit("/")
+    expect tab.texts(css("#faults h3")) == ["F-1 Cut"]
   })
 }

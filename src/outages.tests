@@ -36,6 +36,7 @@ test "a service that a job and a fault have down comes first, and blocks work on
     expect outages(tab) == ["Rail signaling", "East is down for J-1", "West is down for F-1"]
     expect tab.texts(css("#outages .badge")) == ["Down"]
     expect tab.texts(css("#job-1 .brings-back")) == ["Finishing it brings back Rail signaling."]
+    expect tab.texts(css("#fault-1 .brings-back")) == ["Clearing it brings back Rail signaling."]
     expect lanes(tab) == ["J-1", "J-2 J-3 J-4 J-5", "J-6 J-7"]
 
     down = "Rail signaling is already down."

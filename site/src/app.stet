@@ -5,6 +5,7 @@ import site
 import ./layout { Layout }
 import ./account_screen
 import ./board_screen
+import ./fault_form
 import ./job_forms
 import ./job_screen
 import ./jobs_screen

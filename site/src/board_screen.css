@@ -21,3 +21,8 @@
 #outages > * { margin: 0 }
 #outages h2 { display: flex; align-items: center; gap: 0.5rem; margin: 0 0.375rem; color: white; font-size: 1.25rem }
 #outages .tiles { gap: 0.625rem }
+
+#faults { display: grid; gap: 0.625rem; padding: 0 0.625rem; border: 0 }
+#faults > * { margin: 0 }
+#faults h2 { margin-inline: 0.375rem; font-size: 1rem }
+#faults .tiles { gap: 0.625rem }

@@ -5,8 +5,10 @@ import ../../share/network { Health, Network }
 import ../../share/risks { Risk }
 import ../../share/wording
 import ../../src/account
-import ../../src/board { ListedJob }
+import ../../src/board { ListedJob, OpenFault }
 import ../../src/example
+import ./fault_card { ClearDialog, FaultCard }
+import ./fault_form { ReportButton }
 import ./job_actions { JobDialog, Question }
 import ./job_card { JobCard }
 import ./job_forms { NewJobButton }
@@ -58,6 +60,7 @@ view BoardScreen() at "/" in Shell {
   live placed = @current.jobs.map(listed => place(@network, listed))
   live on_last_path = services_with(@network, :last_path)
   var question: Question? = none
+  var clearing: OpenFault? = none
 
   <title>"Board"</title>
   <header>
@@ -65,7 +68,9 @@ view BoardScreen() at "/" in Shell {
       <h1>"Maintenance board"</h1>
       if not @current.is_blank { <p>{summary(@network)}</p> }
     </hgroup>
-    if @me.role is not :observer and not @current.is_blank { <NewJobButton/> }
+    if @me.role is not :observer and not @current.is_blank {
+      <div class="row"><ReportButton/><NewJobButton/></div>
+    }
   </header>
   if @current.is_blank {
     <Welcome is_lead={@me.role is :lead}/>
@@ -80,6 +85,12 @@ view BoardScreen() at "/" in Shell {
         </span>
       </p>
     }
+    <OpenFaults
+      network={@network}
+      faults={@current.faults}
+      may_clear={@me.role is not :observer}
+      on.clear={@clearing = value}
+    />
     <div class="lanes">
       for lane in Lane.all {
         <LaneOfJobs
@@ -94,6 +105,9 @@ view BoardScreen() at "/" in Shell {
   }
   if @question is some(question) {
     <JobDialog network={@network} question={question} on.close={@question = none}/>
+  }
+  if @clearing is some(clearing) {
+    <ClearDialog network={@network} open={clearing} on.close={@clearing = none}/>
   }
 }
 
@@ -120,6 +134,19 @@ view Outages(network: Network) {
     <div class="tiles">
       for listed in @down {
         <ServiceCard network={network} service={listed.service}/>
+      }
+    </div>
+  </section>
+}
+
+view OpenFaults(network: Network, faults: [OpenFault], may_clear: Bool, on.clear: OpenFault) {
+  if faults.is_empty() { return }
+
+  <section id="faults" aria-label="Open faults">
+    <h2>"Open faults " <span class="muted">"{faults.size}"</span></h2>
+    <div class="tiles">
+      for open in faults.reversed() {
+        <FaultCard network={network} open={open} may_clear={may_clear} on.clear={on.clear(open)}/>
       }
     </div>
   </section>

@@ -3,7 +3,7 @@ import drafts
 import editing { Draft }
 import icons { Icon }
 import router
-import ../../share/network { Network, Work }
+import ../../share/network { LinkIds, Network, Work }
 import ../../share/risks
 import ../../share/wording { job_code }
 import ../../src/board
@@ -37,7 +37,7 @@ view NewJob() at "/jobs/new" in Shell {
       <drafts.Autosave name="job"/>
       <DraftButtons accept="Add job" on.cancel={router.push("/")}/>
     </form>
-    <Forecast network={@current.network} links={ticked(@draft)}/>
+    <Forecast network={@current.network} links={ticked(@draft.links)}/>
   </div>
 }
 
@@ -61,31 +61,31 @@ view EditJob(number: Int) at "/jobs/{number}/edit" in Shell {
       <drafts.Autosave name="job"/>
       <DraftButtons accept="Save" on.cancel={router.push("/jobs/{number}")}/>
     </form>
-    <Forecast network={@detail.board.network} links={ticked(@draft)}/>
+    <Forecast network={@detail.board.network} links={ticked(@draft.links)}/>
   </div>
 }
 
-fn ticked(work: Draft<Work>) -> List<Text> {
-  if work.links.value() is some(ids) { ids } else { [] }
+fn ticked(links: Draft<LinkIds>) -> List<Text> {
+  if links.value() is some(ids) { ids } else { [] }
 }
 
 view WorkFields(network: Network, edit work: Draft<Work>) {
   <Field label="Title" value={edit @work.title} required autocomplete="off"/>
-  <LinkPicker network={network} work={edit @work}/>
+  <LinkPicker network={network} legend="Links it takes down" links={edit @work.links}/>
   <Field label="Expected minutes (optional)" inputmode="numeric" value={edit @work.minutes}/>
   <div><label>"Notes (optional)" <textarea value={edit @work.notes}></textarea></label></div>
 }
 
-view LinkPicker(network: Network, edit work: Draft<Work>) {
+pub view LinkPicker(network: Network, legend: Str, edit links: Draft<LinkIds>) {
   var search = ""
-  live chosen = ticked(@work)
+  live chosen = ticked(@links)
 
   // A ticked link always shows, even one that has been removed, so that none is saved unseen.
   live found = network.find_links(@search)
   live shown = @found + @chosen.filter(id => not @found.has(id))
 
   <fieldset class="picker">
-    <legend>"Links it takes down " <span class="muted">"({@chosen.size} ticked)"</span></legend>
+    <legend>"{legend} " <span class="muted">"({@chosen.size} ticked)"</span></legend>
     <input
       type="search"
       aria-label="Find a link"
@@ -101,7 +101,7 @@ view LinkPicker(network: Network, edit work: Draft<Work>) {
             type="checkbox"
             aria-label={network.link_name(id)}
             value={id}
-            checked={edit @work.links}
+            checked={edit @links}
           />
           <span class="link-name">{network.link_name(id)}</span>
           <span class="muted note">{network.links.get(id)?.note else ""}</span>

@@ -18,7 +18,7 @@ view PeopleScreen() at "/people" in Shell {
     <hgroup>
       <h1>"People"</h1>
       <p>
-        "Observers watch. Engineers add, start and finish jobs. Leads also keep the network, and can change anyone else's account."
+        "Observers watch. Engineers add, start and finish jobs, and report and clear faults. Leads also keep the network, and can change anyone else's account."
       </p>
     </hgroup>
   </header>

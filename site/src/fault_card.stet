@@ -1,0 +1,54 @@
+// An open fault on the board, and the question that comes before it's cleared.
+import icons { Icon }
+import widgets/dialog
+import widgets/relative_time { RelativeTime }
+import widgets/toasts
+import ../../share/network { Network }
+import ../../share/wording { fault_code }
+import ../../src/board { OpenFault }
+import ../../src/faults
+import ./job_card { LinkNames }
+import ./verdict { BringsBack, describe_return }
+
+pub view FaultCard(network: Network, open: OpenFault, may_clear: Bool, on.clear) {
+  live code = fault_code(open.number)
+
+  <article class="card fault" id="fault-{open.number}">
+    <h3><span class="muted">"{@code} "</span>{open.fault.title}</h3>
+    <LinkNames names={open.fault.links.map(id => network.link_name(id))}/>
+    <BringsBack network={network} ending={:fault(open.number)}/>
+    <div class="row">
+      <p class="muted byline">
+        "Reported by {open.reporter} · " <RelativeTime at={open.since} is_past={true}/>
+      </p>
+      if may_clear {
+        <button aria-label="Clear {@code}" on.click={on.clear()}>
+          <Icon name={icons.check}/>"Clear"
+        </button>
+      }
+    </div>
+  </article>
+}
+
+// The board draws this, and not a card, so that it stays open if someone else clears the fault.
+pub view ClearDialog(network: Network, open: OpenFault, on.close) {
+  live title = "Clear {fault_code(open.number)} {open.fault.title}?"
+  live outcome = describe_return(network, :fault(open.number), open.fault.links)
+
+  <dialog.AlertDialog aria-label={@title} on.close={on.close()}>
+    <form
+      on.submit={
+        await Server.faults.clear(open.number)
+        toasts.show("{fault_code(open.number)} has been cleared.", kind: :success)
+        on.close()
+      }
+    >
+      <h2>{@title}</h2>
+      <p>"A fault that's cleared can't be reopened. {@outcome}"</p>
+      <footer>
+        <button type="button" on.click={on.close()}>"Go back"</button>
+        <button class="primary">"Clear fault"</button>
+      </footer>
+    </form>
+  </dialog.AlertDialog>
+}

@@ -1,0 +1,146 @@
+import test_tabs { BrowserTab, css }
+import server/scenarios { kill, wait }
+import ./board { lanes, press }
+import ./example { quiet_night, report }
+import ./main { play }
+import ./outages { only_repairs, outages, refusal_for }
+import ./people { invited, renaming }
+
+with scenarios, test_tabs
+
+fn clear(tab: BrowserTab, code: Str) {
+  tab.click("Clear {code}")
+  tab.click("Clear fault")
+}
+
+fn restart(tab: BrowserTab) {
+  kill()
+  scenarios.start([])
+  tab.reload()
+}
+
+test "a fault that one engineer reports shows on every board, until another clears it" {
+  play(() => {
+    team = quiet_night()
+    (ann, cy) = (team.ann.open_tab("/"), invited("cy", :observer).0.open_tab("/"))
+    ann.click("Report a fault")
+    ann.type("Title", "Digger at Tadcaster")
+    ann.click("Report fault")
+    expect ann.is_visible("Choose at least one link.")
+    ann.click("LDS-YRK")
+    ann.click("Report fault")
+    expect ann.address() == "/" and ann.is_visible("F-1 has been reported.")
+
+    wait(3s)
+    expect cy.texts(css("#faults :is(h3, .link-name)")) == ["F-1 Digger at Tadcaster", "LDS-YRK"]
+    expect cy.is_visible("5 of 5 services up · 1 of 14 links down")
+    expect cy.texts(css(".alert a")) == ["Rail signaling"] and outages(cy) == []
+    expect lanes(cy) == ["", "J-1 J-3 J-4 J-5 J-6", "J-2 J-7"]
+    expect cy.texts(css("#job-2 .verdict p"))
+      == ["Would cut off Rail signaling.", "“East” is down for F-1 Digger at Tadcaster."]
+    wait(5m)
+    expect cy.texts(css("#fault-1 .byline")) == ["Reported by ann · 5 minutes ago"]
+
+    expect not cy.is_visible("Report a fault") and cy.count(css("#faults button")) == 0
+    cy.visit("/faults/new")
+    expect cy.count(css("main form")) == 0
+
+    bo = team.bo.open_tab("/")
+    ann.click("Clear F-1")
+    clear(bo, "F-1")
+    expect lanes(bo)[2] == "J-7" and bo.count(css("#faults")) == 0
+    wait(3s)
+    ann.click("Clear fault")
+    expect ann.has_text(css("body"), "bo has already cleared F-1.")
+
+    _ = team.lead.send(renaming("ann", "Ann Lee"))
+    cy.visit("/log")
+    expect cy.texts(css(".entries p")).filter(line => line.contains("F-1"))
+      == ["bo cleared F-1 Digger at Tadcaster", "ann reported F-1 Digger at Tadcaster"]
+  })
+}
+
+test "a fault lets its repair start, and the service stays down until both have ended" {
+  play(() => {
+    team = quiet_night()
+    report(team.bo, ["YRK-SCA"])
+    (ann, bo) = (team.ann.open_tab("/"), team.bo.open_tab("/"))
+    expect outages(ann) == ["Harbor radio", "Spur is down for F-1"] and lanes(ann)[2] == ""
+    press(ann, "Start", "J-7")
+    wait(3s)
+    expect lanes(bo)[0] == "J-7" and bo.count(css(".brings-back")) == 0
+
+    bo.click("Clear F-1")
+    expect bo.is_visible(
+      "A fault that's cleared can't be reopened. YRK-SCA will stay down for J-7."
+    )
+    bo.click("Clear fault")
+    restart(ann)
+    expect outages(ann) == ["Harbor radio", "Spur is down for J-7"]
+    expect ann.texts(css("#job-7 .brings-back")) == ["Finishing it brings back Harbor radio."]
+    expect refusal_for(team, "YRK-SCA")[..2] == ["Harbor radio is already down.", only_repairs]
+    expect lanes(ann)[1].contains("J-5")
+
+    press(ann, "Finish", "J-7")
+    expect ann.is_visible("5 of 5 services up · 0 of 14 links down")
+  })
+}
+
+test "a link that two faults have stays down until both are cleared" {
+  play(() => {
+    team = quiet_night()
+    report(team.ann, ["LDS-MAN", "LDS-SHF"], title: "Flood")
+    report(team.bo, ["LDS-MAN"])
+    tab = team.bo.open_tab("/")
+    if each(false, true) { restart(tab) }
+    expect tab.is_visible("4 of 5 services up · 2 of 14 links down")
+    expect outages(tab)
+      == ["Pennine Bank", "Direct is down for F-1 and F-2", "Via Sheffield is down for F-1"]
+    expect tab.texts(css("#faults :is(h3, .brings-back)"))
+      == ["F-2 Cut", "F-1 Flood", "Clearing it brings back Pennine Bank."]
+    expect lanes(tab)[1].contains("J-4")
+    expect refusal_for(team, "SHF-MAN") == [
+      "Pennine Bank is already down.",
+      only_repairs,
+      "“Direct” is down for F-1 Flood and F-2 Cut.",
+    ]
+
+    tab.click("Clear F-1")
+    expect tab.has_text(
+      css("dialog"),
+      "LDS-SHF will count as up again. LDS-MAN will stay down for F-2.",
+    )
+    tab.click("Clear fault")
+    expect outages(tab) == [] and tab.texts(css(".alert a")) == ["Pennine Bank and Rail signaling"]
+    tab.visit("/links")
+    expect tab.texts(css("tr:has(.status.danger) :is(.link-name, .status)"))
+      == ["LDS-MAN", "Down for F-2"]
+  })
+}
+
+test "an engineer whose repair loses its fault while they're being asked to confirm is told so" {
+  play(() => {
+    team = quiet_night()
+    report(team.bo, ["YRK-SCA"])
+    tab = team.ann.open_tab("/")
+    tab.click("Start J-7")
+    team.clear(1)
+    wait(3s)
+    expect tab.has_text(css("dialog"), "Would cut off Harbor radio")
+      and tab.is_disabled("Start job")
+  })
+}
+
+test "a half-written report lasts through a reload, and the next one starts afresh" {
+  play(() => {
+    tab = quiet_night().ann.open_tab("/faults/new")
+    tab.type("Title", "Flood")
+    for link in ["LDS-MAN", "LDS-SHF"] { tab.click(link) }
+    wait(2s)
+    tab.reload()
+    tab.click("Report fault")
+    expect tab.texts(css("#faults :is(h3, .link-name)")) == ["F-1 Flood", "LDS-MAN", "LDS-SHF"]
+    tab.click("Report a fault")
+    expect tab.value("Title") == "" and not tab.is_checked("LDS-MAN")
+  })
+}
