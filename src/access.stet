@@ -29,6 +29,8 @@ pub fn State.network(self, _reader: User) -> Network { @current_network() }
 
 pub fn State.every_job(self, _reader: User) -> Map<Int, SavedJob> { @jobs.all().to_map() }
 
+pub fn State.every_fault(self, _reader: User) -> Map<Int, SavedFault> { @faults.all().to_map() }
+
 pub fn State.job(self, _reader: User, number: Int) -> SavedJob {
   @jobs.get(number) else fail calls.not_found("There's no such job.")
 }

@@ -1,10 +1,15 @@
+import calls { Seen }
 import test_tabs { BrowserTab, css }
 import server/scenarios { kill, wait }
+import ../share/network { Fault, Link }
 import ./board { lanes, press }
 import ./example { quiet_night, report }
+import ./faults
+import ./links
 import ./main { play }
 import ./outages { only_repairs, outages, refusal_for }
 import ./people { invited, renaming }
+import ./team { Team }
 
 with scenarios, test_tabs
 
@@ -115,6 +120,8 @@ test "a link that two faults have stays down until both are cleared" {
     tab.visit("/links")
     expect tab.texts(css("tr:has(.status.danger) :is(.link-name, .status)"))
       == ["LDS-MAN", "Down for F-2"]
+    tab.click("Faults")
+    expect tab.texts(css("td.card-top")) == ["F-2", "F-1"]
   })
 }
 
@@ -142,5 +149,45 @@ test "a half-written report lasts through a reload, and the next one starts afre
     expect tab.texts(css("#faults :is(h3, .link-name)")) == ["F-1 Flood", "LDS-MAN", "LDS-SHF"]
     tab.click("Report a fault")
     expect tab.value("Title") == "" and not tab.is_checked("LDS-MAN")
+  })
+}
+
+test "the list has a fault's notes and people, and the name of a link that has since been removed" {
+  play(() => {
+    team = Team()
+    tab = invited("cy", :observer).0.open_tab("/faults")
+    expect tab.is_visible("No fault has been reported.")
+    _ = team.ann.send(Server.faults.report(Fault { ..team.fault("AB"), notes: "By the bridge" }))
+    wait(3s)
+    expect tab.texts(css("td :is(b, .notes, .link-name, .badge)"))
+      == ["Break in AB", "By the bridge", "A", "B", "Still open"]
+
+    wait(2h)
+    team.clear(1)
+    team.lead.send(Server.links.remove(team.ids("A")[0], Seen.of(Link { name: "A" })))
+    tab.reload()
+    expect tab.texts(css("td :is(.link-name, .badge)")) == ["A", "B"]
+    expect tab.texts(css(".signed")) == ["ann Mar 1, 2027, 9:00 AM", "bo Mar 1, 2027, 11:00 AM"]
+  })
+}
+
+test "the list of faults has the open ones first, then the newest, and can be searched" {
+  play(() => {
+    team = Team()
+    for _ in 0..10 { _ = team.report("C") }
+    _ = team.report("EF")
+    for number in [11, 1, 3, 4, 5, 6, 7, 8, 10] { team.clear(number) }
+    tab = team.ann.open_tab("/faults")
+    expect tab.texts(css("td.card-top")).join(" ")
+      == "F-9 F-2 F-11 F-10 F-8 F-7 F-6 F-5 F-4 F-3 F-1"
+    tab.type("Search", "ef")
+    wait(1s)
+    expect tab.texts(css("td.card-top")) == ["F-11"]
+
+    tab.visit("/faults?page=2&page_size=10")
+    expect tab.texts(css("td.card-top")) == ["F-1"]
+    tab.visit("/log")
+    tab.click(css(".deed-cleared a", text: "F-1 Break in C"))
+    expect tab.texts(css("td.card-top")) == ["F-1"]
   })
 }

@@ -1,12 +1,14 @@
-// What has happened: the log, and every job that there has been.
+// What has happened: the log, and every job and fault that there has been.
 import fields
 import text_search
 import extra/data_table { Query, ServerPage }
 import server/backend { User }
-import ../share/wording { job_code }
+import ../share/wording { fault_code, job_code }
 import ./account
 import ./board { Board, ListedJob }
-import ./state { Deed, PastService, SavedEntry, SavedJob, Stage, State, Subject }
+import ./state {
+  Deed, PastService, SavedEntry, SavedFault, SavedJob, Signature, Stage, State, Subject,
+}
 
 pub data Entry {
   key id: Text,
@@ -96,5 +98,50 @@ export query jobs(user: User, db: State, query: Query) -> ServerPage<JobRow> {
   order = query.order("-code")
   if order.field == "since" { rows.sort_by(row => row.since) }
   if order.is_descending { rows.reverse() }
+  query.page_of(rows)
+}
+
+// `person` is a name.
+pub data Signed { person: Text, at: Moment }
+
+fn Signed.new(db: State, signature: Signature) -> Signed {
+  Signed { person: account.name_of(db, signature.user_id), at: signature.at }
+}
+
+pub data FaultRow {
+  number: Int,
+  title: Text,
+  links: List<Text>,
+  notes: Text,
+  reported: Signed,
+  cleared: Signed?,
+}
+
+pub FaultRow is fields.Fields
+
+fn FaultRow.new(db: State, user: User, number: Int, saved: SavedFault) -> FaultRow {
+  FaultRow {
+    number,
+    title: saved.fault.title,
+    links: db.link_names(user, saved.fault.links),
+    notes: saved.fault.notes,
+    reported: Signed(db, saved.reported),
+    cleared: saved.cleared.map(signature => Signed(db, signature)),
+  }
+}
+
+// A code has to be whole, since other screens link to F-1 by searching for it, and don't mean F-10.
+fn FaultRow.mentions(self, word: Str) -> Bool {
+  people = "{@reported.person} {@cleared?.person else ""}"
+  word == text_search.fold(fault_code(@number))
+    or text_search.contains("{@title} {@links.join(" ")} {@notes} {people}", word)
+}
+
+// Gives the open faults first, and each group newest first.
+export query faults(user: User, db: State, query: Query) -> ServerPage<FaultRow> {
+  words = query.search_words()
+  var rows = db.every_fault(user).map((number, saved) => FaultRow(db, user, number, saved))
+  rows.retain(row => words.all(word => row.mentions(word)))
+  rows.sort_by(row => (row.cleared is not none, -row.number))
   query.page_of(rows)
 }

@@ -6,6 +6,7 @@ import ./layout { Layout }
 import ./account_screen
 import ./board_screen
 import ./fault_form
+import ./faults_screen
 import ./job_forms
 import ./job_screen
 import ./jobs_screen

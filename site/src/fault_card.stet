@@ -14,7 +14,9 @@ pub view FaultCard(network: Network, open: OpenFault, may_clear: Bool, on.clear)
   live code = fault_code(open.number)
 
   <article class="card fault" id="fault-{open.number}">
-    <h3><span class="muted">"{@code} "</span>{open.fault.title}</h3>
+    <h3>
+      <a href="/faults?search={@code}"><span class="muted">"{@code} "</span>{open.fault.title}</a>
+    </h3>
     <LinkNames names={open.fault.links.map(id => network.link_name(id))}/>
     <BringsBack network={network} ending={:fault(open.number)}/>
     <div class="row">

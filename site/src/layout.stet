@@ -39,6 +39,7 @@ pub view Shell(children: view()) in Layout {
       <nav>
         <NavLink section=""><Icon name={icons.square_kanban}/>"Board"</NavLink>
         <NavLink section="jobs"><Icon name={icons.wrench}/>"Jobs"</NavLink>
+        <NavLink section="faults"><Icon name={icons.zap}/>"Faults"</NavLink>
         <NavLink section="services"><Icon name={icons.route}/>"Services"</NavLink>
         <NavLink section="links"><Icon name={icons.cable}/>"Links"</NavLink>
         <NavLink section="log"><Icon name={icons.scroll_text}/>"Log"</NavLink>
