@@ -1,7 +1,8 @@
 #!/usr/bin/env python3
 """Gives the built server a large network, and has 16 threads race to start its jobs.
 
-After each rush, what's running is compared with the brief's rule, worked out here from scratch.
+After each rush, what's running is compared with the brief's rule, worked out here from scratch. Then
+faults are reported as jobs start, and each start is judged in the log's order.
 """
 import json
 import os
@@ -12,7 +13,7 @@ import urllib.error
 import urllib.request
 from concurrent.futures import ThreadPoolExecutor
 
-LINKS, SERVICES, JOBS, THREADS, RUSHES = 1000, 500, 200, 16, 3
+LINKS, SERVICES, JOBS, THREADS, RUSHES, FAULTS = 1000, 500, 200, 16, 3, 60
 URL = os.environ["URL"].rstrip("/")
 browser = urllib.request.build_opener(
     urllib.request.ProxyHandler({}), urllib.request.HTTPCookieProcessor()
@@ -83,6 +84,57 @@ def rush(services):
         call("jobs/finish", seen=job)
 
 
+def is_blocked(services, running, faulty, taken):
+    down = running | faulty | taken
+    return any(
+        all(down.intersection(path) for path in paths)
+        and any((taken - faulty).intersection(path) for path in paths)
+        for paths in services
+    )
+
+
+def newest_lines(count):
+    lines, before = [], None
+    while len(lines) < count:
+        page = call("history/log", before=before)
+        lines, before = lines + page["entries"], page.get("next")
+    return lines[:count]
+
+
+def storm(services):
+    waiting = {job["number"]: job for job in jobs_that_are("waiting")}
+    running = {link for job in jobs_that_are("running") for link in job["work"]["links"]}
+    repairs = dice.sample(list(waiting.values()), FAULTS)
+    breaks = [job["work"]["links"][: dice.randint(1, 3)] for job in repairs]
+    faults, faulty = {}, set()
+
+    def report(links):
+        faults[call("faults/report", fault={"title": "Cut", "links": links})] = links
+        return True
+
+    presses = [(try_to_start, job) for job in waiting.values()] + [(report, it) for it in breaks]
+    dice.shuffle(presses)
+    with ThreadPoolExecutor(THREADS) as pool:
+        accepted = sum(pool.map(lambda press: press[0](press[1]), presses))
+
+    assert sorted(faults) == list(range(1, FAULTS + 1)), "a report was lost"
+    for line in reversed(newest_lines(accepted)):
+        if line["deed"] == "reported":
+            faulty.update(faults[line["subject"]["fault"]])
+        else:
+            taken = set(waiting[line["subject"]["job"]]["work"]["links"])
+            assert not is_blocked(services, running, faulty, taken), "a blocked job started"
+            running |= taken
+
+    # With every link broken, every service is down, and any job is a repair.
+    assert jobs_that_are("waiting"), "the storm tested nothing"
+    report(list(call("board/current")["network"]["links"]))
+    assert all(try_to_start(job) for job in jobs_that_are("waiting")), "a repair was refused"
+    for number in faults:
+        call("faults/clear", number=number)
+    assert not call("board/current")["faults"], "a fault stayed open"
+
+
 def main():
     settings = {"ADMIN_EMAIL": "lead@example.com", "ADMIN_PASSWORD": "a-long-password"}
     with open("server.log", "w") as log:
@@ -92,6 +144,7 @@ def main():
         services = add_network()
         for _ in range(RUSHES):
             rush(services)
+        storm(services)
     finally:
         server.terminate()
         server.wait()
