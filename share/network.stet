@@ -55,14 +55,22 @@ pub spec fn Network.is_down(self, link: Text) -> Bool {
 pub fn Network.faulty_links(self) -> Set<Text> {
   claim every link: Text { result.has(link) == @has_fault(link) }
 
-  Set.of(@faults.values().flat_map(fault => fault.links))
+  var faulty = Set<Text>()
+  for _, fault in @faults {
+    for link in fault.links { faulty.add(link) }
+  }
+
+  faulty
 }
 
 pub fn Network.down_links(self) -> Set<Text> {
   claim every link: Text { result.has(link) == @is_down(link) }
 
   var down = @faulty_links()
-  for link in @running.values().flat_map(work => work.links) { down.add(link) }
+  for _, work in @running {
+    for link in work.links { down.add(link) }
+  }
+
   down
 }
 
