@@ -52,14 +52,25 @@ pub spec fn Network.is_down(self, link: Text) -> Bool {
   @has_fault(link) or any _, work in @running { work.links.has(link) }
 }
 
+pub proof fn down_has_a_cause(network: Network) {
+  claim every link: Text {
+    network.is_down(link) == (any cause: Cause { network.is_down_for(cause, link) })
+  }
+
+  prove every number, work in network.running {
+    every link in work.links { network.is_down_for(:job(number), link) }
+  }
+
+  prove every number, fault in network.faults {
+    every link in fault.links { network.is_down_for(:fault(number), link) }
+  }
+}
+
 pub fn Network.faulty_links(self) -> Set<Text> {
   claim every link: Text { result.has(link) == @has_fault(link) }
 
   var faulty = Set<Text>()
-  for _, fault in @faults {
-    for link in fault.links { faulty.add(link) }
-  }
-
+  for _, fault in @faults { faulty.extend(fault.links) }
   faulty
 }
 
@@ -67,10 +78,7 @@ pub fn Network.down_links(self) -> Set<Text> {
   claim every link: Text { result.has(link) == @is_down(link) }
 
   var down = @faulty_links()
-  for _, work in @running {
-    for link in work.links { down.add(link) }
-  }
-
+  for _, work in @running { down.extend(work.links) }
   down
 }
 
@@ -79,33 +87,60 @@ pub fn Network.down_with(self, planned: [Text]) -> Set<Text> {
   claim every link: Text { result.has(link) == (@is_down(link) or planned.has(link)) }
 
   var down = @down_links()
-  for link in planned { down.add(link) }
+  down.extend(planned)
   down
+}
+
+spec fn Network.has_down(self, cause: Cause, links: [Text]) -> Bool {
+  any link in links { @is_down_for(cause, link) }
 }
 
 // The running jobs, and then the open faults, that have any of these links down.
 pub fn Network.causes_on(self, links: [Text]) -> List<Cause> {
-  claim every cause: Cause {
-    result.has(cause) == (any link in links { @is_down_for(cause, link) })
-  }
+  claim every cause: Cause { result.has(cause) == @has_down(cause, links) }
 
   claim result.is_empty() == (every link in links { not @is_down(link) })
 
   var causes = List<Cause>()
   for number, work in @running {
+    invariant every cause: Cause {
+      causes.has(cause) == (cause is :job(done) and not _rest.has(done) and @has_down(cause, links))
+    }
+
     if links.any(link => work.links.has(link)) { causes.push(:job(number)) }
   }
 
   for number, fault in @faults {
+    invariant every cause: Cause {
+      causes.has(cause)
+        == (not (cause is :fault(later) and _rest.has(later)) and @has_down(cause, links))
+    }
+
     if links.any(link => fault.links.has(link)) { causes.push(:fault(number)) }
   }
 
+  proof down_has_a_cause(self)
+  prove causes.is_empty() or causes.has(causes[0])
   causes
 }
 
 // Whether anything but `ending` has this link down.
 pub spec fn Network.is_down_without(self, ending: Cause, link: Text) -> Bool {
-  any other: Cause { other != ending and @is_down_for(other, link) }
+  (any number, work in @running { ending != :job(number) and work.links.has(link) })
+    or any number, fault in @faults { ending != :fault(number) and fault.links.has(link) }
+}
+
+proof fn others_are_causes(network: Network, ending: Cause, link: Text) {
+  claim network.is_down_without(ending, link)
+    == (any other: Cause { other != ending and network.has_down(other, [link]) })
+
+  prove every number, work in network.running {
+    network.has_down(:job(number), [link]) == work.links.has(link)
+  }
+
+  prove every number, fault in network.faults {
+    network.has_down(:fault(number), [link]) == fault.links.has(link)
+  }
 }
 
 // What finishing a job or clearing a fault does to its links: `freed` come back up, and other jobs
@@ -122,6 +157,10 @@ pub fn Network.handback(self, ending: Cause, links: [Text]) -> Handback {
   }
 
   held = links.filter(link => @causes_on([link]).any(other => other != ending))
+  prove every link in links { held.has(link) == @is_down_without(ending, link) } by {
+    others_are_causes(self, ending, link)
+  }
+
   Handback { freed: links.filter(link => not held.has(link)), held }
 }
 
@@ -151,36 +190,39 @@ fn Network.down_without(self, ending: Cause) -> Set<Text> {
 
   var down = Set<Text>()
   for number, work in @running {
-    if ending == :job(number) { continue }
-    for link in work.links { down.add(link) }
+    if ending != :job(number) { down.extend(work.links) }
   }
 
   for number, fault in @faults {
-    if ending == :fault(number) { continue }
-    for link in fault.links { down.add(link) }
+    if ending != :fault(number) { down.extend(fault.links) }
   }
 
   down
 }
 
+spec fn Network.comes_back(self, service: Service, ending: Cause) -> Bool {
+  is_down_now = every path in service.paths {
+    any link in path.links { @is_down(link) }
+  }
+
+  is_down_now and any path in service.paths {
+    every link in path.links { not @is_down_without(ending, link) }
+  }
+}
+
 // The names of the services that are down, and would be up if just this job or fault ended.
 pub fn Network.brought_back_by(self, ending: Cause) -> List<Text> {
   claim every name: Text {
-    result.has(name) == (any _, service in @services {
-      service.name == name
-        and (every path in service.paths {
-          any link in path.links { @is_down(link) }
-        })
-        and any path in service.paths {
-          every link in path.links { not @is_down_without(ending, link) }
-        }
-    })
+    result.has(name)
+      == (any _, service in @services { service.name == name and @comes_back(service, ending) })
   }
 
   (down_now, down_then) = (@down_links(), @down_without(ending))
   var names = List<Text>()
   for _, service in @services {
-    if service.is_down(down_now) and not service.is_down(down_then) { names.push(service.name) }
+    is_back = service.is_down(down_now) and not service.is_down(down_then)
+    prove is_back == @comes_back(service, ending)
+    if is_back { names.push(service.name) }
   }
 
   names.sorted()

@@ -1,5 +1,5 @@
 // Whether a job may start, and if it may not, why.
-import ./network { Cause, Network, Path, Service }
+import ./network { Cause, down_has_a_cause, Network, Path, Service }
 
 // A path that a job would leave alone, and the running jobs and open faults that have it down.
 pub data LostPath { name: Text, causes: List<Cause> }
@@ -151,6 +151,8 @@ pub proof fn advice_is_sound(
       keeps_a_path(later, service, taken)
     }
   }
+
+  proof down_has_a_cause(later)
 }
 
 spec fn paths_left(network: Network, service: Service, taken: [Text]) -> Int {

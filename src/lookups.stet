@@ -208,11 +208,23 @@ fn State.users_of(self, link: Text) -> List<Text> {
     if job.work.links.has(link) { users.push(job_code(number)) }
   }
 
-  for number, fault in @current_faults() {
-    if fault.links.has(link) { users.push(fault_code(number)) }
+  users + @faults_on(link)
+}
+
+fn State.faults_on(self, link: Text) -> List<Text> {
+  claim result.is_empty() != @has_fault(link)
+
+  open = @current_faults()
+  prove @has_fault(link) == (any _, fault in open { fault.links.has(link) })
+  var codes = List<Text>()
+  for number, fault in open {
+    invariant codes.is_empty()
+      == (every seen, it in open { _rest.has(seen) or not it.links.has(link) })
+
+    if fault.links.has(link) { codes.push(fault_code(number)) }
   }
 
-  users
+  codes
 }
 
 pub spec fn State.has_namesake(self, user_id: Str, name: Str) -> Bool {
