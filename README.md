@@ -1,8 +1,8 @@
 # Keep One Path Up
 
-A maintenance board for a carrier's network. An operations lead lists services and their paths, each made of named links. Engineers add jobs, tick the links that each takes down, and record starting and finishing them. A job starts only if every service keeps a path whose links are all up.
+A maintenance board for a carrier's network. An operations lead lists services and their paths, each made of named links. Engineers add jobs, tick the links that each takes down, and record starting and finishing them. They also report unplanned faults, and clear them. A job never takes a service down, and if a fault has, the only links of that service that a job may take are those with an open fault.
 
-The board is live. It shows what's running, what can start now and which services are down to their last path. For a blocked job, it names the service at risk and the running jobs that have its other paths. It only knows what people enter, and doesn't watch the real network. NOTES.md has the rules and the open questions.
+The board is live. It shows which services are down or on their last path, the open faults, what's running and what can start now. For a blocked job, it names the service at risk, and the running jobs and open faults that have its other paths. It only knows what people enter, and doesn't watch the real network. NOTES.md has the rules and the open questions.
 
 ## Starting it
 
@@ -12,7 +12,7 @@ Open http://127.0.0.1:8081 and sign in with those. You're the operations lead: a
 
 Only a lead changes a name, their own or anyone's, and does so under People. Look-alike letters are for the lead to judge: the board takes "Lead" with a Cyrillic е for a different name.
 
-Each line of the log keeps the names of its time. One for a service that was edited or removed opens to show the service as it was just before, though there's no undo. Waiting jobs have no limit, since only invited staff add them.
+The log is of jobs, faults, links and services, and changes of name stay out of it. Each line keeps the names of its time. One for a service that was edited or removed opens to show the service as it was just before, though there's no undo. Waiting jobs and open faults have no limit, since only invited staff add them.
 
 `stet prove` checks the proofs, and `stet test --scripts` runs the tests. Those need Node 22.15 or later, Python 3.9 or later, and Chromium.
 
@@ -21,47 +21,53 @@ Each line of the log keeps the names of its time. One for a service that was edi
 The numbers are those of the rules in NOTES.md.
 
 Of every mutation, including any that's added later, since none may skip its proof (src/rules.stet):
-- If every service had a working path before it, every service has one after (1). A new board starts that way, and a link counts as down while any running job has it.
-- Likewise, every link that a service or an unfinished job names stays on the list (5).
+- Unless all that it does to the network is report a fault, a service that's down after it was down before it (1, 19). A link counts as down while any running job or open fault has it.
+- No job starts on a link of a service that's down, unless that link has an open fault (3).
+- Every link that a service, an unfinished job or an open fault names stays on the list (5).
+- A fault is open at first, is cleared at most once, and is never otherwise changed or deleted (21). Only an engineer or a lead reports or clears one, and it keeps who did and when (12, 13).
 - No service is added or edited so that one path has all the links of another (16).
 - A job only goes forward, is never deleted, and keeps its links once it starts (7, 8). Each change gives it a higher revision, up to 2^50.
-- Each change to a job, a link or a service adds a line to the log that says what kind of change it was, who made it and when. No line is added about something that didn't change, and none is changed or removed (10).
+- Each change to a job, a fault, a link or a service adds a line to the log that says what kind of change it was, who made it and when. No line is added about something that didn't change, and none is changed or removed (10).
 - A new line has the names that its person and its subject had then (10). One for a service that's edited or removed has the service as it was just before, with its links in order and by the names that they had (17).
 - Only a lead changes links and services, and an observer changes no job. A job is only edited, canceled or finished by its own engineer or a lead, and only added, started or taken over in the caller's own name (12 to 14).
 - Nobody is given a colleague's name (15), and nobody but a lead changes a name (14). Which spellings count as the same name is only tested.
 
-Of the calls that the server serves (src/services.stet, src/links.stet, src/jobs.stet, src/board.stet and src/history.stet):
+Of the calls that the server serves (src/services.stet, src/links.stet, src/jobs.stet, src/faults.stet, src/board.stet and src/history.stet):
 - Adding or editing a service, a link or a job saves just what was sent. Adding, editing or removing a service touches no other service, and doing so to a link touches no other link and no service (18).
-- A start succeeds just when an engineer or a lead asks, the job is waiting, it's unchanged since they saw it, and every service would keep a path (3, 9). The links that they saw then go down, and no others.
-- A finish, a cancellation or a takeover succeeds just when the right person asks, and the job is at the right stage and unchanged since they saw it. After a finish, a link is down just when another running job has it (2). None of these four touches another job.
-- The board and a job's page are sent just the saved services and the open jobs. So at that moment, a job is safe by what the page has just when it's safe on the server, and the two agree on which links a finish would bring back.
+- A start succeeds just when an engineer or a lead asks, the job is waiting, it's unchanged since they saw it, and no service blocks it (3, 9). The links that they saw then go down, and no others.
+- A finish, a cancellation or a takeover succeeds just when the right person asks, and the job is at the right stage and unchanged since they saw it. After a finish, a link is down just when another running job or an open fault has it (2). None of these four touches another job, or any fault.
+- A report succeeds just when an engineer or a lead asks, and its links are on the list with none named twice, whatever it does to services (20). It saves just what was sent, under the next number. Its links go down, and no others.
+- A clearing succeeds just when an engineer or a lead asks and the fault is open. A link is then down just when a running job or another open fault has it (2). Neither a report nor a clearing touches a job or another fault.
+- The board and a job's page are sent just the saved services, the open jobs and the open faults. So at that moment, a job is safe by what the page has just when it's safe on the server, and the two agree on which links a finish or a clearing would bring back.
 - A new line of the log reads the same whatever has been renamed or removed since (10). That the page is sent the right lines is only tested.
 
 Of the functions that the page draws by (share/ and site/):
-- A job is under Running just when it's running. A waiting one is under "Can start now" just when every service would keep a path, and otherwise under Blocked.
-- The services at risk from a job are just those that it would cut off. Each has just the paths that the job would leave alone, by name, and under each path just the running jobs that have it down, of which there's at least one.
-- A risk has no such path, which is when the page says that waiting won't help, just when the job takes every path by itself. No wait can help then. Otherwise that service is safe once the jobs under any one path have finished, if no others have started.
-- The services that a job leaves with one path, the jobs that it's holding up and those that starting it would block are each just the right ones. A job that it's holding up could start if nothing were running. The links that finishing it brings back, and those that stay down, are just the right ones too.
-- A service's state follows from how many of its paths are up, and the board's lists of those on their last path and those with only one miss none and add none. A path or a link in a drawing is down just when a running job has it.
+- A job is under Running just when it's running. A waiting one is under "Can start now" just when no service blocks it, and otherwise under Blocked. One whose links all have open faults is never blocked.
+- The services at risk from a job are just those that block it, and each is marked as already down just when it is. Each has just the paths that the job would leave alone, by name, and under each path just the running jobs and open faults that have it down, of which there's at least one.
+- A risk has no such path, which is when the page says that waiting won't help, just when the job takes every path by itself. Then no finish or clearing can help, but only a new fault on its links. Otherwise that service is safe once the jobs and faults under any one path have ended, if no others have begun.
+- The services that a job leaves with one path, the jobs that it's holding up and those that starting it would block are each just the right ones. A job that it's holding up could start if nothing were running, and only its own links still had their faults.
+- The links that a finish or a clearing brings back, those that stay down, and the services that it alone would bring back are just the right ones.
+- A service's state follows from how many of its paths are up, and the board's lists of those that are down, those on their last path and those with only one miss none and add none. A path or a link in a drawing is down just when a running job or an open fault has it.
 
 ### Where the proofs stop
 - They take Stet's store and its accounts on trust, including that changes are made one at a time. That's what covers two people who press at once.
 - They're about calls that return. One that "succeeds" could still panic, or be lost to a full disk.
-- They're about this release's changes. Rows that another release saved are checked at startup for rules 1, 5 and 6, and may still have two people with one name, a path that's no spare, or a line of the log that follows its person's present name.
-- They take the services and paths as a lead has listed them, so a service that has been removed protects nothing.
+- They're about this release's changes. Rows that another release saved are checked at startup for rules 5 and 6, and may still have two people with one name, a path that's no spare, or a line of the log that follows its person's present name.
+- They take the services and paths as a lead has listed them, so a service that has been removed protects nothing. They also take each fault as it's reported, true or not.
 - They end at the values that the page's functions return, and don't cover its markup or its sentences.
 
 ## What's checked as it runs
 
-These are tested, and not proved: a service has a path, and a path or a job has a link, which their types check (4), and links and services have unique names, which the store checks (6). Every change is also checked for a new name that's invisible or has a hidden character. The other rules in src/rules.stet are checked on every change, besides being proved, apart from three that are only proved: 16, 17 and the name of a line's subject.
+These are tested, and not proved: a service has a path, and a path, a job or a fault has a link, which their types check (4), and links and services have unique names, which the store checks (6). Every change is also checked for a new name that's invisible or has a hidden character. The other rules in src/rules.stet are checked on every change, besides being proved, apart from four that are only proved: that no job lengthens an outage (3), 16, 17 and the name of a line's subject.
 
 ## What's only tested
 
-- All that the page shows and says, including its searches, the drafts that its forms keep, the buttons that it offers, the names of links and people, that it passes the right values to those functions, and that it sends the job that the person saw and the paths that the lead listed.
-- That adding or editing a job, a link, a service or a person is accepted when it should be, and that a person gets the name that the lead typed. src/model.tests also compares the server with a plain model, on generated steps that add, edit and move jobs, reroute a service and remove a link.
+- All that the page shows and says, including its searches, the drafts that its forms keep, the buttons that it offers, the names of links and people, that it passes the right values to those functions, and that it sends the job that the person saw, the links that they ticked and the paths that the lead listed.
+- That adding or editing a job, a link, a service or a person is accepted when it should be, as for a service that's down, and that a person gets the name that the lead typed. src/model.tests also compares the server with a plain model, on generated steps that add, edit and move jobs, report and clear faults, reroute a service and remove a link.
 - That the log and a job's history are sent the lines that were saved. src/log_model.tests compares the log with one that's written down as drawn changes are made.
-- That data from before rules 16 and 17 opens, in src/old_data.tests.
-- People acting at once, lost replies, crashes and restarts. test/rush.py also races 16 threads on the built server, with 1,000 links, 500 services and 200 jobs.
+- The list of faults and its order, and who is shown as having reported or cleared one, and when.
+- That data from before rules 16 and 17 opens, and so does data from before there were faults, in src/old_data.tests.
+- People acting at once, lost replies, crashes and restarts. test/rush.py also races 16 threads on the built server, with 1,000 links, 500 services, 200 jobs and 60 faults.
 - That only a lead invites people and gives roles.
 - That visitors see nothing, and that only leads see email addresses (11). src/access.tests changes an address, or adds a link, and sees that no reply to an outsider differs. package.stet also keeps the calls that look up an address to the modules for accounts. Everyone who is signed in shares one network, so its tables are private to one module, and not row by row.
 
@@ -71,7 +77,7 @@ These are tested, and not proved: a service has a path, and a path or a job has 
 - src/ is the server. state.stet has the saved data, rules.stet its rules, access.stet who may do what, and changes.stet the edits. batches.stet is only for proofs.
 - site/ is the page, which starts in site/src/app.stet. Its tests are scenes, in src/.
 
-The page uses Stet's look, data tables, dialogs, toasts, menus, icons and MultiSelect. A job's links are checkboxes and not a MultiSelect, since the brief has engineers tick them, and each row shows whether its link is already down. The log and the people are the look's lists and not data tables, since they have no columns to sort. A running job's time isn't a RelativeTime, since it's compared with a forecast to the minute.
+The page uses Stet's look, data tables, dialogs, toasts, menus, icons, RelativeTime and MultiSelect. A job's or a fault's links are checkboxes and not a MultiSelect, since the brief has engineers tick them, and each row shows whether its link is already down. Outages and open faults are cards on the board, as jobs are. The log and the people are the look's lists and not data tables, since they have no columns to sort. A running job's time isn't a RelativeTime, since it's compared with a forecast to the minute.
 
 ## Putting it online
 Stet's pages are experimental.
@@ -79,6 +85,6 @@ Stet's pages are experimental.
 For a hosting service, run `stet release --verify --target x86_64-linux-gnu` and then `stet deploy docker`, which adds a Dockerfile and out/backup. Ship everything in out/, and give it these settings. `stet doc DEPLOY BACKUPS` has the rest.
 - HOST=0.0.0.0 serves other machines, and PORT is 8080 by default. HOSTS lists the names that people call it by, separated by commas, such as notes.example.com or a router's nas.lan or nas.fritz.box. The server refuses any other, apart from an address or a local name such as localhost.
 - STET_BEHIND_PROXY=https says that a proxy in front of it handles TLS. With no proxy, as on a local network, set it to `none`. Passwords and cookies then travel unencrypted.
-- DATA is the folder that it saves in, which has to be on a disk that lasts. After the first start, set DATA_THERE=1, so that it won't start empty if that disk is missing. Back it up with `out/backup --from FOLDER --to NEW_FOLDER`, and never with cp.
+- DATA is the folder that it saves in, which has to be on a disk that lasts. After the first start, set DATA_THERE=1, so that it won't start empty if that disk is missing. Back it up with `out/backup --from FOLDER --to NEW_FOLDER`, and never with cp. Do that before an upgrade, since a release from before faults refuses this one's data.
 - ADMIN_EMAIL and ADMIN_PASSWORD add the first operations lead. Use an address that's yours, since its mail can reset the password. If no lead can sign in, a new address adds another.
 - SMTP is the mail relay's HOST:PORT, and SMTP_LOGIN is user:password@HOST if it needs a login. MAIL_FROM is the sender's address, and SITE_URL is where a mail's links lead.
