@@ -164,7 +164,10 @@ fn send(team: Team, bank_id: Str, model: Model, step: Step) {
           client.send(Server.jobs.update(job.number, Edit.of(job.work, team.work(chosen.names))))
       }
     }
-    :report(chosen) => expect team.report(chosen.names) == model.faults.size + 1
+    :report(chosen) => {
+      number = team.report(chosen.names)
+      expect number == model.faults.size + 1
+    }
     :clear(pick) => team.clear(pick % (model.faults.size + 1) + 1)
     :reroute(routes) => {
       was = team.service("Bank", model.paths.words().list())
