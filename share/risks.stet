@@ -72,6 +72,7 @@ pub fn of_taking(network: Network, taken: [Text]) -> Map<Text, Risk> {
   for id, service in network.services {
     if service.paths.any(path => is_spared(path, taken) and path.is_up(down)) { continue }
     if not taken.any(link => not faulty.has(link) and service.has_link(link)) { continue }
+    prove blocks(network, service, taken)
     risks[id] = risk_to(network, service, taken, is_down: service.is_down(down))
   }
 
@@ -229,7 +230,14 @@ pub fn is_held_up_by(network: Network, taken: [Text], number: Int) -> Bool {
   at_risk = of_taking(network, taken)
   is_hopeless = at_risk.any((_, risk) => risk.other_paths.is_empty())
   is_named = at_risk.any((_, risk) => risk.other_paths.any(path => path.causes.has(:job(number))))
+  prove every id, service in network.services {
+    if blocks(network, service, taken) {
+      at_risk.get(id) is some(risk) and explains(risk, network, service, taken)
+    }
+  }
+
   prove is_named == is_blocked_by(network, taken, number)
+  prove is_hopeless != could_ever_start(network, taken)
   is_named and not is_hopeless
 }
 
