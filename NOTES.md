@@ -1,7 +1,7 @@
 # Notes
 
 ## Open questions
-- **Should anything stop a false report from being used as an override?** Nothing does. An engineer whose job is blocked can report a fault on its links, start the job and clear the fault, since a report is never refused. The board shows the outage, and the log has all three steps under their name.
+- **Should a replacement go ahead if it would cut a service off, or leave it with a path that's no spare?** The ticket doesn't list those refusals, but rules 1 and 16 always hold, so the whole replacement is refused, and the message names the service. The lead edits that one by hand, and tries again.
 
 ## Rules that always hold
 ### The network
@@ -28,16 +28,21 @@
 ### Services
 16. No service is added or edited so that one path has all the links of another. One that was saved like that before this rule counts as it did, and can't be saved again, even unchanged, until it's mended.
 17. A new line of the log for a service that's edited or removed shows every reader the service as it was just before: its name, its note, and each path with its links in order, by the names that they had then. There's no undo.
-18. A service or a link is saved just as the lead listed it, so the paths that the board protects are exactly those that the lead saved.
+18. A service or a link is saved just as the lead listed it, or as their replacement left it, so the paths that the board protects are exactly those that the lead saved.
 19. A service that's down can be edited, even if it stays down. Any other save that would leave a service with no path up is refused, whether jobs or faults are the cause.
 
 ### Faults
-20. A report is never refused for what it does to services, and its links go down at once.
+20. A report is never refused for what it does to services, and its links go down at once. Nothing stops a false one, since a true one must never wait. The log is the check on it.
 21. A fault is open and then cleared, once. It's never edited, reopened or deleted.
+
+### Replacing a link
+22. A replacement changes every service that uses the old link, or changes nothing. It's an edit of each by that lead, so rules 1, 16, 17 and 19 apply to each.
+23. It changes nothing in a service but that link, and changes no job, fault or link. In every path, the new link takes the old one's position, and a path that has the new link already just loses the old one.
+24. It's refused if a service has begun or ceased to use the old link since the lead saw which would change.
 
 ## Other rules
 - Faults are numbered F-1, F-2 and so on, and a refused report uses no number. A fault's title, links and notes have a job's limits. Several faults can be open on one link.
-- The board has the services that are down first, each with what has each of its paths down, then the open faults, newest first, and then the jobs. A service that's down isn't counted as up.
+- The board has the services that are down first, each with what has each of its paths down, then the open faults, newest first, and then the jobs. A service that's down isn't counted as up. The first three by name have their cards showing, and any others are folded behind a control that says how many.
 - A running job's or an open fault's card names each down service that ending it alone would bring back.
 - Before a finish or a clearing, the person sees which links come back and which stay down. What keeps them down is named, unless it's a finish that only other jobs outlast, which says "other work".
 - The list of faults has the open ones first, and each group newest first. It shows people and links by their present names.
@@ -50,6 +55,9 @@
 - "Can start now" is about each job by itself. A job's page says which others it would block.
 - Names that differ only in case, spacing or invisible characters count as the same. A new name is refused if nothing in it shows, or if it has a control character, a blank symbol or a character that reorders text.
 - Two paths of a service can't have the same name.
+- A replacement is refused if the two links are the same, if either has been removed, or if no service uses the old one. The new link may be down, so long as no service goes down by it.
+- A confirmation of a replacement is only about which services use the old link. Any other edit to them in the meantime is kept, and doesn't stop it.
+- A service that an earlier release saved with a hidden character in a name has to be mended before any of its links is replaced, as before any other edit.
 - A link can be removed once no service, unfinished job or open fault names it. Old jobs and faults still show its name.
 - A lead can load the example network only into a board that has never had a link.
 - Someone who is disabled keeps their name, and withdrawing an invitation frees one. Two people who got the same name before rule 15 keep it until a lead renames one.

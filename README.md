@@ -14,6 +14,8 @@ Only a lead changes a name, their own or anyone's, and does so under People. Loo
 
 The log is of jobs, faults, links and services, and changes of name stay out of it. Each line keeps the names of its time. One for a service that was edited or removed opens to show the service as it was just before, though there's no undo. Waiting jobs and open faults have no limit, since only invited staff add them.
 
+Nothing stops a false report of a fault, since a true one must never wait, so an engineer could use one to get round a block. The log is the check on that: it has the report, the start and the clearing under the names of those who made them.
+
 `stet prove` checks the proofs, and `stet test --scripts` runs the tests. Those need Node 22.15 or later, Python 3.9 or later, and Chromium.
 
 ## What's proved
