@@ -228,6 +228,16 @@ pub fn Network.brought_back_by(self, ending: Cause) -> List<Text> {
   names.sorted()
 }
 
+// The ids of the services that have this link on a path.
+pub fn Network.services_using(self, link: Text) -> Set<Text> {
+  var ids = Set<Text>()
+  for id, service in @services {
+    if service.has_link(link) { ids.add(id) }
+  }
+
+  ids
+}
+
 // A form that has been open for a while may still hold a link that has gone.
 pub fn Network.link_name(self, id: Str) -> Text { @links.get(id)?.name else "(removed link)" }
 
@@ -256,6 +266,23 @@ pub fn Network.title_of(self, cause: Cause) -> Text {
 pub fn Path.is_up(self, down: Set<Text>) -> Bool { @links.all(link => not down.has(link)) }
 
 pub fn Service.has_link(self, link: Text) -> Bool { @paths.any(path => path.links.has(link)) }
+
+pub fn Service.with_link_replaced(self, old_link: Text, new_link: Text) -> Service {
+  require old_link != new_link
+
+  Service { ..self, paths: @paths.map(path => path.with_link_replaced(old_link, new_link)) }
+}
+
+// The new link takes the old one's position, unless the path has it already.
+fn Path.with_link_replaced(self, old_link: Text, new_link: Text) -> Path {
+  require old_link != new_link
+
+  if @links.has(new_link) {
+    return Path { ..self, links: @links.filter(id => id != old_link) }
+  }
+
+  Path { ..self, links: @links.map(id => if id == old_link { new_link } else { id }) }
+}
 
 // Each path can work while any other is down, so none is a spare in name only.
 pub spec fn Service.has_true_spares(self) -> Bool {

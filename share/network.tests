@@ -60,6 +60,17 @@ test "a service's health goes by its whole paths" {
   expect health_of(["ab"], "b") == :cut_off
 }
 
+fn after_replacing(paths: [Str], old_link: Text, new_link: Text) -> List<Text> {
+  service_with("Bank", paths)
+    .with_link_replaced(old_link, new_link).paths
+    .map(it => it.links.join(""))
+}
+
+test "a new link takes the old one's position, unless the path has it already" {
+  expect after_replacing(["abc", "bd", "eb", "f"], "b", "x") == ["axc", "xd", "ex", "f"]
+  expect after_replacing(["bax", "xcb", "bd", "ex"], "b", "x") == ["ax", "xc", "xd", "ex"]
+}
+
 // Two letters are few enough that names keep turning up in other names and descriptions.
 type Letter = a | b
 type Word = List<Letter> where 1 <= it.size <= 4

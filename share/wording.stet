@@ -26,6 +26,11 @@ pub fn first_few(items: [Text]) -> Text {
   if items.size <= 5 { listed(items) } else { "{items[..4].join(", ")} and {items.size - 4} more" }
 }
 
+// For a lead who confirms a replacement of this link too late.
+pub fn look_again(link_name: Str) -> Text {
+  "A service has begun or ceased to use {link_name}, so nothing was changed. Look at the list again."
+}
+
 pub fn describe_risks(network: Network, at_risk: [Risk]) -> Text {
   shown = min(at_risk.size, 3)
   var sentences = at_risk[..shown].map(risk => describe_risk(network, risk))

@@ -1,4 +1,5 @@
 import calls { Seen }
+import json
 import server/access_test { Customer }
 import server/scenarios { TestClient, anonymous }
 import server/two_worlds
@@ -39,6 +40,8 @@ test "only a lead can tell what someone's email address is" with scenarios {
       () => lead.post_call(Server.people.invite("Ann", "ann@example.com", :engineer)),
       () => lead.post_call(Server.people.invite("Ann", "amy@example.com", :engineer)),
     )
+
+    for outsider in [bo, anonymous()] { ask_to_replace(outsider, "a link") }
   })
 }
 
@@ -47,7 +50,7 @@ test "a visitor or someone who has left can't tell that a link exists" with scen
   two_worlds.run(play, worlds => {
     (lead, (leaver, leaver_id)) = (signed_in("lead"), invited("bo", :lead))
     lead.send(Server.people.set_disabled(leaver_id, true))
-    _ = worlds.secretly(
+    added = worlds.secretly(
       owner: lead,
       outsiders: [leaver, anonymous()],
       () => lead.post_call(Server.links.add(Link { name: "Leeds-York" })),
@@ -55,7 +58,16 @@ test "a visitor or someone who has left can't tell that a link exists" with scen
 
     // A lead would be told whether the board is new.
     for outsider in [leaver, anonymous()] { _ = outsider.post_call(Server.example.load()) }
+
+    // A lead would be told whether the link is on the list.
+    id = json.decode<Text>(added.body)
+    for outsider in [leaver, anonymous()] { ask_to_replace(outsider, id) }
   })
+}
+
+// two_worlds can't make up this call's arguments by itself.
+fn ask_to_replace(outsider: TestClient, link_id: Text) {
+  _ = outsider.post_call(Server.services.replace_link(link_id, link_id, Seen.of(Set<Text>())))
 }
 
 // These list what's allowed, so that a route that's added later has to refuse them too.

@@ -58,6 +58,65 @@ pub fn State.remove_service(edit self, edit tx: Tx, id: Str, service: Service) {
   @services.remove(id)
 }
 
+// `seen` has the ids of the services that the lead was told would change.
+pub fn State.replace_link(
+  edit self,
+  edit tx: Tx,
+  old_link: Text,
+  new_link: Text,
+  seen: calls.Seen<Set<Text>>,
+) {
+  @check_links([old_link])
+  @check_links([new_link])
+  if old_link == new_link {
+    fail calls.invalid("A link can't replace itself. Choose another.")
+  }
+
+  network = @current_network()
+  (name, using) = (network.link_name(old_link), network.services_using(old_link))
+  seen.check_unchanged(using, message: wording.look_again(name))
+  if using.size == 0 {
+    fail calls.invalid("No service uses {name}, so there's nothing to change.")
+  }
+
+  for id, service in rerouted(network, old_link, new_link) {
+    @add_to_log(edit tx, :edited, :service(id), service.name)
+    @services.put(id, SavedService { service })
+  }
+}
+
+// The services that use the old link, by id, as they would be with the new one. This fails if any
+// of them couldn't be saved like that by hand.
+fn rerouted(network: Network, old_link: Text, new_link: Text) -> Map<Text, Service> {
+  require old_link != new_link
+
+  (down, name) = (network.down_links(), network.link_name(new_link))
+  var changed = Map<Text, Service>(), cut_off = List<Text>()
+  for id, was in network.services {
+    if not was.has_link(old_link) { continue }
+    service = was.with_link_replaced(old_link, new_link)
+    check_spares(service) catch refusal {
+      fail calls.invalid("{service.name} can't be saved with {name}: {refusal.message}")
+    }
+
+    // An earlier release allowed this, and the rule's own message wouldn't say where to look.
+    if not is_service_legible(service) {
+      fail calls.invalid(
+        "{service.name} has a hidden character in a name. Edit that service first."
+      )
+    }
+
+    if service.is_down(down) and not was.is_down(down) { cut_off.push(service.name) }
+    changed[id] = service
+  }
+
+  if cut_off.is_empty() { return changed }
+  causes = wording.codes(network.causes_on([new_link]))
+  fail calls.invalid(
+    "{name} is down for {causes}, so this would cut off {wording.first_few(cut_off.sorted())}."
+  )
+}
+
 pub fn State.add_job(edit self, edit tx: Tx, work: Work) -> Int {
   claim if succeeds { @builds_on(old self, tx.user_id, tx.now) }
 

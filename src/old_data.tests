@@ -1,6 +1,7 @@
 // old_data/ has a store that an earlier release saved, so it can't be made again from this code.
 // In it, the lead loaded the example, Ann started J-1, and the lead added Clinic and edited Mersey
 // Studios.
+import calls { Seen }
 import test_tabs { css }
 import server/scenarios { TestClient, anonymous, checkpoint }
 import ../share/network { Work }
@@ -11,6 +12,7 @@ import ./jobs
 import ./main { play_with_files }
 import ./people { renaming }
 import ./reset
+import ./services
 
 with scenarios, test_tabs
 
@@ -60,6 +62,17 @@ test "an old service with a false spare has to be mended at its next edit" {
     tab.click("Save")
     tab.type("Find a service", "Clinic")
     expect tab.texts(css(".service .badge")) == ["On its last path"]
+  })
+}
+
+test "an old service with a false spare holds up a replacement of its links, and no other" {
+  play_on_old_data(() => {
+    lead = returning("lead")
+    network = lead.send(Server.board.current()).network
+    (on_clinic, elsewhere) = (network.services_using("LDS-YRK"), network.services_using("YRK-SCA"))
+    expect lead.send(Server.services.replace_link("LDS-YRK", "YRK-SCA", Seen.of(on_clinic))) fails e
+      and e.message.starts_with("Clinic can't be saved with YRK-SCA: Long way has all the links")
+    lead.send(Server.services.replace_link("YRK-SCA", "YRK-HUL", Seen.of(elsewhere)))
   })
 }
 

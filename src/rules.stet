@@ -311,8 +311,12 @@ fn has_legible_names(before: State, after: State) -> Bool {
     and services.all_new_values(
       before.services,
       saved => saved.service,
-      service => is_legible(service.name) and service.paths.all(path => is_legible(path.name)),
+      service => is_service_legible(service),
     )
+}
+
+fn is_service_legible(service: Service) -> Bool {
+  is_legible(service.name) and service.paths.all(path => is_legible(path.name))
 }
 
 fn keeps_links_listed(before: State, after: State) -> Bool {

@@ -36,6 +36,19 @@ export mutation remove(edit db: State, edit tx: Tx, id: Text, seen: Seen<Service
   db.remove_service(edit tx, id, service)
 }
 
+// Moves every service from one link to another. `seen` has the ids of the services that the lead
+// was told would change.
+export mutation replace_link(
+  edit db: State,
+  edit tx: Tx,
+  old_link: Text,
+  new_link: Text,
+  seen: Seen<Set<Text>>,
+) {
+  state.check_is_lead(tx)
+  db.replace_link(edit tx, old_link, new_link, seen)
+}
+
 fn check_paths_differ(service: Service) {
   var ids = Set<Int>(), names = Set<Text>()
   for path in service.paths {

@@ -46,6 +46,18 @@ pub fn Team.find_service(self, name: Str) -> (Text, Service) {
   panic("there's no such service")
 }
 
+// The services that use a link, as a lead who is about to replace it sees them now.
+pub fn Team.users_of(self, link_id: Text) -> Seen<Set<Text>> {
+  Seen.of(@network().services_using(link_id))
+}
+
+// The lead replaces one link with another, each by its id.
+pub fn Team.replace(self, old_link: Text, new_link: Text) {
+  @lead.send(Server.services.replace_link(old_link, new_link, @users_of(old_link)))
+}
+
+pub fn Team.add_link(self, name: Str) -> Text { @lead.send(Server.links.add(Link { name })) }
+
 // The names of the links that are down, as one word.
 pub fn Team.down(self) -> Text {
   down = @network().down_links()

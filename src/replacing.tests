@@ -1,0 +1,189 @@
+// Replacing a link. These scenes call the server directly, as anyone could.
+import calls { Edit, Seen }
+import tasks
+import server/scenarios { anonymous }
+import ../share/network { Link, Service }
+import ./board
+import ./example { quiet_night, report }
+import ./history
+import ./jobs
+import ./links
+import ./main { play }
+import ./people { invited }
+import ./services
+import ./team { Team }
+
+with scenarios
+
+// Each of a service's paths, as the names of its links.
+pub fn routes(team: Team, name: Str) -> List<Text> {
+  network = team.network()
+  team.find_service(name).1.paths.map(path => path.links.map(id => network.link_name(id)).join(" "))
+}
+
+// The lines that have been logged since a link was last added, or else the example's last job.
+fn new_lines(team: Team) -> List<Text> {
+  entries = team.bo.send(Server.history.log(none)).entries
+  count = entries.find_where(entry => entry.deed is :added) else panic("nothing was added")
+  entries[..count].map(entry => "{entry.person} {entry.deed.name} {entry.name}").sorted()
+}
+
+// Returns why the replacement is refused, once it has seen that the board and the log are the same.
+fn refusal(team: Team, old_link: Text, new_link: Text, seen: Seen<Set<Text>>? = none) -> Text {
+  (board_call, log_call) = (Server.board.current(), Server.history.log(none))
+  before = (team.bo.send(board_call), team.bo.send(log_call))
+  replacing = Server.services.replace_link(old_link, new_link, seen else team.users_of(old_link))
+  team.lead.send(replacing) catch e {
+    expect (team.bo.send(board_call), team.bo.send(log_call)) == before
+    return e.message
+  }
+
+  panic("it was accepted")
+}
+
+test "a path that has the new link already just loses the old one, which stays on the list" {
+  play(() => {
+    team = quiet_night()
+    team.replace("YRK-NCL", "LDS-YRK")
+    expect routes(team, "Rail signaling") == ["LDS-YRK", "LDS-MAN MAN-PRE PRE-CAR CAR-NCL"]
+    expect new_lines(team) == ["Lead edited Rail signaling"]
+    expect team.network().links.has("YRK-NCL")
+  })
+}
+
+test "it takes two listed links, and a service that uses the old one" {
+  play(() => {
+    team = quiet_night()
+    (x, y) = (team.add_link("X"), team.add_link("Y"))
+    team.lead.send(Server.links.remove(y, Seen.of(Link { name: "Y" })))
+    removed = "One of those links has been removed. Check them and try again."
+    expect refusal(team, "LDS-YRK", "LDS-YRK") == "A link can't replace itself. Choose another."
+    expect refusal(team, "LDS-YRK", y) == removed and refusal(team, y, "LDS-YRK") == removed
+    expect refusal(team, "LDS-YRK", "no such link") == removed
+    expect refusal(team, x, "LDS-YRK") == "No service uses X, so there's nothing to change."
+  })
+}
+
+test "only a lead can replace a link" {
+  play(() => {
+    team = quiet_night()
+    replacing =
+      Server.services.replace_link("LDS-YRK", team.add_link("X"), team.users_of("LDS-YRK"))
+    for client in [team.ann, invited("cy", :observer).0] {
+      expect client.send(replacing) fails e and e.kind is :forbidden
+    }
+
+    expect anonymous().send(replacing) fails e and e.kind is :signed_out
+    expect new_lines(team) == []
+  })
+}
+
+test "it's refused once a service has begun or ceased to use the old link, even if as many do" {
+  play(() => {
+    team = Team()
+    (bank, _) = (team.add_service("Bank", ["A"]), team.add_service("Clinic", ["AB"]))
+    [a, f] = team.ids("AF") else panic("there are two")
+    seen = team.users_of(a)
+    (ceases, begins) = each((true, false), (false, true), (true, true))
+    if ceases {
+      team.lead.send(Server.services.remove(bank, Seen.of(team.service("Bank", ["A"]))))
+    }
+
+    if begins {
+      _ = team.add_service(if ceases { "Bank" } else { "Docks" }, ["A"])
+    }
+
+    expect refusal(team, a, f, seen: seen)
+      == "A service has begun or ceased to use A, so nothing was changed. Look at the list again."
+  })
+}
+
+test "any other edit since the lead looked is kept" {
+  play(() => {
+    team = Team()
+    id = team.add_service("Bank", ["AB"])
+    [a, f] = team.ids("AF") else panic("there are two")
+    seen = team.users_of(a)
+    edited = Service { ..team.service("Savings", ["CA", "D"]), note: "Gold" }
+    _ = team.lead.send(Server.services.update(id, Edit.of(team.service("Bank", ["AB"]), edited)))
+    team.lead.send(Server.services.replace_link(a, f, seen))
+    expect routes(team, "Savings") == ["C F", "D"] and team.find_service("Savings").1.note == "Gold"
+  })
+}
+
+test "one service that would have a false spare stops the whole replacement" {
+  play(() => {
+    // Rail signaling, which comes first, could take it.
+    expect refusal(quiet_night(), "LDS-YRK", "LDS-HUL")
+      == "Ambulance dispatch can't be saved with LDS-HUL: Via York has all the links of Direct, so it isn't a spare."
+  })
+}
+
+test "one service that would go down stops the whole replacement" {
+  play(() => {
+    team = Team()
+    _ = (team.add_service("Bank", ["A", "B"]), team.add_service("Clinic", ["A", "C"]))
+    team.start(team.add_job("CF"))
+    _ = team.report("F")
+    [a, f] = team.ids("AF") else panic("there are two")
+    expect refusal(team, a, f) == "F is down for J-1 and F-1, so this would cut off Clinic."
+
+    // A link that's down will do, once no service needs it to be up.
+    team.finish(1)
+    team.replace(a, f)
+    expect routes(team, "Bank") == ["F", "B"] and routes(team, "Clinic") == ["F", "C"]
+  })
+}
+
+test "a service that's down can be moved to a link that's down too" {
+  play(() => {
+    team = quiet_night()
+    x = team.add_link("X")
+    report(team.bo, ["YRK-SCA", x])
+    team.replace("YRK-SCA", x)
+    expect routes(team, "Harbor radio") == ["X"] and team.network().outages().size == 1
+  })
+}
+
+test "of a replacement and a start that would cut a service off between them, one is refused" {
+  play(() => {
+    team = Team()
+    _ = team.add_service("Bank", ["A"])
+    [a, f] = team.ids("AF") else panic("there are two")
+    replacing = Server.services.replace_link(a, f, team.users_of(a))
+    starting = Server.jobs.start(team.seen(team.add_job("F")))
+    replies = simulate(only: [], () => tasks.map_index(2, i => {
+      if i == 0 { team.lead.post_call(replacing) } else { team.ann.post_call(starting) }
+    }))
+
+    expect replies.map(reply => reply.status()).sorted() == [200, 400]
+    expect team.network().outages().size == 0
+  })
+}
+
+test "of two leads who replace a link together, one moves every service" {
+  play(() => {
+    team = Team()
+    _ = (team.add_service("Bank", ["A"]), team.add_service("Clinic", ["A"]))
+    (a, leads) = (copy team.ids("A")[0], [team.lead, invited("di", :lead).0])
+    asked = team.ids("EF").map(link => Server.services.replace_link(a, link, team.users_of(a)))
+    replies = simulate(only: [], () => tasks.map_index(2, i => leads[i].post_call(asked[i])))
+    expect replies.count(reply => reply.status() == 200) == 1
+    winner: Text = if replies[0].status() == 200 { "E" } else { "F" }
+    expect routes(team, "Bank") == [winner] and routes(team, "Clinic") == [winner]
+  })
+}
+
+test "a crash or a disk failure leaves every service moved or none, and a retry moves each once" {
+  play(() => {
+    team = quiet_night()
+    replacing =
+      Server.services.replace_link("LDS-YRK", team.add_link("NEW"), team.users_of("LDS-YRK"))
+    same_call = team.lead.with_header("idempotency-key", "replace-1")
+    _ = simulate(() => same_call.post_call(replacing))
+    expect (team.users_of("LDS-YRK").value.size, new_lines(team).size) is (2, 0) | (0, 2)
+
+    same_call.send(replacing)
+    expect new_lines(team) == ["Lead edited Ambulance dispatch", "Lead edited Rail signaling"]
+  })
+}
