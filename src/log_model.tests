@@ -31,6 +31,7 @@ type Step =
   | edit_link(Letter, name: Word, note: Word)
   | remove_link(Letter)
   | save_service(name: Word, note: Word, Routes)
+  | replace_link(Letter, Letter)
   | remove_service
   | add_job(Word)
   | retitle_job(Word)
@@ -94,6 +95,11 @@ fn take_step(team: Team, shown: Board, step: Step) -> Line? {
       _ = lead.send(Server.services.add(now))
       line_by(lead, now.name)
     }
+    :replace_link(from, to) => {
+      team.replace(link_id(team, from), link_id(team, to))
+      was = network.services.values().first() else panic("it was accepted with no service")
+      line_by(lead, was.name, was: as_drawn(network, was))
+    }
     :remove_service => {
       for id, was in network.services {
         lead.send(Server.services.remove(id, Seen.of(was)))
@@ -153,6 +159,7 @@ const closing: List<Step> = [
   :clear,
   :save_service(:blue, :red, :long),
   :edit_link(:c, :blue, :green),
+  :replace_link(:a, :c),
   :remove_service,
   :remove_link(:c),
 ]

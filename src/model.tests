@@ -8,6 +8,7 @@ import ./history
 import ./jobs
 import ./links
 import ./main { play }
+import ./replacing
 import ./services
 import ./state { Stage }
 import ./team { Team }
@@ -30,6 +31,13 @@ table Routes | paths: Str {
   one        | "C"
 }
 
+table Letter | link: Str {
+  a          | "A"
+  b          | "B"
+  c          | "C"
+  d          | "D"
+}
+
 type Person = ann | bo | lead
 type Verb = start | finish | take_over | cancel | update(Links)
 type Pick = Int where 0 <= it <= 5
@@ -40,6 +48,7 @@ type Step =
   | report(Links)
   | clear(Pick)
   | reroute(Routes)
+  | replace(Letter, Letter)
   | remove_c
   | crash
 
@@ -113,6 +122,15 @@ fn Model.follow(edit self, step: Step) -> Bool {
       if has_false_spare(routes.paths) { return false }
       @paths = routes.paths
     }
+    :replace(from, to) => {
+      if from == to or not @lists(to.link) or not @paths.contains(from.link) { return false }
+      moved = @paths.words()
+        .list()
+        .map(path => path.replace(from.link, if path.contains(to.link) { "" } else { to.link }))
+        .join(" ")
+      if has_false_spare(moved) or (@is_up() and not has_a_path(moved, @down())) { return false }
+      @paths = moved
+    }
     :remove_c => {
       is_needed = @jobs.any(job => job.stage is :waiting | :running and job.links.contains("C"))
       if is_needed or @is_faulty("C") or @paths.contains("C") or not @has_c { return false }
@@ -170,10 +188,11 @@ fn send(team: Team, bank_id: Str, model: Model, step: Step) {
     }
     :clear(pick) => team.clear(pick % (model.faults.size + 1) + 1)
     :reroute(routes) => {
-      was = team.service("Bank", model.paths.words().list())
+      was = team.find_service("Bank").1
       now = team.service("Bank", routes.paths.words().list())
       _ = team.lead.send(Server.services.update(bank_id, Edit.of(was, now)))
     }
+    :replace(from, to) => team.replace(team.ids(from.link)[0], team.ids(to.link)[0])
     :remove_c => team.lead.send(Server.links.remove(team.ids("C")[0], Seen.of(Link { name: "C" })))
     :crash => {
       kill()
@@ -206,6 +225,7 @@ fn compare_boards(team: Team, model: Model) {
   })
 
   expect shown == open
+  expect replacing.routes(team, "Bank").map(path => path.replace(" ", "")).join(" ") == model.paths
   expect team.down() == model.down()
   expect (current.network.outages().size == 0) == model.is_up()
   for i, fault in model.faults { expect current.network.faults.has(i + 1) == fault.is_open }

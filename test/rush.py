@@ -2,7 +2,8 @@
 """Gives the built server a large network, and has 16 threads race to start its jobs.
 
 After each rush, what's running is compared with the brief's rule, worked out here from scratch. Then
-faults are reported as jobs start, and each start is judged in the log's order.
+faults are reported as jobs start, and each start is judged in the log's order. Last, the threads race
+to replace a trunk that every service uses.
 """
 import json
 import os
@@ -38,11 +39,12 @@ def sign_in():
     call("account/sign_in", email="lead@example.com", password="a-long-password")
 
 
-def add_network():
-    """Returns each service's paths."""
+def add_network(trunk):
+    """Returns each service's paths. The first of them has the trunk, which no job takes."""
     links = [call("links/add", link={"name": f"L{n}"}) for n in range(LINKS)]
     services = [[dice.sample(links, 6) for _ in range(dice.randint(2, 3))] for _ in range(SERVICES)]
     for n, routes in enumerate(services):
+        routes[0].insert(n % 7, trunk)
         paths = [{"id": i, "name": f"P{i}", "links": route} for i, route in enumerate(routes)]
         call("services/add", service={"name": f"S{n}", "paths": paths})
     for n in range(JOBS):
@@ -135,16 +137,46 @@ def storm(services):
     assert not call("board/current")["faults"], "a fault stayed open"
 
 
+def swap(services, old, new):
+    return json.loads(json.dumps(services).replace(json.dumps(old), json.dumps(new)))
+
+
+def move_trunk(trunk):
+    spares = [call("links/add", link={"name": f"Spare {n}"}) for n in range(THREADS)]
+    before = call("board/current")
+    services = before["network"]["services"]
+
+    def try_to_replace(spare):
+        try:
+            call("services/replace_link", old_link=trunk, new_link=spare, seen=list(services))
+            return spare
+        except urllib.error.HTTPError as refusal:
+            message = json.load(refusal)["message"]
+            assert message.startswith("A service has begun or ceased to use T0"), message
+
+    with ThreadPoolExecutor(THREADS) as pool:
+        winners = [spare for spare in pool.map(try_to_replace, spares) if spare]
+
+    assert len(winners) == 1, "the trunk wasn't replaced just once"
+    before["network"]["services"] = swap(services, trunk, winners[0])
+    assert call("board/current") == before, "the trunk stayed, or something else changed"
+    lines = newest_lines(SERVICES)
+    assert {line["subject"]["service"] for line in lines} == set(services), "an edit wasn't logged"
+    assert all("T0" in line["was"]["paths"][0]["links"] for line in lines), "a line lacks the trunk"
+
+
 def main():
     settings = {"ADMIN_EMAIL": "lead@example.com", "ADMIN_PASSWORD": "a-long-password"}
     with open("server.log", "w") as log:
         server = subprocess.Popen([os.environ["PROGRAM"]], env=os.environ | settings, stderr=log)
     try:
         sign_in()
-        services = add_network()
+        trunk = call("links/add", link={"name": "T0"})
+        services = add_network(trunk)
         for _ in range(RUSHES):
             rush(services)
         storm(services)
+        move_trunk(trunk)
     finally:
         server.terminate()
         server.wait()
