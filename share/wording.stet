@@ -26,6 +26,10 @@ pub fn first_few(items: [Text]) -> Text {
   if items.size <= 5 { listed(items) } else { "{items[..4].join(", ")} and {items.size - 4} more" }
 }
 
+pub fn nothing_to_change(link_name: Str) -> Text {
+  "No service uses {link_name}, so there's nothing to change."
+}
+
 // For a lead who confirms a replacement of this link too late.
 pub fn look_again(link_name: Str) -> Text {
   "A service has begun or ceased to use {link_name}, so nothing was changed. Look at the list again."

@@ -76,7 +76,7 @@ pub fn State.replace_link(
   (name, using) = (network.link_name(old_link), network.services_using(old_link))
   seen.check_unchanged(using, message: wording.look_again(name))
   if using.size == 0 {
-    fail calls.invalid("No service uses {name}, so there's nothing to change.")
+    fail calls.invalid(wording.nothing_to_change(name))
   }
 
   for id, service in rerouted(network, old_link, new_link) {

@@ -22,7 +22,7 @@ pub fn routes(team: Team, name: Str) -> List<Text> {
 }
 
 // The lines that have been logged since a link was last added, or else the example's last job.
-fn new_lines(team: Team) -> List<Text> {
+pub fn new_lines(team: Team) -> List<Text> {
   entries = team.bo.send(Server.history.log(none)).entries
   count = entries.find_where(entry => entry.deed is :added) else panic("nothing was added")
   entries[..count].map(entry => "{entry.person} {entry.deed.name} {entry.name}").sorted()

@@ -1,4 +1,4 @@
-// Every link and whether it's up, with a lead's forms to add, edit and remove one.
+// Every link and whether it's up, with a lead's forms to add, edit, replace and remove one.
 import calls
 import editing { Draft }
 import fields
@@ -11,6 +11,7 @@ import ../../src/account
 import ../../src/board
 import ../../src/links
 import ./layout { Field, Shell }
+import ./replace_dialog { ReplaceDialog }
 
 // The table searches these fields, so `services` has them all, though its cell may name only a few.
 data LinkRow { id: Text, name: Text, note: Text, is_up: Bool, state: Text, services: List<Text> }
@@ -35,10 +36,11 @@ view LinksScreen() at "/links" in Shell {
     data_table.column("note", "Description", cell_class: "wrap"),
     data_table.column("state", "State"),
     data_table.column("services", "Services", cell_class: "wrap"),
-    data_table.actions_column("Edit"),
+    data_table.actions_column("Actions", width: 140),
   ]
   live table = data_table.table(@rows, row => row.id, @columns, default_sort: "name")
   var editing_id = ""
+  var replacing_id: Text? = none
 
   <title>"Links"</title>
   <header>
@@ -56,6 +58,9 @@ view LinksScreen() at "/links" in Shell {
         </span>
         "services" => "{wording.first_few(row.services)}"
         "actions" => if @me.role is :lead {
+          <button class="ghost small" aria-label="Replace {row.name}" on.click={@replacing_id = row.id}>
+            "Replace"
+          </button>
           <button
             class="ghost icon small"
             aria-label="Edit {row.name}"
@@ -70,6 +75,9 @@ view LinksScreen() at "/links" in Shell {
   </DataTable>
   if @network.links.get(@editing_id) is some(link) {
     <LinkEditor id={@editing_id} link={link} on.close={@editing_id = ""}/>
+  }
+  if @replacing_id is some(id) {
+    <ReplaceDialog network={@network} old_link={id} on.close={@replacing_id = none}/>
   }
 }
 

@@ -163,7 +163,7 @@ view PathFields(network: Network, edit path: Draft<Path>, position: Int, childre
   </div>
 }
 
-fn as_options(network: Network, ids: [Text]) -> List<Option> {
+pub fn as_options(network: Network, ids: [Text]) -> List<Option> {
   ids.map(id => Option { value: id, label: network.link_name(id) })
 }
 

@@ -1,0 +1,157 @@
+import calls { Seen }
+import test_tabs { BrowserTab, css }
+import server/scenarios { kill, wait }
+import ../share/network { Link, Path, Service }
+import ./board { lanes, press }
+import ./example { quiet_night, report }
+import ./links
+import ./main { play }
+import ./outages { outages }
+import ./people { invited }
+import ./replacing { new_lines, routes }
+import ./services
+import ./team { Team }
+
+with scenarios, test_tabs
+
+fn add_link(tab: BrowserTab, name: Str) {
+  tab.type("Name", name)
+  tab.click("Add link")
+}
+
+// Goes as far as the confirmation.
+fn ask(tab: BrowserTab, old_link: Str, new_link: Str) {
+  tab.click("Replace {old_link}")
+  tab.type("Link to take its place", new_link)
+  tab.click(css("[role=option]", text: new_link))
+  tab.click("Continue")
+}
+
+fn changing(tab: BrowserTab) -> List<Text> { tab.texts(css(".changing li")) }
+
+test "a lead moves a link's services to a new one, and its jobs stay behind" {
+  play(() => {
+    team = quiet_night()
+    lead = team.lead.open_tab("/links")
+    add_link(lead, "NEW")
+    ask(lead, "LDS-YRK", "NEW")
+    expect lead.is_visible("Replace LDS-YRK with NEW?")
+    expect changing(lead) == ["Ambulance dispatch", "Rail signaling"] and new_lines(team) == []
+    lead.click("Replace link")
+    expect lead.is_visible("NEW has replaced LDS-YRK.") and lead.count(css("dialog")) == 0
+
+    ann = team.ann.open_tab("/")
+    press(ann, "Start", "J-1")
+    if each(false, true) {
+      kill()
+      scenarios.start([])
+      ann.reload()
+    }
+
+    expect lanes(ann) == ["J-1", "J-2 J-3 J-4 J-5 J-6", "J-7"]
+    expect ann.texts(css(":is(#job-1, #job-6) .link-name")) == ["LDS-YRK", "LDS-YRK", "YRK-NCL"]
+    expect routes(team, "Rail signaling") == ["NEW YRK-NCL", "LDS-MAN MAN-PRE PRE-CAR CAR-NCL"]
+    expect routes(team, "Ambulance dispatch") == ["LDS-HUL", "NEW YRK-HUL", "LDS-SHF SHF-HUL"]
+    ann.visit("/services")
+    expect ann.count(css(".rung.is-up")) == 10 and ann.count(css(".rung")) == 10
+
+    expect new_lines(team)[..2] == ["Lead edited Ambulance dispatch", "Lead edited Rail signaling"]
+    ann.visit("/log")
+    expect ann.count(css(".deed-edited")) == 2
+    for name in ["Ambulance dispatch", "Rail signaling"] { ann.click("{name} as it was before") }
+    shown = ann.texts(css("dd .link-name"))
+    expect shown.count(link => link == "LDS-YRK") == 2 and not shown.has("NEW")
+  })
+}
+
+test "a temporary link brings a service back on every open board, and the fault stays open" {
+  play(() => {
+    team = quiet_night()
+    report(team.bo, ["YRK-SCA"])
+    (lead, cy) = (team.lead.open_tab("/links"), invited("cy", :observer).0.open_tab("/"))
+    expect cy.texts(css("#fault-1 .brings-back")) == ["Clearing it brings back Harbor radio."]
+    add_link(lead, "TEMP")
+    ask(lead, "YRK-SCA", "TEMP")
+    lead.click("Replace link")
+    wait(3s)
+    expect cy.is_visible("5 of 5 services up · 1 of 15 links down") and outages(cy) == []
+    expect cy.texts(css("#faults :is(h3, .link-name, .brings-back)")) == ["F-1 Cut", "YRK-SCA"]
+  })
+}
+
+test "only a lead is offered Replace, and only another listed link to pick" {
+  play(() => {
+    team = quiet_night()
+    for client in [team.ann, invited("cy", :observer).0] {
+      expect not client.open_tab("/links").screen().contains("Replace")
+    }
+
+    (_, y) = (team.add_link("X"), team.add_link("Y"))
+    team.lead.send(Server.links.remove(y, Seen.of(Link { name: "Y" })))
+    tab = team.lead.open_tab("/links")
+    tab.click("Replace X")
+    expect tab.is_visible("No service uses X, so there's nothing to change.")
+    expect tab.is_disabled("Continue")
+    tab.click("Cancel")
+
+    tab.click("Replace LDS-YRK")
+    tab.type("Link to take its place", each("LDS-YRK", "Y"))
+    tab.click("Continue")
+    expect tab.is_visible("Choose another link from the list.") and changing(tab) == []
+  })
+}
+
+test "a lead is asked to look again if a service has begun to use the link, shown yet or not" {
+  play(() => {
+    team = quiet_night()
+    tab = team.lead.open_tab("/links")
+    add_link(tab, "X")
+    ask(tab, "MAN-LIV", "X")
+    expect changing(tab) == ["Mersey Studios"]
+
+    is_shown = each(true, false)
+    if not is_shown { tab.set_network(:offline) }
+    docks = Service { name: "Docks", paths: [Path { id: 1, name: "Quay", links: ["MAN-LIV"] }] }
+    _ = team.lead.send(Server.services.add(docks))
+    if is_shown { wait(3s) }
+    expect changing(tab).has("Docks") == is_shown
+    tab.click("Replace link")
+    tab.set_network(:ok)
+    wait(10s)
+    expect tab.is_visible(
+      "A service has begun or ceased to use MAN-LIV, so nothing was changed. Look at the list again."
+    )
+    expect new_lines(team) == [] and changing(tab) == ["Docks", "Mersey Studios"]
+
+    tab.click("Replace link")
+    expect routes(team, "Docks") == ["X"] and routes(team, "Mersey Studios")[0] == "X"
+    expect new_lines(team) == ["Lead edited Docks", "Lead edited Mersey Studios"]
+  })
+}
+
+test "a refusal is shown in the confirmation, and canceling changes nothing" {
+  play(() => {
+    team = quiet_night()
+    team.start(1)
+    tab = team.lead.open_tab("/links")
+    ask(tab, "YRK-SCA", "LDS-YRK")
+    tab.click("Replace link")
+    expect tab.is_visible("LDS-YRK is down for J-1, so this would cut off Harbor radio.")
+    tab.click("Cancel")
+    ask(tab, "YRK-SCA", "YRK-HUL")
+    tab.click("Cancel")
+    expect routes(team, "Harbor radio") == ["YRK-SCA"] and tab.count(css("dialog")) == 0
+  })
+}
+
+test "a replacement whose reply is lost is made once, and the lead is told that it was" {
+  play(() => {
+    team = quiet_night()
+    tab = team.lead.open_tab("/links")
+    ask(tab, "YRK-SCA", "YRK-HUL")
+    tab.set_network(:lost_reply(1))
+    tab.click("Replace link")
+    expect scenarios.becomes_true(30s, () => tab.is_visible("YRK-HUL has replaced YRK-SCA."))
+    expect new_lines(team) == ["Lead edited Harbor radio"]
+  })
+}
