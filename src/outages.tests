@@ -1,11 +1,12 @@
 // What each screen says once faults have links and services down.
 import test_tabs { BrowserTab, css }
 import server/scenarios { wait }
-import ../share/network { Work }
+import ../share/network { Path, Service, Work }
 import ./board { lanes, press }
 import ./example { quiet_night, report }
 import ./jobs
 import ./main { play }
+import ./services
 import ./services_page { pick }
 import ./team { Team }
 
@@ -78,6 +79,48 @@ test "a card names every service that would come back, however many there are" {
     tab = team.ann.open_tab("/")
     expect tab.is_visible("6 services are down") and tab.count(css("#outages .service")) == 6
     expect tab.texts(css("#job-1 .brings-back b")) == ["Bank, Clinic, Depot, Farm, Mill and Zoo"]
+  })
+}
+
+// The example, with F-1 on YRK-SCA and this many services whose only path that is.
+fn cut_spur(down: Int) -> Team {
+  team = quiet_night()
+  paths = [Path { id: 1, name: "Spur", links: ["YRK-SCA"] }]
+  for n in 1..down {
+    _ = team.lead.send(Server.services.add(Service { name: "Site {n.zero_pad(2)}", paths }))
+  }
+
+  report(team.bo, ["YRK-SCA"])
+  team
+}
+
+test "of 31 services that are down, three are shown and the rest are folded" {
+  play(() => {
+    team = cut_spur(31)
+    tab = team.ann.open_tab("/")
+    expect tab.is_visible("31 services are down")
+    expect tab.texts(css("#outages h3")) == ["Harbor radio", "Site 01", "Site 02"]
+
+    tab.click("And 28 more services")
+    expect tab.texts(css("#outages h3"))[3..]
+      == List.filled_by(28, i => "Site {(i + 3).zero_pad(2)}")
+    expect tab.texts(css("#outages .rung p")) == List.filled(31, Text("Spur is down for F-1"))
+
+    // It stays open as the board changes.
+    report(team.bo, ["MAN-LIV", "PRE-LIV"])
+    wait(3s)
+    expect tab.is_visible("And 29 more services") and tab.texts(css("#outages h3")).size == 32
+  })
+}
+
+test "nothing is folded until a fourth service is down" {
+  play(() => {
+    team = cut_spur(3)
+    tab = team.ann.open_tab("/")
+    expect tab.texts(css("#outages h3")).size == 3 and tab.count(css("#outages summary")) == 0
+    report(team.bo, ["MAN-LIV", "PRE-LIV"])
+    wait(3s)
+    expect tab.texts(css("#outages h3")).size == 3 and tab.is_visible("And 1 more service")
   })
 }
 

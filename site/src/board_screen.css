@@ -21,6 +21,9 @@
 #outages > * { margin: 0 }
 #outages h2 { display: flex; align-items: center; gap: 0.5rem; margin: 0 0.375rem; color: white; font-size: 1.25rem }
 #outages .tiles { gap: 0.625rem }
+#outages details { padding: 0; border: 0 }
+#outages summary { width: fit-content; margin: 0 0.375rem; padding-block: 0.25rem; color: white; outline-color: white; --muted-foreground: white }
+#outages details .tiles { margin: 0.625rem 0 0 }
 
 #faults { display: grid; gap: 0.625rem; padding: 0 0.625rem; border: 0 }
 #faults > * { margin: 0 }

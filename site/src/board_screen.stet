@@ -119,8 +119,12 @@ fn summary(network: Network) -> Text {
   "{up} of {all_services} up · {down.size} of {all_links} down"
 }
 
+// A cut trunk takes dozens of services down, whose cards would push the faults and jobs away.
+const unfolded_outages = 3
+
 view Outages(network: Network) {
   live down = services_with(network, :cut_off)
+  live shown = min(@down.size, unfolded_outages)
 
   if @down.is_empty() { return }
 
@@ -131,12 +135,22 @@ view Outages(network: Network) {
         "{@down.size.with_noun("service is", "services are")} down"
       </h2>
     </div>
-    <div class="tiles">
-      for listed in @down {
-        <ServiceCard network={network} service={listed.service}/>
-      }
-    </div>
+    <ServiceTiles network={network} services={@down[..@shown]}/>
+    if @down.size > @shown {
+      <details>
+        <summary>"And {(@down.size - @shown).with_noun("more service", "more services")}"</summary>
+        <ServiceTiles network={network} services={@down[@shown..]}/>
+      </details>
+    }
   </section>
+}
+
+view ServiceTiles(network: Network, services: [ListedService]) {
+  <div class="tiles">
+    for listed in services {
+      <ServiceCard network={network} service={listed.service}/>
+    }
+  </div>
 }
 
 view OpenFaults(network: Network, faults: [OpenFault], may_clear: Bool, on.clear: OpenFault) {
@@ -177,11 +191,7 @@ view NoSpare(network: Network, services: [ListedService]) {
 
   <section id="no-spare">
     <h2>"Services with no spare path"</h2>
-    <div class="tiles">
-      for listed in services {
-        <ServiceCard network={network} service={listed.service}/>
-      }
-    </div>
+    <ServiceTiles network={network} services={services}/>
   </section>
 }
 
