@@ -230,6 +230,10 @@ pub fn Network.brought_back_by(self, ending: Cause) -> List<Text> {
 
 // The ids of the services that have this link on a path.
 pub fn Network.services_using(self, link: Text) -> Set<Text> {
+  claim every id: Text {
+    result.has(id) == (@services.get(id) is some(service) and service.uses(link))
+  }
+
   var ids = Set<Text>()
   for id, service in @services {
     if service.has_link(link) { ids.add(id) }
@@ -267,8 +271,35 @@ pub fn Path.is_up(self, down: Set<Text>) -> Bool { @links.all(link => not down.h
 
 pub fn Service.has_link(self, link: Text) -> Bool { @paths.any(path => path.links.has(link)) }
 
+pub spec fn Service.uses(self, link: Text) -> Bool {
+  any path in @paths { path.links.has(link) }
+}
+
+// Rule 23: this is `was` with the new link for the old one, and nothing else has changed.
+pub spec fn Service.is_rerouted(self, was: Service, old_link: Text, new_link: Text) -> Bool {
+  @name == was.name
+    and @note == was.note
+    and @paths.size == was.paths.size
+    and every i in 0..@paths.size { @paths[i].is_rerouted(was.paths[i], old_link, new_link) }
+}
+
+spec fn Path.is_rerouted(self, was: Path, old_link: Text, new_link: Text) -> Bool {
+  @id == was.id
+    and @name == was.name
+    and if was.links.has(new_link) {
+      @links == was.links.filter(link => link != old_link)
+    } else {
+      @links.size == was.links.size and every i in 0..@links.size {
+        @links[i] == (if was.links[i] == old_link { new_link } else { was.links[i] })
+      }
+    }
+}
+
 pub fn Service.with_link_replaced(self, old_link: Text, new_link: Text) -> Service {
   require old_link != new_link
+  claim result.is_rerouted(self, old_link, new_link)
+  claim not result.uses(old_link)
+  claim every link: Text { not result.uses(link) or link == new_link or @uses(link) }
 
   Service { ..self, paths: @paths.map(path => path.with_link_replaced(old_link, new_link)) }
 }

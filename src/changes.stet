@@ -74,12 +74,39 @@ pub fn State.replace_link(
 
   network = @current_network()
   (name, using) = (network.link_name(old_link), network.services_using(old_link))
+  prove (seen.value == using) == (every id: Text { seen.value.has(id) == using.has(id) })
   seen.check_unchanged(using, message: wording.look_again(name))
-  if using.size == 0 {
-    fail calls.invalid(wording.nothing_to_change(name))
+  if using.size == 0 { fail calls.invalid(wording.nothing_to_change(name)) }
+
+  proof reroutes_alike(self, network, old_link, new_link)
+  changed = rerouted(network, old_link, new_link)
+  @edit_services(edit tx, changed)
+  proof edits_add_no_outage(old self, self, changed)
+  prove @has_rerouted(old self, old_link, new_link)
+  proof rerouting_keeps_links(old self, self, old_link, new_link)
+}
+
+fn State.edit_services(edit self, edit tx: Tx, changed: Map<Text, Service>) {
+  proved require every id, _ in changed { @services.row(id) is not none }
+  claim @only_logs_edits(old self, changed, tx.user_id, tx.now)
+  claim every id: Text {
+    if changed.get(id) is some(service) {
+      @has_edit(old self, id, service)
+    } else {
+      identical(@services.row(id), (old @services).row(id))
+    }
   }
 
-  for id, service in rerouted(network, old_link, new_link) {
+  for id, service in changed {
+    invariant @only_logs_edits(old self, changed, tx.user_id, tx.now)
+    invariant every other: Text {
+      if changed.get(other) is some(edited) and not _rest.has(other) {
+        @has_edit(old self, other, edited)
+      } else {
+        identical(@services.row(other), (old @services).row(other))
+      }
+    }
+
     @add_to_log(edit tx, :edited, :service(id), service.name)
     @services.put(id, SavedService { service })
   }
@@ -89,10 +116,27 @@ pub fn State.replace_link(
 // of them couldn't be saved like that by hand.
 fn rerouted(network: Network, old_link: Text, new_link: Text) -> Map<Text, Service> {
   require old_link != new_link
+  claim succeeds == allows_rerouting(network, old_link, new_link)
+
+  claim if succeeds {
+    every id: Text {
+      if network.services.get(id) is some(was) and was.uses(old_link) {
+        identical(result.get(id), some(was.with_link_replaced(old_link, new_link)))
+      } else {
+        not result.has(id)
+      }
+    }
+  }
 
   (down, name) = (network.down_links(), network.link_name(new_link))
   var changed = Map<Text, Service>(), cut_off = List<Text>()
   for id, was in network.services {
+    invariant cut_off.is_empty() == (every other, it in network.services {
+      _rest.has(other)
+        or not it.uses(old_link)
+        or can_become(network, it, it.with_link_replaced(old_link, new_link))
+    })
+
     if not was.has_link(old_link) { continue }
     service = was.with_link_replaced(old_link, new_link)
     check_spares(service) catch refusal {

@@ -10,7 +10,6 @@ import ./outages { outages }
 import ./people { invited }
 import ./replacing { new_lines, routes }
 import ./services
-import ./team { Team }
 
 with scenarios, test_tabs
 

@@ -3,6 +3,7 @@
 import calls { Edit, Seen }
 import server/backend { Tx }
 import ../share/network { Service }
+import ./roles { Role }
 import ./state { State }
 
 export mutation add(edit db: State, edit tx: Tx, service: Service) -> Text {
@@ -45,6 +46,34 @@ export mutation replace_link(
   new_link: Text,
   seen: Seen<Set<Text>>,
 ) {
+  spec saw_them_all = every id: Text { seen.value.has(id) == uses(old db, id, old_link) }
+  claim succeeds
+    == (tx.role >= Role.lead.rank
+      and old_link != new_link
+      and (old db).can_name([old_link])
+      and (old db).can_name([new_link])
+      and saw_them_all
+      and (any id: Text { uses(old db, id, old_link) })
+      and (old db).can_reroute(old_link, new_link))
+
+  claim if fails { identical(db, old db) }
+  claim if succeeds { db.has_rerouted(old db, old_link, new_link) }
+  claim every id: Text { identical(db.link_row(id), (old db).link_row(id)) }
+  claim every number: Int {
+    identical(db.job_row(number), (old db).job_row(number))
+      and identical(db.fault_row(number), (old db).fault_row(number))
+  }
+
+  // The lead may now cut the old fiber, so nothing is left on it. Nor are they surprised by a
+  // change to a service that they weren't shown.
+  claim if succeeds {
+    every id: Text { not uses(db, id, old_link) }
+  }
+
+  claim every id: Text {
+    seen.value.has(id) or db.service_row(id) == (old db).service_row(id)
+  }
+
   state.check_is_lead(tx)
   db.replace_link(edit tx, old_link, new_link, seen)
 }
@@ -57,6 +86,10 @@ fn check_paths_differ(service: Service) {
       fail calls.invalid("Two paths are called {path.name}. Give each its own name.")
     }
   }
+}
+
+spec fn uses(db: State, id: Text, link: Text) -> Bool {
+  db.service_row(id) is some(service) and service.uses(link)
 }
 
 // The service `id` goes from `was` to `now`, and every other stays as it was.

@@ -58,7 +58,11 @@ view LinksScreen() at "/links" in Shell {
         </span>
         "services" => "{wording.first_few(row.services)}"
         "actions" => if @me.role is :lead {
-          <button class="ghost small" aria-label="Replace {row.name}" on.click={@replacing_id = row.id}>
+          <button
+            class="ghost small"
+            aria-label="Replace {row.name}"
+            on.click={@replacing_id = row.id}
+          >
             "Replace"
           </button>
           <button

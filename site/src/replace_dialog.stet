@@ -16,9 +16,19 @@ pub view ReplaceDialog(network: Network, old_link: Text, on.close) {
 
   <dialog.Dialog aria-label="Replace {@name}" on.close={on.close()}>
     if @picked is some(new_link) {
-      <Confirmation network={network} old_link={old_link} new_link={new_link} on.close={on.close()}/>
+      <Confirmation
+        network={network}
+        old_link={old_link}
+        new_link={new_link}
+        on.close={on.close()}
+      />
     } else {
-      <Picker network={network} old_link={old_link} on.pick={@picked = value} on.close={on.close()}/>
+      <Picker
+        network={network}
+        old_link={old_link}
+        on.pick={@picked = value}
+        on.close={on.close()}
+      />
     }
   </dialog.Dialog>
 }
@@ -31,6 +41,7 @@ view Picker(network: Network, old_link: Text, on.pick: Text, on.close) {
 
   fn pick(new_link: Text) { on.pick(new_link) }
 
+  // allow(unchecked-edit): This form starts blank and saves nothing. The confirmation does.
   <form data-never-store="" on.submit={pick(form)}>
     <h2>"Replace {@name}"</h2>
     if @is_unused {
