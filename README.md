@@ -10,6 +10,8 @@ The board is live. It shows which services are down or on their last path, the o
 
 Open http://127.0.0.1:8081 and sign in with those. You're the operations lead: add your links, or load the example, and invite people under People. Until mail is set up, each invitation's link is printed in the terminal. The server also starts with no settings, but then nobody can sign in. Any lead can demote or disable another.
 
+When traffic moves to another fiber, a lead chooses Replace on the list of links, and every service that uses the old link moves to the new one at once. Jobs and faults keep the links that they name. If any one service would go down by it, or be left with a path that's no spare, nothing changes, and the lead is told which.
+
 Only a lead changes a name, their own or anyone's, and does so under People. Look-alike letters are for the lead to judge: the board takes "Lead" with a Cyrillic е for a different name.
 
 The log is of jobs, faults, links and services, and changes of name stay out of it. Each line keeps the names of its time. One for a service that was edited or removed opens to show the service as it was just before, though there's no undo. Waiting jobs and open faults have no limit, since only invited staff add them.
@@ -36,6 +38,8 @@ Of every mutation, including any that's added later, since none may skip its pro
 
 Of the calls that the server serves (src/services.stet, src/links.stet, src/jobs.stet, src/faults.stet, src/board.stet and src/history.stet):
 - Adding or editing a service, a link or a job saves just what was sent. Adding, editing or removing a service touches no other service, and doing so to a link touches no other link and no service (18).
+- A replacement changes every service that uses the old link, or if it's refused, nothing at all (22). The new link takes the old one's position in each path, or a path that has it already just loses the old one. Nothing else in a service changes, and nor does any other service, link, job or fault (23). No service is left on the old link, and none changes that the call didn't list.
+- A replacement succeeds just when a lead asks, the links differ and are both on the list, the call lists just the services that use the old one (24), there's at least one, and none of them would go down by it, have a false spare or have a hidden character in a name. Which characters count as hidden is only tested.
 - A start succeeds just when an engineer or a lead asks, the job is waiting, it's unchanged since they saw it, and no service blocks it (3, 9). The links that they saw then go down, and no others.
 - A finish, a cancellation or a takeover succeeds just when the right person asks, and the job is at the right stage and unchanged since they saw it. After a finish, a link is down just when another running job or an open fault has it (2). None of these four touches another job, or any fault.
 - A report succeeds just when an engineer or a lead asks, and its links are on the list with none named twice, whatever it does to services (20). It saves just what was sent, under the next number. Its links go down, and no others.
@@ -49,6 +53,7 @@ Of the functions that the page draws by (share/ and site/):
 - A risk has no such path, which is when the page says that waiting won't help, just when the job takes every path by itself. Then no finish or clearing can help, but only a new fault on its links. Otherwise that service is safe once the jobs and faults under any one path have ended, if no others have begun.
 - The services that a job leaves with one path, the jobs that it's holding up and those that starting it would block are each just the right ones. A job that it's holding up could start if nothing were running, and only its own links still had their faults.
 - The links that a finish or a clearing brings back, those that stay down, and the services that it alone would bring back are just the right ones.
+- The services that use a link, from which a replacement's confirmation is drawn, are just those that have it on a path.
 - A service's state follows from how many of its paths are up, and the board's lists of those that are down, those on their last path and those with only one miss none and add none. A path or a link in a drawing is down just when a running job or an open fault has it.
 
 ### Where the proofs stop
@@ -64,12 +69,12 @@ These are tested, and not proved: a service has a path, and a path, a job or a f
 
 ## What's only tested
 
-- All that the page shows and says, including its searches, the drafts that its forms keep, the buttons that it offers, the names of links and people, that it passes the right values to those functions, and that it sends the job that the person saw, the links that they ticked and the paths that the lead listed.
-- That adding or editing a job, a link, a service or a person is accepted when it should be, as for a service that's down, and that a person gets the name that the lead typed. src/model.tests also compares the server with a plain model, on generated steps that add, edit and move jobs, report and clear faults, reroute a service and remove a link.
+- All that the page shows and says, including its searches, the drafts that its forms keep, the buttons that it offers, the outages that it folds away, the names of links and people, that it passes the right values to those functions, and that it sends the job that the person saw, the links that they ticked, the paths that the lead listed and the services that a confirmation named.
+- That adding or editing a job, a link, a service or a person is accepted when it should be, as for a service that's down, and that a person gets the name that the lead typed. src/model.tests also compares the server with a plain model, on generated steps that add, edit and move jobs, report and clear faults, reroute a service, and replace or remove a link.
 - That the log and a job's history are sent the lines that were saved. src/log_model.tests compares the log with one that's written down as drawn changes are made.
 - The list of faults and its order, and who is shown as having reported or cleared one, and when.
 - That data from before rules 16 and 17 opens, and so does data from before there were faults, in src/old_data.tests.
-- People acting at once, lost replies, crashes and restarts. test/rush.py also races 16 threads on the built server, with 1,000 links, 500 services, 200 jobs and 60 faults.
+- People acting at once, lost replies, crashes and restarts. test/rush.py also races 16 threads on the built server, with 1,000 links, 500 services, 200 jobs and 60 faults, and to replace a trunk that all of those services use.
 - That only a lead invites people and gives roles.
 - That visitors see nothing, and that only leads see email addresses (11). src/access.tests changes an address, or adds a link, and sees that no reply to an outsider differs. package.stet also keeps the calls that look up an address to the modules for accounts. Everyone who is signed in shares one network, so its tables are private to one module, and not row by row.
 
@@ -79,7 +84,7 @@ These are tested, and not proved: a service has a path, and a path, a job or a f
 - src/ is the server. state.stet has the saved data, rules.stet its rules, access.stet who may do what, and changes.stet the edits. batches.stet is only for proofs.
 - site/ is the page, which starts in site/src/app.stet. Its tests are scenes, in src/.
 
-The page uses Stet's look, data tables, dialogs, toasts, menus, icons, RelativeTime and MultiSelect. A job's or a fault's links are checkboxes and not a MultiSelect, since the brief has engineers tick them, and each row shows whether its link is already down. Outages and open faults are cards on the board, as jobs are. The log and the people are the look's lists and not data tables, since they have no columns to sort. A running job's time isn't a RelativeTime, since it's compared with a forecast to the minute.
+The page uses Stet's look, data tables, dialogs, toasts, menus, icons, RelativeTime, MultiSelect and SearchableSelect. A job's or a fault's links are checkboxes and not a MultiSelect, since the brief has engineers tick them, and each row shows whether its link is already down. Outages and open faults are cards on the board, as jobs are. The log and the people are the look's lists and not data tables, since they have no columns to sort. A running job's time isn't a RelativeTime, since it's compared with a forecast to the minute.
 
 ## Putting it online
 Stet's pages are experimental.
