@@ -56,7 +56,7 @@
 - Names that differ only in case, spacing or invisible characters count as the same. A new name is refused if nothing in it shows, or if it has a control character, a blank symbol or a character that reorders text.
 - Two paths of a service can't have the same name.
 - A replacement is refused if the two links are the same, if either has been removed, or if no service uses the old one. The new link may be down, so long as no service goes down by it.
-- A confirmation of a replacement is only about which services use the old link. Any other edit to them in the meantime is kept, and doesn't stop it.
+- A confirmation of a replacement is only about which services use the old link. Any other edit to them in the meantime is kept, and doesn't stop it. Nor does a service that left the link and came back, since the list is still true.
 - A service that an earlier release saved with a hidden character in a name has to be mended before any of its links is replaced, as before any other edit.
 - A link can be removed once no service, unfinished job or open fault names it. Old jobs and faults still show its name.
 - A lead can load the example network only into a board that has never had a link.
