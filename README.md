@@ -24,44 +24,46 @@ Nothing stops a false report of a fault, since a true one must never wait, so an
 
 The numbers are those of the rules in NOTES.md.
 
-Of every mutation, including any that's added later, since none may skip its proof (src/rules.stet):
-- Unless all that it does to the network is report a fault, a service that's down after it was down before it (1, 19). A link counts as down while any running job or open fault has it.
+Of every change, including any kind that's added later (src/rules.stet):
+- Only the report of a fault ever takes a service from up to down (1, 19). A link counts as down while any running job or open fault has it, so a job can keep a service down after the fault has been cleared.
 - No job starts on a link of a service that's down, unless that link has an open fault (3).
 - Every link that a service, an unfinished job or an open fault names stays on the list (5).
 - A fault is open at first, is cleared at most once, and is never otherwise changed or deleted (21). Only an engineer or a lead reports or clears one, and it keeps who did and when (12, 13).
 - No service is added or edited so that one path has all the links of another (16).
-- A job only goes forward, is never deleted, and keeps its links once it starts (7, 8). Each change gives it a higher revision, up to 2^50.
-- Each change to a job, a fault, a link or a service adds a line to the log that says what kind of change it was, who made it and when. No line is added about something that didn't change, and none is changed or removed (10).
-- A new line has the names that its person and its subject had then (10). One for a service that's edited or removed has the service as it was just before, with its links in order and by the names that they had (17).
-- Only a lead changes links and services, and an observer changes no job. A job is only edited, canceled or finished by its own engineer or a lead, and only added, started or taken over in the caller's own name (12 to 14).
+- A job only goes forward, is never deleted, and keeps its links once it starts (7, 8). Its changes are counted, so one that was edited and edited back still counts as changed.
+- Each change to a job, a fault, a link or a service adds a line to the log that says what kind of change it was, who made it and when. No line is added about something that didn't change, and none is changed or removed (10). That a change adds no second line is only tested.
+- A new line has the names that its person and its subject had then (10). If a service was edited or removed, the line has it as it was just before, with its links in order and by the names that they had (17).
+- Only a lead changes links and services, and an observer changes no job. Only a job's own engineer or a lead edits, cancels or finishes it. Nobody adds, starts or takes over a job in someone else's name (12 to 14).
 - Nobody is given a colleague's name (15), and nobody but a lead changes a name (14). Which spellings count as the same name is only tested.
 
-Of the calls that the server serves (src/services.stet, src/links.stet, src/jobs.stet, src/faults.stet, src/board.stet and src/history.stet):
+Of what the server does when it's asked (src/services.stet, src/links.stet, src/jobs.stet, src/faults.stet, src/board.stet and src/history.stet):
 - Adding or editing a service, a link or a job saves just what was sent. Adding, editing or removing a service touches no other service, and doing so to a link touches no other link and no service (18).
-- A replacement changes every service that uses the old link, or if it's refused, nothing at all (22). The new link takes the old one's position in each path, or a path that has it already just loses the old one. Nothing else in a service changes, and nor does any other service, link, job or fault (23). No service is left on the old link, and none changes that the call didn't list.
-- A replacement succeeds just when a lead asks, the links differ and are both on the list, the call lists just the services that use the old one (24), there's at least one, and none of them would go down by it, have a false spare or have a hidden character in a name. Which characters count as hidden is only tested.
-- A start succeeds just when an engineer or a lead asks, the job is waiting, it's unchanged since they saw it, and no service blocks it (3, 9). The links that they saw then go down, and no others.
-- A finish, a cancellation or a takeover succeeds just when the right person asks, and the job is at the right stage and unchanged since they saw it. After a finish, a link is down just when another running job or an open fault has it (2). None of these four touches another job, or any fault.
-- A report succeeds just when an engineer or a lead asks, and its links are on the list with none named twice, whatever it does to services (20). It saves just what was sent, under the next number. Its links go down, and no others.
-- A clearing succeeds just when an engineer or a lead asks and the fault is open. A link is then down just when a running job or another open fault has it (2). Neither a report nor a clearing touches a job or another fault.
-- The board and a job's page are sent just the saved services, the open jobs and the open faults. So at that moment, a job is safe by what the page has just when it's safe on the server, and the two agree on which links a finish or a clearing would bring back.
-- A new line of the log reads the same whatever has been renamed or removed since (10). That the page is sent the right lines is only tested.
+- A replacement changes every service that uses the old link, or if it's refused, nothing at all (22). The new link takes the old one's position in each path, or a path that has it already just loses the old one. Nothing else in a service changes, and nor does any other service, link, job or fault (23).
+- A replacement is accepted just when a lead asks, the two links differ and are on the list, and some service uses the old one, with two exceptions. It's refused if the services that the lead confirmed aren't just those that use it (24). It's also refused if one of them would go down by it, have a path that's no spare, or have a hidden character in a name. Which characters count as hidden is only tested.
+- A start is accepted just when an engineer or a lead asks, the job is waiting, it's unchanged since they saw it, and no service blocks it (3, 9). The links that they saw then go down, and no others.
+- A finish, a cancellation or a takeover is accepted just when the right person asks, and the job is at the right stage and unchanged since they saw it. After a finish, a link is down just when another running job or an open fault has it (2). None of these, nor a start, touches another job or any fault.
+- A report is accepted just when an engineer or a lead asks, and its links are on the list with none named twice, whatever it does to services (20). It saves just what was sent, under the next number. Its links go down, and no others.
+- A clearing is accepted just when an engineer or a lead asks and the fault is open. A link is then down just when a running job or another open fault has it (2). Neither a report nor a clearing touches a job or another fault.
+- The board and a job's page are sent just the saved services, the open jobs and the open faults. So at that moment, the page and the server agree on which jobs are blocked, and on which links a finish or a clearing would bring back.
+- A line that this release adds to the log reads the same whatever is later renamed or removed (10).
 
-Of the functions that the page draws by (share/ and site/):
+Of the answers that the page works out before it draws them (share/ and site/):
 - A job is under Running just when it's running. A waiting one is under "Can start now" just when no service blocks it, and otherwise under Blocked. One whose links all have open faults is never blocked.
-- The services at risk from a job are just those that block it, and each is marked as already down just when it is. Each has just the paths that the job would leave alone, by name, and under each path just the running jobs and open faults that have it down, of which there's at least one.
-- A risk has no such path, which is when the page says that waiting won't help, just when the job takes every path by itself. Then no finish or clearing can help, but only a new fault on its links. Otherwise that service is safe once the jobs and faults under any one path have ended, if no others have begun.
-- The services that a job leaves with one path, the jobs that it's holding up and those that starting it would block are each just the right ones. A job that it's holding up could start if nothing were running, and only its own links still had their faults.
-- The links that a finish or a clearing brings back, those that stay down, and the services that it alone would bring back are just the right ones.
-- The services that use a link, from which a replacement's confirmation is drawn, are just those that have it on a path.
-- A service's state follows from how many of its paths are up, and the board's lists of those that are down, those on their last path and those with only one miss none and add none. A path or a link in a drawing is down just when a running job or an open fault has it.
+- A blocked job lists just the services that block it, and marks those that are already down. Under each are just the paths that the job would leave alone, and under each path just the running jobs and open faults that have it down, of which there's at least one.
+- Once the jobs and faults under any one of those paths have ended, that service no longer blocks the job, if no others have begun. If the job takes every path by itself, none is listed, and no finish or clearing can help.
+- The services that a job "leaves with one path" are just those that have several paths up now, and would have one.
+- The jobs that starting one "would block" are just those that could start now, but not beside it.
+- The jobs that a running one is "holding up" are just the blocked ones that list it, apart from any for which waiting won't help. Finishing it may not be enough, since other jobs or faults may be in their way too.
+- The links that a finish or a clearing would bring back are just its own that nothing else has down. The services that it would bring back are just those that are down, and would be up if it alone ended.
+- The services that a replacement's confirmation is drawn from are just those that have the old link on a path.
+- A service's state follows from how many of its paths are up. The board's lists of those that are down, those on their last path and those with only one miss none and add none. A path or a link in a drawing is down just when a running job or an open fault has it.
 
 ### Where the proofs stop
 - They take Stet's store and its accounts on trust, including that changes are made one at a time. That's what covers two people who press at once.
-- They're about calls that return. One that "succeeds" could still panic, or be lost to a full disk.
+- "Accepted" doesn't promise that a change is saved. It could still meet a panic or a full disk, or be refused by one of the checks in the next section.
 - They're about this release's changes. Rows that another release saved are checked at startup for rules 5 and 6, and may still have two people with one name, a path that's no spare, or a line of the log that follows its person's present name.
 - They take the services and paths as a lead has listed them, so a service that has been removed protects nothing. They also take each fault as it's reported, true or not.
-- They end at the values that the page's functions return, and don't cover its markup or its sentences.
+- They end at the answers that the page works out. They don't cover how it shows them, its sentences, totals such as "4 of 5 services up", or that an open board keeps up with changes.
 
 ## What's checked as it runs
 
