@@ -1,11 +1,13 @@
 import test_tabs { BrowserTab, css }
 import server/scenarios { wait }
-import ../share/network { Link, Work }
+import ../share/network { Link, Service, Work }
 import ./account { signed_in }
 import ./example { busy_night, quiet_night }
+import ./history
 import ./jobs
 import ./links
 import ./main { play }
+import ./replacing { new_lines, routes }
 import ./team { Team }
 
 with scenarios, test_tabs
@@ -139,5 +141,62 @@ test "a link can be put on a path when over a hundred others mention its name" {
     tab = lead.open_tab("/services/new")
     tab.type("Links of path 1", "Core")
     expect tab.texts(css("[role=option]")).has("Core")
+  })
+}
+
+// What the form says beside one of its paths.
+pub fn problems(tab: BrowserTab, position: Int) -> List<Text> {
+  tab.texts(css(".path-fields:has([aria-label='Links of path {position}']) .field-error"))
+}
+
+pub fn not_added(text: Str) -> Text {
+  "“{text}” hasn't been added. Pick a link, or clear the text."
+}
+
+test "a service isn't added until the link that's typed in a path has been picked" {
+  play(() => {
+    team = quiet_night()
+    log = team.bo.send(Server.history.log(none))
+    tab = team.lead.open_tab("/services/new")
+    tab.type("Name", "Docks")
+    pick(tab, 1, "MAN-LIV")
+    pick(tab, 2, "LDS-YRK")
+    tab.type("Links of path 2", "YRK-HUL")
+    tab.click("Add service")
+    expect team.network().services.size == 5 and team.bo.send(Server.history.log(none)) == log
+    expect problems(tab, 1) == [] and problems(tab, 2) == [not_added("YRK-HUL")]
+
+    tab.click("Links of path 2")
+    tab.click(css("[role=option]", text: "YRK-HUL"))
+    expect problems(tab, 2) == []
+    tab.click("Add service")
+    expect routes(team, "Docks") == ["MAN-LIV", "LDS-YRK YRK-HUL"]
+
+    team.start(5)
+    number = team.ann.send(Server.jobs.add(Work { title: "Splice", links: ["YRK-HUL"] }))
+    expect team.ann.open_tab("/").texts(css("#blocked #job-{number} .verdict b")) == ["Docks"]
+  })
+}
+
+test "an edit isn't saved, by Enter or by its button, until a mistyped link has been cleared" {
+  play(() => {
+    team = quiet_night()
+    bank = team.find_service("Pennine Bank").1
+    tab = team.lead.open_tab("/services")
+    tab.click("Edit Pennine Bank")
+    tab.type("Description (optional)", "Gold")
+    tab.type("Links of path 2", "YRK-HLU")
+    for by_key in [true, false] {
+      if by_key { tab.press("enter") } else { tab.click("Save") }
+      expect team.find_service("Pennine Bank").1 == bank and new_lines(team) == []
+      expect tab.value("Description (optional)") == "Gold"
+      expect tab.value("Links of path 2") == "YRK-HLU"
+        and problems(tab, 2) == [not_added("YRK-HLU")]
+    }
+
+    tab.type("Links of path 2", each("", "  "))
+    tab.click("Save")
+    expect team.find_service("Pennine Bank").1 == Service { ..bank, note: "Gold" }
+    expect new_lines(team) == ["Lead edited Pennine Bank"]
   })
 }
