@@ -40,6 +40,9 @@
 23. It changes nothing in a service but that link, and changes no job, fault or link. In every path, the new link takes the old one's position, and a path that has the new link already just loses the old one.
 24. It's refused if a service has begun or ceased to use the old link since the lead saw which would change.
 
+### The page
+25. A service is never saved without a link that its form shows in a path, whether picked or only typed. While any path's box has text other than spaces, no button or key saves the form, which says beside that path what hasn't been added.
+
 ## Other rules
 - Faults are numbered F-1, F-2 and so on, and a refused report uses no number. A fault's title, links and notes have a job's limits. Several faults can be open on one link.
 - The board has the services that are down first, each with what has each of its paths down, then the open faults, newest first, and then the jobs. A service that's down isn't counted as up. The first three by name have their cards showing, and any others are folded behind a control that says how many.
@@ -64,4 +67,4 @@
 - A lead who is added by ADMIN_EMAIL is called "Lead", or if that's taken, "Lead 2" and so on.
 - A line from before the log kept people's names shows the present name, as everything else does, and has no service to show.
 - Of a link or a job, the log says that it was edited, and not what it was before.
-- What's entered in a job's, a fault's or a service's form stays on that device until the person saves it, cancels it or signs out.
+- What's entered in a job's, a fault's or a service's form stays on that device until the person saves it, cancels it or signs out. Text in a path's box that hasn't been added as a link only lasts until they leave or reload the form.

@@ -44,6 +44,9 @@ dialog form > * { margin-block: 0 }
 .inline-form > button { margin-top: 1.65rem }
 .inline-form > .form-error { flex-basis: 100% }
 
+/* A path's message is drawn in its box, where it needs a line of its own. */
+.path-links .field-error { flex-basis: 100%; padding: 0 0.375rem 0.125rem }
+
 .link-name {
   display: inline-flex;
   align-items: center;

@@ -116,7 +116,8 @@ test "a service is saved with all that its form shows in its paths, or not at al
       expect shown_paths(tab) == shown
       for i, path in shown {
         said = problems(tab, i + 1).filter(problem => problem != "Choose at least one link.")
-        expect said == if path.typed.is_blank() { [] } else { [not_added(path.typed.trim())] }
+        typed = path.typed.words().list().join(" ")  // A page shows a run of spaces as one.
+        expect said == if typed.is_empty() { [] } else { [not_added(typed)] }
       }
     }
   })

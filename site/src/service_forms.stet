@@ -133,6 +133,13 @@ view PathFields(network: Network, edit path: Draft<Path>, position: Int, childre
   live chosen: List<Text> = if @path.links.value() is some(ids) { ids } else { [] }
   live found = network.find_links(@search)
 
+  // What's only typed isn't in the draft, so it has to stop the form, or a save would leave it out.
+  live problem: Text? = if @search.is_blank() {
+    none
+  } else {
+    "“{@search.trim()}” hasn't been added. Pick a link, or clear the text."
+  }
+
   <div class="path-fields">
     <div>
       <input
@@ -150,6 +157,7 @@ view PathFields(network: Network, edit path: Draft<Path>, position: Int, childre
           if @chosen.is_empty() { "Add its links, from end to end" } else { "Next link" }
         }
         form-part={edit @path.links}
+        form-problem={@problem}
         chosen={as_options(network, @chosen)}
         options={as_options(network, @found[..min(@found.size, 100)])}
         no_options="No link matches. Add it under Links first."
