@@ -42,6 +42,7 @@
 
 ### The page
 25. A service is never saved without a link that its form shows in a path, whether picked or only typed. While any path's box has text other than spaces, no button or key saves the form, which says beside that path what hasn't been added.
+26. Every tab and link leads to just what it names. Board is the current tab on the board, and nowhere else.
 
 ## Other rules
 - Faults are numbered F-1, F-2 and so on, and a refused report uses no number. A fault's title, links and notes have a job's limits. Several faults can be open on one link.

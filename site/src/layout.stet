@@ -37,14 +37,14 @@ pub view Shell(children: view()) in Layout {
     <header>
       <a class="brand" href="/"><Icon name={icons.waypoints}/>"Keep One Path Up"</a>
       <nav>
-        <NavLink section=""><Icon name={icons.square_kanban}/>"Board"</NavLink>
-        <NavLink section="jobs"><Icon name={icons.wrench}/>"Jobs"</NavLink>
-        <NavLink section="faults"><Icon name={icons.zap}/>"Faults"</NavLink>
-        <NavLink section="services"><Icon name={icons.route}/>"Services"</NavLink>
-        <NavLink section="links"><Icon name={icons.cable}/>"Links"</NavLink>
-        <NavLink section="log"><Icon name={icons.scroll_text}/>"Log"</NavLink>
+        <NavLink to="/"><Icon name={icons.square_kanban}/>"Board"</NavLink>
+        <NavLink to="/jobs"><Icon name={icons.wrench}/>"Jobs"</NavLink>
+        <NavLink to="/faults"><Icon name={icons.zap}/>"Faults"</NavLink>
+        <NavLink to="/services"><Icon name={icons.route}/>"Services"</NavLink>
+        <NavLink to="/links"><Icon name={icons.cable}/>"Links"</NavLink>
+        <NavLink to="/log"><Icon name={icons.scroll_text}/>"Log"</NavLink>
         if @me.role is :lead {
-          <NavLink section="people"><Icon name={icons.users}/>"People"</NavLink>
+          <NavLink to="/people"><Icon name={icons.users}/>"People"</NavLink>
         }
       </nav>
       <div class="row">
@@ -66,10 +66,11 @@ pub view Shell(children: view()) in Layout {
   </div>
 }
 
-view NavLink(section: Str, children: view()) {
-  live is_current = (router.segments().first() else "") == section
+// A tab is current on its own screen, and on those whose addresses are under that one's.
+view NavLink(to: Href, children: view()) {
+  live is_current = "/{router.segments().first() else ""}" == "{to}"
 
-  <a href="/{section}" aria-current={if @is_current { "page" }}>
+  <a href={to} aria-current={if @is_current { "page" }}>
     children()
   </a>
 }
