@@ -28,6 +28,10 @@ fn ask(tab: BrowserTab, old_link: Str, new_link: Str) {
 
 fn changing(tab: BrowserTab) -> List<Text> { tab.texts(css(".changing li")) }
 
+fn marked(service: Str, link: Str) -> Text { "{service} There would be no way round {link}." }
+
+fn down_warning(tab: BrowserTab) -> List<Text> { tab.texts(css("dialog .alert")) }
+
 test "a lead moves a link's services to a new one, and its jobs stay behind" {
   play(() => {
     team = quiet_night()
@@ -152,5 +156,38 @@ test "a replacement whose reply is lost is made once, and the lead is told that 
     tab.click("Replace link")
     expect scenarios.becomes_true(30s, () => tab.is_visible("YRK-HUL has replaced YRK-SCA."))
     expect new_lines(team) == ["Lead edited Harbor radio"]
+  })
+}
+
+test "a service that would have the new link on both of its paths is marked, and comes first" {
+  play(() => {
+    team = quiet_night()
+    ferry = Service { name: "Ferry", paths: [Path { id: 1, name: "Quay", links: ["YRK-NCL"] }] }
+    _ = team.lead.send(Server.services.add(ferry))
+    tab = team.lead.open_tab("/links")
+    ask(tab, "YRK-NCL", "CAR-NCL")
+    expect changing(tab) == [marked("Rail signaling", "CAR-NCL"), "Ferry"]
+    expect down_warning(tab) == []
+
+    tab.click("Replace link")
+    expect routes(team, "Rail signaling") == ["LDS-YRK CAR-NCL", "LDS-MAN MAN-PRE PRE-CAR CAR-NCL"]
+    expect routes(team, "Ferry") == ["CAR-NCL"]
+  })
+}
+
+test "a lead is told what has the new link down, and can go ahead" {
+  play(() => {
+    team = quiet_night()
+    team.start(3)
+    tab = team.lead.open_tab("/links")
+    ask(tab, "MAN-LIV", "LDS-HUL")
+    expect down_warning(tab) == ["LDS-HUL is down for J-3."] and changing(tab) == ["Mersey Studios"]
+
+    report(team.bo, ["LDS-HUL"])
+    wait(3s)
+    expect down_warning(tab) == ["LDS-HUL is down for J-3 and F-1."]
+    tab.click("Replace link")
+    tab.visit("/services?search=Mersey")
+    expect tab.texts(css(".service .badge")) == ["On its last path"]
   })
 }
