@@ -1,4 +1,4 @@
-import calls { Seen }
+import calls { Edit, Seen }
 import test_tabs { BrowserTab, css }
 import server/scenarios { kill, wait }
 import ../share/network { Link, Path, Service }
@@ -10,6 +10,7 @@ import ./outages { outages }
 import ./people { invited }
 import ./replacing { new_lines, routes }
 import ./services
+import ./team { Team }
 
 with scenarios, test_tabs
 
@@ -189,5 +190,83 @@ test "a lead is told what has the new link down, and can go ahead" {
     tab.click("Replace link")
     tab.visit("/services?search=Mersey")
     expect tab.texts(css(".service .badge")) == ["On its last path"]
+  })
+}
+
+// Every service of up to three paths, each of which has A, B, both or neither. Each path also has a
+// link of its own, so that it stays a spare.
+fn every_shape() -> List<List<Text>> {
+  var shapes: List<List<Text>> = [], shorter: List<List<Text>> = [[]]
+  for own in ["D", "E", "F"] {
+    shorter = shorter.flat_map(paths => ["", "A", "B", "AB"].map(it => paths + ["{it}{own}"]))
+    shapes.extend(shorter)
+  }
+
+  shapes
+}
+
+test "the services that are marked are just those that the replacement leaves with no way round" {
+  set_time_limit(2m)
+  play(() => {
+    team = Team()
+    for paths in every_shape() {
+      _ = team.add_service(paths.join(" "), paths.map(it => it[..]))
+    }
+
+    tab = team.lead.open_tab("/links")
+    ask(tab, "A", "B")
+    (shown, before) = (changing(tab), team.network().services)
+    tab.click("Replace link")
+
+    var exposed = List<Text>(), others = List<Text>()
+    for id, now in team.network().services {
+      if before.get(id) == now { continue }
+      is_exposed = now.paths.size > 1 and now.links_on_every_path().has(team.ids("B")[0])
+      if is_exposed { exposed.push(now.name) } else { others.push(now.name) }
+    }
+
+    expect exposed.size == 34 and others.size == 36
+    expect shown == exposed.sorted().map(name => marked(name, "B")) + others.sorted()
+  })
+}
+
+test "both warnings follow the network while the confirmation is open, and neither stops it" {
+  play(() => {
+    team = Team()
+    _ = team.add_service("Alarm", ["AD", "E", "F"])
+    bank_id = team.add_service("Bank", ["AD", "E"])
+    tab = team.lead.open_tab("/links")
+    ask(tab, "A", "B")
+    (apart, shared) = (team.service("Bank", ["AD", "E"]), team.service("Bank", ["AD", "BE"]))
+    for (was, now) in [(apart, shared), (shared, apart), (apart, shared)] {
+      _ = team.lead.send(Server.services.update(bank_id, Edit.of(was, now)))
+      wait(3s)
+      expect changing(tab)
+        == if now == shared { [marked("Bank", "B"), "Alarm"] } else { ["Alarm", "Bank"] }
+    }
+
+    // None of these has B down.
+    team.start(team.add_job("C"))
+    _ = team.add_job("B")
+    _ = team.report("A")
+    wait(3s)
+    expect down_warning(tab) == []
+
+    team.clear(1)
+    team.start(2)
+    team.start(team.add_job("BC"))
+    _ = team.report("CB")
+    wait(3s)
+    expect down_warning(tab) == ["B is down for J-2, J-3 and F-2."]
+
+    for number in [2, 3] { team.finish(number) }
+    wait(3s)
+    expect down_warning(tab) == ["B is down for F-2."]
+
+    team.clear(2)
+    wait(3s)
+    expect down_warning(tab) == []
+    tab.click("Replace link")
+    expect routes(team, "Bank") == ["B D", "B E"]
   })
 }
