@@ -1,7 +1,7 @@
 # Notes
 
 ## Open questions
-- **Should a replacement go ahead if it would cut a service off, or leave it with a path that's no spare?** The ticket doesn't list those refusals, but rules 1 and 16 always hold, so the whole replacement is refused, and the message names the service. The lead edits that one by hand, and tries again.
+None.
 
 ## Rules that always hold
 ### The network
@@ -36,7 +36,7 @@
 21. A fault is open and then cleared, once. It's never edited, reopened or deleted.
 
 ### Replacing a link
-22. A replacement changes every service that uses the old link, or changes nothing. It's an edit of each by that lead, so rules 1, 16, 17 and 19 apply to each.
+22. A replacement changes every service that uses the old link, or changes nothing. It's an edit of each by that lead, so rules 1, 16, 17 and 19 apply to each. One that would cut any service off, or leave it a path that's no spare, is refused whole.
 23. It changes nothing in a service but that link, and changes no job, fault or link. In every path, the new link takes the old one's position, and a path that has the new link already just loses the old one.
 24. It's refused if a service has begun or ceased to use the old link since the lead saw which would change.
 
@@ -60,6 +60,7 @@
 - Names that differ only in case, spacing or invisible characters count as the same. A new name is refused if nothing in it shows, or if it has a control character, a blank symbol or a character that reorders text.
 - Two paths of a service can't have the same name.
 - A replacement is refused if the two links are the same, if either has been removed, or if no service uses the old one. The new link may be down, so long as no service goes down by it.
+- A replacement's confirmation marks each changing service that has several paths and would have the new link on all of them, even if it has already, and lists those first. If the new link is down, it says for which running jobs and open faults. Both warnings follow the network while it's open, and neither stops the replacement.
 - A confirmation of a replacement is only about which services use the old link. Any other edit to them in the meantime is kept, and doesn't stop it. Nor does a service that left the link and came back, since the list is still true.
 - A service that an earlier release saved with a hidden character in a name has to be mended before any of its links is replaced, as before any other edit.
 - A link can be removed once no service, unfinished job or open fault names it. Old jobs and faults still show its name.

@@ -315,6 +315,17 @@ fn Path.with_link_replaced(self, old_link: Text, new_link: Text) -> Path {
   Path { ..self, links: @links.map(id => if id == old_link { new_link } else { id }) }
 }
 
+// Whether this has several paths, and the replacement would leave the new link on all of them.
+pub fn Service.would_have_no_way_round(self, old_link: Text, new_link: Text) -> Bool {
+  claim every now: Service {
+    if old_link != new_link and now.is_rerouted(self, old_link, new_link) {
+      result == (now.paths.size > 1 and every path in now.paths { path.links.has(new_link) })
+    }
+  }
+
+  @paths.size > 1 and @paths.all(path => path.links.has(old_link) or path.links.has(new_link))
+}
+
 // Each path can work while any other is down, so none is a spare in name only.
 pub spec fn Service.has_true_spares(self) -> Bool {
   every i in 0..@paths.size {

@@ -7,3 +7,4 @@
   background: var(--muted);
   font-weight: 600;
 }
+.changing .warning { display: flex; align-items: center; gap: 0.375rem; font-weight: 400 }
