@@ -191,3 +191,41 @@ test "the list of faults has the open ones first, then the newest, and can be se
     expect tab.texts(css("td.card-top")) == ["F-1"]
   })
 }
+
+// The codes of the jobs or faults that a screen is about, whether it's a list or has just one.
+pub fn codes_shown(tab: BrowserTab) -> List<Text> { tab.texts(css("td.card-top, h1 span")) }
+
+test "each link to a fault shows it alone, though others have its code in their titles and links" {
+  set_time_limit(2m)
+  play(() => {
+    team = quiet_night()
+    frame = team.add_link("Leeds ODF-1")
+    report(team.bo, ["PRE-CAR"], title: "Digger at Shap")
+    for number in 2..=26 {
+      report(team.bo, [frame], title: "Same as F-1")
+      team.clear(number)
+    }
+
+    tab = team.ann.open_tab("/")
+    for card in ["#fault-1", "#blocked #job-1"] {
+      tab.click(css("{card} a", text: "F-1 Digger at Shap"))
+      expect codes_shown(tab) == ["F-1"]
+      tab.back()
+    }
+
+    tab.click("Log")
+    tab.click("Older")
+    tab.click("F-1 Digger at Shap")
+    expect codes_shown(tab) == ["F-1"]
+
+    team.clear(1)
+    tab.click("Log")
+    tab.click("F-1 Digger at Shap")
+    expect codes_shown(tab) == ["F-1"]
+
+    tab.click("Faults")
+    tab.type("Search", "Leeds ODF-1")
+    wait(1s)
+    expect codes_shown(tab) == List.filled_by(25, i => "F-{26 - i}")
+  })
+}
