@@ -1,10 +1,15 @@
 // Rule 26: every tab and link leads to just what it names.
 import test_tabs { BrowserTab, css }
 import server/scenarios
+import ../share/network { Fault, Work }
 import ./example { quiet_night }
+import ./fault_page { codes_shown }
+import ./faults
+import ./jobs
 import ./main { play }
-import ./people { invited }
+import ./people { invited, renaming }
 import ./roles { Role }
+import ./team { Team }
 
 with scenarios, test_tabs
 
@@ -72,5 +77,54 @@ test "each tab opens its own screen, and Board does from every screen, for every
       expect current_tabs(tab) == current
       follow(tab, :board, by_key)
     }
+  })
+}
+
+type Place = title | notes | link | person
+
+// J-1 is running, and with F-1 it blocks J-2. F-2 has been cleared. One thing about J-3 and F-3 is
+// called by all of those codes.
+fn with_decoys(place: Place) -> Team {
+  team = Team()
+  _ = team.add_service("Bank", ["A", "B", "C"])
+  team.start(team.add_job("A"))
+  _ = team.add_job("C")
+  _ = team.report("B")
+  team.clear(team.report("D"))
+
+  named = Place.all.map(it => Text(if it == place { "As J-1 J-2 F-1 F-2" } else { it.name }))
+  [title, notes, link, person] = named else panic("there are four places")
+  links: List<Text> = [team.add_link(link)]
+  _ = team.lead.send(renaming("lead", person))
+  _ = team.lead.send(Server.jobs.add(Work { title, links, notes }))
+  _ = team.lead.send(Server.faults.report(Fault { title, links, notes }))
+  team
+}
+
+// A click needs a link that's the only one with its text, as each is within one of these.
+const regions: List<Text> = [
+  "h3", ".verdict", ".knock-on", ".deed-added", ".deed-started", ".deed-reported", ".deed-cleared",
+]
+
+fn is_coded(label: Str) -> Bool { label.starts_with("J-") or label.starts_with("F-") }
+
+test "every link that names a job or a fault shows just that one, whatever others are called" {
+  set_time_limit(2m)
+  play(() => {
+    team = with_decoys(each(Place.all))
+    address = each("/", "/jobs/1", "/jobs/2", "/jobs/2/edit", "/log")
+    tab = team.ann.open_tab(address)
+    var followed = List<Text>()
+    for region in regions {
+      for label in tab.texts(css("main {region} a")) {
+        tab.click(css("main {region} a", text: label))
+        expect codes_shown(tab) == [Text(label.cut(' ').0)]
+        tab.back()
+        followed.push(label)
+      }
+    }
+
+    expect not followed.is_empty()
+    expect followed.sorted() == tab.texts(css("main a")).filter(label => is_coded(label)).sorted()
   })
 }
