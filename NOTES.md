@@ -49,7 +49,7 @@ None.
 - The board has the services that are down first, each with what has each of its paths down, then the open faults, newest first, and then the jobs. A service that's down isn't counted as up. The first three by name have their cards showing, and any others are folded behind a control that says how many.
 - A running job's or an open fault's card names each down service that ending it alone would bring back.
 - Before a finish or a clearing, the person sees which links come back and which stay down. What keeps them down is named, unless it's a finish that only other jobs outlast, which says "other work".
-- The list of faults has the open ones first, and each group newest first. It shows people and links by their present names.
+- The list of faults has the open ones first, and each group newest first. It shows people and links by their present names, and so does a fault's own screen, which is where every link to a fault leads.
 - A service with one path is shown as "Only one path", apart from those that have lost paths. A job on that path can only start if each link that it takes there has an open fault.
 - Whoever starts a job is running it, until someone takes it over.
 - Starting, finishing, canceling or taking over a job is refused if it has changed since the person saw it, even if it was changed back. Its engineer's change of name doesn't count.

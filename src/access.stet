@@ -35,6 +35,10 @@ pub fn State.job(self, _reader: User, number: Int) -> SavedJob {
   @jobs.get(number) else fail calls.not_found("There's no such job.")
 }
 
+pub fn State.fault(self, _reader: User, number: Int) -> SavedFault {
+  @faults.get(number) else fail calls.not_found("There's no such fault.")
+}
+
 pub fn State.link_names(self, _reader: User, ids: [Text]) -> List<Text> { @names_of(ids) }
 
 pub fn State.log_of(self, _reader: User, subject: Subject) -> Map<Text, SavedEntry> {

@@ -188,7 +188,31 @@ test "the list of faults has the open ones first, then the newest, and can be se
     expect tab.texts(css("td.card-top")) == ["F-1"]
     tab.visit("/log")
     tab.click(css(".deed-cleared a", text: "F-1 Break in C"))
+    expect codes_shown(tab) == ["F-1"]
+    tab.visit("/faults?search=F-1")
     expect tab.texts(css("td.card-top")) == ["F-1"]
+  })
+}
+
+test "a fault's own screen has all that the list has of it, and follows its clearing" {
+  play(() => {
+    team = Team()
+    tab = invited("cy", :observer).0.open_tab("/faults/1")
+    expect tab.is_visible("There's no such fault.")
+    _ = team.report("C")
+    _ = team.ann.send(Server.faults.report(Fault { ..team.fault("AB"), notes: "By the bridge" }))
+    tab.visit("/faults/2")
+    expect tab.texts(css("main :is(h1, .badge, .link-name, .notes)"))
+      == ["F-2 Break in AB", "Still open", "A", "B", "By the bridge"]
+    expect tab.texts(css(".signed")) == ["Reported by ann · Mar 1, 2027, 9:00 AM"]
+
+    wait(2h)
+    team.clear(2)
+    team.lead.send(Server.links.remove(team.ids("A")[0], Seen.of(Link { name: "A" })))
+    wait(30s)
+    expect tab.texts(css("main :is(.badge, .link-name)")) == ["Cleared", "A", "B"]
+    expect tab.texts(css(".signed"))
+      == ["Reported by ann · Mar 1, 2027, 9:00 AM", "Cleared by bo · Mar 1, 2027, 11:00 AM"]
   })
 }
 

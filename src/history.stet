@@ -130,7 +130,20 @@ fn FaultRow.new(db: State, user: User, number: Int, saved: SavedFault) -> FaultR
   }
 }
 
-// A code has to be whole, since other screens link to F-1 by searching for it, and don't mean F-10.
+export query fault(user: User, db: State, number: Int) -> FaultRow {
+  claim succeeds == (db.fault_row(number) is not none)
+  claim if succeeds {
+    db.fault_row(number) is some(saved)
+      and result.number == number
+      and result.title == saved.fault.title
+      and result.notes == saved.fault.notes
+      and (result.cleared is none) == (saved.cleared is none)
+  }
+
+  FaultRow(db, user, number, db.fault(user, number))
+}
+
+// A code has to be whole, since someone who searches for F-1 doesn't mean F-10.
 fn FaultRow.mentions(self, word: Str) -> Bool {
   people = "{@reported.person} {@cleared?.person else ""}"
   word == text_search.fold(fault_code(@number))

@@ -2,7 +2,7 @@
 import test_tabs { BrowserTab, css }
 import server/scenarios
 import ../share/network { Fault, Work }
-import ./example { quiet_night }
+import ./example { quiet_night, report }
 import ./fault_page { codes_shown }
 import ./faults
 import ./jobs
@@ -45,6 +45,7 @@ fn screens(role: Role, service_id: Str) -> List<(Text, List<Text>)> {
     ("/jobs/1/edit", ["Jobs"]),
     ("/faults", ["Faults"]),
     ("/faults/new", ["Faults"]),
+    ("/faults/1", ["Faults"]),
     ("/services", ["Services"]),
     ("/services/new", ["Services"]),
     ("/services/{service_id}/edit", ["Services"]),
@@ -66,6 +67,7 @@ test "each tab opens its own screen, and Board does from every screen, for every
   set_time_limit(5m)
   play(() => {
     (team, role, by_key) = (quiet_night(), each(Role.all), each(false, true))
+    report(team.bo, ["PRE-CAR"])
     tab = invited("cy", role).0.open_tab("/")
     tab.resize(each(1280, 390), 800)
     tabs = Tab.all.filter(it => it is not :people or role is :lead)
@@ -119,7 +121,7 @@ test "every link that names a job or a fault shows just that one, whatever other
       for label in tab.texts(css("main {region} a")) {
         tab.click(css("main {region} a", text: label))
         expect codes_shown(tab) == [Text(label.cut(' ').0)]
-        tab.back()
+        tab.visit(address)
         followed.push(label)
       }
     }

@@ -6,6 +6,7 @@ import ./layout { Layout }
 import ./account_screen
 import ./board_screen
 import ./fault_form
+import ./fault_screen
 import ./faults_screen
 import ./job_forms
 import ./job_screen

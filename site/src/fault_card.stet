@@ -15,7 +15,7 @@ pub view FaultCard(network: Network, open: OpenFault, may_clear: Bool, on.clear)
 
   <article class="card fault" id="fault-{open.number}">
     <h3>
-      <a href="/faults?search={@code}"><span class="muted">"{@code} "</span>{open.fault.title}</a>
+      <a href="/faults/{open.number}"><span class="muted">"{@code} "</span>{open.fault.title}</a>
     </h3>
     <LinkNames names={open.fault.links.map(id => network.link_name(id))}/>
     <BringsBack network={network} ending={:fault(open.number)}/>

@@ -34,9 +34,7 @@ pub view Entries(entries: [Entry]) {
             :job(number) => <a href="/jobs/{number}">"{job_code(number)} {entry.name}"</a>
             :service(_) => "the service {entry.name}"
             :link(_) => "the link {entry.name}"
-            :fault(number) => <a href="/faults?search={fault_code(number)}">
-              "{fault_code(number)} {entry.name}"
-            </a>
+            :fault(number) => <a href="/faults/{number}">"{fault_code(number)} {entry.name}"</a>
           }
         </p>
         if entry.was is some(service) { <FoldedService service={service}/> }

@@ -60,7 +60,7 @@ view RiskNote(network: Network, risk: Risk) {
             label = "{wording.code_of(cause)} {network.title_of(cause)}"
             match cause {
               :job(number) => <a href="/jobs/{number}">{label}</a>
-              :fault(number) => <a href="/faults?search={wording.fault_code(number)}">{label}</a>
+              :fault(number) => <a href="/faults/{number}">{label}</a>
             }
           }
           "."
