@@ -1,9 +1,12 @@
-import calls { Seen }
+import calls { Edit, Seen }
 import test_tabs { css }
 import server/scenarios { wait }
 import ../share/network { Link, Work }
+import ./board { lanes }
+import ./example { quiet_night }
 import ./links
 import ./main { play }
+import ./replacing { new_lines }
 import ./team { Team }
 import ./jobs
 
@@ -66,5 +69,28 @@ test "a link that's removed while it's ticked is refused, and can be unticked" {
     tab.click("(removed link)")
     tab.click("Add job")
     expect tab.texts(css(".link-name")) == ["B"]
+  })
+}
+
+test "a job that's saved with the same links in another order hasn't changed, and still starts" {
+  play(() => {
+    team = quiet_night()
+    (ann, lead) = (team.ann.open_tab("/"), team.lead.open_tab("/jobs/4"))
+    ann.click("Start J-4")
+    if each(true, false) {
+      lead.click("Edit")
+      for _ in 0..2 { lead.click("LDS-SHF") }
+      lead.click("Save")
+    } else {
+      was = team.seen(4).value.work
+      change = Edit.of(was, Work { ..was, links: ["SHF-HUL", "LDS-SHF"] })
+      expect team.lead.send(Server.jobs.update(4, change)) == was
+    }
+
+    wait(3s)
+    expect new_lines(team) == [] and lead.address() == "/jobs/4"
+    expect lead.texts(css(".link-names li")) == ["LDS-SHF", "SHF-HUL"]
+    ann.click("Start job")
+    expect lanes(ann)[0] == "J-4"
   })
 }

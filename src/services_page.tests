@@ -200,3 +200,32 @@ test "an edit isn't saved, by Enter or by its button, until a mistyped link has 
     expect new_lines(team) == ["Lead edited Pennine Bank"]
   })
 }
+
+test "a path's links are saved in a new order, and that's logged" {
+  play(() => {
+    team = quiet_night()
+    tab = team.lead.open_tab("/services")
+    tab.click("Edit Pennine Bank")
+    tab.click("Remove: LDS-SHF")
+    pick(tab, 2, "LDS-SHF")
+    tab.click("Save")
+    expect routes(team, "Pennine Bank") == ["LDS-MAN", "SHF-MAN LDS-SHF"]
+    expect new_lines(team) == ["Lead edited Pennine Bank"]
+  })
+}
+
+test "a path that's removed and listed again just as it was isn't an edit" {
+  play(() => {
+    team = quiet_night()
+    bank = team.find_service("Pennine Bank").1
+    tab = team.lead.open_tab("/services")
+    tab.click("Edit Pennine Bank")
+    tab.click("Remove path 2")
+    tab.click("Add a path")
+    tab.type("Name of path 2", "Via Sheffield")
+    for link in ["LDS-SHF", "SHF-MAN"] { pick(tab, 2, link) }
+    tab.click("Save")
+    expect tab.address() == "/services" and new_lines(team) == []
+    expect team.find_service("Pennine Bank").1 == bank
+  })
+}
