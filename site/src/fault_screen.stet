@@ -37,6 +37,7 @@ view FaultScreen(number: Int) at "/faults/{number}" in Shell {
 
 view SignedLine(deed: Str, signed: Signed) {
   <p class="signed">
-    "{deed} by " <b>{signed.person}</b> <span class="muted">" · {locale.date_time(signed.at)}"</span>
+    "{deed} by "
+    <b>{signed.person}</b> <span class="muted">" · {locale.date_time(signed.at)}"</span>
   </p>
 }
