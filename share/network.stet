@@ -267,6 +267,33 @@ pub fn Network.title_of(self, cause: Cause) -> Text {
   }
 }
 
+// A job's links are ticked, so they have no order that a person could mean to change.
+pub fn Work.is_same_as(self, other: Work) -> Bool {
+  spec same_links = every link: Text { @links.has(link) == other.links.has(link) }
+  claim result
+    == (same_links
+      and @title == other.title
+      and @minutes == other.minutes
+      and @notes == other.notes)
+
+  Set.of(@links) == Set.of(other.links) and self == Work { ..other, links: @links }
+}
+
+// A path's id is only for forms, and nobody sees it. The order of its links matters.
+pub fn Service.is_same_as(self, other: Service) -> Bool {
+  spec same_paths = @paths.size == other.paths.size and every i in 0..@paths.size {
+    @paths[i].name == other.paths[i].name and @paths[i].links == other.paths[i].links
+  }
+
+  claim result == (same_paths and @name == other.name and @note == other.note)
+
+  @without_ids() == other.without_ids()
+}
+
+fn Service.without_ids(self) -> Service {
+  Service { ..self, paths: @paths.map(path => Path { ..path, id: 0 }) }
+}
+
 pub fn Path.is_up(self, down: Set<Text>) -> Bool { @links.all(link => not down.has(link)) }
 
 pub fn Service.has_link(self, link: Text) -> Bool { @paths.any(path => path.links.has(link)) }

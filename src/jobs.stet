@@ -23,8 +23,15 @@ export mutation add(edit db: State, edit tx: Tx, work: Work) -> Int {
 
 export mutation update(edit db: State, edit tx: Tx, number: Int, change: Edit<Work>) -> Work {
   claim if succeeds { db.job_row(number)?.work == result }
+
+  // A save that changes nothing leaves the job's revision too, so it stops nobody's start.
   claim if succeeds {
-    (old db).job_row(number) is some(was) and result == change.over(was.work)
+    (old db).job_row(number) is some(was)
+      and if change.over(was.work).is_same_as(was.work) {
+        identical(db, old db)
+      } else {
+        result == change.over(was.work)
+      }
   }
 
   saved = db.job_to_change(tx, number, :update)

@@ -19,6 +19,7 @@ table Links | names: Str {
   b         | "B"
   c         | "C"
   ab        | "AB"
+  ba        | "BA"
   bc        | "BC"
 }
 
@@ -81,6 +82,8 @@ fn Model.down(self) -> Text {
 fn has_a_path(paths: Str, down: Str) -> Bool {
   paths.words().list().any(path => letters(path).all(link => not down.contains(link)))
 }
+
+fn is_same_set(a: Str, b: Str) -> Bool { letters(a).sorted() == letters(b).sorted() }
 
 fn has_false_spare(paths: Str) -> Bool {
   routes = paths.words().list()
@@ -155,7 +158,7 @@ fn Model.job_after(self, person: Person, verb: Verb, job: ModelJob) -> ModelJob?
     (:cancel, :waiting) if is_in_charge => ModelJob { ..job, stage: :canceled }
     (:update(chosen), :waiting) if is_in_charge and @lists(chosen.names) => ModelJob {
       ..job,
-      links: chosen.names,
+      links: if is_same_set(chosen.names, job.links) { job.links } else { chosen.names },
     }
     else => none
   }

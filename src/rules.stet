@@ -385,10 +385,19 @@ fn is_logged(before: State, after: State, deed: Deed, subject: Subject) -> Bool 
   )
 }
 
+// Two rows may differ and still say the same. Any change to a row has to be logged, so this also
+// keeps one from being rewritten like that.
 fn has_changed(before: State, after: State, subject: Subject) -> Bool {
   match subject {
-    :job(number) => before.jobs.get(number) != after.jobs.get(number)
-    :service(id) => before.services.get(id) != after.services.get(id)
+    :job(number) => match (before.jobs.get(number), after.jobs.get(number)) {
+      (some(was), some(now)) => not now.work.is_same_as(was.work)
+        or was != SavedJob { ..now, work: was.work }
+      (was, now) => was != now
+    }
+    :service(id) => match (before.services.get(id), after.services.get(id)) {
+      (some(was), some(now)) => not now.service.is_same_as(was.service)
+      (was, now) => was != now
+    }
     :link(id) => before.links.get(id) != after.links.get(id)
     :fault(number) => before.faults.get(number) != after.faults.get(number)
   }

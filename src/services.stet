@@ -19,8 +19,12 @@ export mutation add(edit db: State, edit tx: Tx, service: Service) -> Text {
 export mutation update(edit db: State, edit tx: Tx, id: Text, change: Edit<Service>) -> Service {
   claim if succeeds {
     (old db).service_row(id) is some(was)
-      and result == change.over(was)
       and only_replaces(old db, db, id, was, result)
+      and if change.over(was).is_same_as(was) {
+        identical(db, old db)
+      } else {
+        result == change.over(was)
+      }
   }
 
   service = change.over(db.service_to_change(tx, id))
