@@ -16,7 +16,7 @@ None.
 7. A job waits, runs and is finished, in that order, or is canceled while it waits. It never goes back, and is never deleted.
 8. Once a job has started, nobody can change its links.
 9. Nobody starts a job that has been edited since they saw it.
-10. Every change to a job, a fault, a link or a service is in the log, a save that changes nothing isn't, and the log is never rewritten. A new line keeps the names that its person and its subject had then, so what it says never changes, whoever or whatever is renamed or removed.
+10. Every change to a job, a fault, a link or a service is in the log, and the log is never rewritten. A save that changes nothing isn't logged, and stops nobody's start. A new line keeps the names that its person and its subject had then, so what it says never changes, whoever or whatever is renamed or removed.
 
 ### People
 11. Only someone whom a lead has invited can see anything, and only leads see email addresses.
@@ -53,6 +53,8 @@ None.
 - A service with one path is shown as "Only one path", apart from those that have lost paths. A job on that path can only start if each link that it takes there has an open fault.
 - Whoever starts a job is running it, until someone takes it over.
 - Starting, finishing, canceling or taking over a job is refused if it has changed since the person saw it, even if it was changed back. Its engineer's change of name doesn't count.
+- A job's links have no order that counts. A save with the same links and nothing else different changes nothing, not even the order that they're shown in. One that changes anything else keeps the order that was sent.
+- The order of a path's links counts, and so does that of a service's paths. Removing a path and listing it again, with the same name and links in the same place, changes nothing.
 - A job's expected time is only a forecast. One that overruns is marked, and its links stay down.
 - A blocked job names the running jobs and the open faults on the paths that it would leave alone. One that's only on a path that this job takes too isn't named, since ending it wouldn't help. Of a service that's down, a job or a forecast says that it's already down, and never that it would be cut off.
 - A job that takes every path of a service by itself can be saved. While that service blocks it, it's marked as one that can't start as planned, and no running job is said to be holding it up.

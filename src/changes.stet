@@ -39,7 +39,7 @@ pub fn State.save_service(edit self, edit tx: Tx, id: Str, service: Service) {
   claim if succeeds and (old @services).row(id) is none { @builds_on(old self, tx.user_id, tx.now) }
 
   check_spares(service)
-  if @services.get(id)?.service == service { return }
+  if @services.get(id) is some(saved) and service.is_same_as(saved.service) { return }
   if @services.find(it => it.name, name_key(service.name)) is some((other_id, other))
       and other_id != id {
     fail calls.invalid("There's already a service called {other.service.name}.", field: "name")
@@ -171,9 +171,12 @@ pub fn State.add_job(edit self, edit tx: Tx, work: Work) -> Int {
   number
 }
 
-pub fn State.edit_job(edit self, edit tx: Tx, number: Int, job: SavedJob) {
-  @check_links(job.work.links)
-  @save_job(edit tx, :edited, number, job)
+// Returns the work that the job is left with.
+pub fn State.edit_job(edit self, edit tx: Tx, number: Int, job: SavedJob, work: Work) -> Work {
+  @check_links(work.links)
+  if work.is_same_as(job.work) { return job.work }
+  @save_job(edit tx, :edited, number, SavedJob { ..job, work })
+  work
 }
 
 pub fn State.start_job(edit self, edit tx: Tx, number: Int, job: SavedJob) {

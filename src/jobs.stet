@@ -35,9 +35,7 @@ export mutation update(edit db: State, edit tx: Tx, number: Int, change: Edit<Wo
   }
 
   saved = db.job_to_change(tx, number, :update)
-  work = change.over(saved.work)
-  if work != saved.work { db.edit_job(edit tx, number, SavedJob { ..saved, work }) }
-  work
+  db.edit_job(edit tx, number, saved, change.over(saved.work))
 }
 
 export mutation cancel(edit db: State, edit tx: Tx, seen: Seen<Job>) {

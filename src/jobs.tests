@@ -1,7 +1,7 @@
 // These scenes call the server directly, as anyone could.
 import tasks
 import server/scenarios { anonymous, kill, wait }
-import ../share/network { Link }
+import ../share/network { Link, Work }
 import ./links
 import ./main { play }
 import ./people { invited, renaming }
@@ -134,6 +134,27 @@ test "a job that has been edited isn't started unseen, even if it was edited bac
     as_it_was = team.seen(team.add_job("A"))
     _ = team.ann.send(Server.jobs.update(1, Edit.of(team.work("A"), team.work("B"))))
     _ = team.ann.send(Server.jobs.update(1, Edit.of(team.work("B"), team.work("A"))))
+    expect team.bo.send(Server.jobs.start(as_it_was)) fails e and e.code == "changed_elsewhere"
+  })
+}
+
+test "the same links in another order are saved with any other change, and refused if one repeats" {
+  play(() => {
+    team = Team()
+    as_it_was = team.seen(team.add_job("AB"))
+    was = as_it_was.value.work
+    repeating = Edit.of(was, Work { ..was, links: team.ids("BAB") })
+    expect team.ann.send(Server.jobs.update(1, repeating)) fails e
+      and e.message == "The same link is listed twice."
+
+    turned = Work { ..was, links: team.ids("BA") }
+    now = each(
+      Work { ..turned, title: "Dig" },
+      Work { ..turned, minutes: 5 },
+      Work { ..turned, notes: "Dig" },
+    )
+    _ = team.ann.send(Server.jobs.update(1, Edit.of(was, now)))
+    expect team.seen(1).value.work == now
     expect team.bo.send(Server.jobs.start(as_it_was)) fails e and e.code == "changed_elsewhere"
   })
 }

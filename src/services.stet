@@ -27,10 +27,11 @@ export mutation update(edit db: State, edit tx: Tx, id: Text, change: Edit<Servi
       }
   }
 
-  service = change.over(db.service_to_change(tx, id))
+  saved = db.service_to_change(tx, id)
+  service = change.over(saved)
   check_paths_differ(service)
   db.save_service(edit tx, id, service)
-  service
+  if service.is_same_as(saved) { saved } else { service }
 }
 
 export mutation remove(edit db: State, edit tx: Tx, id: Text, seen: Seen<Service>) {
