@@ -2,8 +2,8 @@
 """Gives the built server a large network, and has 16 threads race to start its jobs.
 
 After each rush, what's running is compared with the brief's rule, worked out here from scratch. Then
-faults are reported as jobs start, and each start is judged in the log's order. Last, the threads race
-to replace a trunk that every service uses.
+faults are reported as jobs start, and each start is judged in the log's order. The threads then race
+to replace a trunk that every service uses, and last they make saves that change nothing.
 """
 import json
 import os
@@ -132,7 +132,9 @@ def storm(services):
     assert jobs_that_are("waiting"), "the storm tested nothing"
     report(list(call("board/current")["network"]["links"]))
     assert all(try_to_start(job) for job in jobs_that_are("waiting")), "a repair was refused"
-    for number in faults:
+    for number, links in faults.items():
+        shown = call("history/fault", number=number)
+        assert (shown["number"], len(shown["links"])) == (number, len(links)), "another fault was sent"
         call("faults/clear", number=number)
     assert not call("board/current")["faults"], "a fault stayed open"
 
@@ -165,6 +167,25 @@ def move_trunk(trunk):
     assert all("T0" in line["was"]["paths"][0]["links"] for line in lines), "a line lacks the trunk"
 
 
+def save_unchanged():
+    links = list(call("board/current")["network"]["links"])
+    number = call("jobs/add", work={"title": "Every link", "links": links})
+    before = call("board/current"), newest_lines(1)
+    work = call("history/job", number=number)["listed"]["job"]["work"]
+
+    def save_both(entry):
+        id, service = entry
+        shuffled = work | {"links": random.Random(id).sample(links, len(links))}
+        assert call("jobs/update", number=number, change={"was": work, "now": shuffled}) == work
+        relisted = service | {"paths": [path | {"id": path["id"] + 9} for path in service["paths"]]}
+        assert call("services/update", id=id, change={"was": service, "now": relisted}) == service
+
+    with ThreadPoolExecutor(THREADS) as pool:
+        list(pool.map(save_both, before[0]["network"]["services"].items()))
+
+    assert (call("board/current"), newest_lines(1)) == before, "a save of nothing changed something"
+
+
 def main():
     settings = {"ADMIN_EMAIL": "lead@example.com", "ADMIN_PASSWORD": "a-long-password"}
     with open("server.log", "w") as log:
@@ -177,6 +198,7 @@ def main():
             rush(services)
         storm(services)
         move_trunk(trunk)
+        save_unchanged()
     finally:
         server.terminate()
         server.wait()
