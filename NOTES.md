@@ -1,7 +1,7 @@
 # Notes
 
 ## Open questions
-None.
+- **Should the board's "Down to their last path" link show those services and no others?** Rule 26 could be read that way, but the ticket doesn't list it. It scrolls to "Services with no spare path", where the services that it names come first, and those with only one path follow.
 
 ## Rules that always hold
 ### The network

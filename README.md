@@ -10,7 +10,7 @@ The board is live. It shows which services are down or on their last path, the o
 
 Open http://127.0.0.1:8081 and sign in with those. You're the operations lead: add your links, or load the example, and invite people under People. Until mail is set up, each invitation's link is printed in the terminal. The server also starts with no settings, but then nobody can sign in. Any lead can demote or disable another.
 
-When traffic moves to another fiber, a lead chooses Replace on the list of links, and every service that uses the old link moves to the new one at once. Jobs and faults keep the links that they name. If any one service would go down by it, or be left with a path that's no spare, nothing changes, and the lead is told which.
+When traffic moves to another fiber, a lead chooses Replace on the list of links, and every service that uses the old link moves to the new one at once. Jobs and faults keep the links that they name. The confirmation warns of services that would have no way round the new link, and says if that link is down, but neither stops it. If any one service would go down by it, or be left with a path that's no spare, nothing changes, and the lead is told which.
 
 Only a lead changes a name, their own or anyone's, and does so under People. Look-alike letters are for the lead to judge: the board takes "Lead" with a Cyrillic е for a different name.
 
@@ -31,13 +31,13 @@ Of every change, including any kind that's added later (src/rules.stet):
 - A fault is open at first, is cleared at most once, and is never otherwise changed or deleted (21). Only an engineer or a lead reports or clears one, and it keeps who did and when (12, 13).
 - No service is added or edited so that one path has all the links of another (16).
 - A job only goes forward, is never deleted, and keeps its links once it starts (7, 8). Its changes are counted, so one that was edited and edited back still counts as changed.
-- Each change to a job, a fault, a link or a service adds a line to the log that says what kind of change it was, who made it and when. No line is added about something that didn't change, and none is changed or removed (10). That a change adds no second line is only tested.
+- Each change to a job, a fault, a link or a service adds a line to the log that says what kind of change it was, who made it and when. No line is added about something that didn't change, and none is changed or removed (10). A job's links are never just put in another order, and a service's paths are never just given other ids. That a change adds no second line is only tested.
 - A new line has the names that its person and its subject had then (10). If a service was edited or removed, the line has it as it was just before, with its links in order and by the names that they had (17).
 - Only a lead changes links and services, and an observer changes no job. Only a job's own engineer or a lead edits, cancels or finishes it. Nobody adds, starts or takes over a job in someone else's name (12 to 14).
 - Nobody is given a colleague's name (15), and nobody but a lead changes a name (14). Which spellings count as the same name is only tested.
 
 Of what the server does when it's asked (src/services.stet, src/links.stet, src/jobs.stet, src/faults.stet, src/board.stet and src/history.stet):
-- Adding or editing a service, a link or a job saves just what was sent. Adding, editing or removing a service touches no other service, and doing so to a link touches no other link and no service (18).
+- Adding or editing a service, a link or a job saves just what was sent, unless an edit differs only in the order of a job's links or in the ids of paths. That leaves the job or the service, the log and all else as they were, so it stops nobody's start (10). Adding, editing or removing a service touches no other service, and doing so to a link touches no other link and no service (18).
 - A replacement changes every service that uses the old link, or if it's refused, nothing at all (22). The new link takes the old one's position in each path, or a path that has it already just loses the old one. Nothing else in a service changes, and nor does any other service, link, job or fault (23).
 - A replacement is accepted just when a lead asks, the two links differ and are on the list, and some service uses the old one, with two exceptions. It's refused if the services that the lead confirmed aren't just those that use it (24). It's also refused if one of them would go down by it, have a path that's no spare, or have a hidden character in a name. Which characters count as hidden is only tested.
 - A start is accepted just when an engineer or a lead asks, the job is waiting, it's unchanged since they saw it, and no service blocks it (3, 9). The links that they saw then go down, and no others.
@@ -45,6 +45,7 @@ Of what the server does when it's asked (src/services.stet, src/links.stet, src/
 - A report is accepted just when an engineer or a lead asks, and its links are on the list with none named twice, whatever it does to services (20). It saves just what was sent, under the next number. Its links go down, and no others.
 - A clearing is accepted just when an engineer or a lead asks and the fault is open. A link is then down just when a running job or another open fault has it (2). Neither a report nor a clearing touches a job or another fault.
 - The board and a job's page are sent just the saved services, the open jobs and the open faults. So at that moment, the page and the server agree on which jobs are blocked, and on which links a finish or a clearing would bring back.
+- A fault's own screen is sent just when there's a fault with that number, and has that fault's title and notes, and whether it's cleared. Its links, people and times are only tested.
 - A line that this release adds to the log reads the same whatever is later renamed or removed (10).
 
 Of the answers that the page works out before it draws them (share/ and site/):
@@ -55,7 +56,7 @@ Of the answers that the page works out before it draws them (share/ and site/):
 - The jobs that starting one "would block" are just those that could start now, but not beside it.
 - The jobs that a running one is "holding up" are just the blocked ones that list it, apart from any for which waiting won't help. Finishing it may not be enough, since other jobs or faults may be in their way too.
 - The links that a finish or a clearing would bring back are just its own that nothing else has down. The services that it would bring back are just those that are down, and would be up if it alone ended.
-- The services that a replacement's confirmation is drawn from are just those that have the old link on a path.
+- The services that a replacement's confirmation is drawn from are just those that have the old link on a path. Those that it marks are just those that have several paths and would be left with the new link on all of them, and they come first. The jobs and faults that it names are just those that have the new link down.
 - A service's state follows from how many of its paths are up. The board's lists of those that are down, those on their last path and those with only one miss none and add none. A path or a link in a drawing is down just when a running job or an open fault has it.
 
 ### Where the proofs stop
@@ -72,11 +73,13 @@ These are tested, and not proved: a service has a path, and a path, a job or a f
 ## What's only tested
 
 - All that the page shows and says, including its searches, the drafts that its forms keep, the buttons that it offers, the outages that it folds away, the names of links and people, that it passes the right values to those functions, and that it sends the job that the person saw, the links that they ticked, the paths that the lead listed and the services that a confirmation named.
+- That a service isn't saved while a path's box has text (25). src/path_boxes.tests takes drawn steps in the form, and compares what's saved with what it showed.
+- That tabs and links lead to what they name (26). src/navigation.tests follows every tab for each role, by mouse and keyboard at two widths, and the links to jobs and faults on the board, a job's pages and the log.
 - That adding or editing a job, a link, a service or a person is accepted when it should be, as for a service that's down, and that a person gets the name that the lead typed. src/model.tests also compares the server with a plain model, on generated steps that add, edit and move jobs, report and clear faults, reroute a service, and replace or remove a link.
 - That the log and a job's history are sent the lines that were saved. src/log_model.tests compares the log with one that's written down as drawn changes are made.
 - The list of faults and its order, and who is shown as having reported or cleared one, and when.
 - That data from before rules 16 and 17 opens, and so does data from before there were faults, in src/old_data.tests.
-- People acting at once, lost replies, crashes and restarts. test/rush.py also races 16 threads on the built server, with 1,000 links, 500 services, 200 jobs and 60 faults, and to replace a trunk that all of those services use.
+- People acting at once, lost replies, crashes and restarts. test/rush.py also races 16 threads on the built server, with 1,000 links, 500 services, 200 jobs and 60 faults, to replace a trunk that all of those services use, and to make saves that change nothing.
 - That only a lead invites people and gives roles.
 - That visitors see nothing, and that only leads see email addresses (11). src/access.tests changes an address, or adds a link, and sees that no reply to an outsider differs. package.stet also keeps the calls that look up an address to the modules for accounts. Everyone who is signed in shares one network, so its tables are private to one module, and not row by row.
 
