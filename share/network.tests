@@ -1,16 +1,4 @@
-// In these tests a link is a letter, so "ab" is a path or a job with the links a and b.
-
-pub fn letters(text: Str) -> List<Text> { text.bytes.map(letter => "{Char(letter)}") }
-
-pub fn service_with(name: Str, paths: [Str]) -> Service {
-  numbered =
-    List.filled_by(paths.size, id => Path { id, name: paths[id], links: letters(paths[id]) })
-  Service { name, paths: numbered }
-}
-
-pub fn work_on(links: Str) -> Work { Work { title: links, links: letters(links) } }
-
-pub fn fault_on(links: Str) -> Fault { Fault { title: links, links: letters(links) } }
+import ./samples { fault_on, letters, service_with, work_on }
 
 test "a link stays down until every job on it has finished" {
   var network = Network {}

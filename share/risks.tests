@@ -1,4 +1,4 @@
-import ./network { fault_on, letters, service_with, work_on }
+import ./samples { fault_on, letters, service_with, work_on }
 import ./wording
 
 fn network_with(paths: [Str], running: [Str], faults: [Str] = []) -> Network {

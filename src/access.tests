@@ -4,15 +4,15 @@ import server/access_test { Customer }
 import server/scenarios { TestClient, anonymous }
 import server/two_worlds
 import ../share/network { Fault, Link, Path, Service, Work }
-import ./account { signed_in }
 import ./board { Job }
 import ./faults
 import ./jobs
 import ./links
 import ./main { play }
-import ./people { invited }
 import ./services
 import ./example
+import ./users { invited, signed_in }
+import ./people
 
 // This finds each export by itself, and fails if a visitor, someone who has left or a lower role
 // can use what isn't for them. Everyone works on the one network, so its routes are listed as

@@ -1,24 +1,13 @@
 import calls { Edit }
-import test_tabs { BrowserTab, css }
+import test_tabs { css }
 import server/scenarios { wait }
-import ./account { signed_in }
-import ./example { busy_night }
 import ./main { play }
-import ./people { invited }
-import ./team { Team }
+import ./screens { lanes, press }
+import ./team { busy_night, Team }
 import ./jobs
+import ./users { invited, signed_in }
 
 with scenarios, test_tabs
-
-// The codes of the jobs that are running, can start and are blocked.
-pub fn lanes(tab: BrowserTab) -> List<Text> {
-  ["running", "ready", "blocked"].map(lane => tab.texts(css("#{lane} h3 span")).join(" "))
-}
-
-pub fn press(tab: BrowserTab, verb: Str, code: Str) {
-  tab.click("{verb} {code}")
-  tab.click("{verb} job")
-}
 
 test "a new board offers a lead the example" {
   play(() => {

@@ -2,14 +2,13 @@ import calls { Seen }
 import test_tabs { BrowserTab, css }
 import server/scenarios { kill, wait }
 import ../share/network { Fault, Link }
-import ./board { lanes, press }
-import ./example { quiet_night, report }
+import ./example { report }
 import ./faults
 import ./links
 import ./main { play }
-import ./outages { only_repairs, outages, refusal_for }
-import ./people { invited, renaming }
-import ./team { Team }
+import ./screens { codes_shown, lanes, only_repairs, outages, press, refusal_for }
+import ./team { quiet_night, Team }
+import ./users { invited, renaming }
 
 with scenarios, test_tabs
 
@@ -215,9 +214,6 @@ test "a fault's own screen has all that the list has of it, and follows its clea
       == ["Reported by ann · Mar 1, 2027, 9:00 AM", "Cleared by bo · Mar 1, 2027, 11:00 AM"]
   })
 }
-
-// The codes of the jobs or faults that a screen is about, whether it's a list or has just one.
-pub fn codes_shown(tab: BrowserTab) -> List<Text> { tab.texts(css("td.card-top, h1 span")) }
 
 test "each link to a fault shows it alone, though others have its code in their titles and links" {
   set_time_limit(2m)

@@ -3,13 +3,12 @@ import calls { Seen }
 import tasks
 import server/scenarios { anonymous }
 import ../share/network { Link }
-import ./example { quiet_night }
 import ./history
 import ./jobs
 import ./links
 import ./main { play }
-import ./people { invited }
-import ./team { Team }
+import ./team { quiet_night, Team }
+import ./users { invited }
 
 with scenarios
 

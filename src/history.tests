@@ -2,13 +2,12 @@ import calls { Edit, Seen }
 import test_tabs { BrowserTab, css }
 import server/scenarios { kill }
 import ../share/network { Link, Service }
-import ./example { quiet_night }
 import ./jobs
 import ./links
 import ./main { play }
-import ./people { invited, renaming }
 import ./services
-import ./team { Team }
+import ./team { quiet_night, Team }
+import ./users { invited, renaming }
 
 with scenarios
 

@@ -2,12 +2,11 @@ import calls { Edit, Seen }
 import test_tabs { css }
 import server/scenarios { wait }
 import ../share/network { Link, Work }
-import ./board { lanes }
-import ./example { quiet_night }
 import ./links
 import ./main { play }
 import ./replacing { new_lines }
-import ./team { Team }
+import ./screens { lanes }
+import ./team { quiet_night, Team }
 import ./jobs
 
 with scenarios, test_tabs

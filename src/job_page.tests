@@ -2,12 +2,11 @@ import calls { Edit, Seen }
 import test_tabs { css }
 import server/scenarios { wait }
 import ../share/network { Link, Path, Service, Work }
-import ./example { busy_night, quiet_night }
 import ./jobs
 import ./links
 import ./main { play }
 import ./services
-import ./team { Team }
+import ./team { busy_night, quiet_night, Team }
 
 with scenarios, test_tabs
 

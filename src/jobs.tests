@@ -4,9 +4,9 @@ import server/scenarios { anonymous, kill, wait }
 import ../share/network { Link, Work }
 import ./links
 import ./main { play }
-import ./people { invited, renaming }
 import ./team { Team }
 import ./services
+import ./users { invited, renaming }
 
 with scenarios
 

@@ -10,10 +10,10 @@ import ./history { Entry }
 import ./jobs
 import ./links
 import ./main { play }
-import ./people { renaming }
 import ./services
 import ./state { PastPath, PastService }
 import ./team { Team }
+import ./users { renaming }
 
 // Three words are few enough that one thing often takes a name that another has given up.
 type Word = red | green | blue

@@ -1,8 +1,8 @@
 // Scenes run the real main on a simulated network, disk and clock.
 import test_tabs { open_tab }
 import server/scenarios
-import ./account { signed_in }   // so that stet eval has it
-import ./example { busy_night }  // likewise
+import ./team { busy_night }  // so that stet eval has it
+import ./users { signed_in }  // likewise
 
 // Starts the server and runs a scene. `stet eval` uses this too, so it can take nothing else.
 pub fn play(scene: fn()) { play_with_files([], scene) }

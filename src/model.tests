@@ -2,13 +2,13 @@
 // generated step, they have to agree on whether it was allowed, and on what the board has.
 import calls { Edit, Seen }
 import server/scenarios { TestClient, kill }
-import ../share/network { letters, Link }
+import ../share/network { Link }
+import ../share/samples { letters }
 import ./board
 import ./history
 import ./jobs
 import ./links
 import ./main { play }
-import ./replacing
 import ./services
 import ./state { Stage }
 import ./team { Team }
@@ -228,7 +228,7 @@ fn compare_boards(team: Team, model: Model) {
   })
 
   expect shown == open
-  expect replacing.routes(team, "Bank").map(path => path.replace(" ", "")).join(" ") == model.paths
+  expect team.routes("Bank").map(path => path.replace(" ", "")).join(" ") == model.paths
   expect team.down() == model.down()
   expect (current.network.outages().size == 0) == model.is_up()
   for i, fault in model.faults { expect current.network.faults.has(i + 1) == fault.is_open }

@@ -5,9 +5,10 @@ import server/scenarios
 import ../share/network { Link, Path, Service }
 import ./links
 import ./main { play }
-import ./people { id_of }
 import ./services
 import ./team { Team }
+import ./users { id_of }
+import ./people
 
 with scenarios
 

@@ -2,14 +2,14 @@
 import test_tabs { BrowserTab, css }
 import server/scenarios
 import ../share/network { Fault, Work }
-import ./example { quiet_night, report }
-import ./fault_page { codes_shown }
+import ./example { report }
 import ./faults
 import ./jobs
 import ./main { play }
-import ./people { invited, renaming }
 import ./roles { Role }
-import ./team { Team }
+import ./screens { codes_shown }
+import ./team { quiet_night, Team }
+import ./users { invited, renaming }
 
 with scenarios, test_tabs
 

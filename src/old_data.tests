@@ -5,14 +5,14 @@ import calls { Seen }
 import test_tabs { css }
 import server/scenarios { TestClient, anonymous, checkpoint }
 import ../share/network { Work }
-import ./account { mailed_code, signed_in }
-import ./board { lanes }
 import ./example { report }
 import ./jobs
 import ./main { play_with_files }
-import ./people { renaming }
 import ./reset
+import ./screens { lanes }
 import ./services
+import ./users { mailed_code, renaming, signed_in }
+import ./board
 
 with scenarios, test_tabs
 

@@ -1,28 +1,14 @@
 // What each screen says once faults have links and services down.
-import test_tabs { BrowserTab, css }
+import test_tabs { css }
 import server/scenarios { wait }
-import ../share/network { Path, Service, Work }
-import ./board { lanes, press }
-import ./example { quiet_night, report }
-import ./jobs
+import ../share/network { Path, Service }
+import ./example { report }
 import ./main { play }
+import ./screens { lanes, only_repairs, outages, pick, press, refusal_for }
 import ./services
-import ./services_page { pick }
-import ./team { Team }
+import ./team { quiet_night, Team }
 
 with scenarios, test_tabs
-
-// Adds a job on one of the example's links, and returns what its page says of why it can't start.
-pub fn refusal_for(team: Team, link: Str) -> List<Text> {
-  number = team.ann.send(Server.jobs.add(Work { title: "Dig", links: [link] }))
-  expect team.start(number) fails e and e.message.contains("is already down")
-  team.ann.open_tab("/jobs/{number}").texts(css(".is-blocked p"))
-}
-
-pub const only_repairs = "Until it's back, only its links that have an open fault can be worked on."
-
-// Each service that's down, and then what has each of its paths down.
-pub fn outages(tab: BrowserTab) -> List<Text> { tab.texts(css("#outages :is(h3, .rung p)")) }
 
 test "a service that a job and a fault have down comes first, and blocks work on its other links" {
   play(() => {

@@ -5,9 +5,8 @@ import test_tabs { BrowserTab, css }
 import server/scenarios { wait }
 import ../share/network { Service }
 import ./main { play }
-import ./replacing { routes }
+import ./screens { not_added, pick, problems }
 import ./services
-import ./services_page { not_added, pick, problems }
 import ./team { Team }
 
 with scenarios, test_tabs
@@ -88,7 +87,7 @@ fn open_form(team: Team, is_new: Bool) -> BrowserTab {
 }
 
 fn saved_paths(team: Team) -> List<Text> {
-  if team.network().services.size == 0 { [] } else { routes(team, "Bank") }
+  if team.network().services.size == 0 { [] } else { team.routes("Bank") }
 }
 
 // Each run begins by typing and ends by saving, so that even a short one could lose a link.

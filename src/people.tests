@@ -1,33 +1,11 @@
-import calls { Edit, ExportCall }
 import tasks
-import test_tabs { css, open_tab }
+import test_tabs { css }
 import server/scenarios { TestClient, anonymous, checkpoint }
-import ./account { mailed_code, Me, signed_in }
+import ./account { Me }
 import ./main { play }
 import ./people
 import ./reset
-import ./roles { Role }
-
-// Returns someone whom the lead has invited, and their account's id.
-pub fn invited(name: Str, role: Role = :engineer) -> (TestClient, Text) {
-  (lead, since) = (signed_in("lead"), checkpoint())
-  lead.send(Server.people.invite(name, "{name}@example.com", role))
-  anonymous().send(Server.reset.set_password(mailed_code(name, since), "a-password"))
-  (signed_in(name), id_of(lead, name))
-}
-
-pub fn id_of(staff: TestClient, name: Str) -> Text {
-  everyone = staff.send(Server.people.list())
-  copy (everyone.first_where(it => it.email == "{name}@example.com") else panic("not listed")).id
-}
-
-// Asks to change the name of the person whom `invited` was given as `account`.
-pub fn renaming(account: Str, name: Str) -> ExportCall<UserName> {
-  lead = signed_in("lead")
-  id = id_of(lead, account)
-  person = lead.send(Server.people.list()).first_where(it => it.id == id) else panic("not listed")
-  Server.people.rename(id, Edit.of(person.name, Text(name)))
-}
+import ./users { id_of, invited, mailed_code, renaming, signed_in }
 
 test "a lead invites another, makes them an engineer, and disables them" with scenarios, test_tabs {
   play(() => {

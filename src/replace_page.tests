@@ -2,15 +2,14 @@ import calls { Edit, Seen }
 import test_tabs { BrowserTab, css }
 import server/scenarios { kill, wait }
 import ../share/network { Link, Path, Service }
-import ./board { lanes, press }
-import ./example { quiet_night, report }
+import ./example { report }
 import ./links
 import ./main { play }
-import ./outages { outages }
-import ./people { invited }
-import ./replacing { new_lines, routes }
+import ./replacing { new_lines }
+import ./screens { lanes, outages, press }
 import ./services
-import ./team { Team }
+import ./team { quiet_night, Team }
+import ./users { invited }
 
 with scenarios, test_tabs
 
@@ -54,8 +53,8 @@ test "a lead moves a link's services to a new one, and its jobs stay behind" {
 
     expect lanes(ann) == ["J-1", "J-2 J-3 J-4 J-5 J-6", "J-7"]
     expect ann.texts(css(":is(#job-1, #job-6) .link-name")) == ["LDS-YRK", "LDS-YRK", "YRK-NCL"]
-    expect routes(team, "Rail signaling") == ["NEW YRK-NCL", "LDS-MAN MAN-PRE PRE-CAR CAR-NCL"]
-    expect routes(team, "Ambulance dispatch") == ["LDS-HUL", "NEW YRK-HUL", "LDS-SHF SHF-HUL"]
+    expect team.routes("Rail signaling") == ["NEW YRK-NCL", "LDS-MAN MAN-PRE PRE-CAR CAR-NCL"]
+    expect team.routes("Ambulance dispatch") == ["LDS-HUL", "NEW YRK-HUL", "LDS-SHF SHF-HUL"]
     ann.visit("/services")
     expect ann.count(css(".rung.is-up")) == 10 and ann.count(css(".rung")) == 10
 
@@ -128,7 +127,7 @@ test "a lead is asked to look again if a service has begun to use the link, show
     expect new_lines(team) == [] and changing(tab) == ["Docks", "Mersey Studios"]
 
     tab.click("Replace link")
-    expect routes(team, "Docks") == ["X"] and routes(team, "Mersey Studios")[0] == "X"
+    expect team.routes("Docks") == ["X"] and team.routes("Mersey Studios")[0] == "X"
     expect new_lines(team) == ["Lead edited Docks", "Lead edited Mersey Studios"]
   })
 }
@@ -144,7 +143,7 @@ test "a refusal is shown in the confirmation, and canceling changes nothing" {
     tab.click("Cancel")
     ask(tab, "YRK-SCA", "YRK-HUL")
     tab.click("Cancel")
-    expect routes(team, "Harbor radio") == ["YRK-SCA"] and tab.count(css("dialog")) == 0
+    expect team.routes("Harbor radio") == ["YRK-SCA"] and tab.count(css("dialog")) == 0
   })
 }
 
@@ -171,8 +170,8 @@ test "a service that would have the new link on both of its paths is marked, and
     expect down_warning(tab) == []
 
     tab.click("Replace link")
-    expect routes(team, "Rail signaling") == ["LDS-YRK CAR-NCL", "LDS-MAN MAN-PRE PRE-CAR CAR-NCL"]
-    expect routes(team, "Ferry") == ["CAR-NCL"]
+    expect team.routes("Rail signaling") == ["LDS-YRK CAR-NCL", "LDS-MAN MAN-PRE PRE-CAR CAR-NCL"]
+    expect team.routes("Ferry") == ["CAR-NCL"]
   })
 }
 
@@ -267,6 +266,6 @@ test "both warnings follow the network while the confirmation is open, and neith
     wait(3s)
     expect down_warning(tab) == []
     tab.click("Replace link")
-    expect routes(team, "Bank") == ["B D", "B E"]
+    expect team.routes("Bank") == ["B D", "B E"]
   })
 }

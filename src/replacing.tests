@@ -4,22 +4,16 @@ import tasks
 import server/scenarios { anonymous }
 import ../share/network { Link, Service }
 import ./board
-import ./example { quiet_night, report }
+import ./example { report }
 import ./history
 import ./jobs
 import ./links
 import ./main { play }
-import ./people { invited }
 import ./services
-import ./team { Team }
+import ./team { quiet_night, Team }
+import ./users { invited }
 
 with scenarios
-
-// Each of a service's paths, as the names of its links.
-pub fn routes(team: Team, name: Str) -> List<Text> {
-  network = team.network()
-  team.find_service(name).1.paths.map(path => path.links.map(id => network.link_name(id)).join(" "))
-}
 
 // The lines that have been logged since a link was last added, or else the example's last job.
 pub fn new_lines(team: Team) -> List<Text> {
@@ -45,7 +39,7 @@ test "a path that has the new link already just loses the old one, which stays o
   play(() => {
     team = quiet_night()
     team.replace("YRK-NCL", "LDS-YRK")
-    expect routes(team, "Rail signaling") == ["LDS-YRK", "LDS-MAN MAN-PRE PRE-CAR CAR-NCL"]
+    expect team.routes("Rail signaling") == ["LDS-YRK", "LDS-MAN MAN-PRE PRE-CAR CAR-NCL"]
     expect new_lines(team) == ["Lead edited Rail signaling"]
     expect team.network().links.has("YRK-NCL")
   })
@@ -107,7 +101,7 @@ test "any other edit since the lead looked is kept" {
     edited = Service { ..team.service("Savings", ["CA", "D"]), note: "Gold" }
     _ = team.lead.send(Server.services.update(id, Edit.of(team.service("Bank", ["AB"]), edited)))
     team.lead.send(Server.services.replace_link(a, f, seen))
-    expect routes(team, "Savings") == ["C F", "D"] and team.find_service("Savings").1.note == "Gold"
+    expect team.routes("Savings") == ["C F", "D"] and team.find_service("Savings").1.note == "Gold"
   })
 }
 
@@ -131,7 +125,7 @@ test "one service that would go down stops the whole replacement" {
     // A link that's down will do, once no service needs it to be up.
     team.finish(1)
     team.replace(a, f)
-    expect routes(team, "Bank") == ["F", "B"] and routes(team, "Clinic") == ["F", "C"]
+    expect team.routes("Bank") == ["F", "B"] and team.routes("Clinic") == ["F", "C"]
   })
 }
 
@@ -141,7 +135,7 @@ test "a service that's down can be moved to a link that's down too" {
     x = team.add_link("X")
     report(team.bo, ["YRK-SCA", x])
     team.replace("YRK-SCA", x)
-    expect routes(team, "Harbor radio") == ["X"] and team.network().outages().size == 1
+    expect team.routes("Harbor radio") == ["X"] and team.network().outages().size == 1
   })
 }
 
@@ -170,7 +164,7 @@ test "of two leads who replace a link together, one moves every service" {
     replies = simulate(only: [], () => tasks.map_index(2, i => leads[i].post_call(asked[i])))
     expect replies.count(reply => reply.status() == 200) == 1
     winner: Text = if replies[0].status() == 200 { "E" } else { "F" }
-    expect routes(team, "Bank") == [winner] and routes(team, "Clinic") == [winner]
+    expect team.routes("Bank") == [winner] and team.routes("Clinic") == [winner]
   })
 }
 

@@ -1,7 +1,7 @@
 // A search finds all that it should, however many services and jobs share a link.
 import test_tabs { BrowserTab, css }
 import server/scenarios { wait }
-import ../share/network { letters }
+import ../share/samples { letters }
 import ./main { play }
 import ./team { Team }
 

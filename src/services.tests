@@ -1,10 +1,10 @@
 import server/scenarios
-import ../share/network { Fault, letters, Link, Path, Paths }
-import ./example { quiet_night }
+import ../share/network { Fault, Link, Path, Paths }
+import ../share/samples { letters }
 import ./faults
 import ./history
 import ./main { play }
-import ./team { Team }
+import ./team { quiet_night, Team }
 import ./jobs
 import ./links
 

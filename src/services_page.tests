@@ -1,14 +1,14 @@
-import test_tabs { BrowserTab, css }
+import test_tabs { css }
 import server/scenarios { wait }
 import ../share/network { Link, Service, Work }
-import ./account { signed_in }
-import ./example { busy_night, quiet_night }
 import ./history
 import ./jobs
 import ./links
 import ./main { play }
-import ./replacing { new_lines, routes }
-import ./team { Team }
+import ./replacing { new_lines }
+import ./screens { not_added, pick, problems }
+import ./team { busy_night, quiet_night, Team }
+import ./users { signed_in }
 
 with scenarios, test_tabs
 
@@ -32,11 +32,6 @@ test "services are drawn with the worst first, and with each path and link as it
     wait(3s)
     expect tab.texts(css(".service .badge")) == ["2 of 3 paths up"]
   })
-}
-
-pub fn pick(tab: BrowserTab, position: Int, link: Str) {
-  tab.type("Links of path {position}", link)
-  tab.click(css("[role=option]", text: link))
 }
 
 test "a lead lists a service's paths, and is warned of a link that they all share" {
@@ -144,15 +139,6 @@ test "a link can be put on a path when over a hundred others mention its name" {
   })
 }
 
-// What the form says beside one of its paths.
-pub fn problems(tab: BrowserTab, position: Int) -> List<Text> {
-  tab.texts(css(".path-fields:has([aria-label='Links of path {position}']) .field-error"))
-}
-
-pub fn not_added(text: Str) -> Text {
-  "“{text}” hasn't been added. Pick a link, or clear the text."
-}
-
 test "a service isn't added until the link that's typed in a path has been picked" {
   play(() => {
     team = quiet_night()
@@ -170,7 +156,7 @@ test "a service isn't added until the link that's typed in a path has been picke
     tab.click(css("[role=option]", text: "YRK-HUL"))
     expect problems(tab, 2) == []
     tab.click("Add service")
-    expect routes(team, "Docks") == ["MAN-LIV", "LDS-YRK YRK-HUL"]
+    expect team.routes("Docks") == ["MAN-LIV", "LDS-YRK YRK-HUL"]
 
     team.start(5)
     number = team.ann.send(Server.jobs.add(Work { title: "Splice", links: ["YRK-HUL"] }))
@@ -209,7 +195,7 @@ test "a path's links are saved in a new order, and that's logged" {
     tab.click("Remove: LDS-SHF")
     pick(tab, 2, "LDS-SHF")
     tab.click("Save")
-    expect routes(team, "Pennine Bank") == ["LDS-MAN", "SHF-MAN LDS-SHF"]
+    expect team.routes("Pennine Bank") == ["LDS-MAN", "SHF-MAN LDS-SHF"]
     expect new_lines(team) == ["Lead edited Pennine Bank"]
   })
 }

@@ -1,6 +1,6 @@
 // These tests break each rule in rules.stet on purpose. The mutations never do, so nothing else
 // would notice if a rule were weakened or removed.
-import ../share/network { fault_on, service_with, work_on }
+import ../share/samples { fault_on, service_with, work_on }
 
 fn bank(paths: [Str]) -> SavedService { SavedService { service: service_with("Bank", paths) } }
 

@@ -1,14 +1,15 @@
 // What the scenes start from: a lead, two engineers, and links that are called A to F.
 import calls { Seen }
 import server/scenarios { TestClient }
-import ../share/network { Fault, letters, Link, Network, Path, Service, Work }
-import ./account { signed_in }
+import ../share/network { Fault, Link, Network, Path, Service, Work }
+import ../share/samples { letters }
 import ./board { Job }
+import ./example
 import ./faults
 import ./jobs
 import ./links
-import ./people { invited }
 import ./services
+import ./users { invited, signed_in }
 
 pub data Team { lead: TestClient, ann: TestClient, bo: TestClient, link_ids: Map<Text, Text> }
 
@@ -17,6 +18,27 @@ pub fn Team.new() -> Team {
   var link_ids = Map<Text, Text>()
   for name in letters("ABCDEF") { link_ids[name] = lead.send(Server.links.add(Link { name })) }
   Team { lead, ann: invited("ann").0, bo: invited("bo").0, link_ids }
+}
+
+// The example, with no job started. Each of its links has its name for an id.
+pub fn quiet_night() -> Team {
+  team = Team {
+    lead: signed_in("lead"),
+    ann: invited("ann").0,
+    bo: invited("bo").0,
+    link_ids: Map(),
+  }
+
+  team.lead.send(Server.example.load())
+  team
+}
+
+// The example, with Ann running J-1 on LDS-YRK and J-3 on LDS-HUL.
+pub fn busy_night() -> Team {
+  team = quiet_night()
+  team.start(1)
+  team.start(3)
+  team
 }
 
 // The ids of the links whose names are these letters.
@@ -44,6 +66,12 @@ pub fn Team.find_service(self, name: Str) -> (Text, Service) {
   }
 
   panic("there's no such service")
+}
+
+// Each of a service's paths, as the names of its links.
+pub fn Team.routes(self, name: Str) -> List<Text> {
+  network = @network()
+  @find_service(name).1.paths.map(path => path.links.map(id => network.link_name(id)).join(" "))
 }
 
 // The services that use a link, as a lead who is about to replace it sees them now.

@@ -2,11 +2,11 @@
 import calls { Edit }
 import test_tabs { BrowserTab, css }
 import server/scenarios { wait }
-import ./account { sign_in_by_form }
 import ./main { play }
+import ./screens { pick }
 import ./services
-import ./services_page { pick }
 import ./team { Team }
+import ./users { sign_in_by_form }
 
 with scenarios, test_tabs
 
