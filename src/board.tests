@@ -117,10 +117,10 @@ test "a job whose links are edited while someone is being asked to confirm doesn
     _ = team.ann.send(Server.jobs.update(1, Edit.of(team.work("A"), team.work("B"))))
     wait(5s)
     tab.click("Start job")
-    expect tab.has_text(css("body"), "J-1 has changed since you saw it.") and team.down() == ""
+    expect tab.has_text(css("body"), "J-1 has changed since you saw it.") and team.down() == []
     tab.click("Go back")
     press(tab, "Start", "J-1")
-    expect team.down() == "B"
+    expect team.down() == ["B"]
   })
 }
 

@@ -2,6 +2,7 @@ import server/scenarios { TestClient }
 import ../share/network { Fault }
 import ./faults
 import ./main { play }
+import ./team { busy_night }
 import ./users { invited, signed_in }
 
 with scenarios
@@ -9,6 +10,14 @@ with scenarios
 // Reports a fault on the example's links.
 pub fn report(client: TestClient, links: List<Text>, title: Str = "Cut") {
   _ = client.send(Server.faults.report(Fault { title, links }))
+}
+
+test "the team's helpers find the example's links, and see which are down" {
+  play(() => {
+    team = busy_night()
+    _ = team.report("PRE-CAR, MAN-LIV")
+    expect team.down() == ["LDS-HUL", "LDS-YRK", "MAN-LIV", "PRE-CAR"]
+  })
 }
 
 test "only a lead can load the example, and only into a new board" {

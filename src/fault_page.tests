@@ -163,7 +163,7 @@ test "the list has a fault's notes and people, and the name of a link that has s
 
     wait(2h)
     team.clear(1)
-    team.lead.send(Server.links.remove(team.ids("A")[0], Seen.of(Link { name: "A" })))
+    team.lead.send(Server.links.remove(team.id("A"), Seen.of(Link { name: "A" })))
     tab.reload()
     expect tab.texts(css("td :is(.link-name, .badge)")) == ["A", "B"]
     expect tab.texts(css(".signed")) == ["ann Mar 1, 2027, 9:00 AM", "bo Mar 1, 2027, 11:00 AM"]
@@ -207,7 +207,7 @@ test "a fault's own screen has all that the list has of it, and follows its clea
 
     wait(2h)
     team.clear(2)
-    team.lead.send(Server.links.remove(team.ids("A")[0], Seen.of(Link { name: "A" })))
+    team.lead.send(Server.links.remove(team.id("A"), Seen.of(Link { name: "A" })))
     wait(30s)
     expect tab.texts(css("main :is(.badge, .link-name)")) == ["Cleared", "A", "B"]
     expect tab.texts(css(".signed"))

@@ -21,11 +21,11 @@ test "a report is accepted though it takes a service down, and a running job kee
     expect team.network().outages().size == 1 and team.network().running.has(1)
 
     team.finish(1)
-    expect team.down() == "AB"
+    expect team.down() == ["A", "B"]
     team.ann.send(Server.faults.clear(1))
-    expect team.down() == "B"
+    expect team.down() == ["B"]
     team.lead.send(Server.faults.clear(2))
-    expect team.down() == ""
+    expect team.down() == []
   })
 }
 
@@ -38,7 +38,7 @@ test "an observer or a stranger can't report or clear a fault, and nobody clears
     expect cy.send(clearing) fails e and e.kind is :forbidden
     expect anonymous().send(reporting) fails e and e.kind is :signed_out
     expect anonymous().send(clearing) fails e and e.kind is :signed_out
-    expect team.down() == "A"
+    expect team.down() == ["A"]
 
     team.bo.send(clearing)
     expect team.ann.send(clearing) fails e and e.message == "bo has already cleared F-1."

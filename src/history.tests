@@ -22,7 +22,7 @@ test "the log says who did what, newest first, and leaves out what was refused" 
     team.bo.send(Server.jobs.take_over(team.seen(1)))
     team.lead.send(Server.jobs.finish(team.seen(1)))
     team.lead.send(Server.services.remove(bank_id, Seen.of(team.service("Bank", ["A", "B"]))))
-    team.lead.send(Server.links.remove(team.ids("A")[0], Seen.of(Link { name: "A" })))
+    team.lead.send(Server.links.remove(team.id("A"), Seen.of(Link { name: "A" })))
 
     expect team.bo.open_tab("/log").texts(css(".entries p"))[..11] == [
       "Lead removed the link A",

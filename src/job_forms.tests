@@ -50,7 +50,7 @@ test "a waiting job's links can be changed, but not if it starts while the form 
     tab.click("C")
     team.bo.send(Server.jobs.start(team.seen(1)))
     tab.click("Save")
-    expect tab.is_visible("bo is already running J-1.") and team.down() == "AB"
+    expect tab.is_visible("bo is already running J-1.") and team.down() == ["A", "B"]
   })
 }
 
@@ -61,7 +61,7 @@ test "a link that's removed while it's ticked is refused, and can be unticked" {
     tab.type("Title", "Splice")
     tab.click("A")
     tab.click("B")
-    team.lead.send(Server.links.remove(team.ids("A")[0], Seen.of(Link { name: "A" })))
+    team.lead.send(Server.links.remove(team.id("A"), Seen.of(Link { name: "A" })))
     wait(3s)
     tab.click("Add job")
     expect tab.has_text(css("form"), "One of those links has been removed.")

@@ -64,7 +64,7 @@ test "a canceled job keeps its history, and the name of a link that has since be
     tab = team.ann.open_tab("/jobs/{team.add_job("A")}")
     tab.click("Cancel job")
     tab.click("Cancel it")
-    team.lead.send(Server.links.remove(team.ids("A")[0], Seen.of(Link { name: "A" })))
+    team.lead.send(Server.links.remove(team.id("A"), Seen.of(Link { name: "A" })))
     tab.reload()
     expect tab.is_visible("Canceled") and tab.texts(css(".link-name")) == ["A"]
     expect tab.texts(css(".entries p")) == ["ann added J-2 Work on A", "ann canceled J-2 Work on A"]

@@ -21,7 +21,7 @@ test "a job on a service's last path waits until another path is back" {
         == "J-2 can't start. It would cut off Bank: “via AB” is down for J-1 (Work on A)."
     team.finish(first)
     team.start(second)
-    expect team.down() == "D"
+    expect team.down() == ["D"]
   })
 }
 
@@ -36,7 +36,7 @@ test "a link stays down until the last job on it has finished, through a restart
     kill()
     scenarios.start([])
     wait(24h)
-    expect team.down() == "A"
+    expect team.down() == ["A"]
     expect team.start(other) fails e and e.message.ends_with("is down for J-2 (Work on A).")
     team.finish(second)
     team.start(other)
@@ -73,7 +73,7 @@ test "a start that's sent again after a crash or a disk failure still succeeds, 
     same_call = team.ann.with_header("idempotency-key", "start-1")
     _ = simulate(() => same_call.post_call(starting))
     same_call.send(starting)
-    expect team.down() == "A"
+    expect team.down() == ["A"]
   })
 }
 
@@ -111,9 +111,8 @@ test "a lead can't leave a service with no working path, or remove a link that a
     _ = team.add_job("AB")
     expect team.add_service("Bank", ["AB", "AC"]) fails e
       and e.message.starts_with("Running jobs have every one of those paths down.")
-    expect team.lead.send(Server.links.remove(team.ids("A")[0], Seen.of(Link {
-      name: "A",
-    }))) fails e and e.message == "A can't be removed while it's used by J-1 and J-2."
+    expect team.lead.send(Server.links.remove(team.id("A"), Seen.of(Link { name: "A" }))) fails e
+      and e.message == "A can't be removed while it's used by J-1 and J-2."
   })
 }
 
@@ -124,7 +123,7 @@ test "a job that has been edited isn't started from a screen that shows its old 
     _ = team.ann.send(Server.jobs.update(1, Edit.of(team.work("A"), team.work("B"))))
     expect team.bo.send(Server.jobs.start(as_it_was)) fails e and e.code == "changed_elsewhere"
     team.bo.send(Server.jobs.start(team.seen(1)))
-    expect team.down() == "B"
+    expect team.down() == ["B"]
   })
 }
 
@@ -177,7 +176,7 @@ test "a job still starts if its engineer has only been renamed" {
     as_it_was = team.seen(team.add_job("A"))
     _ = team.lead.send(renaming("ann", "annie"))
     team.bo.send(Server.jobs.start(as_it_was))
-    expect team.down() == "A"
+    expect team.down() == ["A"]
   })
 }
 
@@ -206,9 +205,9 @@ test "whoever takes over a running job is then the one to finish it" {
     team.start(team.add_job("A"))
     team.bo.send(Server.jobs.take_over(team.seen(1)))
     expect team.finish(1) fails e and e.kind is :forbidden
-    expect team.down() == "A"
+    expect team.down() == ["A"]
     team.bo.send(Server.jobs.finish(team.seen(1)))
-    expect team.down() == ""
+    expect team.down() == []
   })
 }
 

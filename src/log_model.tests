@@ -18,7 +18,12 @@ import ./users { renaming }
 // Three words are few enough that one thing often takes a name that another has given up.
 type Word = red | green | blue
 type Account = ann | lead
-type Letter = a | b | c
+
+table Letter | link: Str {
+  a          | "A"
+  b          | "B"
+  c          | "C"
+}
 
 table Routes | paths: Str {
   two        | "A B"
@@ -62,8 +67,6 @@ fn as_drawn(network: Network, service: Service) -> PastService {
   PastService { name: service.name, note: service.note, paths }
 }
 
-fn link_id(team: Team, letter: Letter) -> Text { copy team.ids(letter.name.upper_ascii())[0] }
-
 // Takes the step, and returns the line that it should add. It may be refused, or change nothing.
 fn take_step(team: Team, shown: Board, step: Step) -> Line? {
   Team { lead, ann, .. } = team
@@ -74,13 +77,13 @@ fn take_step(team: Team, shown: Board, step: Step) -> Line? {
       none
     }
     :edit_link(letter, name, note) => {
-      id = link_id(team, letter)
+      id = team.id(letter.link)
       (was, now) = (try network.links.get(id), Link { name: name.name, note: note.name })
       _ = lead.send(Server.links.update(id, Edit.of(was, now)))
       if now != was { line_by(lead, now.name) } else { none }
     }
     :remove_link(letter) => {
-      id = link_id(team, letter)
+      id = team.id(letter.link)
       was = try network.links.get(id)
       lead.send(Server.links.remove(id, Seen.of(was)))
       line_by(lead, was.name)
@@ -96,7 +99,7 @@ fn take_step(team: Team, shown: Board, step: Step) -> Line? {
       line_by(lead, now.name)
     }
     :replace_link(from, to) => {
-      team.replace(link_id(team, from), link_id(team, to))
+      team.replace(from.link, to.link)
       was = network.services.values().first() else panic("it was accepted with no service")
       line_by(lead, was.name, was: as_drawn(network, was))
     }

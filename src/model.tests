@@ -195,8 +195,8 @@ fn send(team: Team, bank_id: Str, model: Model, step: Step) {
       now = team.service("Bank", routes.paths.words().list())
       _ = team.lead.send(Server.services.update(bank_id, Edit.of(was, now)))
     }
-    :replace(from, to) => team.replace(team.ids(from.link)[0], team.ids(to.link)[0])
-    :remove_c => team.lead.send(Server.links.remove(team.ids("C")[0], Seen.of(Link { name: "C" })))
+    :replace(from, to) => team.replace(from.link, to.link)
+    :remove_c => team.lead.send(Server.links.remove(team.id("C"), Seen.of(Link { name: "C" })))
     :crash => {
       kill()
       scenarios.start([])
@@ -229,10 +229,10 @@ fn compare_boards(team: Team, model: Model) {
 
   expect shown == open
   expect team.routes("Bank").map(path => path.replace(" ", "")).join(" ") == model.paths
-  expect team.down() == model.down()
+  expect team.down() == letters(model.down())
   expect (current.network.outages().size == 0) == model.is_up()
   for i, fault in model.faults { expect current.network.faults.has(i + 1) == fault.is_open }
-  expect current.network.links.has(team.ids("C")[0]) == model.has_c
+  expect current.network.links.has(team.id("C")) == model.has_c
 }
 
 // Each run begins with these, so that even a short one has jobs that get in each other's way.

@@ -220,7 +220,7 @@ test "the services that are marked are just those that the replacement leaves wi
     var exposed = List<Text>(), others = List<Text>()
     for id, now in team.network().services {
       if before.get(id) == now { continue }
-      is_exposed = now.paths.size > 1 and now.links_on_every_path().has(team.ids("B")[0])
+      is_exposed = now.paths.size > 1 and now.links_on_every_path().has(team.id("B"))
       if is_exposed { exposed.push(now.name) } else { others.push(now.name) }
     }
 

@@ -1,5 +1,5 @@
 // Replacing a link. These scenes call the server directly, as anyone could.
-import calls { Edit, Seen }
+import calls { Edit, ExportCall, Seen }
 import tasks
 import server/scenarios { anonymous }
 import ../share/network { Link, Service }
@@ -23,10 +23,9 @@ pub fn new_lines(team: Team) -> List<Text> {
 }
 
 // Returns why the replacement is refused, once it has seen that the board and the log are the same.
-fn refusal(team: Team, old_link: Text, new_link: Text, seen: Seen<Set<Text>>? = none) -> Text {
+fn refusal(team: Team, replacing: ExportCall<()>) -> Text {
   (board_call, log_call) = (Server.board.current(), Server.history.log(none))
   before = (team.bo.send(board_call), team.bo.send(log_call))
-  replacing = Server.services.replace_link(old_link, new_link, seen else team.users_of(old_link))
   team.lead.send(replacing) catch e {
     expect (team.bo.send(board_call), team.bo.send(log_call)) == before
     return e.message
@@ -48,21 +47,25 @@ test "a path that has the new link already just loses the old one, which stays o
 test "it takes two listed links, and a service that uses the old one" {
   play(() => {
     team = quiet_night()
-    (x, y) = (team.add_link("X"), team.add_link("Y"))
+    (_, y) = (team.add_link("X"), team.add_link("Y"))
+    (to_y, from_y) = (team.replacing("LDS-YRK", "Y"), team.replacing("Y", "LDS-YRK"))
     team.lead.send(Server.links.remove(y, Seen.of(Link { name: "Y" })))
     removed = "One of those links has been removed. Check them and try again."
-    expect refusal(team, "LDS-YRK", "LDS-YRK") == "A link can't replace itself. Choose another."
-    expect refusal(team, "LDS-YRK", y) == removed and refusal(team, y, "LDS-YRK") == removed
-    expect refusal(team, "LDS-YRK", "no such link") == removed
-    expect refusal(team, x, "LDS-YRK") == "No service uses X, so there's nothing to change."
+    expect refusal(team, team.replacing("LDS-YRK", "LDS-YRK"))
+      == "A link can't replace itself. Choose another."
+    expect refusal(team, to_y) == removed and refusal(team, from_y) == removed
+    seen = Seen.of(team.network().services_using("LDS-YRK"))
+    expect refusal(team, Server.services.replace_link("LDS-YRK", "no such link", seen)) == removed
+    expect refusal(team, team.replacing("X", "LDS-YRK"))
+      == "No service uses X, so there's nothing to change."
   })
 }
 
 test "only a lead can replace a link" {
   play(() => {
     team = quiet_night()
-    replacing =
-      Server.services.replace_link("LDS-YRK", team.add_link("X"), team.users_of("LDS-YRK"))
+    _ = team.add_link("X")
+    replacing = team.replacing("LDS-YRK", "X")
     for client in [team.ann, invited("cy", :observer).0] {
       expect client.send(replacing) fails e and e.kind is :forbidden
     }
@@ -76,8 +79,7 @@ test "it's refused once a service has begun or ceased to use the old link, even 
   play(() => {
     team = Team()
     (bank, _) = (team.add_service("Bank", ["A"]), team.add_service("Clinic", ["AB"]))
-    [a, f] = team.ids("AF") else panic("there are two")
-    seen = team.users_of(a)
+    replacing = team.replacing("A", "F")
     (ceases, begins) = each((true, false), (false, true), (true, true))
     if ceases {
       team.lead.send(Server.services.remove(bank, Seen.of(team.service("Bank", ["A"]))))
@@ -87,7 +89,7 @@ test "it's refused once a service has begun or ceased to use the old link, even 
       _ = team.add_service(if ceases { "Bank" } else { "Docks" }, ["A"])
     }
 
-    expect refusal(team, a, f, seen: seen)
+    expect refusal(team, replacing)
       == "A service has begun or ceased to use A, so nothing was changed. Look at the list again."
   })
 }
@@ -96,19 +98,20 @@ test "any other edit since the lead looked is kept" {
   play(() => {
     team = Team()
     id = team.add_service("Bank", ["AB"])
-    [a, f] = team.ids("AF") else panic("there are two")
-    seen = team.users_of(a)
+    replacing = team.replacing("A", "F")
     edited = Service { ..team.service("Savings", ["CA", "D"]), note: "Gold" }
     _ = team.lead.send(Server.services.update(id, Edit.of(team.service("Bank", ["AB"]), edited)))
-    team.lead.send(Server.services.replace_link(a, f, seen))
+    team.lead.send(replacing)
     expect team.routes("Savings") == ["C F", "D"] and team.find_service("Savings").1.note == "Gold"
   })
 }
 
 test "one service that would have a false spare stops the whole replacement" {
   play(() => {
+    team = quiet_night()
+
     // Rail signaling, which comes first, could take it.
-    expect refusal(quiet_night(), "LDS-YRK", "LDS-HUL")
+    expect refusal(team, team.replacing("LDS-YRK", "LDS-HUL"))
       == "Ambulance dispatch can't be saved with LDS-HUL: Via York has all the links of Direct, so it isn't a spare."
   })
 }
@@ -119,12 +122,12 @@ test "one service that would go down stops the whole replacement" {
     _ = (team.add_service("Bank", ["A", "B"]), team.add_service("Clinic", ["A", "C"]))
     team.start(team.add_job("CF"))
     _ = team.report("F")
-    [a, f] = team.ids("AF") else panic("there are two")
-    expect refusal(team, a, f) == "F is down for J-1 and F-1, so this would cut off Clinic."
+    expect refusal(team, team.replacing("A", "F"))
+      == "F is down for J-1 and F-1, so this would cut off Clinic."
 
     // A link that's down will do, once no service needs it to be up.
     team.finish(1)
-    team.replace(a, f)
+    team.replace("A", "F")
     expect team.routes("Bank") == ["F", "B"] and team.routes("Clinic") == ["F", "C"]
   })
 }
@@ -134,7 +137,7 @@ test "a service that's down can be moved to a link that's down too" {
     team = quiet_night()
     x = team.add_link("X")
     report(team.bo, ["YRK-SCA", x])
-    team.replace("YRK-SCA", x)
+    team.replace("YRK-SCA", "X")
     expect team.routes("Harbor radio") == ["X"] and team.network().outages().size == 1
   })
 }
@@ -143,8 +146,7 @@ test "of a replacement and a start that would cut a service off between them, on
   play(() => {
     team = Team()
     _ = team.add_service("Bank", ["A"])
-    [a, f] = team.ids("AF") else panic("there are two")
-    replacing = Server.services.replace_link(a, f, team.users_of(a))
+    replacing = team.replacing("A", "F")
     starting = Server.jobs.start(team.seen(team.add_job("F")))
     replies = simulate(only: [], () => tasks.map_index(2, i => {
       if i == 0 { team.lead.post_call(replacing) } else { team.ann.post_call(starting) }
@@ -159,8 +161,8 @@ test "of two leads who replace a link together, one moves every service" {
   play(() => {
     team = Team()
     _ = (team.add_service("Bank", ["A"]), team.add_service("Clinic", ["A"]))
-    (a, leads) = (copy team.ids("A")[0], [team.lead, invited("di", :lead).0])
-    asked = team.ids("EF").map(link => Server.services.replace_link(a, link, team.users_of(a)))
+    leads = [team.lead, invited("di", :lead).0]
+    asked = [team.replacing("A", "E"), team.replacing("A", "F")]
     replies = simulate(only: [], () => tasks.map_index(2, i => leads[i].post_call(asked[i])))
     expect replies.count(reply => reply.status() == 200) == 1
     winner: Text = if replies[0].status() == 200 { "E" } else { "F" }
@@ -171,11 +173,12 @@ test "of two leads who replace a link together, one moves every service" {
 test "a crash or a disk failure leaves every service moved or none, and a retry moves each once" {
   play(() => {
     team = quiet_night()
-    replacing =
-      Server.services.replace_link("LDS-YRK", team.add_link("NEW"), team.users_of("LDS-YRK"))
+    _ = team.add_link("NEW")
+    replacing = team.replacing("LDS-YRK", "NEW")
     same_call = team.lead.with_header("idempotency-key", "replace-1")
     _ = simulate(() => same_call.post_call(replacing))
-    expect (team.users_of("LDS-YRK").value.size, new_lines(team).size) is (2, 0) | (0, 2)
+    unmoved = team.network().services_using("LDS-YRK")
+    expect (unmoved.size, new_lines(team).size) is (2, 0) | (0, 2)
 
     same_call.send(replacing)
     expect new_lines(team) == ["Lead edited Ambulance dispatch", "Lead edited Rail signaling"]

@@ -144,7 +144,7 @@ test "a service is saved just when each of its paths could be the only one that'
 test "a service needs a path, and a path or a job needs a link" {
   play(() => {
     team = Team()
-    link = `"` + team.ids("A")[0] + `"`
+    link = `"` + team.id("A") + `"`
     path = `{"id":1,"name":"East","links":[LIST]}`
     service = `{"service":{"name":"Bank","paths":[LIST]}}`
     (route, body, filling): (Text, Text, Text) = each(
@@ -166,8 +166,7 @@ test "a link or a service can't be renamed to another's name" {
     expect team.lead.send(Server.services.update(id, change)) fails e
       and e.message == "There's already a service called Bank."
 
-    renaming =
-      Server.links.update(team.ids("B")[0], Edit.of(Link { name: "B" }, Link { name: "a" }))
+    renaming = Server.links.update(team.id("B"), Edit.of(Link { name: "B" }, Link { name: "a" }))
     expect team.lead.send(renaming) fails e and e.message == "There's already a link called A."
   })
 }
@@ -176,11 +175,10 @@ test "a link can't be removed while a service uses it, or used once it's removed
   play(() => {
     team = Team()
     _ = team.add_service("Bank", ["B", "CA"])
-    expect team.lead.send(Server.links.remove(team.ids("A")[0], Seen.of(Link {
-      name: "A",
-    }))) fails e and e.message == "A can't be removed while it's used by Bank."
+    expect team.lead.send(Server.links.remove(team.id("A"), Seen.of(Link { name: "A" }))) fails e
+      and e.message == "A can't be removed while it's used by Bank."
 
-    team.lead.send(Server.links.remove(team.ids("F")[0], Seen.of(Link { name: "F" })))
+    team.lead.send(Server.links.remove(team.id("F"), Seen.of(Link { name: "F" })))
     expect team.add_service("Clinic", ["F"]) fails e
       and e.message.starts_with("One of those links has been removed.")
     editing = Server.jobs.update(team.add_job("B"), Edit.of(team.work("B"), team.work("F")))
@@ -194,7 +192,7 @@ test "an engineer can't change links or services" {
   play(() => {
     team = Team()
     (id, bank) = (team.add_service("Bank", ["A"]), team.service("Bank", ["A"]))
-    (link_id, link) = (copy team.ids("F")[0], Link { name: "F" })
+    (link_id, link) = (team.id("F"), Link { name: "F" })
     expect team.ann.send(Server.services.add(team.service("Clinic", ["B"]))) fails e
       and e.kind is :forbidden
     expect team.ann.send(Server.services.update(id, Edit.of(bank, bank))) fails e

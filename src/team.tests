@@ -1,5 +1,6 @@
-// What the scenes start from: a lead, two engineers, and links that are called A to F.
-import calls { Seen }
+// What the scenes start from, and helpers that call the server as its people. They take a link by
+// its name, and work alike on either network.
+import calls { ExportCall, Seen }
 import server/scenarios { TestClient }
 import ../share/network { Fault, Link, Network, Path, Service, Work }
 import ../share/samples { letters }
@@ -11,26 +12,22 @@ import ./links
 import ./services
 import ./users { invited, signed_in }
 
-pub data Team { lead: TestClient, ann: TestClient, bo: TestClient, link_ids: Map<Text, Text> }
+// A lead and two engineers. `first_links` has the id of each link that they began with, by its
+// name.
+pub data Team { lead: TestClient, ann: TestClient, bo: TestClient, first_links: Map<Text, Text> }
 
+// A network of links that are called A to F, and nothing else.
 pub fn Team.new() -> Team {
   lead = signed_in("lead")
-  var link_ids = Map<Text, Text>()
-  for name in letters("ABCDEF") { link_ids[name] = lead.send(Server.links.add(Link { name })) }
-  Team { lead, ann: invited("ann").0, bo: invited("bo").0, link_ids }
+  for name in letters("ABCDEF") { _ = lead.send(Server.links.add(Link { name })) }
+  Team.around(lead)
 }
 
 // The example, with no job started. Each of its links has its name for an id.
 pub fn quiet_night() -> Team {
-  team = Team {
-    lead: signed_in("lead"),
-    ann: invited("ann").0,
-    bo: invited("bo").0,
-    link_ids: Map(),
-  }
-
-  team.lead.send(Server.example.load())
-  team
+  lead = signed_in("lead")
+  lead.send(Server.example.load())
+  Team.around(lead)
 }
 
 // The example, with Ann running J-1 on LDS-YRK and J-3 on LDS-HUL.
@@ -41,9 +38,25 @@ pub fn busy_night() -> Team {
   team
 }
 
-// The ids of the links whose names are these letters.
+fn Team.around(lead: TestClient) -> Team {
+  first_links = ids_by_name(lead.send(Server.board.current()).network)
+  Team { lead, ann: invited("ann").0, bo: invited("bo").0, first_links }
+}
+
+fn ids_by_name(network: Network) -> Map<Text, Text> {
+  Map.of(network.links.keys(), id => (network.link_name(id), copy id))
+}
+
+// A link that the team began with answers to its first name, even once it's renamed or removed.
+pub fn Team.id(self, name: Str) -> Text {
+  if @first_links.get(name) is some(id) { return id }
+  ids_by_name(@network()).get(name) else panic("there's no such link")
+}
+
+// `names` is a list, as in "LDS-MAN, LDS-SHF". Those from A to F are run together, as in "AB".
 pub fn Team.ids(self, names: Str) -> List<Text> {
-  letters(names).map(name => @link_ids.get(name) else panic("there's no such link"))
+  if names.bytes.all(letter => letter is 'A'..='F') { return letters(names).map(name => @id(name)) }
+  names.split_text(", ").list().map(name => @id(name))
 }
 
 // A service whose paths are called "via AB" and so on.
@@ -74,22 +87,24 @@ pub fn Team.routes(self, name: Str) -> List<Text> {
   @find_service(name).1.paths.map(path => path.links.map(id => network.link_name(id)).join(" "))
 }
 
-// The services that use a link, as a lead who is about to replace it sees them now.
-pub fn Team.users_of(self, link_id: Text) -> Seen<Set<Text>> {
-  Seen.of(@network().services_using(link_id))
+// Asks to replace a link in the services that use it now.
+pub fn Team.replacing(self, old_name: Str, new_name: Str) -> ExportCall<()> {
+  seen = Seen.of(@network().services_using(@id(old_name)))
+  Server.services.replace_link(@id(old_name), @id(new_name), seen)
 }
 
-// The lead replaces one link with another, each by its id.
-pub fn Team.replace(self, old_link: Text, new_link: Text) {
-  @lead.send(Server.services.replace_link(old_link, new_link, @users_of(old_link)))
+pub fn Team.replace(self, old_name: Str, new_name: Str) {
+  @lead.send(@replacing(old_name, new_name))
 }
 
 pub fn Team.add_link(self, name: Str) -> Text { @lead.send(Server.links.add(Link { name })) }
 
-// The names of the links that are down, as one word.
-pub fn Team.down(self) -> Text {
-  down = @network().down_links()
-  @link_ids.keys().filter(name => down.has(@ids(name)[0])).join("")
+// The names of the links that are down, in order.
+pub fn Team.down(self) -> List<Text> {
+  network = @network()
+  var names = List<Text>()
+  for id in network.down_links() { names.push(network.link_name(id)) }
+  names.sorted()
 }
 
 // A job's title is "Work on AB" and so on.
