@@ -4,13 +4,13 @@ import server/access_test { Customer }
 import server/scenarios { TestClient, anonymous }
 import server/two_worlds
 import ../share/network { Fault, Link, Path, Service, Work }
-import ./board { Job }
 import ./faults
 import ./jobs
 import ./links
 import ./main { play }
 import ./services
 import ./example
+import ./team { seen_by }
 import ./users { invited, signed_in }
 import ./people
 
@@ -102,11 +102,11 @@ fn add_records(name: Str, lead: TestClient, engineer: TestClient) {
 
   adding = Server.jobs.add(Work { title: "{name} job", links: paths[0].links })
   finished = engineer.send(adding)
-  lead.send(Server.jobs.start(as_seen(lead, finished)))
-  engineer.send(Server.jobs.take_over(as_seen(engineer, finished)))
-  engineer.send(Server.jobs.finish(as_seen(engineer, finished)))
+  lead.send(Server.jobs.start(seen_by(lead, finished)))
+  engineer.send(Server.jobs.take_over(seen_by(engineer, finished)))
+  engineer.send(Server.jobs.finish(seen_by(engineer, finished)))
   _ = engineer.send(adding)
-  engineer.send(Server.jobs.start(as_seen(engineer, engineer.send(adding))))
+  engineer.send(Server.jobs.start(seen_by(engineer, engineer.send(adding))))
 
   reporting = Server.faults.report(Fault { title: "{name} fault", links: paths[0].links })
   engineer.send(Server.faults.clear(engineer.send(reporting)))
@@ -114,9 +114,4 @@ fn add_records(name: Str, lead: TestClient, engineer: TestClient) {
 
   // This only works once, so it has to come last for the test to try it as other people.
   _ = lead.send(Server.services.add(Service { name, paths }))
-}
-
-fn as_seen(client: TestClient, number: Int) -> Seen<Job> {
-  open = client.send(Server.board.current()).jobs
-  Seen.of((open.first_where(it => it.job.number == number) else panic("it isn't open")).job)
 }

@@ -1,16 +1,9 @@
-import server/scenarios { TestClient }
-import ../share/network { Fault }
-import ./faults
+import server/scenarios
 import ./main { play }
 import ./team { busy_night }
 import ./users { invited, signed_in }
 
 with scenarios
-
-// Reports a fault on the example's links.
-pub fn report(client: TestClient, links: List<Text>, title: Str = "Cut") {
-  _ = client.send(Server.faults.report(Fault { title, links }))
-}
 
 test "the team's helpers find the example's links, and see which are down" {
   play(() => {

@@ -1,11 +1,8 @@
-import calls { Seen }
 import test_tabs { BrowserTab, css }
-import server/scenarios { kill, wait }
-import ../share/network { Fault, Link }
-import ./example { report }
+import server/scenarios { wait }
+import ../share/network { Fault }
 import ./faults
-import ./links
-import ./main { play }
+import ./main { play, restart }
 import ./screens { codes_shown, lanes, only_repairs, outages, press, refusal_for }
 import ./team { quiet_night, Team }
 import ./users { invited, renaming }
@@ -15,12 +12,6 @@ with scenarios, test_tabs
 fn clear(tab: BrowserTab, code: Str) {
   tab.click("Clear {code}")
   tab.click("Clear fault")
-}
-
-fn restart(tab: BrowserTab) {
-  kill()
-  scenarios.start([])
-  tab.reload()
 }
 
 test "a fault that one engineer reports shows on every board, until another clears it" {
@@ -67,7 +58,7 @@ test "a fault that one engineer reports shows on every board, until another clea
 test "a fault lets its repair start, and the service stays down until both have ended" {
   play(() => {
     team = quiet_night()
-    report(team.bo, ["YRK-SCA"])
+    _ = team.report("YRK-SCA")
     (ann, bo) = (team.ann.open_tab("/"), team.bo.open_tab("/"))
     expect outages(ann) == ["Harbor radio", "Spur is down for F-1"] and lanes(ann)[2] == ""
     press(ann, "Start", "J-7")
@@ -79,7 +70,8 @@ test "a fault lets its repair start, and the service stays down until both have 
       "A fault that's cleared can't be reopened. YRK-SCA will stay down for J-7."
     )
     bo.click("Clear fault")
-    restart(ann)
+    restart()
+    ann.reload()
     expect outages(ann) == ["Harbor radio", "Spur is down for J-7"]
     expect ann.texts(css("#job-7 .brings-back")) == ["Finishing it brings back Harbor radio."]
     expect refusal_for(team, "YRK-SCA")[..2] == ["Harbor radio is already down.", only_repairs]
@@ -93,10 +85,14 @@ test "a fault lets its repair start, and the service stays down until both have 
 test "a link that two faults have stays down until both are cleared" {
   play(() => {
     team = quiet_night()
-    report(team.ann, ["LDS-MAN", "LDS-SHF"], title: "Flood")
-    report(team.bo, ["LDS-MAN"])
+    _ = team.ann.send(Server.faults.report(team.fault("LDS-MAN, LDS-SHF", title: "Flood")))
+    _ = team.report("LDS-MAN", title: "Cut")
     tab = team.bo.open_tab("/")
-    if each(false, true) { restart(tab) }
+    if each(false, true) {
+      restart()
+      tab.reload()
+    }
+
     expect tab.is_visible("4 of 5 services up · 2 of 14 links down")
     expect outages(tab)
       == ["Pennine Bank", "Direct is down for F-1 and F-2", "Via Sheffield is down for F-1"]
@@ -127,7 +123,7 @@ test "a link that two faults have stays down until both are cleared" {
 test "an engineer whose repair loses its fault while they're being asked to confirm is told so" {
   play(() => {
     team = quiet_night()
-    report(team.bo, ["YRK-SCA"])
+    _ = team.report("YRK-SCA")
     tab = team.ann.open_tab("/")
     tab.click("Start J-7")
     team.clear(1)
@@ -163,7 +159,7 @@ test "the list has a fault's notes and people, and the name of a link that has s
 
     wait(2h)
     team.clear(1)
-    team.lead.send(Server.links.remove(team.id("A"), Seen.of(Link { name: "A" })))
+    team.remove_link("A")
     tab.reload()
     expect tab.texts(css("td :is(.link-name, .badge)")) == ["A", "B"]
     expect tab.texts(css(".signed")) == ["ann Mar 1, 2027, 9:00 AM", "bo Mar 1, 2027, 11:00 AM"]
@@ -207,7 +203,7 @@ test "a fault's own screen has all that the list has of it, and follows its clea
 
     wait(2h)
     team.clear(2)
-    team.lead.send(Server.links.remove(team.id("A"), Seen.of(Link { name: "A" })))
+    team.remove_link("A")
     wait(30s)
     expect tab.texts(css("main :is(.badge, .link-name)")) == ["Cleared", "A", "B"]
     expect tab.texts(css(".signed"))
@@ -219,10 +215,10 @@ test "each link to a fault shows it alone, though others have its code in their 
   set_time_limit(2m)
   play(() => {
     team = quiet_night()
-    frame = team.add_link("Leeds ODF-1")
-    report(team.bo, ["PRE-CAR"], title: "Digger at Shap")
+    _ = team.add_link("Leeds ODF-1")
+    _ = team.report("PRE-CAR", title: "Digger at Shap")
     for number in 2..=26 {
-      report(team.bo, [frame], title: "Same as F-1")
+      _ = team.report("Leeds ODF-1", title: "Same as F-1")
       team.clear(number)
     }
 

@@ -1,11 +1,9 @@
 // These scenes call the server directly, as anyone could.
-import calls { Seen }
 import tasks
 import server/scenarios { anonymous }
-import ../share/network { Link }
+import ../share/network
 import ./history
 import ./jobs
-import ./links
 import ./main { play }
 import ./team { quiet_night, Team }
 import ./users { invited }
@@ -49,13 +47,12 @@ test "an observer or a stranger can't report or clear a fault, and nobody clears
 test "an open fault keeps its link on the list, and a refused report leaves no trace" {
   play(() => {
     team = quiet_night()
-    x = team.lead.send(Server.links.add(Link { name: "X" }))
-    _ = team.ann.send(Server.faults.report(Fault { title: "Cut", links: [x] }))
-    removing = Server.links.remove(x, Seen.of(Link { name: "X" }))
-    expect team.lead.send(removing) fails e
+    x = team.add_link("X")
+    _ = team.report("X")
+    expect team.remove_link("X") fails e
       and e.message == "X can't be removed while it's used by F-1."
     team.clear(1)
-    team.lead.send(removing)
+    team.remove_link("X")
 
     // The page can't send these, so they're written by hand.
     logged = team.ann.send(Server.history.log(none))

@@ -1,10 +1,10 @@
 import calls { Edit, Seen }
 import test_tabs { BrowserTab, css }
-import server/scenarios { kill }
+import server/scenarios
 import ../share/network { Link, Service }
 import ./jobs
 import ./links
-import ./main { play }
+import ./main { play, restart }
 import ./services
 import ./team { quiet_night, Team }
 import ./users { invited, renaming }
@@ -22,7 +22,7 @@ test "the log says who did what, newest first, and leaves out what was refused" 
     team.bo.send(Server.jobs.take_over(team.seen(1)))
     team.lead.send(Server.jobs.finish(team.seen(1)))
     team.lead.send(Server.services.remove(bank_id, Seen.of(team.service("Bank", ["A", "B"]))))
-    team.lead.send(Server.links.remove(team.id("A"), Seen.of(Link { name: "A" })))
+    team.remove_link("A")
 
     expect team.bo.open_tab("/log").texts(css(".entries p"))[..11] == [
       "Lead removed the link A",
@@ -75,10 +75,7 @@ test "a line keeps the name that its person had, and the board shows the present
     expect team.lead.send(renaming("bo", "ann lee")) fails e and e.kind is :invalid
     _ = team.lead.send(renaming("bo", "ann"))
     _ = team.lead.send(renaming("lead", "Pat"))
-    if each(false, true) {
-      kill()
-      scenarios.start([])
-    }
+    if each(false, true) { restart() }
 
     job = "J-1 Repair splice at Tadcaster"
     tab = team.bo.open_tab("/jobs/1")
@@ -109,8 +106,7 @@ test "a line shows the service as it was just before, by the names that its link
     link = team.network().links.get("LDS-MAN") else panic("the example has it")
     _ = lead.send(Server.links.update("LDS-MAN", Edit.of(link, Link { ..link, name: "LDS-MAN 1" })))
     lead.send(Server.services.remove(id, Seen.of(direct_only)))
-    unused = team.network().links.get("SHF-MAN") else panic("the example has it")
-    lead.send(Server.links.remove("SHF-MAN", Seen.of(unused)))
+    team.remove_link("SHF-MAN")
 
     tab = invited("cy", :observer).0.open_tab("/log")
     expect tab.texts(css(".entries p"))[..4] == [

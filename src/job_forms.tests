@@ -1,8 +1,7 @@
-import calls { Edit, Seen }
+import calls { Edit }
 import test_tabs { css }
 import server/scenarios { wait }
-import ../share/network { Link, Work }
-import ./links
+import ../share/network { Work }
 import ./main { play }
 import ./replacing { new_lines }
 import ./screens { lanes }
@@ -61,7 +60,7 @@ test "a link that's removed while it's ticked is refused, and can be unticked" {
     tab.type("Title", "Splice")
     tab.click("A")
     tab.click("B")
-    team.lead.send(Server.links.remove(team.id("A"), Seen.of(Link { name: "A" })))
+    team.remove_link("A")
     wait(3s)
     tab.click("Add job")
     expect tab.has_text(css("form"), "One of those links has been removed.")

@@ -1,9 +1,8 @@
-import calls { Edit, Seen }
+import calls { Edit }
 import test_tabs { css }
 import server/scenarios { wait }
-import ../share/network { Link, Path, Service, Work }
+import ../share/network { Path, Service, Work }
 import ./jobs
-import ./links
 import ./main { play }
 import ./services
 import ./team { busy_night, quiet_night, Team }
@@ -64,7 +63,7 @@ test "a canceled job keeps its history, and the name of a link that has since be
     tab = team.ann.open_tab("/jobs/{team.add_job("A")}")
     tab.click("Cancel job")
     tab.click("Cancel it")
-    team.lead.send(Server.links.remove(team.id("A"), Seen.of(Link { name: "A" })))
+    team.remove_link("A")
     tab.reload()
     expect tab.is_visible("Canceled") and tab.texts(css(".link-name")) == ["A"]
     expect tab.texts(css(".entries p")) == ["ann added J-2 Work on A", "ann canceled J-2 Work on A"]

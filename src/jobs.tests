@@ -1,9 +1,8 @@
 // These scenes call the server directly, as anyone could.
 import tasks
-import server/scenarios { anonymous, kill, wait }
-import ../share/network { Link, Work }
-import ./links
-import ./main { play }
+import server/scenarios { anonymous, wait }
+import ../share/network { Work }
+import ./main { play, restart }
 import ./team { Team }
 import ./services
 import ./users { invited, renaming }
@@ -33,8 +32,7 @@ test "a link stays down until the last job on it has finished, through a restart
     team.start(first)
     team.start(second)
     team.finish(first)
-    kill()
-    scenarios.start([])
+    restart()
     wait(24h)
     expect team.down() == ["A"]
     expect team.start(other) fails e and e.message.ends_with("is down for J-2 (Work on A).")
@@ -111,7 +109,7 @@ test "a lead can't leave a service with no working path, or remove a link that a
     _ = team.add_job("AB")
     expect team.add_service("Bank", ["AB", "AC"]) fails e
       and e.message.starts_with("Running jobs have every one of those paths down.")
-    expect team.lead.send(Server.links.remove(team.id("A"), Seen.of(Link { name: "A" }))) fails e
+    expect team.remove_link("A") fails e
       and e.message == "A can't be removed while it's used by J-1 and J-2."
   })
 }

@@ -1,7 +1,7 @@
 // The log against one that's written down, a line at a time, from what the board shows as drawn
 // changes are made. The server's has to equal it after every step, so no line can change later.
 import calls { Edit, Seen }
-import server/scenarios { TestClient, kill }
+import server/scenarios { TestClient }
 import ../share/network { Fault, Link, Network, Service, Work }
 import ./account
 import ./board { Board }
@@ -9,7 +9,7 @@ import ./faults
 import ./history { Entry }
 import ./jobs
 import ./links
-import ./main { play }
+import ./main { play, restart }
 import ./services
 import ./state { PastPath, PastService }
 import ./team { Team }
@@ -83,9 +83,8 @@ fn take_step(team: Team, shown: Board, step: Step) -> Line? {
       if now != was { line_by(lead, now.name) } else { none }
     }
     :remove_link(letter) => {
-      id = team.id(letter.link)
-      was = try network.links.get(id)
-      lead.send(Server.links.remove(id, Seen.of(was)))
+      was = try network.links.get(team.id(letter.link))
+      team.remove_link(letter.link)
       line_by(lead, was.name)
     }
     :save_service(name, note, routes) => {
@@ -136,8 +135,7 @@ fn take_step(team: Team, shown: Board, step: Step) -> Line? {
       line_by(lead, network.title_of(:fault(number)))
     }
     :crash => {
-      kill()
-      scenarios.start([])
+      restart()
       none
     }
   }

@@ -20,6 +20,12 @@ pub fn play_with_files(files: [(Str, [u8])], scene: fn()) {
   scenarios.run(main, settings: settings, files: files, scene)
 }
 
+// Kills the server, and starts it again on what it had saved.
+pub fn restart() {
+  scenarios.kill()
+  scenarios.start([])
+}
+
 test "the server starts with no settings and no data" with scenarios, test_tabs {
   scenarios.run(main, () => { expect open_tab("/").is_visible("Sign in") })
 }

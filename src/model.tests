@@ -1,14 +1,12 @@
 // The real server against a plain model of NOTES.md, which shares none of its code. After each
 // generated step, they have to agree on whether it was allowed, and on what the board has.
 import calls { Edit, Seen }
-import server/scenarios { TestClient, kill }
-import ../share/network { Link }
+import server/scenarios { TestClient }
 import ../share/samples { letters }
 import ./board
 import ./history
 import ./jobs
-import ./links
-import ./main { play }
+import ./main { play, restart }
 import ./services
 import ./state { Stage }
 import ./team { Team }
@@ -196,11 +194,8 @@ fn send(team: Team, bank_id: Str, model: Model, step: Step) {
       _ = team.lead.send(Server.services.update(bank_id, Edit.of(was, now)))
     }
     :replace(from, to) => team.replace(from.link, to.link)
-    :remove_c => team.lead.send(Server.links.remove(team.id("C"), Seen.of(Link { name: "C" })))
-    :crash => {
-      kill()
-      scenarios.start([])
-    }
+    :remove_c => team.remove_link("C")
+    :crash => restart()
   }
 }
 

@@ -2,7 +2,6 @@
 import test_tabs { BrowserTab, css }
 import server/scenarios
 import ../share/network { Fault, Work }
-import ./example { report }
 import ./faults
 import ./jobs
 import ./main { play }
@@ -67,7 +66,7 @@ test "each tab opens its own screen, and Board does from every screen, for every
   set_time_limit(5m)
   play(() => {
     (team, role, by_key) = (quiet_night(), each(Role.all), each(false, true))
-    report(team.bo, ["PRE-CAR"])
+    _ = team.report("PRE-CAR")
     tab = invited("cy", role).0.open_tab("/")
     tab.resize(each(1280, 390), 800)
     tabs = Tab.all.filter(it => it is not :people or role is :lead)

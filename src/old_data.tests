@@ -4,8 +4,8 @@
 import calls { Seen }
 import test_tabs { css }
 import server/scenarios { TestClient, anonymous, checkpoint }
-import ../share/network { Work }
-import ./example { report }
+import ../share/network { Fault, Work }
+import ./faults
 import ./jobs
 import ./main { play_with_files }
 import ./reset
@@ -115,7 +115,7 @@ test "data from before there were faults opens with the same board and log" {
     expect lines[8] == "Lead added the service Harbor radio"
     expect lines[26] == "Lead added the link LDS-YRK"
 
-    report(ann, ["PRE-CAR"])
+    _ = ann.send(Server.faults.report(Fault { title: "Cut", links: ["PRE-CAR"] }))
     tab.visit("/")
     expect tab.texts(css("#faults h3")) == ["F-1 Cut"]
   })

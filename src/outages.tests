@@ -2,7 +2,6 @@
 import test_tabs { css }
 import server/scenarios { wait }
 import ../share/network { Path, Service }
-import ./example { report }
 import ./main { play }
 import ./screens { lanes, only_repairs, outages, pick, press, refusal_for }
 import ./services
@@ -16,7 +15,7 @@ test "a service that a job and a fault have down comes first, and blocks work on
     team.start(1)
     tab = team.ann.open_tab("/")
     expect tab.count(css("#outages, .brings-back")) == 0
-    report(team.bo, ["PRE-CAR"])
+    _ = team.report("PRE-CAR", title: "Cut")
     wait(3s)
     expect tab.is_visible("4 of 5 services up · 2 of 14 links down")
     expect tab.texts(css("main h2")).first() == "1 service is down"
@@ -42,7 +41,7 @@ test "a service that a job and a fault have down comes first, and blocks work on
 test "a repair that's finished before its fault is cleared leaves the service down" {
   play(() => {
     team = quiet_night()
-    report(team.bo, ["YRK-SCA"])
+    _ = team.report("YRK-SCA")
     team.start(7)
     tab = team.ann.open_tab("/")
     expect outages(tab) == ["Harbor radio", "Spur is down for J-7 and F-1"]
@@ -76,7 +75,7 @@ fn cut_spur(down: Int) -> Team {
     _ = team.lead.send(Server.services.add(Service { name: "Site {n.zero_pad(2)}", paths }))
   }
 
-  report(team.bo, ["YRK-SCA"])
+  _ = team.report("YRK-SCA")
   team
 }
 
@@ -93,7 +92,7 @@ test "of 31 services that are down, three are shown and the rest are folded" {
     expect tab.texts(css("#outages .rung p")) == List.filled(31, Text("Spur is down for F-1"))
 
     // It stays open as the board changes.
-    report(team.bo, ["MAN-LIV", "PRE-LIV"])
+    _ = team.report("MAN-LIV, PRE-LIV")
     wait(3s)
     expect tab.is_visible("And 29 more services") and tab.texts(css("#outages h3")).size == 32
   })
@@ -104,7 +103,7 @@ test "nothing is folded until a fourth service is down" {
     team = cut_spur(3)
     tab = team.ann.open_tab("/")
     expect tab.texts(css("#outages h3")).size == 3 and tab.count(css("#outages summary")) == 0
-    report(team.bo, ["MAN-LIV", "PRE-LIV"])
+    _ = team.report("MAN-LIV, PRE-LIV")
     wait(3s)
     expect tab.texts(css("#outages h3")).size == 3 and tab.is_visible("And 1 more service")
   })

@@ -1,10 +1,8 @@
-import calls { Edit, Seen }
+import calls { Edit }
 import test_tabs { BrowserTab, css }
-import server/scenarios { kill, wait }
+import server/scenarios { wait }
 import ../share/network { Link, Path, Service }
-import ./example { report }
-import ./links
-import ./main { play }
+import ./main { play, restart }
 import ./replacing { new_lines }
 import ./screens { lanes, outages, press }
 import ./services
@@ -46,8 +44,7 @@ test "a lead moves a link's services to a new one, and its jobs stay behind" {
     ann = team.ann.open_tab("/")
     press(ann, "Start", "J-1")
     if each(false, true) {
-      kill()
-      scenarios.start([])
+      restart()
       ann.reload()
     }
 
@@ -70,7 +67,7 @@ test "a lead moves a link's services to a new one, and its jobs stay behind" {
 test "a temporary link brings a service back on every open board, and the fault stays open" {
   play(() => {
     team = quiet_night()
-    report(team.bo, ["YRK-SCA"])
+    _ = team.report("YRK-SCA", title: "Cut")
     (lead, cy) = (team.lead.open_tab("/links"), invited("cy", :observer).0.open_tab("/"))
     expect cy.texts(css("#fault-1 .brings-back")) == ["Clearing it brings back Harbor radio."]
     add_link(lead, "TEMP")
@@ -89,8 +86,8 @@ test "only a lead is offered Replace, and only another listed link to pick" {
       expect not client.open_tab("/links").screen().contains("Replace")
     }
 
-    (_, y) = (team.add_link("X"), team.add_link("Y"))
-    team.lead.send(Server.links.remove(y, Seen.of(Link { name: "Y" })))
+    _ = (team.add_link("X"), team.add_link("Y"))
+    team.remove_link("Y")
     tab = team.lead.open_tab("/links")
     tab.click("Replace X")
     expect tab.is_visible("No service uses X, so there's nothing to change.")
@@ -183,7 +180,7 @@ test "a lead is told what has the new link down, and can go ahead" {
     ask(tab, "MAN-LIV", "LDS-HUL")
     expect down_warning(tab) == ["LDS-HUL is down for J-3."] and changing(tab) == ["Mersey Studios"]
 
-    report(team.bo, ["LDS-HUL"])
+    _ = team.report("LDS-HUL")
     wait(3s)
     expect down_warning(tab) == ["LDS-HUL is down for J-3 and F-1."]
     tab.click("Replace link")

@@ -2,12 +2,10 @@
 import calls { Edit, ExportCall, Seen }
 import tasks
 import server/scenarios { anonymous }
-import ../share/network { Link, Service }
+import ../share/network { Service }
 import ./board
-import ./example { report }
 import ./history
 import ./jobs
-import ./links
 import ./main { play }
 import ./services
 import ./team { quiet_night, Team }
@@ -47,9 +45,9 @@ test "a path that has the new link already just loses the old one, which stays o
 test "it takes two listed links, and a service that uses the old one" {
   play(() => {
     team = quiet_night()
-    (_, y) = (team.add_link("X"), team.add_link("Y"))
+    _ = (team.add_link("X"), team.add_link("Y"))
     (to_y, from_y) = (team.replacing("LDS-YRK", "Y"), team.replacing("Y", "LDS-YRK"))
-    team.lead.send(Server.links.remove(y, Seen.of(Link { name: "Y" })))
+    team.remove_link("Y")
     removed = "One of those links has been removed. Check them and try again."
     expect refusal(team, team.replacing("LDS-YRK", "LDS-YRK"))
       == "A link can't replace itself. Choose another."
@@ -135,8 +133,8 @@ test "one service that would go down stops the whole replacement" {
 test "a service that's down can be moved to a link that's down too" {
   play(() => {
     team = quiet_night()
-    x = team.add_link("X")
-    report(team.bo, ["YRK-SCA", x])
+    _ = team.add_link("X")
+    _ = team.report("YRK-SCA, X")
     team.replace("YRK-SCA", "X")
     expect team.routes("Harbor radio") == ["X"] and team.network().outages().size == 1
   })

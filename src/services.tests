@@ -1,7 +1,6 @@
 import server/scenarios
-import ../share/network { Fault, Link, Path, Paths }
+import ../share/network { Link, Path, Paths }
 import ../share/samples { letters }
-import ./faults
 import ./history
 import ./main { play }
 import ./team { quiet_night, Team }
@@ -32,7 +31,7 @@ test "a lead changes and removes a service, but not from a screen that's out of 
 test "a service that's down can be edited, but no other is saved with no path up" {
   play(() => {
     team = quiet_night()
-    _ = team.ann.send(Server.faults.report(Fault { title: "Gale", links: ["YRK-SCA"] }))
+    _ = team.report("YRK-SCA")
     (id, radio) = team.find_service("Harbor radio")
     noted = Service { ..radio, note: "Crew is on its way" }
     expect team.lead.send(Server.services.update(id, Edit.of(radio, noted))) == noted
@@ -175,10 +174,10 @@ test "a link can't be removed while a service uses it, or used once it's removed
   play(() => {
     team = Team()
     _ = team.add_service("Bank", ["B", "CA"])
-    expect team.lead.send(Server.links.remove(team.id("A"), Seen.of(Link { name: "A" }))) fails e
+    expect team.remove_link("A") fails e
       and e.message == "A can't be removed while it's used by Bank."
 
-    team.lead.send(Server.links.remove(team.id("F"), Seen.of(Link { name: "F" })))
+    team.remove_link("F")
     expect team.add_service("Clinic", ["F"]) fails e
       and e.message.starts_with("One of those links has been removed.")
     editing = Server.jobs.update(team.add_job("B"), Edit.of(team.work("B"), team.work("F")))

@@ -99,6 +99,12 @@ pub fn Team.replace(self, old_name: Str, new_name: Str) {
 
 pub fn Team.add_link(self, name: Str) -> Text { @lead.send(Server.links.add(Link { name })) }
 
+// If the link has gone already, this still asks, so that it's the server that refuses.
+pub fn Team.remove_link(self, name: Str) {
+  id = @id(name)
+  @lead.send(Server.links.remove(id, Seen.of(@network().links.get(id) else Link { name })))
+}
+
 // The names of the links that are down, in order.
 pub fn Team.down(self) -> List<Text> {
   network = @network()
@@ -113,22 +119,26 @@ pub fn Team.work(self, names: Str) -> Work { Work { title: "Work on {names}", li
 // Ann adds a job, and this returns its number.
 pub fn Team.add_job(self, names: Str) -> Int { @ann.send(Server.jobs.add(@work(names))) }
 
-// A waiting or running job, as the board has it now.
-pub fn Team.seen(self, number: Int) -> Seen<Job> {
-  open = @lead.send(Server.board.current()).jobs
+// A waiting or running job, as this person's board has it now.
+pub fn seen_by(client: TestClient, number: Int) -> Seen<Job> {
+  open = client.send(Server.board.current()).jobs
   Seen.of((open.first_where(it => it.job.number == number) else panic("it isn't open")).job)
 }
+
+pub fn Team.seen(self, number: Int) -> Seen<Job> { seen_by(@lead, number) }
 
 pub fn Team.start(self, number: Int) { @ann.send(Server.jobs.start(@seen(number))) }
 
 pub fn Team.finish(self, number: Int) { @ann.send(Server.jobs.finish(@seen(number))) }
 
-// A fault's title is "Break in AB" and so on.
-pub fn Team.fault(self, names: Str) -> Fault {
-  Fault { title: "Break in {names}", links: @ids(names) }
+// A fault's title is "Break in AB" and so on, unless it's given one.
+pub fn Team.fault(self, names: Str, title: Str? = none) -> Fault {
+  Fault { title: title else "Break in {names}", links: @ids(names) }
 }
 
 // Bo reports a fault, and this returns its number.
-pub fn Team.report(self, names: Str) -> Int { @bo.send(Server.faults.report(@fault(names))) }
+pub fn Team.report(self, names: Str, title: Str? = none) -> Int {
+  @bo.send(Server.faults.report(@fault(names, title: title)))
+}
 
 pub fn Team.clear(self, number: Int) { @bo.send(Server.faults.clear(number)) }
