@@ -40,6 +40,17 @@ test "the log says who did what, newest first, and leaves out what was refused" 
   })
 }
 
+test "the team's helper gives every line since a mark, even one that adds something" {
+  play(() => {
+    team = Team()
+    mark = team.log_mark()
+    expect team.lines_since(mark) == []
+    team.remove_link("A")
+    _ = team.add_link("G")
+    expect team.lines_since(mark) == ["Lead added G", "Lead removed A"]
+  })
+}
+
 test "the log's second page starts where the first one ends" with test_tabs {
   play(() => {
     team = Team()

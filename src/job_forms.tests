@@ -3,7 +3,6 @@ import test_tabs { css }
 import server/scenarios { wait }
 import ../share/network { Work }
 import ./main { play }
-import ./replacing { new_lines }
 import ./screens { lanes }
 import ./team { quiet_night, Team }
 import ./jobs
@@ -73,6 +72,7 @@ test "a link that's removed while it's ticked is refused, and can be unticked" {
 test "a job that's saved with the same links in another order hasn't changed, and still starts" {
   play(() => {
     team = quiet_night()
+    mark = team.log_mark()
     (ann, lead) = (team.ann.open_tab("/"), team.lead.open_tab("/jobs/4"))
     ann.click("Start J-4")
     if each(true, false) {
@@ -86,7 +86,7 @@ test "a job that's saved with the same links in another order hasn't changed, an
     }
 
     wait(3s)
-    expect new_lines(team) == [] and lead.address() == "/jobs/4"
+    expect team.lines_since(mark) == [] and lead.address() == "/jobs/4"
     expect lead.texts(css(".link-names li")) == ["LDS-SHF", "SHF-HUL"]
     ann.click("Start job")
     expect lanes(ann)[0] == "J-4"

@@ -3,7 +3,6 @@ import test_tabs { BrowserTab, css }
 import server/scenarios { wait }
 import ../share/network { Link, Path, Service }
 import ./main { play, restart }
-import ./replacing { new_lines }
 import ./screens { lanes, outages, press }
 import ./services
 import ./team { quiet_night, Team }
@@ -35,9 +34,11 @@ test "a lead moves a link's services to a new one, and its jobs stay behind" {
     team = quiet_night()
     lead = team.lead.open_tab("/links")
     add_link(lead, "NEW")
+    mark = team.log_mark()
     ask(lead, "LDS-YRK", "NEW")
     expect lead.is_visible("Replace LDS-YRK with NEW?")
-    expect changing(lead) == ["Ambulance dispatch", "Rail signaling"] and new_lines(team) == []
+    expect changing(lead) == ["Ambulance dispatch", "Rail signaling"]
+      and team.lines_since(mark) == []
     lead.click("Replace link")
     expect lead.is_visible("NEW has replaced LDS-YRK.") and lead.count(css("dialog")) == 0
 
@@ -55,7 +56,11 @@ test "a lead moves a link's services to a new one, and its jobs stay behind" {
     ann.visit("/services")
     expect ann.count(css(".rung.is-up")) == 10 and ann.count(css(".rung")) == 10
 
-    expect new_lines(team)[..2] == ["Lead edited Ambulance dispatch", "Lead edited Rail signaling"]
+    expect team.lines_since(mark) == [
+      "Lead edited Ambulance dispatch",
+      "Lead edited Rail signaling",
+      "ann started Repair splice at Tadcaster",
+    ]
     ann.visit("/log")
     expect ann.count(css(".deed-edited")) == 2
     for name in ["Ambulance dispatch", "Rail signaling"] { ann.click("{name} as it was before") }
@@ -113,6 +118,7 @@ test "a lead is asked to look again if a service has begun to use the link, show
     if not is_shown { tab.set_network(:offline) }
     docks = Service { name: "Docks", paths: [Path { id: 1, name: "Quay", links: ["MAN-LIV"] }] }
     _ = team.lead.send(Server.services.add(docks))
+    mark = team.log_mark()
     if is_shown { wait(3s) }
     expect changing(tab).has("Docks") == is_shown
     tab.click("Replace link")
@@ -121,11 +127,11 @@ test "a lead is asked to look again if a service has begun to use the link, show
     expect tab.is_visible(
       "A service has begun or ceased to use MAN-LIV, so nothing was changed. Look at the list again."
     )
-    expect new_lines(team) == [] and changing(tab) == ["Docks", "Mersey Studios"]
+    expect team.lines_since(mark) == [] and changing(tab) == ["Docks", "Mersey Studios"]
 
     tab.click("Replace link")
     expect team.routes("Docks") == ["X"] and team.routes("Mersey Studios")[0] == "X"
-    expect new_lines(team) == ["Lead edited Docks", "Lead edited Mersey Studios"]
+    expect team.lines_since(mark) == ["Lead edited Docks", "Lead edited Mersey Studios"]
   })
 }
 
@@ -147,12 +153,13 @@ test "a refusal is shown in the confirmation, and canceling changes nothing" {
 test "a replacement whose reply is lost is made once, and the lead is told that it was" {
   play(() => {
     team = quiet_night()
+    mark = team.log_mark()
     tab = team.lead.open_tab("/links")
     ask(tab, "YRK-SCA", "YRK-HUL")
     tab.set_network(:lost_reply(1))
     tab.click("Replace link")
     expect scenarios.becomes_true(30s, () => tab.is_visible("YRK-HUL has replaced YRK-SCA."))
-    expect new_lines(team) == ["Lead edited Harbor radio"]
+    expect team.lines_since(mark) == ["Lead edited Harbor radio"]
   })
 }
 

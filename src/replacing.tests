@@ -13,13 +13,6 @@ import ./users { invited }
 
 with scenarios
 
-// The lines that have been logged since a link was last added, or else the example's last job.
-pub fn new_lines(team: Team) -> List<Text> {
-  entries = team.bo.send(Server.history.log(none)).entries
-  count = entries.find_where(entry => entry.deed is :added) else panic("nothing was added")
-  entries[..count].map(entry => "{entry.person} {entry.deed.name} {entry.name}").sorted()
-}
-
 // Returns why the replacement is refused, once it has seen that the board and the log are the same.
 fn refusal(team: Team, replacing: ExportCall<()>) -> Text {
   (board_call, log_call) = (Server.board.current(), Server.history.log(none))
@@ -35,9 +28,10 @@ fn refusal(team: Team, replacing: ExportCall<()>) -> Text {
 test "a path that has the new link already just loses the old one, which stays on the list" {
   play(() => {
     team = quiet_night()
+    mark = team.log_mark()
     team.replace("YRK-NCL", "LDS-YRK")
     expect team.routes("Rail signaling") == ["LDS-YRK", "LDS-MAN MAN-PRE PRE-CAR CAR-NCL"]
-    expect new_lines(team) == ["Lead edited Rail signaling"]
+    expect team.lines_since(mark) == ["Lead edited Rail signaling"]
     expect team.network().links.has("YRK-NCL")
   })
 }
@@ -63,13 +57,14 @@ test "only a lead can replace a link" {
   play(() => {
     team = quiet_night()
     _ = team.add_link("X")
+    mark = team.log_mark()
     replacing = team.replacing("LDS-YRK", "X")
     for client in [team.ann, invited("cy", :observer).0] {
       expect client.send(replacing) fails e and e.kind is :forbidden
     }
 
     expect anonymous().send(replacing) fails e and e.kind is :signed_out
-    expect new_lines(team) == []
+    expect team.lines_since(mark) == []
   })
 }
 
@@ -172,13 +167,15 @@ test "a crash or a disk failure leaves every service moved or none, and a retry 
   play(() => {
     team = quiet_night()
     _ = team.add_link("NEW")
+    mark = team.log_mark()
     replacing = team.replacing("LDS-YRK", "NEW")
     same_call = team.lead.with_header("idempotency-key", "replace-1")
     _ = simulate(() => same_call.post_call(replacing))
     unmoved = team.network().services_using("LDS-YRK")
-    expect (unmoved.size, new_lines(team).size) is (2, 0) | (0, 2)
+    expect (unmoved.size, team.lines_since(mark).size) is (2, 0) | (0, 2)
 
     same_call.send(replacing)
-    expect new_lines(team) == ["Lead edited Ambulance dispatch", "Lead edited Rail signaling"]
+    expect team.lines_since(mark)
+      == ["Lead edited Ambulance dispatch", "Lead edited Rail signaling"]
   })
 }

@@ -1,11 +1,9 @@
 import test_tabs { css }
 import server/scenarios { wait }
 import ../share/network { Link, Service, Work }
-import ./history
 import ./jobs
 import ./links
 import ./main { play }
-import ./replacing { new_lines }
 import ./screens { not_added, pick, problems }
 import ./team { busy_night, quiet_night, Team }
 import ./users { signed_in }
@@ -142,14 +140,14 @@ test "a link can be put on a path when over a hundred others mention its name" {
 test "a service isn't added until the link that's typed in a path has been picked" {
   play(() => {
     team = quiet_night()
-    log = team.bo.send(Server.history.log(none))
+    mark = team.log_mark()
     tab = team.lead.open_tab("/services/new")
     tab.type("Name", "Docks")
     pick(tab, 1, "MAN-LIV")
     pick(tab, 2, "LDS-YRK")
     tab.type("Links of path 2", "YRK-HUL")
     tab.click("Add service")
-    expect team.network().services.size == 5 and team.bo.send(Server.history.log(none)) == log
+    expect team.network().services.size == 5 and team.lines_since(mark) == []
     expect problems(tab, 1) == [] and problems(tab, 2) == [not_added("YRK-HUL")]
 
     tab.click("Links of path 2")
@@ -167,6 +165,7 @@ test "a service isn't added until the link that's typed in a path has been picke
 test "an edit isn't saved, by Enter or by its button, until a mistyped link has been cleared" {
   play(() => {
     team = quiet_night()
+    mark = team.log_mark()
     bank = team.find_service("Pennine Bank").1
     tab = team.lead.open_tab("/services")
     tab.click("Edit Pennine Bank")
@@ -174,7 +173,7 @@ test "an edit isn't saved, by Enter or by its button, until a mistyped link has 
     tab.type("Links of path 2", "YRK-HLU")
     for by_key in [true, false] {
       if by_key { tab.press("enter") } else { tab.click("Save") }
-      expect team.find_service("Pennine Bank").1 == bank and new_lines(team) == []
+      expect team.find_service("Pennine Bank").1 == bank and team.lines_since(mark) == []
       expect tab.value("Description (optional)") == "Gold"
       expect tab.value("Links of path 2") == "YRK-HLU"
         and problems(tab, 2) == [not_added("YRK-HLU")]
@@ -183,26 +182,28 @@ test "an edit isn't saved, by Enter or by its button, until a mistyped link has 
     tab.type("Links of path 2", each("", "  "))
     tab.click("Save")
     expect team.find_service("Pennine Bank").1 == Service { ..bank, note: "Gold" }
-    expect new_lines(team) == ["Lead edited Pennine Bank"]
+    expect team.lines_since(mark) == ["Lead edited Pennine Bank"]
   })
 }
 
 test "a path's links are saved in a new order, and that's logged" {
   play(() => {
     team = quiet_night()
+    mark = team.log_mark()
     tab = team.lead.open_tab("/services")
     tab.click("Edit Pennine Bank")
     tab.click("Remove: LDS-SHF")
     pick(tab, 2, "LDS-SHF")
     tab.click("Save")
     expect team.routes("Pennine Bank") == ["LDS-MAN", "SHF-MAN LDS-SHF"]
-    expect new_lines(team) == ["Lead edited Pennine Bank"]
+    expect team.lines_since(mark) == ["Lead edited Pennine Bank"]
   })
 }
 
 test "a path that's removed and listed again just as it was isn't an edit" {
   play(() => {
     team = quiet_night()
+    mark = team.log_mark()
     bank = team.find_service("Pennine Bank").1
     tab = team.lead.open_tab("/services")
     tab.click("Edit Pennine Bank")
@@ -211,7 +212,7 @@ test "a path that's removed and listed again just as it was isn't an edit" {
     tab.type("Name of path 2", "Via Sheffield")
     for link in ["LDS-SHF", "SHF-MAN"] { pick(tab, 2, link) }
     tab.click("Save")
-    expect tab.address() == "/services" and new_lines(team) == []
+    expect tab.address() == "/services" and team.lines_since(mark) == []
     expect team.find_service("Pennine Bank").1 == bank
   })
 }

@@ -7,6 +7,7 @@ import ../share/samples { letters }
 import ./board { Job }
 import ./example
 import ./faults
+import ./history
 import ./jobs
 import ./links
 import ./services
@@ -142,3 +143,17 @@ pub fn Team.report(self, names: Str, title: Str? = none) -> Int {
 }
 
 pub fn Team.clear(self, number: Int) { @bo.send(Server.faults.clear(number)) }
+
+// Where the log had got to at some moment.
+pub type LogMark { newest_id: Text }
+
+pub fn Team.log_mark(self) -> LogMark {
+  LogMark { newest_id: @bo.send(Server.history.log(none)).entries[0].id }
+}
+
+// Every line since the mark. They're sorted, since a replacement logs its services in any order.
+pub fn Team.lines_since(self, mark: LogMark) -> List<Text> {
+  entries = @bo.send(Server.history.log(none)).entries
+  count = entries.find_where(entry => entry.id == mark.newest_id) else panic("that's over a page")
+  entries[..count].map(entry => "{entry.person} {entry.deed.name} {entry.name}").sorted()
+}
