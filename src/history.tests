@@ -1,9 +1,8 @@
 import calls { Edit, Seen }
 import test_tabs { BrowserTab, css }
 import server/scenarios
-import ../share/network { Link, Service }
+import ../share/network { Service }
 import ./jobs
-import ./links
 import ./main { play, restart }
 import ./services
 import ./team { quiet_night, Team }
@@ -114,8 +113,7 @@ test "a line shows the service as it was just before, by the names that its link
     (lead, (id, bank)) = (team.lead, team.find_service("Pennine Bank"))
     direct_only = Service { ..bank, paths: [bank.paths[0]] }
     _ = lead.send(Server.services.update(id, Edit.of(bank, direct_only)))
-    link = team.network().links.get("LDS-MAN") else panic("the example has it")
-    _ = lead.send(Server.links.update("LDS-MAN", Edit.of(link, Link { ..link, name: "LDS-MAN 1" })))
+    team.rename_link("LDS-MAN", "LDS-MAN 1")
     lead.send(Server.services.remove(id, Seen.of(direct_only)))
     team.remove_link("SHF-MAN")
 
@@ -159,5 +157,24 @@ test "an edit is logged under the service's new name, and shows its old one" wit
       == ["Lead edited the service Pennine Trust", "Lead edited the service Pennine Bank"]
     expect read_past_service(tab, 1)[..2] == ["Pennine Bank", "Gold"]
     expect read_past_service(tab, 2)[..2] == ["Pennine Bank", "Leeds to Manchester"]
+  })
+}
+
+test "a renamed link has its new name on old jobs and faults, and its old one in old lines"
+    with test_tabs {
+  play(() => {
+    team = quiet_night()
+    team.start(5)
+    team.finish(5)
+    team.clear(team.report("MAN-LIV"))
+    team.rename_link("MAN-LIV", "MAN-LIV 2")
+
+    tab = invited("cy", :observer).0.open_tab("/log")
+    lines = tab.texts(css(".entries p"))
+    expect lines[0] == "Lead edited the link MAN-LIV 2" and lines.has("Lead added the link MAN-LIV")
+    for address in ["/jobs/5", "/faults/1"] {
+      tab.visit(address)
+      expect tab.texts(css(".link-name")) == ["MAN-LIV 2"]
+    }
   })
 }

@@ -1,7 +1,7 @@
 import test_tabs { css }
 import server/scenarios { wait }
 import ./main { play }
-import ./team { Team }
+import ./team { quiet_night, Team }
 import ./users { invited, signed_in }
 
 with scenarios
@@ -58,6 +58,15 @@ test "a link that's renamed stays down, and only one that isn't in use can be re
     tab.click("Save")
     expect tab.texts(css("td .link-name")) == ["B", "C", "D", "E", "Z"]
     expect tab.texts(css("td .status")).last() == "Down for J-1"
+  })
+}
+
+test "a link that can't be removed names the services, then the jobs, then the faults that use it" {
+  play(() => {
+    team = quiet_night()
+    _ = team.report("PRE-CAR")
+    expect team.remove_link("PRE-CAR") fails e
+      and e.message == "PRE-CAR can't be removed while it's used by Rail signaling, J-2 and F-1."
   })
 }
 

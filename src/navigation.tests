@@ -81,6 +81,19 @@ test "each tab opens its own screen, and Board does from every screen, for every
   })
 }
 
+test "a service that's down to its last path leads to all those that have no spare" {
+  play(() => {
+    team = quiet_night()
+    team.start(1)
+    tab = invited("cy", :observer).0.open_tab("/")
+    expect tab.texts(css(".alert")) == ["Down to their last path: Rail signaling"]
+    tab.click(css(".alert a", text: "Rail signaling"))
+    expect tab.address() == "/#no-spare"
+    expect tab.texts(css("#no-spare :is(h2, h3)"))
+      == ["Services with no spare path", "Rail signaling", "Harbor radio"]
+  })
+}
+
 type Place = title | notes | link | person
 
 // J-1 is running, and with F-1 it blocks J-2. F-2 has been cleared. One thing about J-3 and F-3 is

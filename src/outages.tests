@@ -1,4 +1,5 @@
 // What each screen says once faults have links and services down.
+import calls { Seen }
 import test_tabs { css }
 import server/scenarios { wait }
 import ../share/network { Path, Service }
@@ -152,5 +153,30 @@ test "a service's preview says whether it's down, and that a link with a fault c
     tab.click("Edit Clinic")
     tab.click("Remove path 2")
     expect tab.texts(css(".service .badge")) == ["Would be cut off"]
+  })
+}
+
+test "a service that's removed while it's down can be added back once a path is up" {
+  play(() => {
+    team = quiet_night()
+    _ = team.report("YRK-SCA")
+    (id, radio) = team.find_service("Harbor radio")
+    team.lead.send(Server.services.remove(id, Seen.of(radio)))
+
+    tab = team.lead.open_tab("/services/new")
+    tab.type("Name", "Harbor radio")
+    tab.click("Remove path 2")
+    pick(tab, 1, "YRK-SCA")
+    expect tab.texts(css(".service .badge")) == ["Would be cut off"]
+    tab.click("Add service")
+    expect tab.is_visible(
+      "Every one of those paths is down, for F-1. Add another path, or wait for one to come back."
+    )
+
+    team.clear(1)
+    wait(3s)
+    expect tab.texts(css(".service .badge")) == ["Only one path"]
+    tab.click("Add service")
+    expect tab.address() == "/services" and team.routes("Harbor radio") == ["YRK-SCA"]
   })
 }

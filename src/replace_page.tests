@@ -150,6 +150,22 @@ test "a refusal is shown in the confirmation, and canceling changes nothing" {
   })
 }
 
+test "a refusal names the first four services that would be cut off, and counts the rest" {
+  play(() => {
+    team = quiet_night()
+    for n in 1..=5 { _ = team.add_service("Site {n}", ["YRK-SCA"]) }
+    team.start(1)
+    mark = team.log_mark()
+    tab = team.lead.open_tab("/links")
+    ask(tab, "YRK-SCA", "LDS-YRK")
+    tab.click("Replace link")
+    expect tab.is_visible(
+      "LDS-YRK is down for J-1, so this would cut off Harbor radio, Site 1, Site 2, Site 3 and 2 more."
+    )
+    expect team.lines_since(mark) == []
+  })
+}
+
 test "a replacement whose reply is lost is made once, and the lead is told that it was" {
   play(() => {
     team = quiet_night()

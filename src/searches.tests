@@ -3,7 +3,7 @@ import test_tabs { BrowserTab, css }
 import server/scenarios { wait }
 import ../share/samples { letters }
 import ./main { play }
-import ./team { Team }
+import ./team { quiet_night, Team }
 
 with scenarios, test_tabs
 
@@ -35,6 +35,33 @@ test "a search of the links for a service or a running job gives just its links"
     for i, route in routes {
       expect found(tab, "Site{i + 1}") == letters("{route.links}F")
       expect found(tab, "J-{i + 1}") == letters(route.links)
+    }
+  })
+}
+
+test "a box that suggests links offers the first hundred, and a list to tick has them all" {
+  set_time_limit(2m)
+  play(() => {
+    team = quiet_night()
+    names = List.filled_by(120, i => "Z{(i + 1).zero_pad(3)}")
+    for name in names { _ = team.add_link(name) }
+    _ = team.add_service("Ferry", ["Z001"])
+
+    tab = team.lead.open_tab("/services/new")
+    tab.type("Links of path 1", "Z")
+    expect tab.texts(css("[role=option]")) == names[..100]
+
+    tab.visit("/links")
+    tab.type("Search", "Z001")
+    wait(1s)
+    tab.click("Replace Z001")
+    tab.type("Link to take its place", "Z")
+    expect tab.texts(css("[role=option]")) == names[1..101]
+
+    for address in ["/jobs/new", "/faults/new"] {
+      tab.visit(address)
+      tab.type("Find a link", "Z")
+      expect tab.texts(css(".choices .link-name")) == names
     }
   })
 }

@@ -81,6 +81,45 @@ test "a service's mistakes are explained" {
   })
 }
 
+test "a service with several mistakes is told of its paths' names, then its spares, then its name" {
+  play(() => {
+    team = quiet_night()
+    mark = team.log_mark()
+    (name, links, message): (Text, Text, Text) = each(
+      ("main", "LDS-MAN, MAN-PRE", "Two paths are called main. Give each its own name."),
+      ("Spare", "LDS-MAN, MAN-PRE", "Spare has all the links of Main, so it isn't a spare."),
+      ("Spare", "MAN-PRE", "There's already a service called Pennine Bank."),
+    )
+
+    first = Path { id: 1, name: "Main", links: ["LDS-MAN"] }
+    second = Path { id: 2, name, links: team.ids(links) }
+    service = Service { name: "pennine bank", paths: [first, second] }
+    expect team.lead.send(Server.services.add(service)) fails e and e.message == message
+
+    (id, radio) = team.find_service("Harbor radio")
+    expect team.lead.send(Server.services.update(id, Edit.of(radio, service))) fails e
+      and e.message == message
+    expect team.lines_since(mark) == []
+  })
+}
+
+test "a new order of a service's paths is an edit, and so is a new case of a link's name" {
+  play(() => {
+    team = quiet_night()
+    mark = team.log_mark()
+    (id, bank) = team.find_service("Pennine Bank")
+    turned = Service { ..bank, paths: bank.paths.reversed() }
+    expect team.lead.send(Server.services.update(id, Edit.of(bank, turned))) == turned
+    expect team.find_service("Pennine Bank").1.paths.map(path => Text(path.name))
+      == ["Via Sheffield", "Direct"]
+    expect team.lines_since(mark) == ["Lead edited Pennine Bank"]
+
+    team.rename_link("LDS-MAN", "lds-man")
+    expect team.routes("Pennine Bank") == ["LDS-SHF SHF-MAN", "lds-man"]
+    expect team.lines_since(mark) == ["Lead edited Pennine Bank", "Lead edited lds-man"]
+  })
+}
+
 test "a path that has all the links of another is refused, whichever is listed first" {
   play(() => {
     lead = quiet_night().lead

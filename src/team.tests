@@ -1,6 +1,6 @@
 // What the scenes start from, and helpers that call the server as its people. They take a link by
 // its name, and work alike on either network.
-import calls { ExportCall, Seen }
+import calls { Edit, ExportCall, Seen }
 import server/scenarios { TestClient }
 import ../share/network { Fault, Link, Network, Path, Service, Work }
 import ../share/samples { letters }
@@ -99,6 +99,12 @@ pub fn Team.replace(self, old_name: Str, new_name: Str) {
 }
 
 pub fn Team.add_link(self, name: Str) -> Text { @lead.send(Server.links.add(Link { name })) }
+
+pub fn Team.rename_link(self, name: Str, new_name: Str) {
+  id = @id(name)
+  was = @network().links.get(id) else panic("it has been removed")
+  _ = @lead.send(Server.links.update(id, Edit.of(was, Link { ..was, name: new_name })))
+}
 
 // If the link has gone already, this still asks, so that it's the server that refuses.
 pub fn Team.remove_link(self, name: Str) {
