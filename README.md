@@ -75,7 +75,7 @@ These are tested, and not proved: a service has a path, and a path, a job or a f
 - All that the page shows and says, including its searches, the drafts that its forms keep, the buttons that it offers, the outages that it folds away, the names of links and people, that it passes the right values to those functions, and that it sends the job that the person saw, the links that they ticked, the paths that the lead listed and the services that a confirmation named.
 - That a service isn't saved while a path's box has text (25). src/path_boxes.tests takes drawn steps in the form, and compares what's saved with what it showed.
 - That tabs and links lead to what they name (26). src/navigation.tests follows every tab for each role, by mouse and keyboard at two widths, and the links to jobs and faults on the board, a job's pages and the log.
-- That adding or editing a job, a link, a service or a person is accepted when it should be, as for a service that's down, and that a person gets the name that the lead typed. src/model.tests also compares the server with a plain model, on generated steps that add, edit and move jobs, report and clear faults, reroute a service, and replace or remove a link.
+- That adding or editing a job, a link, a service or a person is accepted when it should be, as for a service that's down, and that a person gets the name that the lead typed. src/model.tests also compares the server with a plain model, on generated steps that add, edit and move jobs, report and clear faults, edit a service's paths, and replace or remove a link.
 - That the log and a job's history are sent the lines that were saved. src/log_model.tests compares the log with one that's written down as drawn changes are made.
 - The list of faults and its order, and who is shown as having reported or cleared one, and when.
 - That data from before rules 16 and 17 opens, and so does data from before there were faults, in src/old_data.tests.

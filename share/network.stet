@@ -303,14 +303,16 @@ pub spec fn Service.uses(self, link: Text) -> Bool {
 }
 
 // Rule 23: this is `was` with the new link for the old one, and nothing else has changed.
-pub spec fn Service.is_rerouted(self, was: Service, old_link: Text, new_link: Text) -> Bool {
+pub spec fn Service.has_link_replaced(self, was: Service, old_link: Text, new_link: Text) -> Bool {
   @name == was.name
     and @note == was.note
     and @paths.size == was.paths.size
-    and every i in 0..@paths.size { @paths[i].is_rerouted(was.paths[i], old_link, new_link) }
+    and every i in 0..@paths.size {
+      @paths[i].has_link_replaced(was.paths[i], old_link, new_link)
+    }
 }
 
-spec fn Path.is_rerouted(self, was: Path, old_link: Text, new_link: Text) -> Bool {
+spec fn Path.has_link_replaced(self, was: Path, old_link: Text, new_link: Text) -> Bool {
   @id == was.id
     and @name == was.name
     and if was.links.has(new_link) {
@@ -324,7 +326,7 @@ spec fn Path.is_rerouted(self, was: Path, old_link: Text, new_link: Text) -> Boo
 
 pub fn Service.with_link_replaced(self, old_link: Text, new_link: Text) -> Service {
   require old_link != new_link
-  claim result.is_rerouted(self, old_link, new_link)
+  claim result.has_link_replaced(self, old_link, new_link)
   claim not result.uses(old_link)
   claim every link: Text { not result.uses(link) or link == new_link or @uses(link) }
 
@@ -345,7 +347,7 @@ fn Path.with_link_replaced(self, old_link: Text, new_link: Text) -> Path {
 // Whether this has several paths, and the replacement would leave the new link on all of them.
 pub fn Service.would_have_no_way_round(self, old_link: Text, new_link: Text) -> Bool {
   claim every now: Service {
-    if old_link != new_link and now.is_rerouted(self, old_link, new_link) {
+    if old_link != new_link and now.has_link_replaced(self, old_link, new_link) {
       result == (now.paths.size > 1 and every path in now.paths { path.links.has(new_link) })
     }
   }

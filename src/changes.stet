@@ -1,4 +1,5 @@
-// The only functions that edit State's private tables. Each one logs what it changes.
+// The functions that edit State's private tables, apart from replacement.stet's. Each one logs what
+// it changes.
 part of state
 
 pub fn State.add_link(edit self, edit tx: Tx, id: Str, link: Link) {
@@ -56,109 +57,6 @@ pub fn State.save_service(edit self, edit tx: Tx, id: Str, service: Service) {
 pub fn State.remove_service(edit self, edit tx: Tx, id: Str, service: Service) {
   @add_to_log(edit tx, :removed, :service(id), service.name)
   @services.remove(id)
-}
-
-// `seen` has the ids of the services that the lead was told would change.
-pub fn State.replace_link(
-  edit self,
-  edit tx: Tx,
-  old_link: Text,
-  new_link: Text,
-  seen: calls.Seen<Set<Text>>,
-) {
-  @check_links([old_link])
-  @check_links([new_link])
-  if old_link == new_link {
-    fail calls.invalid("A link can't replace itself. Choose another.")
-  }
-
-  network = @current_network()
-  (name, using) = (network.link_name(old_link), network.services_using(old_link))
-  prove (seen.value == using) == (every id: Text { seen.value.has(id) == using.has(id) })
-  seen.check_unchanged(using, message: wording.look_again(name))
-  if using.size == 0 { fail calls.invalid(wording.nothing_to_change(name)) }
-
-  proof reroutes_alike(self, network, old_link, new_link)
-  changed = rerouted(network, old_link, new_link)
-  @edit_services(edit tx, changed)
-  proof edits_add_no_outage(old self, self, changed)
-  prove @has_rerouted(old self, old_link, new_link)
-  proof rerouting_keeps_links(old self, self, old_link, new_link)
-}
-
-fn State.edit_services(edit self, edit tx: Tx, changed: Map<Text, Service>) {
-  proved require every id, _ in changed { @services.row(id) is not none }
-  claim @only_logs_edits(old self, changed, tx.user_id, tx.now)
-  claim every id: Text {
-    if changed.get(id) is some(service) {
-      @has_edit(old self, id, service)
-    } else {
-      identical(@services.row(id), (old @services).row(id))
-    }
-  }
-
-  for id, service in changed {
-    invariant @only_logs_edits(old self, changed, tx.user_id, tx.now)
-    invariant every other: Text {
-      if changed.get(other) is some(edited) and not _rest.has(other) {
-        @has_edit(old self, other, edited)
-      } else {
-        identical(@services.row(other), (old @services).row(other))
-      }
-    }
-
-    @add_to_log(edit tx, :edited, :service(id), service.name)
-    @services.put(id, SavedService { service })
-  }
-}
-
-// The services that use the old link, by id, as they would be with the new one. This fails if any
-// of them couldn't be saved like that by hand.
-fn rerouted(network: Network, old_link: Text, new_link: Text) -> Map<Text, Service> {
-  require old_link != new_link
-  claim succeeds == allows_rerouting(network, old_link, new_link)
-
-  claim if succeeds {
-    every id: Text {
-      if network.services.get(id) is some(was) and was.uses(old_link) {
-        identical(result.get(id), some(was.with_link_replaced(old_link, new_link)))
-      } else {
-        not result.has(id)
-      }
-    }
-  }
-
-  (down, name) = (network.down_links(), network.link_name(new_link))
-  var changed = Map<Text, Service>(), cut_off = List<Text>()
-  for id, was in network.services {
-    invariant cut_off.is_empty() == (every other, it in network.services {
-      _rest.has(other)
-        or not it.uses(old_link)
-        or can_become(network, it, it.with_link_replaced(old_link, new_link))
-    })
-
-    if not was.has_link(old_link) { continue }
-    service = was.with_link_replaced(old_link, new_link)
-    check_spares(service) catch refusal {
-      fail calls.invalid("{service.name} can't be saved with {name}: {refusal.message}")
-    }
-
-    // An earlier release allowed this, and the rule's own message wouldn't say where to look.
-    if not is_service_legible(service) {
-      fail calls.invalid(
-        "{service.name} has a hidden character in a name. Edit that service first."
-      )
-    }
-
-    if service.is_down(down) and not was.is_down(down) { cut_off.push(service.name) }
-    changed[id] = service
-  }
-
-  if cut_off.is_empty() { return changed }
-  causes = wording.codes(network.causes_on([new_link]))
-  fail calls.invalid(
-    "{name} is down for {causes}, so this would cut off {wording.first_few(cut_off.sorted())}."
-  )
 }
 
 pub fn State.add_job(edit self, edit tx: Tx, work: Work) -> Int {

@@ -13,31 +13,6 @@ pub spec fn State.can_name(self, ids: [Text]) -> Bool {
   @lists_links(ids) and Set.of(ids).size == ids.size
 }
 
-// Each service that uses the old link could be saved with the new one (rules 1 and 16).
-pub spec fn State.can_reroute(self, old_link: Text, new_link: Text) -> Bool {
-  old_link != new_link and every id: Text {
-    if @services.row(id) is some(saved) and saved.service.uses(old_link) {
-      service = saved.service.with_link_replaced(old_link, new_link)
-      has_a_path = any path in service.paths {
-        every link in path.links { not @is_down(link) }
-      }
-
-      service.has_true_spares() and is_service_legible(service) and (has_a_path or @has_outage(id))
-    }
-  }
-}
-
-// Every service that used the old link has the new one instead, and no other has changed (rule 22).
-pub spec fn State.has_rerouted(self, before: State, old_link: Text, new_link: Text) -> Bool {
-  every id: Text {
-    if before.services.row(id) is some(was) and was.service.uses(old_link) {
-      @services.row(id) is some(now) and now.service.is_rerouted(was.service, old_link, new_link)
-    } else {
-      identical(@services.row(id), before.services.row(id))
-    }
-  }
-}
-
 // Whether a running job or an open fault other than `ending` has this link down.
 pub spec fn State.is_down_without(self, ending: Cause, link: Text) -> Bool {
   for_a_job = any number: Int {

@@ -46,7 +46,7 @@ type Step =
   | act(Person, Verb, Pick)
   | report(Links)
   | clear(Pick)
-  | reroute(Routes)
+  | edit_paths(Routes)
   | replace(Letter, Letter)
   | remove_c
   | crash
@@ -117,7 +117,7 @@ fn Model.follow(edit self, step: Step) -> Bool {
       if at == @faults.size or not @faults[at].is_open { return false }
       @faults[at].is_open = false
     }
-    :reroute(routes) => {
+    :edit_paths(routes) => {
       if not @lists(routes.paths) { return false }
       if @is_up() and not has_a_path(routes.paths, @down()) { return false }
       if has_false_spare(routes.paths) { return false }
@@ -188,7 +188,7 @@ fn send(team: Team, bank_id: Str, model: Model, step: Step) {
       expect number == model.faults.size + 1
     }
     :clear(pick) => team.clear(pick % (model.faults.size + 1) + 1)
-    :reroute(routes) => {
+    :edit_paths(routes) => {
       was = team.find_service("Bank").1
       now = team.service("Bank", routes.paths.words().list())
       _ = team.lead.send(Server.services.update(bank_id, Edit.of(was, now)))

@@ -7,7 +7,7 @@ import ./roles { Role }
 import ./state { State }
 
 export mutation add(edit db: State, edit tx: Tx, service: Service) -> Text {
-  claim if succeeds { only_replaces(old db, db, result, none, service) }
+  claim if succeeds { only_saves(old db, db, result, none, service) }
 
   state.check_is_lead(tx)
   check_paths_differ(service)
@@ -19,7 +19,7 @@ export mutation add(edit db: State, edit tx: Tx, service: Service) -> Text {
 export mutation update(edit db: State, edit tx: Tx, id: Text, change: Edit<Service>) -> Service {
   claim if succeeds {
     (old db).service_row(id) is some(was)
-      and only_replaces(old db, db, id, was, result)
+      and only_saves(old db, db, id, was, result)
       and if change.over(was).is_same_as(was) {
         identical(db, old db)
       } else {
@@ -35,7 +35,7 @@ export mutation update(edit db: State, edit tx: Tx, id: Text, change: Edit<Servi
 }
 
 export mutation remove(edit db: State, edit tx: Tx, id: Text, seen: Seen<Service>) {
-  claim if succeeds { only_replaces(old db, db, id, seen.value, none) }
+  claim if succeeds { only_saves(old db, db, id, seen.value, none) }
 
   service = db.service_to_change(tx, id)
   seen.check_unchanged(service)
@@ -59,10 +59,10 @@ export mutation replace_link(
       and (old db).can_name([new_link])
       and saw_them_all
       and (any id: Text { uses(old db, id, old_link) })
-      and (old db).can_reroute(old_link, new_link))
+      and (old db).can_replace_link(old_link, new_link))
 
   claim if fails { identical(db, old db) }
-  claim if succeeds { db.has_rerouted(old db, old_link, new_link) }
+  claim if succeeds { db.has_link_replaced(old db, old_link, new_link) }
   claim every id: Text { identical(db.link_row(id), (old db).link_row(id)) }
   claim every number: Int {
     identical(db.job_row(number), (old db).job_row(number))
@@ -98,7 +98,7 @@ spec fn uses(db: State, id: Text, link: Text) -> Bool {
 }
 
 // The service `id` goes from `was` to `now`, and every other stays as it was.
-spec fn only_replaces(before: State, after: State, id: Text, was: Service?, now: Service?) -> Bool {
+spec fn only_saves(before: State, after: State, id: Text, was: Service?, now: Service?) -> Bool {
   before.service_row(id) == was and after.service_row(id) == now and every other: Text {
     other == id or after.service_row(other) == before.service_row(other)
   }

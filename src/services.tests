@@ -41,8 +41,8 @@ test "a service that's down can be edited, but no other is saved with no path up
     expect team.lead.send(Server.services.add(Service { ..radio, name: "Lifeboat" })) fails e
       and e.message == message
     (mersey_id, mersey) = team.find_service("Mersey Studios")
-    rerouting = Edit.of(mersey, Service { ..mersey, paths: radio.paths })
-    expect team.lead.send(Server.services.update(mersey_id, rerouting)) fails e
+    moving = Edit.of(mersey, Service { ..mersey, paths: radio.paths })
+    expect team.lead.send(Server.services.update(mersey_id, moving)) fails e
       and e.message == message
 
     coast = Path { id: 2, name: "Coast", links: ["YRK-HUL"] }
@@ -133,8 +133,8 @@ test "a path that has all the links of another is refused, whichever is listed f
     expect lead.send(Server.services.add(nested)) fails e and e.message == message
     expect lead.send(Server.history.log(none)) == logged
 
-    rerouted = Path { ..direct, links: ["LDS-MAN", "MAN-LIV"] }
-    sharing = Service { name: "Clinic", paths: [rerouted, long_way, via_york] }
+    longer = Path { ..direct, links: ["LDS-MAN", "MAN-LIV"] }
+    sharing = Service { name: "Clinic", paths: [longer, long_way, via_york] }
     id = lead.send(Server.services.add(sharing))
     expect lead.send(Server.services.update(id, Edit.of(sharing, nested))) fails e
       and e.message == message

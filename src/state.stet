@@ -4,6 +4,7 @@ part access
 part batches
 part changes
 part lookups
+part replacement
 part rules
 
 import calls
@@ -142,7 +143,7 @@ pub LogIndexes is store.Indexes<Text, SavedEntry> {
 }
 
 // A map of the network shows where to cut it, so its tables are private to this module. Other
-// modules read them through access.stet, and edit them through changes.stet.
+// modules read them through access.stet, and edit them through changes.stet and replacement.stet.
 pub type State {
   // By user id. Show these to others, and not email addresses.
   pub names: store.Table<Text, UserName> = store.Table(),

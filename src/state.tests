@@ -76,13 +76,6 @@ test "nobody is given a colleague's name" {
     == "nobody is given a colleague's name"
 }
 
-test "a replacement names an old service that has a hidden character in a name" {
-  var network = Network {}
-  network.services["bank"] = service_with("Bank\u{2800}", ["a", "b"])
-  expect rerouted(network, "a", "c") fails e
-    and e.message == "Bank\u{2800} has a hidden character in a name. Edit that service first."
-}
-
 test "a new name has to be legible, and one that's already saved doesn't hold up other changes" {
   expect broken_rule("lee", :lead, db => db.names.put("cy", "Cy\u{2800}"))
     .starts_with("A name has a hidden character")

@@ -1,8 +1,9 @@
-// Replacing a link. These scenes call the server directly, as anyone could.
+// These scenes call the server directly, as anyone could.
 import calls { Edit, ExportCall, Seen }
 import tasks
 import server/scenarios { anonymous }
 import ../share/network { Service }
+import ../share/samples { service_with }
 import ./board
 import ./history
 import ./jobs
@@ -178,4 +179,11 @@ test "a crash or a disk failure leaves every service moved or none, and a retry 
     expect team.lines_since(mark)
       == ["Lead edited Ambulance dispatch", "Lead edited Rail signaling"]
   })
+}
+
+test "a replacement names an old service that has a hidden character in a name" {
+  var network = Network {}
+  network.services["bank"] = service_with("Bank\u{2800}", ["a", "b"])
+  expect services_after_replacement(network, "a", "c") fails e
+    and e.message == "Bank\u{2800} has a hidden character in a name. Edit that service first."
 }
