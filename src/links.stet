@@ -23,9 +23,8 @@ export mutation update(edit db: State, edit tx: Tx, id: Text, change: Edit<Link>
       and only_saves(old db, db, id, SavedLink { link: result })
   }
 
-  link = change.over(db.link_to_change(tx, id))
-  db.save_link(edit tx, id, link)
-  link
+  saved = db.link_to_change(tx, id)
+  db.edit_link(edit tx, id, saved, change.over(saved))
 }
 
 export mutation remove(edit db: State, edit tx: Tx, id: Text, seen: Seen<Link>) {

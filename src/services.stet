@@ -10,7 +10,6 @@ export mutation add(edit db: State, edit tx: Tx, service: Service) -> Text {
   claim if succeeds { only_saves(old db, db, result, none, service) }
 
   state.check_is_lead(tx)
-  check_paths_differ(service)
   id = tx.new_id()
   db.add_service(edit tx, id, service)
   id
@@ -28,10 +27,7 @@ export mutation update(edit db: State, edit tx: Tx, id: Text, change: Edit<Servi
   }
 
   saved = db.service_to_change(tx, id)
-  service = change.over(saved)
-  check_paths_differ(service)
-  db.save_service(edit tx, id, service)
-  if service.is_same_as(saved) { saved } else { service }
+  db.edit_service(edit tx, id, saved, change.over(saved))
 }
 
 export mutation remove(edit db: State, edit tx: Tx, id: Text, seen: Seen<Service>) {
@@ -81,16 +77,6 @@ export mutation replace_link(
 
   state.check_is_lead(tx)
   db.replace_link(edit tx, old_link, new_link, seen)
-}
-
-fn check_paths_differ(service: Service) {
-  var ids = Set<Int>(), names = Set<Text>()
-  for path in service.paths {
-    if not ids.add(path.id) { fail calls.invalid("The same path is listed twice.") }
-    if not names.add(state.name_key(path.name)) {
-      fail calls.invalid("Two paths are called {path.name}. Give each its own name.")
-    }
-  }
 }
 
 spec fn uses(db: State, id: Text, link: Text) -> Bool {
