@@ -154,11 +154,12 @@ spec fn State.are_names_of(self, names: [Text], ids: [Text]) -> Bool {
   }
 }
 
-spec fn State.is_valid(self) -> Bool {
-  @lists_every_link_in_use() and every id: Text { not @has_outage(id) }
+// The rules keep every link in use on the list, and let only a fault add an outage. This is what
+// they start from.
+pub proof fn new_board_starts_clean() {
+  claim State {}.lists_every_link_in_use()
+  claim every id: Text { not State {}.has_outage(id) }
 }
-
-pub proof fn new_state_is_valid() { claim State {}.is_valid() }
 
 pub State is saved_state.Stored {
   keeps_members = true
@@ -166,132 +167,158 @@ pub State is saved_state.Stored {
   staff_role = Role.lead.rank  // The lowest rank for an export that takes `Staff`.
 
   fn rules(before: State, after: State, edit tx: Tx) {
-    State { names, links, services, jobs, log, faults } = after
-    is_lead = tx.role >= Role.lead.rank
+    // A new table won't compile until it's listed here, so give it rules too.
+    State { names: _, links: _, services: _, jobs: _, log: _, faults: _ } = after
 
-    same_names = names.all_changes(before.names, (_, _, _) => false)
-    kept_names = tx.keeps_rule("only a lead changes a name", is_lead or same_names)
-    proved require kept_names
+    keep_name_rules(before, after, edit tx)
+    keep_job_rules(before, after, edit tx)
+    keep_fault_rules(before, after, edit tx)
+    keep_network_rules(before, after, edit tx)
+    keep_log_rules(before, after, edit tx)
 
-    // This isn't an invariant, so that a board that already has two Anns still starts.
-    are_new = names.all_changes(before.names, (id, _, now) => {
-      name = now else return true
-      not after.is_someone_elses(id, name)
-    })
-
-    kept_apart = tx.keeps_rule("nobody is given a colleague's name", are_new)
-    proved require kept_apart
-
-    tx.guard_rule(
-      "a new name can be read",
-      has_legible_names(before, after),
-      message: "A name has a hidden character in it, which may have been pasted. Type it afresh.",
-    )
-
-    same_network = links.all_changes(before.links, (_, _, _) => false)
-      and services.all_changes(before.services, (_, _, _) => false)
-    kept_network = tx.keeps_rule("only a lead changes the network", is_lead or same_network)
-    proved require kept_network
-
-    in_order = jobs.all_changes(before.jobs, (_, was, now) => is_next_step(was, now))
-    kept_order = tx.keeps_rule("a job only goes forward, and is fixed once it starts", in_order)
-    proved require kept_order
-
-    actor = Actor { id: tx.user_id, rank: tx.role }
-    by_right_person = jobs.all_changes(before.jobs, (_, was, now) => may_take_step(actor, was, now))
-    kept_owners = tx.keeps_rule("a job is only changed by its engineer or a lead", by_right_person)
-    proved require kept_owners
-
-    cleared_once =
-      faults.all_changes(before.faults, (_, was, now) => is_report_or_clearing(was, now))
-    kept_faults =
-      tx.keeps_rule("a fault is reported and then cleared, and never edited", cleared_once)
-    proved require kept_faults
-
-    signature = Signature { user_id: tx.user_id, at: tx.now }
-    by_staff = faults.all_changes(before.faults, (_, _, now) => {
-      saved = now else return false
-      tx.role >= Role.engineer.rank and (saved.cleared else saved.reported) == signature
-    })
-
-    kept_reporters =
-      tx.keeps_rule("a fault is signed by the engineer or lead who changes it", by_staff)
-    proved require kept_reporters
-
-    // A report touches no job and no service, so it can't carry another change past this rule.
-    only_reports = faults.all_old_rows(before.faults, _ => false)
-      and jobs.all_changes(before.jobs, (_, _, _) => false)
-      and same_network
-    kept_up = tx.keeps_rule(
-      "only the report of a fault takes a service down",
-      only_reports or has_no_new_outage(before, after),
-    )
-    proved require kept_up
-
-    kept_log = tx.keeps_rule("the log is never rewritten", log.all_old_rows(before.log, _ => false))
-    proved require kept_log
-
-    all_logged = jobs.all_changes(
-      before.jobs,
-      (id, was, now) => is_logged(before, after, job_deed(was, now), :job(id)),
-    )
-      and services.all_changes(
-        before.services,
-        (id, was, now) => is_logged(before, after, service_deed(was, now), :service(id)),
-      )
-      and links.all_changes(
-        before.links,
-        (id, was, now) => is_logged(before, after, link_deed(was, now), :link(id)),
-      )
-      and faults.all_changes(
-        before.faults,
-        (id, was, _) => is_logged(before, after, fault_deed(was), :fault(id)),
-      )
-    kept_logging = tx.keeps_rule("every change is logged", all_logged)
-    proved require kept_logging
-
-    are_changes = log.all_new_values(
-      before.log,
-      line => line.subject,
-      subject => has_changed(before, after, subject),
-    )
-    kept_to_changes = tx.keeps_rule("only what has changed is logged", are_changes)
-    proved require kept_to_changes
-
-    is_signed = log.all_new_values(before.log, line => line.user_id, id => id == tx.user_id)
-      and log.all_new_values(before.log, line => line.at, at => at == tx.now)
-      and log.all_new_values(
-        before.log,
-        line => line.person,
-        person => person is not none and person == before.names.get(tx.user_id),
-      )
-    kept_signing = tx.keeps_rule("a new line of the log says who made it, and when", is_signed)
-    proved require kept_signing
-
-    // This is what refuses a stale decision. A count stops at 2^50, which no job will reach.
-    are_revised = jobs.all_changes(before.jobs, (number, was, _) => {
-      was is none or after.revision_of(number) > min(before.revision_of(number), (1 << 50) - 1)
-    })
-
-    kept_revisions = tx.keeps_rule("a job that changes gets a higher revision", are_revised)
-    proved require kept_revisions
-
+    // Keep these in `rules` itself. It only passes those five functions' proofs on to the mutations
+    // if it has a `proved require` of its own.
     if not tx.skips_proof {
-      // No mutation leaves it to the guard below to stop the loss of a link.
+      // Rule 5. No mutation leaves it to the guard below to stop the loss of a link.
       proved require if before.lists_every_link_in_use() { after.lists_every_link_in_use() }
 
       // These are only proved, and aren't checked as it runs.
-      proved require after.lengthens_no_outage(before)
-      proved require after.adds_no_false_spare(before)
-      proved require after.logs_right_names(before)
-      proved require after.logs_past_services(before)
+      proved require after.lengthens_no_outage(before)  // Rule 3.
+      proved require after.adds_no_false_spare(before)  // Rule 16.
+      proved require after.logs_right_names(before)     // Rule 10.
+      proved require after.logs_past_services(before)   // Rule 17.
     }
   }
 
-  // A new release also tests these on the rows that it starts with.
+  // Rule 5. A new release also tests this on the rows that it starts with.
   fn invariants(before: State, after: State, edit checks: saved_state.Checks) {
     checks.guard_rule("every link that's in use is on the list", keeps_links_listed(before, after))
   }
+}
+
+// `all_changes` tests each row that was added, edited or removed, so a test that's always false
+// passes just when there's none.
+fn is_unchanged<K: store.SavedKey, V: Copy + Equal + Owned, By: store.Indexes<K, V>>(
+  before: store.Table<K, V, store.InMemory, By>,
+  after: store.Table<K, V, store.InMemory, By>,
+) -> Bool {
+  after.all_changes(before, (_, _, _) => false)
+}
+
+// Likewise, `all_old_rows` tests each row that was edited or removed.
+fn only_gains_rows<K: store.SavedKey, V: Copy + Equal + Owned, By: store.Indexes<K, V>>(
+  before: store.Table<K, V, store.InMemory, By>,
+  after: store.Table<K, V, store.InMemory, By>,
+) -> Bool {
+  after.all_old_rows(before, _ => false)
+}
+
+fn keep_name_rules(before: State, after: State, edit tx: Tx) {
+  // Rule 14.
+  by_lead = tx.role >= Role.lead.rank or is_unchanged(before.names, after.names)
+  kept_names = tx.keeps_rule("only a lead changes a name", by_lead)
+  proved require kept_names
+
+  // Rule 15. This isn't an invariant, so that a board that already has two Anns still starts.
+  are_new = after.names.all_changes(before.names, (id, _, now) => {
+    name = now else return true
+    not after.is_someone_elses(id, name)
+  })
+
+  kept_apart = tx.keeps_rule("nobody is given a colleague's name", are_new)
+  proved require kept_apart
+
+  // Rule 6. No mutation tests this first, so its message is the one that people see.
+  tx.guard_rule(
+    "a new name can be read",
+    has_legible_names(before, after),
+    message: "A name has a hidden character in it, which may have been pasted. Type it afresh.",
+  )
+}
+
+fn keep_job_rules(before: State, after: State, edit tx: Tx) {
+  // Rules 7 and 8.
+  in_order = after.jobs.all_changes(before.jobs, (_, was, now) => is_next_step(was, now))
+  kept_order = tx.keeps_rule("a job only goes forward, and is fixed once it starts", in_order)
+  proved require kept_order
+
+  // Rules 12 to 14.
+  actor = Actor { id: tx.user_id, rank: tx.role }
+  by_right_person =
+    after.jobs.all_changes(before.jobs, (_, was, now) => may_take_step(actor, was, now))
+  kept_owners = tx.keeps_rule("a job is only changed by its engineer or a lead", by_right_person)
+  proved require kept_owners
+}
+
+fn keep_fault_rules(before: State, after: State, edit tx: Tx) {
+  // Rule 21.
+  cleared_once =
+    after.faults.all_changes(before.faults, (_, was, now) => is_report_or_clearing(was, now))
+  kept_faults =
+    tx.keeps_rule("a fault is reported and then cleared, and never edited", cleared_once)
+  proved require kept_faults
+
+  // Rules 12 and 13.
+  signature = Signature { user_id: tx.user_id, at: tx.now }
+  by_staff = after.faults.all_changes(before.faults, (_, _, now) => {
+    saved = now else return false
+    tx.role >= Role.engineer.rank and (saved.cleared else saved.reported) == signature
+  })
+
+  kept_reporters =
+    tx.keeps_rule("a fault is signed by the engineer or lead who changes it", by_staff)
+  proved require kept_reporters
+}
+
+fn keep_network_rules(before: State, after: State, edit tx: Tx) {
+  same_network =
+    is_unchanged(before.links, after.links) and is_unchanged(before.services, after.services)
+
+  // Rule 14.
+  by_lead = tx.role >= Role.lead.rank or same_network
+  kept_network = tx.keeps_rule("only a lead changes the network", by_lead)
+  proved require kept_network
+
+  // Rules 1 and 19. A report touches no job and no service, so it can't carry another change past
+  // these.
+  only_reports = only_gains_rows(before.faults, after.faults)
+    and is_unchanged(before.jobs, after.jobs)
+    and same_network
+  kept_up = tx.keeps_rule(
+    "only the report of a fault takes a service down",
+    only_reports or has_no_new_outage(before, after),
+  )
+  proved require kept_up
+}
+
+// All but the last of these are rule 10.
+fn keep_log_rules(before: State, after: State, edit tx: Tx) {
+  kept_log = tx.keeps_rule("the log is never rewritten", only_gains_rows(before.log, after.log))
+  proved require kept_log
+
+  kept_logging = tx.keeps_rule("every change is logged", logs_every_change(before, after))
+  proved require kept_logging
+
+  are_changes = after.log.all_new_values(
+    before.log,
+    line => line.subject,
+    subject => has_changed(before, after, subject),
+  )
+  kept_to_changes = tx.keeps_rule("only what has changed is logged", are_changes)
+  proved require kept_to_changes
+
+  is_signed = signs_new_lines(before, after, tx)
+  kept_signing = tx.keeps_rule("a new line of the log says who made it, and when", is_signed)
+  proved require kept_signing
+
+  // Rule 9 rests on this. A revision counts a job's lines, and stops at 2^50, which no job will
+  // reach.
+  are_revised = after.jobs.all_changes(before.jobs, (number, was, _) => {
+    was is none or after.revision_of(number) > min(before.revision_of(number), (1 << 50) - 1)
+  })
+
+  kept_revisions = tx.keeps_rule("a job that changes gets a higher revision", are_revised)
+  proved require kept_revisions
 }
 
 fn has_no_new_outage(before: State, after: State) -> Bool {
@@ -375,6 +402,37 @@ fn is_report_or_clearing(was: SavedFault?, now: SavedFault?) -> Bool {
   new_fault = now else return false
   old_fault = was else return new_fault.cleared is none
   new_fault.cleared is not none and old_fault == SavedFault { ..new_fault, cleared: none }
+}
+
+fn logs_every_change(before: State, after: State) -> Bool {
+  State { links, services, jobs, faults, .. } = after
+
+  jobs.all_changes(
+    before.jobs,
+    (id, was, now) => is_logged(before, after, job_deed(was, now), :job(id)),
+  )
+    and services.all_changes(
+      before.services,
+      (id, was, now) => is_logged(before, after, service_deed(was, now), :service(id)),
+    )
+    and links.all_changes(
+      before.links,
+      (id, was, now) => is_logged(before, after, link_deed(was, now), :link(id)),
+    )
+    and faults.all_changes(
+      before.faults,
+      (id, was, _) => is_logged(before, after, fault_deed(was), :fault(id)),
+    )
+}
+
+fn signs_new_lines(before: State, after: State, tx: Tx) -> Bool {
+  after.log.all_new_values(before.log, line => line.user_id, id => id == tx.user_id)
+    and after.log.all_new_values(before.log, line => line.at, at => at == tx.now)
+    and after.log.all_new_values(
+      before.log,
+      line => line.person,
+      person => person is not none and person == before.names.get(tx.user_id),
+    )
 }
 
 // Whether the log has a new line that says this.
