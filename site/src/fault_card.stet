@@ -7,7 +7,7 @@ import ../../share/network { Network }
 import ../../share/wording { fault_code }
 import ../../src/board { OpenFault }
 import ../../src/faults
-import ./job_card { LinkNames }
+import ./link_names { LinkNames }
 import ./verdict { BringsBack, describe_return }
 
 pub view FaultCard(network: Network, open: OpenFault, may_clear: Bool, on.clear) {

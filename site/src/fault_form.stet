@@ -9,8 +9,8 @@ import ../../share/wording { fault_code }
 import ../../src/account
 import ../../src/board
 import ../../src/faults
-import ./job_forms { LinkPicker }
 import ./layout { DraftButtons, Field, Shell }
+import ./link_picker { LinkPicker }
 
 pub view ReportButton() {
   <a class="button" href="/faults/new"><Icon name={icons.zap}/>"Report a fault"</a>

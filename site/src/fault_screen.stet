@@ -2,8 +2,8 @@
 import locale
 import ../../share/wording { fault_code }
 import ../../src/history { Signed }
-import ./job_card { LinkNames }
 import ./layout { Shell }
+import ./link_names { LinkNames }
 
 view FaultScreen(number: Int) at "/faults/{number}" in Shell {
   live fault = await Server.history.fault(number)

@@ -3,8 +3,8 @@ import locale
 import extra/data_table { DataTable, Query }
 import ../../share/wording { fault_code }
 import ../../src/history { Signed }
-import ./job_card { LinkNames }
 import ./layout { Shell }
+import ./link_names { LinkNames }
 
 view FaultsScreen(
   edit search: Text = "",

@@ -8,7 +8,8 @@ import ../../share/risks
 import ../../share/wording { job_code }
 import ../../src/board { Job, ListedJob }
 import ../../src/jobs
-import ./verdict { describe_return, names_of, Verdict }
+import ./link_names { names_of }
+import ./verdict { describe_return, Verdict }
 
 pub table Step | verb: Str   | accept: Str    | outcome: Str {
   start        | "Start"     | "Start job"    | "has started. You can take its links down."

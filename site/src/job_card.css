@@ -4,7 +4,6 @@ h3 a { color: inherit; text-decoration: none }
 h3 a:hover { text-decoration: underline }
 .row { --gap: 0.375rem; margin: 0 }
 .byline { flex: 1 1 6rem; margin: 0; font-size: 0.8125rem }
-.link-names { display: flex; flex-wrap: wrap; gap: 0.25rem; margin: 0; padding: 0; list-style: none }
 .timing { display: grid; gap: 0.3rem; margin: 0 }
 .timing p {
   display: flex;

@@ -6,6 +6,7 @@ import ../../share/wording { job_code }
 import ../../src/board { Job, ListedJob }
 import ../../src/state { Stage }
 import ./job_actions { JobButtons, Question }
+import ./link_names { LinkNames }
 import ./verdict { BringsBack, Verdict }
 
 pub view JobCard(network: Network, listed: ListedJob, at_risk: Map<Text, Risk>, on.ask: Question) {
@@ -30,12 +31,6 @@ pub view JobCard(network: Network, listed: ListedJob, at_risk: Map<Text, Risk>, 
       <JobButtons shown={listed} is_blocked={at_risk.size > 0} on.ask={on.ask(value)}/>
     </div>
   </article>
-}
-
-pub view LinkNames(names: [Text]) {
-  <ul class="link-names" aria-label="Links">
-    for i, name in names key i { <li class="link-name">{name}</li> }
-  </ul>
 }
 
 pub view StageBadge(stage: Stage) {

@@ -3,13 +3,14 @@ import drafts
 import editing { Draft }
 import icons { Icon }
 import router
-import ../../share/network { LinkIds, Network, Work }
+import ../../share/network { Network, Work }
 import ../../share/risks
 import ../../share/wording { job_code }
 import ../../src/board
 import ../../src/history
 import ../../src/jobs
 import ./layout { DraftButtons, Field, Shell }
+import ./link_picker { chosen_links, LinkPicker }
 import ./service_card { AffectedServices }
 import ./verdict { Verdict }
 
@@ -37,7 +38,7 @@ view NewJob() at "/jobs/new" in Shell {
       <drafts.Autosave name="job"/>
       <DraftButtons accept="Add job" on.cancel={router.push("/")}/>
     </form>
-    <Forecast network={@current.network} links={ticked(@draft.links)}/>
+    <Forecast network={@current.network} links={chosen_links(@draft.links)}/>
   </div>
 }
 
@@ -61,12 +62,8 @@ view EditJob(number: Int) at "/jobs/{number}/edit" in Shell {
       <drafts.Autosave name="job"/>
       <DraftButtons accept="Save" on.cancel={router.push("/jobs/{number}")}/>
     </form>
-    <Forecast network={@detail.board.network} links={ticked(@draft.links)}/>
+    <Forecast network={@detail.board.network} links={chosen_links(@draft.links)}/>
   </div>
-}
-
-fn ticked(links: Draft<LinkIds>) -> List<Text> {
-  if links.value() is some(ids) { ids } else { [] }
 }
 
 view WorkFields(network: Network, edit work: Draft<Work>) {
@@ -74,42 +71,6 @@ view WorkFields(network: Network, edit work: Draft<Work>) {
   <LinkPicker network={network} legend="Links it takes down" links={edit @work.links}/>
   <Field label="Expected minutes (optional)" inputmode="numeric" value={edit @work.minutes}/>
   <div><label>"Notes (optional)" <textarea value={edit @work.notes}></textarea></label></div>
-}
-
-pub view LinkPicker(network: Network, legend: Str, edit links: Draft<LinkIds>) {
-  var search = ""
-  live chosen = ticked(@links)
-
-  // A ticked link always shows, even one that has been removed, so that none is saved unseen.
-  live found = network.find_links(@search)
-  live shown = @found + @chosen.filter(id => not @found.has(id))
-
-  <fieldset class="picker">
-    <legend>"{legend} " <span class="muted">"({@chosen.size} ticked)"</span></legend>
-    <input
-      type="search"
-      aria-label="Find a link"
-      placeholder="Find a link"
-      value={edit @search}
-      on.keydown.enter.prevent={}
-    />
-    <div class="choices">
-      if @found.is_empty() { <p class="muted">"No links were found."</p> }
-      for id in @shown {
-        <label>
-          <input
-            type="checkbox"
-            aria-label={network.link_name(id)}
-            value={id}
-            checked={edit @links}
-          />
-          <span class="link-name">{network.link_name(id)}</span>
-          <span class="muted note">{network.links.get(id)?.note else ""}</span>
-          if not network.causes_on([id]).is_empty() { <span class="badge danger">"Down"</span> }
-        </label>
-      }
-    </div>
-  </fieldset>
 }
 
 view Forecast(network: Network, links: [Text]) {

@@ -8,8 +8,9 @@ import ../../src/board { Board, Job, ListedJob }
 import ../../src/history
 import ../../src/jobs
 import ./job_actions { JobButtons, JobDialog, Question }
-import ./job_card { byline, LinkNames, StageBadge, Timing }
+import ./job_card { byline, StageBadge, Timing }
 import ./layout { Shell }
+import ./link_names { LinkNames }
 import ./log_screen { Entries }
 import ./service_card { AffectedServices }
 import ./verdict { BringsBack, Verdict }

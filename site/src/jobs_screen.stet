@@ -3,8 +3,9 @@ import locale
 import extra/data_table { DataTable, Query }
 import ../../share/wording { job_code }
 import ../../src/history
-import ./job_card { LinkNames, StageBadge }
+import ./job_card { StageBadge }
 import ./layout { Shell }
+import ./link_names { LinkNames }
 
 view JobsScreen(
   edit search: Text = "",

@@ -8,7 +8,7 @@ import widgets/toasts
 import ../../share/network { Network }
 import ../../share/wording
 import ../../src/services
-import ./service_forms { as_options }
+import ./link_picker { suggestions }
 
 // The screen draws this, and not a row, so that it stays open if someone else removes the link.
 pub view ReplaceDialog(network: Network, old_link: Text, on.close) {
@@ -54,7 +54,7 @@ view Picker(network: Network, old_link: Text, on.pick: Text, on.close) {
           <SearchableSelect
             name="new_link"
             required
-            options={as_options(network, @found[..min(@found.size, 100)])}
+            options={suggestions(network, @found)}
             no_options="No other link matches. Add it to the list first."
             not_an_option="Choose another link from the list."
             on.search={@search = value}

@@ -4,14 +4,15 @@ import drafts
 import editing { Draft }
 import icons { Icon }
 import router
-import widgets/combobox { MultiSelect, Option }
+import widgets/combobox { MultiSelect }
 import widgets/dialog
 import ../../share/network { Network, Path, Service }
 import ../../src/board
 import ../../src/services
 import ./layout { DraftButtons, Field, Shell }
+import ./link_names { names_of }
+import ./link_picker { as_options, chosen_links, suggestions }
 import ./service_card { ServiceCard }
-import ./verdict { names_of }
 
 view NewService() at "/services/new" in Shell {
   live current = await Server.board.current()
@@ -130,7 +131,7 @@ view ServiceFields(network: Network, edit service: Draft<Service>) {
 
 view PathFields(network: Network, edit path: Draft<Path>, position: Int, children: view()) {
   var search = ""
-  live chosen: List<Text> = if @path.links.value() is some(ids) { ids } else { [] }
+  live chosen = chosen_links(@path.links)
   live found = network.find_links(@search)
 
   // What's only typed isn't in the draft, so it has to stop the form, or a save would leave it out.
@@ -159,7 +160,7 @@ view PathFields(network: Network, edit path: Draft<Path>, position: Int, childre
         form-part={edit @path.links}
         form-problem={@problem}
         chosen={as_options(network, @chosen)}
-        options={as_options(network, @found[..min(@found.size, 100)])}
+        options={suggestions(network, @found)}
         no_options="No link matches. Add it under Links first."
         on.search={@search = value}
         on.change={
@@ -169,10 +170,6 @@ view PathFields(network: Network, edit path: Draft<Path>, position: Int, childre
       />
     </div>
   </div>
-}
-
-pub fn as_options(network: Network, ids: [Text]) -> List<Option> {
-  ids.map(id => Option { value: id, label: network.link_name(id) })
 }
 
 view Preview(network: Network, typed: Service?, is_down: Bool = false) {

@@ -3,6 +3,7 @@ import icons { Icon }
 import ../../share/network { Cause, Handback, Network }
 import ../../share/risks { Risk }
 import ../../share/wording
+import ./link_names { names_of }
 
 // `at_risk` is what `risks.of_taking` gives for these links.
 pub view Verdict(network: Network, links: [Text], at_risk: Map<Text, Risk>) {
@@ -97,8 +98,4 @@ pub fn describe_return(network: Network, ending: Cause, links: [Text]) -> Text {
   reason = if causes.all(cause => cause is :job(_)) { "other work" } else { wording.codes(others) }
   staying_down = "{names_of(network, held)} will stay down for {reason}."
   if freed.is_empty() { staying_down } else { "{coming_up} {staying_down}" }
-}
-
-pub fn names_of(network: Network, links: [Text]) -> Text {
-  wording.listed(links.map(id => network.link_name(id)))
 }
