@@ -7,29 +7,30 @@ import ../../share/network { Network }
 import ../../share/wording { fault_code }
 import ../../src/board { OpenFault }
 import ../../src/faults
-import ./link_names { LinkNames }
+import ./board_card { BoardCard }
 import ./verdict { BringsBack, describe_return }
 
 pub view FaultCard(network: Network, open: OpenFault, may_clear: Bool, on.clear) {
-  live code = fault_code(open.number)
-
-  <article class="card fault" id="fault-{open.number}">
-    <h3>
-      <a href="/faults/{open.number}"><span class="muted">"{@code} "</span>{open.fault.title}</a>
-    </h3>
-    <LinkNames names={open.fault.links.map(id => network.link_name(id))}/>
+  <BoardCard
+    class="fault"
+    id="fault-{open.number}"
+    network={network}
+    of={:fault(open.number)}
+    title={open.fault.title}
+    links={open.fault.links}
+  >
     <BringsBack network={network} ending={:fault(open.number)}/>
-    <div class="row">
-      <p class="muted byline">
-        "Reported by {open.reporter} · " <RelativeTime at={open.since} is_past={true}/>
-      </p>
+    view byline() {
+      "Reported by {open.reporter} · " <RelativeTime at={open.since} is_past={true}/>
+    }
+    view buttons() {
       if may_clear {
-        <button aria-label="Clear {@code}" on.click={on.clear()}>
+        <button aria-label="Clear {fault_code(open.number)}" on.click={on.clear()}>
           <Icon name={icons.check}/>"Clear"
         </button>
       }
-    </div>
-  </article>
+    }
+  </BoardCard>
 }
 
 // The board draws this, and not a card, so that it stays open if someone else clears the fault.

@@ -2,6 +2,7 @@
 import locale
 import ../../share/wording { fault_code }
 import ../../src/history { Signed }
+import ./coded_link { CodedHeading }
 import ./layout { Shell }
 import ./link_names { LinkNames }
 
@@ -11,7 +12,7 @@ view FaultScreen(number: Int) at "/faults/{number}" in Shell {
   <title>"{fault_code(number)} {@fault.title}"</title>
   <header>
     <hgroup>
-      <h1><span class="muted">"{fault_code(number)} "</span>{@fault.title}</h1>
+      <h1><CodedHeading of={:fault(number)} title={@fault.title}/></h1>
       <p class="row">
         if @fault.cleared is none {
           <span class="badge danger">"Still open"</span>

@@ -2,23 +2,23 @@
 import locale
 import ../../share/network { Network }
 import ../../share/risks { Risk }
-import ../../share/wording { job_code }
 import ../../src/board { Job, ListedJob }
 import ../../src/state { Stage }
+import ./board_card { BoardCard }
 import ./job_actions { JobButtons, Question }
-import ./link_names { LinkNames }
 import ./verdict { BringsBack, Verdict }
 
 pub view JobCard(network: Network, listed: ListedJob, at_risk: Map<Text, Risk>, on.ask: Question) {
   live job = listed.job
 
-  <article class="card job" id="job-{@job.number}">
-    <h3>
-      <a href="/jobs/{@job.number}">
-        <span class="muted">"{job_code(@job.number)} "</span>{@job.work.title}
-      </a>
-    </h3>
-    <LinkNames names={@job.work.links.map(id => network.link_name(id))}/>
+  <BoardCard
+    class="job"
+    id="job-{@job.number}"
+    network={network}
+    of={:job(@job.number)}
+    title={@job.work.title}
+    links={@job.work.links}
+  >
     if @job.stage is :waiting {
       <Verdict network={network} links={@job.work.links} at_risk={at_risk}/>
     }
@@ -26,11 +26,11 @@ pub view JobCard(network: Network, listed: ListedJob, at_risk: Map<Text, Risk>, 
       <Timing job={@job}/>
       <BringsBack network={network} ending={:job(@job.number)}/>
     }
-    <div class="row">
-      <p class="muted byline">{byline(listed)}</p>
+    view byline() { {byline(listed)} }
+    view buttons() {
       <JobButtons shown={listed} is_blocked={at_risk.size > 0} on.ask={on.ask(value)}/>
-    </div>
-  </article>
+    }
+  </BoardCard>
 }
 
 pub view StageBadge(stage: Stage) {

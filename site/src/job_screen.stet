@@ -7,6 +7,7 @@ import ../../share/wording { job_code }
 import ../../src/board { Board, Job, ListedJob }
 import ../../src/history
 import ../../src/jobs
+import ./coded_link { CodedHeading, CodedLink }
 import ./job_actions { JobButtons, JobDialog, Question }
 import ./job_card { byline, StageBadge, Timing }
 import ./layout { Shell }
@@ -72,7 +73,7 @@ view JobHeader(listed: ListedJob, children: view()) {
 
   <header>
     <hgroup>
-      <h1><span class="muted">"{job_code(@job.number)} "</span>{@job.work.title}</h1>
+      <h1><CodedHeading of={:job(@job.number)} title={@job.work.title}/></h1>
       <p class="row"><StageBadge stage={@job.stage}/>{byline(listed)}</p>
     </hgroup>
     if listed.allowed.has(:cancel) {
@@ -93,7 +94,7 @@ view KnockOn(current: Board, job: Job) {
     if job.stage is :running { "It's holding up " } else { "Starting it would block " }
     for i, other in @others {
       if i > 0 { " and " }
-      <a href="/jobs/{other.number}">"{job_code(other.number)} {other.work.title}"</a>
+      <CodedLink to={:job(other.number)} title={other.work.title}/>
     }
     "."
   </p>

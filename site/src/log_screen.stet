@@ -1,8 +1,8 @@
 // Who did what, and when.
 import locale
-import ../../share/wording { fault_code, job_code }
 import ../../src/history { Entry }
 import ../../src/state { Deed, PastService }
+import ./coded_link { CodedLink }
 import ./layout { Shell }
 
 view LogScreen(before: Text? = none) at "/log" in Shell {
@@ -31,10 +31,10 @@ pub view Entries(entries: [Entry]) {
           <b>{entry.person}</b>
           " {verb(entry.deed)} "
           match entry.subject {
-            :job(number) => <a href="/jobs/{number}">"{job_code(number)} {entry.name}"</a>
+            :job(number) => <CodedLink to={:job(number)} title={entry.name}/>
             :service(_) => "the service {entry.name}"
             :link(_) => "the link {entry.name}"
-            :fault(number) => <a href="/faults/{number}">"{fault_code(number)} {entry.name}"</a>
+            :fault(number) => <CodedLink to={:fault(number)} title={entry.name}/>
           }
         </p>
         if entry.was is some(service) { <FoldedService service={service}/> }

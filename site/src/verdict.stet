@@ -3,6 +3,7 @@ import icons { Icon }
 import ../../share/network { Cause, Handback, Network }
 import ../../share/risks { Risk }
 import ../../share/wording
+import ./coded_link { CodedLink }
 import ./link_names { names_of }
 
 // `at_risk` is what `risks.of_taking` gives for these links.
@@ -58,11 +59,7 @@ view RiskNote(network: Network, risk: Risk) {
           "“{path.name}” is down for "
           for i, cause in path.causes key wording.code_of(cause) {
             if i > 0 { " and " }
-            label = "{wording.code_of(cause)} {network.title_of(cause)}"
-            match cause {
-              :job(number) => <a href="/jobs/{number}">{label}</a>
-              :fault(number) => <a href="/faults/{number}">{label}</a>
-            }
+            <CodedLink to={cause} title={network.title_of(cause)}/>
           }
           "."
         </p>
