@@ -19,6 +19,17 @@ test "a waiting job's page draws what would become of each service on its links"
   })
 }
 
+test "a service with paths to spare is counted as it would be, and then as it is" {
+  play(() => {
+    team = quiet_night()
+    tab = team.ann.open_tab("/jobs/3")
+    expect tab.texts(css(".service .badge")) == ["Would keep 2 of 3 paths"]
+    team.start(3)
+    wait(3s)
+    expect tab.texts(css(".service .badge")) == ["2 of 3 paths up"]
+  })
+}
+
 test "a job's page names the jobs that it's holding up, or would block" {
   play(() => {
     tab = busy_night().ann.open_tab("/jobs/3")

@@ -14,31 +14,37 @@ pub fn worst_first(network: Network, planned: [Text] = []) -> List<ListedService
 
 // The services that have any of these links on a path.
 pub view AffectedServices(network: Network, links: [Text], is_forecast: Bool) {
-  live planned: List<Text> = if is_forecast { links } else { [] }
-  live affected =
-    worst_first(network, @planned).filter(it => links.any(link => it.service.has_link(link)))
+  live drawing: Drawing = if is_forecast { :forecast(links) } else { :present }
+  live affected = worst_first(network, @drawing.planned())
+    .filter(it => links.any(link => it.service.has_link(link)))
 
   if @affected.is_empty() { <p class="muted">"No service uses these links."</p> }
   <div class="tiles">
     for it in @affected {
-      <ServiceCard network={network} service={it.service} planned={@planned}/>
+      <ServiceCard network={network} service={it.service} drawing={@drawing}/>
     }
   </div>
 }
 
-// With `planned`, this is a forecast: the service as it would be if those links went down too.
-// `is_proposed` is for paths that a lead has typed, of a service that's new or is up as it's saved.
+// What a card shows of its service.
+pub type Drawing =
+  | present                        // as it is now
+  | forecast(planned: List<Text>)  // as it would be if these links went down too
+  | proposal                       // as a lead has typed it, if it's new or is up as it's saved
+
+fn Drawing.planned(self) -> List<Text> {
+  if self is :forecast(links) { links } else { [] }
+}
+
 pub view ServiceCard(
   network: Network,
   service: Service,
-  planned: [Text] = [],
-  is_proposed: Bool = false,
+  drawing: Drawing = :present,
   children: view(),
 ) {
-  live down = network.down_with(planned)
+  live planned = drawing.planned()
+  live down = network.down_with(@planned)
   live health = service.health(@down)
-  live is_down_now =
-    @health is :cut_off and not is_proposed and service.is_down(network.down_links())
 
   <article class="card service" aria-label={service.name}>
     <header>
@@ -47,17 +53,13 @@ pub view ServiceCard(
         if not service.note.is_blank() { <p>{service.note}</p> }
       </hgroup>
       <span class="badge {tone(@health)}">
-        if @is_down_now {
-          if planned.is_empty() { "Down" } else { "Already down" }
-        } else {
-          {describe(@health, not planned.is_empty(), service.paths_up(@down), service.paths.size)}
-        }
+        {describe(network, service, drawing, @health, service.paths_up(@down))}
       </span>
       children()
     </header>
     <ul class="ladder">
       for path in service.paths {
-        <Rung network={network} path={path} planned={planned}/>
+        <Rung network={network} path={path} planned={@planned}/>
       }
     </ul>
   </article>
@@ -71,14 +73,16 @@ table tone(health: Health) -> Literal {
   :all_up    => "success"
 }
 
-fn describe(health: Health, is_forecast: Bool, up: Int, total: Int) -> Text {
-  match (health, is_forecast) {
+fn describe(network: Network, service: Service, drawing: Drawing, health: Health, up: Int) -> Text {
+  match (health, drawing) {
+    (:cut_off, :present) => "Down"
+    (:cut_off, :forecast(_)) if service.is_down(network.down_links()) => "Already down"
     (:cut_off, _) => "Would be cut off"
     (:only_path, _) => "Only one path"
-    (:last_path, false) => "On its last path"
-    (:last_path, true) => "Would be on its last path"
-    (_, false) => "{up} of {total} paths up"
-    (_, true) => "Would keep {up} of {total} paths"
+    (:last_path, :forecast(_)) => "Would be on its last path"
+    (:last_path, _) => "On its last path"
+    (_, :forecast(_)) => "Would keep {up} of {service.paths.size} paths"
+    else => "{up} of {service.paths.size} paths up"
   }
 }
 

@@ -12,7 +12,7 @@ import ../../src/services
 import ./layout { DraftButtons, Field, Shell }
 import ./link_names { names_of }
 import ./link_picker { as_options, chosen_links, suggestions }
-import ./service_card { ServiceCard }
+import ./service_card { Drawing, ServiceCard }
 
 view NewService() at "/services/new" in Shell {
   live current = await Server.board.current()
@@ -37,7 +37,7 @@ view NewService() at "/services/new" in Shell {
       <drafts.Autosave name="service"/>
       <DraftButtons accept="Add service" on.cancel={router.push("/services")}/>
     </form>
-    <Preview network={@current.network} typed={@draft.value()}/>
+    <Preview network={@current.network} typed={@draft.value()} drawing={:proposal}/>
   </div>
 }
 
@@ -56,6 +56,9 @@ view EditService(id: Text) at "/services/{id}/edit" in Shell {
 view ServiceEditor(network: Network, id: Text, service: Service) {
   var draft = Draft.of(service)
   live decision = calls.deciding_on(service)
+
+  // A service that's down isn't cut off by an edit that leaves it down (rule 19).
+  live drawing: Drawing = if service.is_down(network.down_links()) { :present } else { :proposal }
 
   fn remove() {
     detail = "Jobs will no longer wait for it to have a working path."
@@ -88,11 +91,7 @@ view ServiceEditor(network: Network, id: Text, service: Service) {
       <drafts.Autosave name="service"/>
       <DraftButtons accept="Save" on.cancel={router.push("/services")}/>
     </form>
-    <Preview
-      network={network}
-      typed={@draft.value()}
-      is_down={service.is_down(network.down_links())}
-    />
+    <Preview network={network} typed={@draft.value()} drawing={@drawing}/>
   </div>
 }
 
@@ -172,11 +171,11 @@ view PathFields(network: Network, edit path: Draft<Path>, position: Int, childre
   </div>
 }
 
-view Preview(network: Network, typed: Service?, is_down: Bool = false) {
+view Preview(network: Network, typed: Service?, drawing: Drawing) {
   <aside class="stack">
     <h2>"Preview"</h2>
     if typed is some(service) {
-      <ServiceCard network={network} service={service} is_proposed={not is_down}/>
+      <ServiceCard network={network} service={service} drawing={drawing}/>
       (vital, faulty) = (service.links_on_every_path(), network.faulty_links())
       (whole, broken) = (vital.filter(id => not faulty.has(id)), vital.filter(id => faulty.has(id)))
       if not whole.is_empty() {
