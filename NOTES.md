@@ -51,12 +51,12 @@ The code and README.md refer to these by number, so a new rule takes the next on
 - The board has the services that are down first, each with what has each of its paths down, then the open faults, newest first, and then the jobs. Only the first three outages by name are unfolded, and a control says how many more there are. A service that's down isn't counted as up.
 - A service with one path is shown as "Only one path", apart from those that have lost paths.
 - "Can start now" is about each job by itself. A job's page says which others it would block.
-- A blocked job names only the running jobs and open faults on the paths that it would leave alone, since ending any other wouldn't help. Of a service that's down, a job or a forecast says that it's already down, and never that it would be cut off.
+- Of a service that's down, a job or a forecast says that it's already down, and never that it would be cut off.
 - A job that takes every path of a service by itself can be saved. While that service blocks it, it's marked as one that can't start as planned, and no running job is said to be holding it up.
 - A running job's or an open fault's card names each down service that ending it alone would bring back.
 - Before a finish or a clearing, the person sees which links come back and which stay down. What keeps them down is named, unless it's a finish that only other jobs outlast, which says "other work".
 - The list of faults has the open ones first, and each group newest first. Like every screen but the log, it shows people and links by their present names.
-- A replacement's confirmation marks each changing service that has several paths and would have the new link on all of them, even if it has already, and lists those first. If the new link is down, it says for which running jobs and open faults. Both warnings follow the network while it's open, and neither stops the replacement.
+- If a replacement's new link is down, its confirmation says for which running jobs and open faults. That and its marks on services follow the network while it's open, and neither stops the replacement.
 
 ### What people enter
 - Faults are numbered F-1, F-2 and so on, and a refused report uses no number. A fault's title, links and notes have a job's limits.
